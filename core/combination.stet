@@ -1,0 +1,149 @@
+// The level of each setting, kept within the requirements and the pins. Settings and levels are
+// numbered here, and level 0 is the lowest.
+
+// While `setting` is at `level` or above, `needs_setting` has to be at `needs_level` or above.
+pub data Requirement { setting: Size, level: Size, needs_setting: Size, needs_level: Size }
+
+pub type Combination {
+  pub readonly tops: List<Size>,  // The highest level of each setting.
+  pub readonly requirements: List<Requirement>,
+  pub readonly pins: List<Size?>,
+  pub readonly levels: List<Size>,
+}
+  claim @pins.size == @tops.size
+  claim are_in_range(@requirements, @tops)
+  claim is_allowed(@levels, @tops, @requirements, @pins)
+
+// Starts with every setting at its top level, which meets any requirement.
+pub fn Combination.new(tops: [Size], requirements: [Requirement]) -> Combination {
+  require are_in_range(requirements, tops)
+  claim result.tops == tops and result.levels == tops and result.requirements == requirements
+  claim every pin in result.pins { pin is none }
+
+  Combination { tops, requirements, pins: List<Size?>.filled(tops.size, none), levels: tops }
+}
+
+// Returns the levels after moving one setting, along with the fewest others that the requirements
+// allow. Returns none if a pin, or a requirement that always applies, rules the move out.
+pub fn Combination.levels_after(self, setting: Size, level: Size) -> List<Size>? {
+  require setting < @tops.size and level <= @tops[setting]
+  claim if result is some(levels) {
+    is_allowed(levels, @tops, @requirements, @pins) and levels[setting] == level
+  }
+
+  claim if result is some(levels) and level <= @levels[setting] { is_at_most(levels, @levels) }
+
+  if @pins[setting] is some(pinned) and pinned != level { return none }
+  var levels = copy @levels
+  levels[setting] = level
+  if level <= @levels[setting] {
+    @lower_dependents(levels, setting)
+  } else {
+    @raise_prerequisites(levels, setting)
+  }
+}
+
+fn Combination.lower_dependents(self, start: [Size], moved: Size) -> List<Size>? {
+  proved require moved < start.size and is_within(start, @tops, @pins)
+  claim if result is some(levels) {
+    is_allowed(levels, @tops, @requirements, @pins)
+      and levels[moved] == start[moved]
+      and is_at_most(levels, start)
+  }
+
+  var levels = copy start
+  while @requirements.find_where(each => each.is_broken_by(levels)) is some(at) {
+    invariant is_within(levels, @tops, @pins) and levels[moved] == start[moved]
+    invariant is_at_most(levels, start)
+    decreases levels.sum()
+
+    broken = @requirements[at]
+    if broken.level == 0 or broken.setting == moved or @is_pinned(broken.setting) { return none }
+    levels[broken.setting] = broken.level - 1
+  }
+
+  levels
+}
+
+fn Combination.raise_prerequisites(self, start: [Size], moved: Size) -> List<Size>? {
+  proved require moved < start.size and is_within(start, @tops, @pins)
+  claim if result is some(levels) {
+    is_allowed(levels, @tops, @requirements, @pins) and levels[moved] == start[moved]
+  }
+
+  var levels = copy start
+  while @requirements.find_where(each => each.is_broken_by(levels)) is some(at) {
+    invariant is_within(levels, @tops, @pins) and levels[moved] == start[moved]
+    decreases @tops.sum() - levels.sum()
+
+    broken = @requirements[at]
+    if broken.needs_setting == moved or @is_pinned(broken.needs_setting) { return none }
+    levels[broken.needs_setting] = broken.needs_level
+  }
+
+  levels
+}
+
+// Moves a setting and holds it there, in place of any pin that it had. Returns false, with nothing
+// changed, if the other pins and the requirements rule that level out.
+pub fn Combination.pin(edit self, setting: Size, level: Size) -> Bool {
+  require setting < @tops.size and level <= @tops[setting]
+  claim @tops == old @tops and @requirements == old @requirements
+  claim if result { @pins[setting] == level } else { identical(self, old self) }
+  claim every other in 0..@pins.size { other == setting or @pins[other] == (old @pins)[other] }
+
+  var unpinned = copy self
+  unpinned.unpin(setting)
+  levels = unpinned.levels_after(setting, level) else return false
+  @levels = levels
+  @pins[setting] = level
+  true
+}
+
+pub fn Combination.unpin(edit self, setting: Size) {
+  require setting < @tops.size
+  claim identical(self, Combination { ..old self, pins: @pins }) and @pins[setting] is none
+  claim every other in 0..@pins.size { other == setting or @pins[other] == (old @pins)[other] }
+
+  @pins[setting] = none
+}
+
+fn Combination.is_pinned(self, setting: Size) -> Bool { @pins[setting] is not none }
+
+fn Requirement.is_broken_by(self, levels: [Size]) -> Bool {
+  levels[@setting] >= @level and levels[@needs_setting] < @needs_level
+}
+
+pub fn are_in_range(requirements: [Requirement], tops: [Size]) -> Bool {
+  requirements.all(each => {
+    each.setting < tops.size
+      and each.needs_setting < tops.size
+      and each.level <= tops[each.setting]
+      and each.needs_level <= tops[each.needs_setting]
+  })
+}
+
+// The claims above are written in terms of these definitions.
+
+spec fn is_allowed(
+  levels: [Size],
+  tops: [Size],
+  requirements: [Requirement],
+  pins: [Size?],
+) -> Bool {
+  is_within(levels, tops, pins) and every each in requirements {
+    each.setting < levels.size
+      and each.needs_setting < levels.size
+      and if levels[each.setting] >= each.level { levels[each.needs_setting] >= each.needs_level }
+  }
+}
+
+spec fn is_within(levels: [Size], tops: [Size], pins: [Size?]) -> Bool {
+  levels.size == tops.size and levels.size == pins.size and every setting, level in levels {
+    level <= tops[setting] and if pins[setting] is some(pinned) { level == pinned }
+  }
+}
+
+pub spec fn is_at_most(levels: [Size], others: [Size]) -> Bool {
+  levels.size == others.size and every setting, level in levels { level <= others[setting] }
+}
