@@ -84,6 +84,69 @@ fn Combination.raise_prerequisites(self, start: [Size], moved: Size) -> List<Siz
   levels
 }
 
+// Whether a setting can go to a level while all the others stay where they are.
+pub fn Combination.can_move_alone(self, setting: Size, level: Size) -> Bool {
+  require setting < @tops.size and level <= @tops[setting]
+
+  (@pins[setting] is none or @pins[setting] == level) and @requirements.all(each => {
+    has = if each.setting == setting { level } else { @levels[each.setting] }
+    needed = if each.needs_setting == setting { level } else { @levels[each.needs_setting] }
+    has < each.level or needed >= each.needs_level
+  })
+}
+
+pub fn Combination.move_alone(edit self, setting: Size, level: Size) {
+  require setting < @tops.size and level <= @tops[setting]
+  proved require @can_move_alone(setting, level)
+  claim identical(self, Combination { ..old self, levels: @levels })
+  claim every at, now in @levels {
+    now == if at == setting { level } else { (old @levels)[at] }
+  }
+
+  @levels[setting] = level
+}
+
+// Returns settings whose levels need each other, so that they can't be lowered one at a time.
+pub fn Combination.find_cycle(self) -> List<Size>? {
+  var lowest = copy self
+  while lowest.first_to_lower() is some(setting) {
+    decreases lowest.levels.sum()
+
+    lowest.move_alone(setting, lowest.levels[setting] - 1)
+  }
+
+  // Any move that's left takes a cycle with it, and the smallest takes nothing else.
+  var moves = List<List<Size>>()
+  for setting, level in lowest.levels {
+    for lower in 0..level {
+      if lowest.levels_after(setting, lower) is some(levels) { moves.push(levels) }
+    }
+  }
+
+  smallest = try moves.max_by(levels => levels.sum())
+  var cycle = List<Size>()
+  for setting, level in lowest.levels {
+    if smallest[setting] != level { cycle.push(setting) }
+  }
+
+  cycle
+}
+
+// Returns a setting that can go down a level by itself.
+pub fn Combination.first_to_lower(self) -> Size? {
+  claim if result is some(setting) {
+    setting < @levels.size
+      and @levels[setting] > 0
+      and @can_move_alone(setting, @levels[setting] - 1)
+  }
+
+  for setting, level in @levels {
+    if level > 0 and @can_move_alone(setting, level - 1) { return setting }
+  }
+
+  none
+}
+
 // Moves a setting and holds it there, in place of any pin that it had. Returns false, with nothing
 // changed, if the other pins and the requirements rule that level out.
 pub fn Combination.pin(edit self, setting: Size, level: Size) -> Bool {

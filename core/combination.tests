@@ -62,3 +62,38 @@ test "a pin goes to the nearest combination that allows it, if there is one" (
     expect combination.levels == (nearest else before) and combination.pins == pins
   }
 }
+
+test "a setting can move alone exactly when the result meets the requirements" (
+  requirements: SmallRequirements,
+  moves: List<(Small, Small)>,
+) {
+  var combination = small_combination(requirements)
+  for (setting, level) in moves {
+    var wanted = copy combination.levels
+    wanted[setting] = level
+    expect combination.can_move_alone(setting, level) == all_meeting(requirements).has(wanted)
+    if combination.can_move_alone(setting, level) { combination.move_alone(setting, level) }
+  }
+}
+
+test "there's a cycle exactly when some combination can't be reached a step at a time" (
+  requirements: SmallRequirements,
+) {
+  allowed = all_meeting(requirements)
+  is_cut_off = allowed.any(levels => {
+    levels.sum() < 6
+      and not allowed.any(above => above.sum() > levels.sum() and distance(above, levels) == 1)
+  })
+
+  expect (small_combination(requirements).find_cycle() is not none) == is_cut_off
+}
+
+test "a cycle leaves out a setting that it only needs" {
+  tangle = Combination.new([1, 1, 1], [needs(1, 1, 0, 1), needs(1, 1, 2, 1), needs(2, 1, 1, 1)])
+  expect tangle.find_cycle() == [1, 2]
+}
+
+test "a level that needs a higher one of its own setting is a cycle" {
+  expect Combination.new([2], [needs(0, 1, 0, 2)]).find_cycle() == [0]
+  expect Combination.new([2, 2], [needs(0, 1, 1, 2), needs(1, 1, 0, 2)]).find_cycle() == [0, 1]
+}

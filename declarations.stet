@@ -1,0 +1,88 @@
+// What the caller declares, and how its names become the numbers that core/ works with.
+
+part of governor
+
+// `value` says how much the level is worth, in any unit that all the settings share. Only the
+// differences between one setting's levels matter.
+pub data Level { name: Text, value: u32 }
+
+// The levels go from the lowest quality to the highest.
+pub data Setting { name: Text, levels: List<Level> }
+
+// While `setting` is at `level` or above, `needs` has to be at `at_least` or above.
+pub data Dependency { setting: Text, level: Text, needs: Text, at_least: Text }
+
+pub type Problem =
+  | no_levels(Text)
+  | duplicate_setting(Text)
+  | duplicate_level(Text, Text)
+  | value_falls(Text, Text)
+  | dependency_cycle(List<Text>)
+  | unknown_setting(Text)
+  | unknown_level(Text, Text)
+  | pin_conflict(Text, Text)
+
+Problem is Shown {
+  fn text(self) -> Text {
+    match self {
+      :no_levels(setting) => "{setting} has no levels"
+      :duplicate_setting(setting) => "there are two settings named {setting}"
+      :duplicate_level(setting, level) => "{setting} has two levels named {level}"
+      :value_falls(setting, level) => "level {level} of {setting} is worth less than the one before it, but levels go lowest first"
+      :dependency_cycle(settings) =>
+        "levels of {settings.join(", ")} need each other, so they can't change one at a time"
+      :unknown_setting(setting) => "there's no setting named {setting}"
+      :unknown_level(setting, level) => "{setting} has no level named {level}"
+      :pin_conflict(setting, level) =>
+        "{setting} can't be pinned at {level} without breaking a dependency or another pin"
+    }
+  }
+}
+
+fn check_settings(settings: [Setting]) fails Problem {
+  for at, setting in settings {
+    if setting.levels.is_empty() { fail :no_levels(setting.name) }
+    if settings[..at].any(earlier => earlier.name == setting.name) {
+      fail :duplicate_setting(setting.name)
+    }
+
+    for index, level in setting.levels {
+      below = setting.levels[..index]
+      if below.any(lower => lower.name == level.name) {
+        fail :duplicate_level(setting.name, level.name)
+      }
+
+      // The levels are probably backward, and the governor would add work when it meant to save it.
+      if below.last() is some(lower) and lower.value > level.value {
+        fail :value_falls(setting.name, level.name)
+      }
+    }
+  }
+}
+
+fn top_combination(settings: [Setting], dependencies: [Dependency]) -> Combination fails Problem {
+  check_settings(settings)
+  requirements = dependencies.map(dependency => requirement_for(settings, dependency))
+  top = Combination.new(settings.map(setting => Size(setting.levels.size - 1)), requirements)
+  if top.find_cycle() is some(cycle) { fail :dependency_cycle(cycle.map(at => settings[at].name)) }
+  top
+}
+
+fn requirement_for(settings: [Setting], dependency: Dependency) -> Requirement fails Problem {
+  setting = find_setting(settings, dependency.setting)
+  needs_setting = find_setting(settings, dependency.needs)
+  Requirement {
+    setting,
+    level: settings[setting].find_level(dependency.level),
+    needs_setting,
+    needs_level: settings[needs_setting].find_level(dependency.at_least),
+  }
+}
+
+fn find_setting(settings: [Setting], name: Str) -> Size fails Problem {
+  settings.find_where(setting => setting.name == name) else fail :unknown_setting(name)
+}
+
+fn Setting.find_level(self, name: Str) -> Size fails Problem {
+  @levels.find_where(level => level.name == name) else fail :unknown_level(@name, name)
+}

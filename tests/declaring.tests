@@ -1,0 +1,68 @@
+import ../governor { Choice, Governor, Level, Problem, Setting }
+import ./helpers { described, ladder, levels, needs }
+
+fn mirrors_need_shadows() -> Governor {
+  Governor.new(
+    [ladder("shadows", [0, 5, 8]), ladder("mirrors", [0, 3]), ladder("fog", [0, 1])],
+    [needs("mirrors", 1, "shadows", 1)],
+  )
+}
+
+test "every setting starts at its highest level" {
+  governor = mirrors_need_shadows()
+  expect levels(governor) == [2, 1, 1] and governor.level("shadows") == "2"
+  expect governor.recommendation()[1] == Choice { setting: "mirrors", level: "1", index: 1 }
+  expect governor.level("rain") fails :unknown_setting("rain")
+}
+
+test "mistaken settings are refused" {
+  fog = ladder("fog", [0, 1])
+  low = Level { name: "low", value: 1 }
+  expect Governor.new([ladder("fog", [])]) fails :no_levels("fog")
+  expect Governor.new([fog, fog]) fails :duplicate_setting("fog")
+  expect Governor.new([ladder("fog", [0, 2, 1])]) fails :value_falls("fog", "2")
+  expect Governor.new([Setting { name: "fog", levels: [low, low] }]) fails :duplicate_level(
+    "fog",
+    "low",
+  )
+}
+
+test "mistaken dependencies are refused" {
+  both = [ladder("a", [0, 1]), ladder("b", [0, 1])]
+  expect Governor.new(both, [needs("c", 1, "b", 1)]) fails :unknown_setting("c")
+  expect Governor.new(both, [needs("a", 1, "c", 1)]) fails :unknown_setting("c")
+  expect Governor.new(both, [needs("a", 2, "b", 1)]) fails :unknown_level("a", "2")
+  expect Governor.new(both, [needs("a", 1, "b", 2)]) fails :unknown_level("b", "2")
+  expect Governor.new(both, [needs("a", 1, "b", 1), needs("b", 1, "a", 1)]) fails :dependency_cycle(
+    ["a", "b"]
+  )
+}
+
+test "two settings may need each other at different levels" {
+  both = [ladder("a", [0, 1, 2]), ladder("b", [0, 1])]
+  expect levels(Governor.new(both, [needs("a", 2, "b", 1), needs("b", 1, "a", 1)])) == [2, 1]
+}
+
+test "a problem says what's wrong" {
+  expect "{Problem.dependency_cycle(["a", "b"])}"
+    == "levels of a, b need each other, so they can't change one at a time"
+}
+
+test "a pin takes along the settings that its dependencies force" {
+  var governor = mirrors_need_shadows()
+  expect described(governor.pin("shadows", "0")) == "shadows=0 pinned, mirrors=0 pinned"
+  governor.unpin("shadows")
+  expect levels(governor) == [0, 0, 1]
+  expect described(governor.pin("mirrors", "1")) == "shadows=1 pinned, mirrors=1 pinned"
+}
+
+test "a pin that's refused leaves the earlier pins in place" {
+  var governor = mirrors_need_shadows()
+  expect governor.pin("mirrors", "1").is_empty() and governor.pin("shadows", "2").is_empty()
+  before = copy governor
+  expect governor.pin("shadows", "0") fails :pin_conflict("shadows", "0")
+  expect governor.pin("shadows", "3") fails :unknown_level("shadows", "3")
+  expect governor.pin("rain", "0") fails :unknown_setting("rain")
+  expect governor.unpin("rain") fails :unknown_setting("rain")
+  expect governor == before
+}
