@@ -1,0 +1,86 @@
+// Judges frames a window at a time, and so decides when the governor may act.
+
+pub data Limits {
+  budget: Duration,
+  emergency: Duration,
+  window: Size,     // The number of frames in a measurement.
+  tolerated: Size,  // How many of those may be over budget.
+  settle: Size,     // The number of frames that are ignored after a change.
+} where 1 <= tolerated < window
+
+// `typical` is a window's median frame, and `high` is its slowest apart from the tolerated ones.
+pub data Measurement { typical: Duration, high: Duration }
+
+pub type Verdict = undecided | on_time(Measurement) | late(Measurement) | emergency
+
+pub type Monitor {
+  pub readonly limits: Limits,
+  pub readonly frames: List<Duration> = [],  // The window so far.
+  pub readonly age: Int = 0,                 // The number of frames since the last change.
+  was_on_time: Bool = false,                 // Whether this window follows one that was on time.
+}
+  claim @age >= 0 and @frames.size < @limits.window
+  claim @frames.size <= max(@age - @limits.settle, 0)
+
+pub fn Monitor.new(limits: Limits) -> Monitor { Monitor { limits } }
+
+pub fn Monitor.observe(edit self, frame: Duration) -> Verdict {
+  claim @limits == old @limits and @age == old @age + 1
+  claim @frames.is_empty() or @frames == old @frames + [frame]
+  claim (result is :emergency) == (frame > @limits.emergency and @age > @limits.settle)
+  claim if result is :on_time(_) | :late(_) { @age >= @limits.settle + @limits.window }
+  claim if result is :late(_) { (old self).late_count_with(frame) > @limits.tolerated }
+  claim if result is :on_time(_) { (old self).late_count_with(frame) <= @limits.tolerated }
+
+  @age += 1
+  if @age <= @limits.settle { return :undecided }
+  if frame > @limits.emergency {
+    @start_window(was_on_time: false)
+    return :emergency
+  }
+
+  // When the load has just risen, the window holds frames from before the rise, and a change that's
+  // compared with those would seem to save nothing. So measure afresh, which also lets a short
+  // burst pass.
+  is_late = @late_count_with(frame) > @limits.tolerated
+  if is_late and @was_on_time {
+    @start_window(was_on_time: false)
+    return :undecided
+  }
+
+  if @frames.size + 1 < @limits.window {
+    @frames.push(frame)
+    return :undecided
+  }
+
+  measurement = measure(@frames + [frame], @limits.tolerated)
+  @start_window(was_on_time: not is_late)
+  if is_late { :late(measurement) } else { :on_time(measurement) }
+}
+
+// Forgets the frames so far, because a setting has changed.
+pub fn Monitor.restart(edit self) {
+  claim @limits == old @limits and @age == 0 and @frames.is_empty()
+
+  @start_window(was_on_time: false)
+  @age = 0
+}
+
+// The number of frames in the window that are over budget, if this one is added.
+pub fn Monitor.late_count_with(self, frame: Duration) -> Int {
+  claim result == (@frames + [frame]).count(each => each > @limits.budget)
+
+  @frames.count(each => each > @limits.budget) + if frame > @limits.budget { 1 } else { 0 }
+}
+
+fn Monitor.start_window(edit self, was_on_time: Bool) {
+  @frames.clear()
+  @was_on_time = was_on_time
+}
+
+fn measure(take frames: List<Duration>, tolerated: Size) -> Measurement {
+  require tolerated < frames.size
+
+  frames.sort()
+  Measurement { typical: frames[frames.size / 2], high: frames[frames.size - 1 - tolerated] }
+}

@@ -1,0 +1,51 @@
+fn monitor(settle: Size = 0) -> Monitor {
+  Monitor.new(Limits { budget: 10ms, emergency: 30ms, window: 5, tolerated: 1, settle })
+}
+
+// Returns a character for the verdict on each frame.
+fn verdicts(take watcher: Monitor, milliseconds: [Int]) -> Text {
+  var text = ""
+  for ms in milliseconds {
+    text.add(match watcher.observe(ms * 1ms) {
+      :undecided => "."
+      :on_time(_) => "+"
+      :late(_) => "-"
+      :emergency => "!"
+    })
+  }
+
+  text
+}
+
+test "a window is late when more frames than are tolerated are over budget" {
+  expect verdicts(monitor(), [10, 10, 10, 10, 10]) == "....+"
+  expect verdicts(monitor(), [9, 30, 9, 9, 9]) == "....+"
+  expect verdicts(monitor(), [9, 11, 9, 9, 11]) == "....-"
+}
+
+test "a window's measurement leaves out the tolerated frames" {
+  var watcher = monitor()
+  for frame in [4ms, 25ms, 1ms, 7ms] { _ = watcher.observe(frame) }
+  expect watcher.observe(2ms) == :on_time(Measurement { typical: 4ms, high: 7ms })
+}
+
+test "a rise in the load gets a window of its own" {
+  expect verdicts(monitor(), [9, 9, 9, 9, 9, 9, 20, 20, 20, 20, 20, 20, 20]) == "....+.......-"
+}
+
+test "a short burst passes" {
+  expect verdicts(monitor(), [9, 9, 9, 9, 9, 20, 20, 20, 9, 9, 9, 9]) == "....+......+"
+}
+
+test "an emergency is reported at once, and begins a new window" {
+  expect verdicts(monitor(), [9, 9, 31, 9, 9, 9, 9, 9]) == "..!....+"
+}
+
+test "the frames just after a change are ignored" {
+  expect verdicts(monitor(settle: 2), [99, 99, 9, 9, 9, 9, 9]) == "......+"
+
+  var watcher = monitor(settle: 1)
+  for frame in [20ms, 20ms, 20ms] { _ = watcher.observe(frame) }
+  watcher.restart()
+  expect verdicts(watcher, [99, 9, 9, 9, 9, 9]) == ".....+"
+}
