@@ -12,7 +12,19 @@ pub data Setting { name: Text, levels: List<Level> }
 // While `setting` is at `level` or above, `needs` has to be at `at_least` or above.
 pub data Dependency { setting: Text, level: Text, needs: Text, at_least: Text }
 
+// The defaults suit 60 frames a second. Every count is a number of frames.
+pub data Options {
+  // The number of frames in one measurement.
+  window: Size = 20,
+  // How many frames of a window may be over budget before quality is lowered. It's at least 1.
+  tolerated: Size = 2,
+  // The number of frames to ignore at the start and after each change, even if they're emergencies.
+  // Set it if a change causes a hitch, or takes a few frames to show in the times.
+  settle: Size = 0,
+}
+
 pub type Problem =
+  | bad_option(Text)
   | no_levels(Text)
   | duplicate_setting(Text)
   | duplicate_level(Text, Text)
@@ -25,6 +37,7 @@ pub type Problem =
 Problem is Shown {
   fn text(self) -> Text {
     match self {
+      :bad_option(rule) => rule
       :no_levels(setting) => "{setting} has no levels"
       :duplicate_setting(setting) => "there are two settings named {setting}"
       :duplicate_level(setting, level) => "{setting} has two levels named {level}"
@@ -37,6 +50,16 @@ Problem is Shown {
         "{setting} can't be pinned at {level} without breaking a dependency or another pin"
     }
   }
+}
+
+fn checked_limits(budget: Duration, options: Options) -> Limits fails Problem {
+  Options { window, tolerated, settle } = options
+  if budget <= 0s { fail :bad_option("the budget has to be above zero") }
+  if not (1 <= tolerated < window) {
+    fail :bad_option("tolerated has to be at least 1, and less than window")
+  }
+
+  Limits { budget, emergency: budget * 3, window, tolerated, settle }
 }
 
 fn check_settings(settings: [Setting]) fails Problem {

@@ -95,6 +95,10 @@ pub fn Combination.can_move_alone(self, setting: Size, level: Size) -> Bool {
   })
 }
 
+pub fn Combination.can_lower(self, setting: Size) -> Bool {
+  @levels.get(setting) is some(level) and level > 0 and @can_move_alone(setting, level - 1)
+}
+
 pub fn Combination.move_alone(edit self, setting: Size, level: Size) {
   require setting < @tops.size and level <= @tops[setting]
   proved require @can_move_alone(setting, level)
@@ -134,14 +138,10 @@ pub fn Combination.find_cycle(self) -> List<Size>? {
 
 // Returns a setting that can go down a level by itself.
 pub fn Combination.first_to_lower(self) -> Size? {
-  claim if result is some(setting) {
-    setting < @levels.size
-      and @levels[setting] > 0
-      and @can_move_alone(setting, @levels[setting] - 1)
-  }
+  claim if result is some(setting) { @can_lower(setting) }
 
-  for setting, level in @levels {
-    if level > 0 and @can_move_alone(setting, level - 1) { return setting }
+  for setting in 0..@levels.size {
+    if @can_lower(setting) { return setting }
   }
 
   none

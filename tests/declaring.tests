@@ -1,8 +1,9 @@
-import ../governor { Choice, Governor, Level, Problem, Setting }
+import ../governor { Choice, Governor, Level, Options, Problem, Setting }
 import ./helpers { described, ladder, levels, needs }
 
 fn mirrors_need_shadows() -> Governor {
   Governor.new(
+    10ms,
     [ladder("shadows", [0, 5, 8]), ladder("mirrors", [0, 3]), ladder("fog", [0, 1])],
     [needs("mirrors", 1, "shadows", 1)],
   )
@@ -18,10 +19,10 @@ test "every setting starts at its highest level" {
 test "mistaken settings are refused" {
   fog = ladder("fog", [0, 1])
   low = Level { name: "low", value: 1 }
-  expect Governor.new([ladder("fog", [])]) fails :no_levels("fog")
-  expect Governor.new([fog, fog]) fails :duplicate_setting("fog")
-  expect Governor.new([ladder("fog", [0, 2, 1])]) fails :value_falls("fog", "2")
-  expect Governor.new([Setting { name: "fog", levels: [low, low] }]) fails :duplicate_level(
+  expect Governor.new(10ms, [ladder("fog", [])]) fails :no_levels("fog")
+  expect Governor.new(10ms, [fog, fog]) fails :duplicate_setting("fog")
+  expect Governor.new(10ms, [ladder("fog", [0, 2, 1])]) fails :value_falls("fog", "2")
+  expect Governor.new(10ms, [Setting { name: "fog", levels: [low, low] }]) fails :duplicate_level(
     "fog",
     "low",
   )
@@ -29,18 +30,25 @@ test "mistaken settings are refused" {
 
 test "mistaken dependencies are refused" {
   both = [ladder("a", [0, 1]), ladder("b", [0, 1])]
-  expect Governor.new(both, [needs("c", 1, "b", 1)]) fails :unknown_setting("c")
-  expect Governor.new(both, [needs("a", 1, "c", 1)]) fails :unknown_setting("c")
-  expect Governor.new(both, [needs("a", 2, "b", 1)]) fails :unknown_level("a", "2")
-  expect Governor.new(both, [needs("a", 1, "b", 2)]) fails :unknown_level("b", "2")
-  expect Governor.new(both, [needs("a", 1, "b", 1), needs("b", 1, "a", 1)]) fails :dependency_cycle(
-    ["a", "b"]
-  )
+  expect Governor.new(10ms, both, [needs("c", 1, "b", 1)]) fails :unknown_setting("c")
+  expect Governor.new(10ms, both, [needs("a", 1, "c", 1)]) fails :unknown_setting("c")
+  expect Governor.new(10ms, both, [needs("a", 2, "b", 1)]) fails :unknown_level("a", "2")
+  expect Governor.new(10ms, both, [needs("a", 1, "b", 2)]) fails :unknown_level("b", "2")
+  expect Governor.new(10ms, both, [
+    needs("a", 1, "b", 1),
+    needs("b", 1, "a", 1),
+  ]) fails :dependency_cycle(["a", "b"])
+}
+
+test "mistaken options are refused" {
+  expect Governor.new(0s, []) fails :bad_option(_)
+  options = each(Options { tolerated: 0 }, Options { window: 2, tolerated: 2 })
+  expect Governor.new(10ms, [], options: options) fails :bad_option(_)
 }
 
 test "two settings may need each other at different levels" {
   both = [ladder("a", [0, 1, 2]), ladder("b", [0, 1])]
-  expect levels(Governor.new(both, [needs("a", 2, "b", 1), needs("b", 1, "a", 1)])) == [2, 1]
+  expect levels(Governor.new(10ms, both, [needs("a", 2, "b", 1), needs("b", 1, "a", 1)])) == [2, 1]
 }
 
 test "a problem says what's wrong" {

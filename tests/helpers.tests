@@ -19,3 +19,26 @@ pub fn levels(governor: Governor) -> List<Size> {
 pub fn described(changes: [Change]) -> Text {
   changes.map(change => "{change.setting}={change.level} {change.reason}").join(", ")
 }
+
+// A workload whose frames take `base`, plus costs[setting][level] milliseconds for each setting.
+pub data Scene { base: Duration, costs: List<List<Int>> }
+
+pub fn Scene.frame(self, at_levels: [Size]) -> Duration {
+  var total = @base
+  for setting, level in at_levels { total += @costs[setting][level] * 1ms }
+  total
+}
+
+// Runs a scene, and lists its changes, each after the number of the frame that led to it.
+pub fn play(edit governor: Governor, scene: Scene, frames: Int) -> List<Text> {
+  var log = List<Text>(), frame = scene.frame(levels(governor))
+  for number in 1..=frames {
+    changes = governor.report(frame)
+    if not changes.is_empty() {
+      log.push("{number}: {described(changes)}")
+      frame = scene.frame(levels(governor))
+    }
+  }
+
+  log
+}

@@ -1,0 +1,94 @@
+import ../governor { Governor }
+import ./helpers { Scene, ladder, levels, needs, play }
+
+test "with nothing measured, the least valuable step goes first, and each is measured" {
+  var governor = Governor.new(10ms, [ladder("a", [0, 9]), ladder("b", [0, 2]), ladder("c", [0, 4])])
+  scene = Scene { base: 6ms, costs: [[0, 3], [0, 1], [0, 4]] }
+  expect play(edit governor, scene, 200) == ["20: b=0 over_budget", "40: c=0 over_budget"]
+  expect governor.cost("b", "1") == 1ms and governor.cost("c", "1") == 4ms
+  expect governor.cost("a", "1") is none and governor.cost("a", "0") is none
+}
+
+// Measures every step of a scene by overloading it, and then pins each setting back to its top.
+fn study(edit governor: Governor, costs: [List<Int>]) {
+  tops = governor.recommendation()
+  _ = play(edit governor, Scene { base: 101ms, costs }, 400)
+  expect not governor.can_lower()
+  for top in tops { _ = governor.pin(top.setting, top.level) }
+  for top in tops { governor.unpin(top.setting) }
+}
+
+type Small = Int where 1 <= it <= 20
+
+test "the step that goes has the least value per unit of time" (steps: [(Small, Small); 4]) {
+  settings = List.filled_by(4, at => ladder("{at}", [0, u32(steps[at].0)]))
+  costs = List<List<Int>>.filled_by(4, at => [0, steps[at].1])
+  var governor = Governor.new(100ms, settings)
+  study(edit governor, costs)
+  _ = play(edit governor, Scene { base: 100ms, costs }, 20)
+
+  expect levels(governor).sum() == 3
+  (lost, saved) = steps[levels(governor).find(0) else panic("one was lowered")]
+  expect steps.all(((value, cost)) => lost * cost <= value * saved)
+}
+
+test "a step that saves nothing goes if that clears the way to a large saving" {
+  costs: List<List<Int>> = [[0, 20], [0, 0], [0, 5]]
+  var governor = Governor.new(
+    100ms,
+    [ladder("shadows", [0, 2]), ladder("mirrors", [0, 1]), ladder("fog", [0, 4])],
+    [needs("mirrors", 1, "shadows", 1)],
+  )
+
+  study(edit governor, costs)
+  expect play(edit governor, Scene { base: 78ms, costs }, 100)
+    == ["20: mirrors=0 over_budget", "40: shadows=0 over_budget"]
+}
+
+test "a large saving further down doesn't count if the step above it would be enough" {
+  costs: List<List<Int>> = [[0, 40, 42], [0, 2]]
+  var governor = Governor.new(100ms, [ladder("shadows", [0, 1, 9]), ladder("fog", [0, 2])])
+  study(edit governor, costs)
+  var heavier = copy governor
+  expect play(edit governor, Scene { base: 57ms, costs }, 20) == ["20: fog=0 over_budget"]
+  expect play(edit heavier, Scene { base: 66ms, costs }, 20) == ["20: shadows=1 over_budget"]
+}
+
+test "a jump in the load doesn't spoil the measurement" {
+  var governor = Governor.new(10ms, [ladder("a", [0, 1])])
+  _ = play(edit governor, Scene { base: 2ms, costs: [[0, 3]] }, each(20..40))
+  _ = play(edit governor, Scene { base: 9ms, costs: [[0, 3]] }, 80)
+  expect governor.cost("a", "1") == 3ms
+}
+
+test "a slow frame lowers nothing, wherever it falls" {
+  var governor = Governor.new(10ms, [ladder("a", [0, 1])])
+  slow_at = each(0..45)
+  for at in 0..90 {
+    expect governor.report(if at == slow_at { 30ms } else { 10ms }).is_empty()
+  }
+}
+
+test "a pinned setting stays, and so does what it needs" {
+  var governor = Governor.new(
+    10ms,
+    [ladder("shadows", [0, 1, 2]), ladder("mirrors", [0, 1])],
+    [needs("mirrors", 1, "shadows", 1)],
+  )
+
+  _ = governor.pin("mirrors", "1")
+  expect governor.can_lower()
+  _ = play(edit governor, Scene { base: 20ms, costs: [[0, 1, 2], [0, 1]] }, 200)
+  expect levels(governor) == [1, 1] and not governor.can_lower()
+}
+
+test "a pin that moves something starts the measurement again, and one that doesn't leaves it" {
+  var governor = Governor.new(10ms, [ladder("a", [0, 1]), ladder("b", [0, 5]), ladder("c", [0, 9])])
+  scene = Scene { base: 11ms, costs: [[0, 1], [0, 2], [0, 3]] }
+  expect play(edit governor, scene, 30) == ["20: a=0 over_budget"]
+  _ = governor.pin("c", "0")
+  expect play(edit governor, scene, 15).is_empty()
+  _ = governor.pin("c", "0")
+  expect play(edit governor, scene, 5) == ["5: b=0 over_budget"]
+  expect governor.cost("a", "1") is none
+}
