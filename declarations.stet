@@ -21,6 +21,13 @@ pub data Options {
   // The number of frames to ignore at the start and after each change, even if they're emergencies.
   // Set it if a change causes a hitch, or takes a few frames to show in the times.
   settle: Size = 0,
+  // The part of the budget that an upgrade is expected to leave free. The default is a tenth.
+  headroom: Duration? = none,
+  // How long an upgrade has to last, after its measurement, for it not to count as failed.
+  probation: Size = 600,
+  // The wait after an upgrade fails. It doubles with each failure in a row, up to `longest_wait`.
+  first_wait: Size = 120,
+  longest_wait: Size = 3840,
 }
 
 pub type Problem =
@@ -53,13 +60,31 @@ Problem is Shown {
 }
 
 fn checked_limits(budget: Duration, options: Options) -> Limits fails Problem {
-  Options { window, tolerated, settle } = options
+  Options { window, tolerated, settle, .. } = options
   if budget <= 0s { fail :bad_option("the budget has to be above zero") }
   if not (1 <= tolerated < window) {
     fail :bad_option("tolerated has to be at least 1, and less than window")
   }
 
   Limits { budget, emergency: budget * 3, window, tolerated, settle }
+}
+
+fn checked_headroom(budget: Duration, options: Options) -> Duration fails Problem {
+  headroom = options.headroom else (budget / 10)
+  if not (0s <= headroom < budget) {
+    fail :bad_option("headroom has to be at least zero, and less than the budget")
+  }
+
+  headroom
+}
+
+fn checked_patience(options: Options) -> Patience fails Problem {
+  Options { first_wait, longest_wait, probation, settle, window, .. } = options
+  if not (1 <= first_wait <= longest_wait) {
+    fail :bad_option("first_wait has to be at least 1, and at most longest_wait")
+  }
+
+  Patience { first_wait, longest_wait, probation: settle + window + probation }
 }
 
 fn check_settings(settings: [Setting]) fails Problem {

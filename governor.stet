@@ -6,7 +6,7 @@ pub module
 part declarations
 
 import ./core/combination { Combination, Requirement }
-import ./core/ledger { Ledger }
+import ./core/ledger { Ledger, Patience }
 import ./core/monitor { Limits, Measurement, Monitor }
 import ./core/policy
 
@@ -15,16 +15,19 @@ pub type Governor {
   combination: Combination,
   monitor: Monitor,
   ledger: Ledger,
+  headroom: Duration,
+  patience: Patience,
+  now: Size = 0,  // The number of frames that have been reported.
   trial: Trial? = none,
 }
 
 // A change whose effect is being measured. `before` is the typical frame from before it was made.
-data Trial { setting: Size, before: Duration }
+data Trial { setting: Size, is_upgrade: Bool, before: Duration }
 
 // A setting's recommended level. `index` is the level's position, where 0 is the lowest.
 pub data Choice { setting: Text, level: Text, index: Size }
 
-pub type Reason = over_budget | pinned
+pub type Reason = over_budget | room_to_spare | failed_upgrade | pinned
 
 // A setting's new level, for the caller to apply before its next frame.
 pub data Change { setting: Text, level: Text, index: Size, reason: Reason }
@@ -37,9 +40,11 @@ pub fn Governor.new(
   options: Options = Options {},
 ) -> Governor fails Problem {
   monitor = Monitor.new(checked_limits(budget, options))
+  headroom = checked_headroom(budget, options)
+  patience = checked_patience(options)
   combination = top_combination(settings, dependencies)
   ledger = Ledger.new(settings.map(setting => setting.levels.map(level => level.value)))
-  Governor { settings, combination, monitor, ledger }
+  Governor { settings, combination, monitor, ledger, headroom, patience }
 }
 
 // Takes the time that one frame's work took, without any wait for the display or a timer. Returns
@@ -47,16 +52,11 @@ pub fn Governor.new(
 pub fn Governor.report(edit self, frame: Duration) -> List<Change> {
   require frame >= 0s
 
+  @now += 1
   match @monitor.observe(frame) {
     :undecided | :emergency => []
-    :late(measurement) => {
-      @finish_trial(measurement)
-      @downgrade(measurement)
-    }
-    :on_time(measurement) => {
-      @finish_trial(measurement)
-      []
-    }
+    :late(measurement) => @downgrade(measurement)
+    :on_time(measurement) => @upgrade(measurement)
   }
 }
 
@@ -89,6 +89,11 @@ pub fn Governor.pin(edit self, setting: Str, level: Str) -> List<Change> fails P
   index = @settings[at].find_level(level)
   before = copy @combination.levels
   if not @combination.pin(at, index) { fail :pin_conflict(setting, level) }
+  for moved, was in before {
+    is_at = @combination.levels[moved]
+    for step in min(was, is_at)..max(was, is_at) { @ledger.steps[moved][step].move_by_pin(@now) }
+  }
+
   if @combination.levels != before {
     @trial = none
     @monitor.restart()
@@ -102,20 +107,68 @@ pub fn Governor.unpin(edit self, setting: Str) fails Problem {
   @combination.unpin(find_setting(@settings, setting))
 }
 
-fn Governor.finish_trial(edit self, measurement: Measurement) {
-  Trial { setting, before } = @trial.take() else return
-  edit step = @ledger.steps[setting][@combination.levels[setting]]
-  step.learn(with_step: before, without_step: measurement.typical)
-}
-
 fn Governor.downgrade(edit self, measurement: Measurement) -> List<Change> {
+  trial = @finish_trial(measurement)
+  if trial is some(tried) and tried.is_upgrade and @combination.can_lower(tried.setting) {
+    @lower(tried.setting)
+    return @start_trial(tried.setting, :failed_upgrade, measurement)
+  }
+
   excess = measurement.high - @monitor.limits.budget
   guess = @ledger.guess(measurement.typical)
   setting = policy.next_downgrade(@combination, @ledger, excess, guess) else return []
-  @combination.move_alone(setting, @combination.levels[setting] - 1)
-  @trial = Trial { setting, before: measurement.typical }
+  @lower(setting)
+  @start_trial(setting, :over_budget, measurement)
+}
+
+fn Governor.upgrade(edit self, measurement: Measurement) -> List<Change> {
+  _ = @finish_trial(measurement)
+  room = policy.Room { spare: @monitor.limits.budget - measurement.high, headroom: @headroom }
+  guess = @ledger.guess(measurement.typical)
+  setting = policy.next_upgrade(@combination, @ledger, room, guess, @now, @patience) else return []
+  @raise(setting)
+  @start_trial(setting, :room_to_spare, measurement)
+}
+
+fn Governor.lower(edit self, setting: Size) {
+  proved require @combination.can_lower(setting)
+
+  level = @combination.levels[setting] - 1
+  @combination.move_alone(setting, level)
+  @ledger.steps[setting][level].give_up(@now, @patience)
+}
+
+fn Governor.raise(edit self, setting: Size) {
+  proved require @combination.can_raise(setting)
+
+  level = @combination.levels[setting]
+  @combination.move_alone(setting, level + 1)
+  @ledger.steps[setting][level].restore(@now)
+}
+
+fn Governor.start_trial(
+  edit self,
+  setting: Size,
+  reason: Reason,
+  before: Measurement,
+) -> List<Change> {
+  @trial = Trial { setting, is_upgrade: reason is :room_to_spare, before: before.typical }
   @monitor.restart()
-  [@change(setting, :over_budget)]
+  [@change(setting, reason)]
+}
+
+// Learns from the change that was being measured, if there was one, and returns it.
+fn Governor.finish_trial(edit self, after: Measurement) -> Trial? {
+  trial = try @trial.take()
+  level = @combination.levels[trial.setting]
+  edit ladder = @ledger.steps[trial.setting]
+  if trial.is_upgrade {
+    ladder[level - 1].learn(with_step: after.typical, without_step: trial.before)
+  } else {
+    ladder[level].learn(with_step: trial.before, without_step: after.typical)
+  }
+
+  trial
 }
 
 fn Governor.choice(self, at: Size) -> Choice {

@@ -99,6 +99,12 @@ pub fn Combination.can_lower(self, setting: Size) -> Bool {
   @levels.get(setting) is some(level) and level > 0 and @can_move_alone(setting, level - 1)
 }
 
+pub fn Combination.can_raise(self, setting: Size) -> Bool {
+  @levels.get(setting) is some(level)
+    and level < @tops[setting]
+    and @can_move_alone(setting, level + 1)
+}
+
 pub fn Combination.move_alone(edit self, setting: Size, level: Size) {
   require setting < @tops.size and level <= @tops[setting]
   proved require @can_move_alone(setting, level)

@@ -1,9 +1,23 @@
 // What's known about each step between two neighboring levels of a setting.
 
+// An estimate goes out of date as the workload changes, and only trying the step can show that. So
+// a step that isn't expected to fit is still tried, after this many times the usual wait.
+const recheck_factor = 8
+
+// Each of these is a number of frames. An upgrade fails if it's given up within its `probation`.
+pub data Patience { first_wait: Size, longest_wait: Size, probation: Int }
+  where 1 <= first_wait <= longest_wait
+
 pub type Step {
   pub readonly value: u32,
   // The time that it adds to a frame, once it's been measured.
   pub readonly cost: Duration? = none,
+  // The number of frames that it stays off for, which is 0 unless its last upgrade failed.
+  pub readonly wait: Size = 0,
+  // The frame in which it was last given up or restored.
+  pub readonly moved_at: Size = 0,
+  // Whether that move was an upgrade of the governor's.
+  pub readonly is_restored: Bool = false,
 }
 
 // steps[setting][level] is the step between that level and the one above it.
@@ -40,6 +54,46 @@ pub fn Ledger.guess(self, frame: Duration) -> Duration {
 pub fn Step.learn(edit self, with_step: Duration, without_step: Duration) {
   measured = max(with_step - without_step, 0s)
   @cost = if @cost is some(known) { (known + measured) / 2 } else { measured }
+}
+
+pub fn Step.give_up(edit self, now: Size, patience: Patience) {
+  claim @moved_at == now and @wait <= patience.longest_wait
+  claim if old @is_restored and now - old @moved_at <= patience.probation {
+    @wait >= patience.first_wait and @wait >= min(old @wait * 2, patience.longest_wait)
+  } else {
+    @wait == 0
+  }
+
+  has_failed = @is_restored and now - @moved_at <= patience.probation
+  @wait = if has_failed {
+    (@wait * 2).clamp(patience.first_wait, patience.longest_wait)
+  } else {
+    0
+  }
+
+  @moved_at = now
+  @is_restored = false
+}
+
+pub fn Step.restore(edit self, now: Size) {
+  require @has_waited(now)
+  claim @is_restored and @moved_at == now and @wait == old @wait
+
+  @moved_at = now
+  @is_restored = true
+}
+
+// A move that the caller asked for isn't an upgrade that can fail, and it clears earlier failures.
+pub fn Step.move_by_pin(edit self, now: Size) {
+  @wait = 0
+  @moved_at = now
+  @is_restored = false
+}
+
+pub fn Step.has_waited(self, now: Size) -> Bool { now - @moved_at >= @wait }
+
+pub fn Step.is_due_for_recheck(self, now: Size, patience: Patience) -> Bool {
+  now - @moved_at >= recheck_factor * max(@wait, patience.first_wait)
 }
 
 pub fn total_cost(steps: [Step], guess: Duration) -> Duration {

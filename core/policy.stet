@@ -5,7 +5,7 @@
 // level of one setting, and then takes only the first step of the best.
 
 import ./combination { Combination }
-import ./ledger { Ledger, Step, total_cost, total_value }
+import ./ledger { Ledger, Patience, Step, total_cost, total_value }
 
 data Route { levels: List<Size>, worth: Worth }
 
@@ -29,8 +29,8 @@ pub fn next_downgrade(
   claim if result is some(setting) { current.can_lower(setting) }
 
   var routes = List<Route>()
-  for setting, now in current.levels {
-    for level in reverse 0..now {
+  for setting, from in current.levels {
+    for level in reverse 0..from {
       levels = current.levels_after(setting, level) else break
       steps = ledger.between(levels, current.levels)
 
@@ -46,6 +46,52 @@ pub fn next_downgrade(
   settings(current)
     .filter(at => best.levels[at] < current.levels[at] and current.can_lower(at))
     .min_by(at => worth([ledger.steps[at][current.levels[at] - 1]], guess))
+}
+
+// `spare` is how far the frames are under budget, and `headroom` is how much of it to keep free.
+pub data Room { spare: Duration, headroom: Duration }
+
+// A step that costs less than the headroom only has to leave as much free as it takes. Otherwise a
+// step that was given up for no gain could stay off for good.
+fn Room.fits(self, steps: [Step]) -> Bool {
+  known = total_cost(steps, guess: 0s)
+  is_measured = steps.all(step => step.cost is not none)
+  known + (if is_measured { min(known, @headroom) } else { @headroom }) <= @spare
+}
+
+// Returns the setting to raise by one level.
+pub fn next_upgrade(
+  current: Combination,
+  ledger: Ledger,
+  room: Room,
+  guess: Duration,
+  now: Size,
+  patience: Patience,
+) -> Size? {
+  claim if result is some(setting) { current.can_raise(setting) }
+
+  var fitting = List<Route>(), rechecks = List<Route>()
+  for setting, from in current.levels {
+    for level in from + 1..=current.tops[setting] {
+      levels = current.levels_after(setting, level) else break
+      steps = ledger.between(current.levels, levels)
+      if not steps.all(step => step.has_waited(now)) { break }
+
+      route = Route { levels, worth: worth(steps, guess) }
+      if room.fits(steps) {
+        fitting.push(route)
+      } else if room.spare >= room.headroom
+          and steps.all(step => step.is_due_for_recheck(now, patience)) {
+        rechecks.push(route)
+      }
+    }
+  }
+
+  routes = if fitting.is_empty() { rechecks } else { fitting }
+  best = try routes.max_by(route => route.worth)
+  settings(current)
+    .filter(at => best.levels[at] > current.levels[at] and current.can_raise(at))
+    .max_by(at => worth([ledger.steps[at][current.levels[at]]], guess))
 }
 
 fn settings(current: Combination) -> List<Size> { List.filled_by(current.levels.size, at => at) }

@@ -42,7 +42,15 @@ test "mistaken dependencies are refused" {
 
 test "mistaken options are refused" {
   expect Governor.new(0s, []) fails :bad_option(_)
-  options = each(Options { tolerated: 0 }, Options { window: 2, tolerated: 2 })
+  options = each(
+    Options { tolerated: 0 },
+    Options { window: 2, tolerated: 2 },
+    Options { headroom: -1us },
+    Options { headroom: 10ms },
+    Options { first_wait: 0 },
+    Options { first_wait: 9, longest_wait: 8 },
+  )
+
   expect Governor.new(10ms, [], options: options) fails :bad_option(_)
 }
 

@@ -42,3 +42,12 @@ pub fn play(edit governor: Governor, scene: Scene, frames: Int) -> List<Text> {
 
   log
 }
+
+// Measures every step of a governor whose budget is 100ms, and pins each setting back to its top.
+pub fn study(edit governor: Governor, costs: [List<Int>]) {
+  tops = governor.recommendation()
+  _ = play(edit governor, Scene { base: 101ms, costs }, 400)
+  expect not governor.can_lower()
+  for top in tops { _ = governor.pin(top.setting, top.level) }
+  for top in tops { governor.unpin(top.setting) }
+}

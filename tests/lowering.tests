@@ -1,5 +1,5 @@
 import ../governor { Governor }
-import ./helpers { Scene, ladder, levels, needs, play }
+import ./helpers { Scene, ladder, levels, needs, play, study }
 
 test "with nothing measured, the least valuable step goes first, and each is measured" {
   var governor = Governor.new(10ms, [ladder("a", [0, 9]), ladder("b", [0, 2]), ladder("c", [0, 4])])
@@ -7,15 +7,6 @@ test "with nothing measured, the least valuable step goes first, and each is mea
   expect play(edit governor, scene, 200) == ["20: b=0 over_budget", "40: c=0 over_budget"]
   expect governor.cost("b", "1") == 1ms and governor.cost("c", "1") == 4ms
   expect governor.cost("a", "1") is none and governor.cost("a", "0") is none
-}
-
-// Measures every step of a scene by overloading it, and then pins each setting back to its top.
-fn study(edit governor: Governor, costs: [List<Int>]) {
-  tops = governor.recommendation()
-  _ = play(edit governor, Scene { base: 101ms, costs }, 400)
-  expect not governor.can_lower()
-  for top in tops { _ = governor.pin(top.setting, top.level) }
-  for top in tops { governor.unpin(top.setting) }
 }
 
 type Small = Int where 1 <= it <= 20

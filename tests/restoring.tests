@@ -1,0 +1,115 @@
+import ../governor { Governor, Options }
+import ./helpers { Scene, ladder, levels, needs, play, study }
+
+// Measures every step, and leaves each setting at its lowest level.
+fn start_low(edit governor: Governor, costs: [List<Int>]) {
+  study(edit governor, costs)
+  _ = play(edit governor, Scene { base: 101ms, costs }, 200)
+  expect levels(governor).sum() == 0
+}
+
+test "quality comes back a step at a time, with the most value per unit of time first" {
+  costs: List<List<Int>> = [[0, 9], [0, 1], [0, 2]]
+  var governor =
+    Governor.new(100ms, [ladder("a", [0, 9]), ladder("b", [0, 2]), ladder("c", [0, 6])])
+  start_low(edit governor, costs)
+  expect play(edit governor, Scene { base: 50ms, costs }, 200)
+    == ["20: c=1 room_to_spare", "40: b=1 room_to_spare", "60: a=1 room_to_spare"]
+}
+
+test "an upgrade has to leave the headroom free, or its own cost if that's less" {
+  (cost, base, fits) =
+    each((20, 70, true), (20, 71, false), (2, 96, true), (2, 97, false), (0, 100, true))
+  costs: List<List<Int>> = [[0, cost]]
+  var governor = Governor.new(100ms, [ladder("a", [0, 1])])
+  start_low(edit governor, costs)
+  _ = play(edit governor, Scene { base: base * 1ms, costs }, 100)
+  expect (levels(governor) == [1]) == fits
+}
+
+test "a worthless step comes back first if a valuable one needs it" {
+  costs: List<List<Int>> = [[0, 10], [0, 10], [0, 15]]
+  var governor = Governor.new(
+    100ms,
+    [ladder("depth", [0, 0]), ladder("mirrors", [0, 50]), ladder("fog", [0, 5])],
+    [needs("mirrors", 1, "depth", 1)],
+  )
+
+  start_low(edit governor, costs)
+  expect play(edit governor, Scene { base: 65ms, costs }, 200)
+    == ["20: depth=1 room_to_spare", "40: mirrors=1 room_to_spare"]
+}
+
+test "a cost that's out of date is checked again" {
+  var governor = Governor.new(100ms, [ladder("a", [0, 1])])
+  start_low(edit governor, [[0, 80]])
+  expect play(edit governor, Scene { base: 50ms, costs: [[0, 10]] }, 2000)
+    == ["780: a=1 room_to_spare"]
+  expect governor.cost("a", "1") == 45ms
+}
+
+test "nothing is tried again while there's no room" {
+  var governor = Governor.new(100ms, [ladder("a", [0, 1])])
+  start_low(edit governor, [[0, 80]])
+  expect play(edit governor, Scene { base: 91ms, costs: [[0, 80]] }, 5000).is_empty()
+}
+
+// Returns the number of frames that setting "a" spends at level 0, for each time that it goes back
+// up. `frame` is given its level, and how many frames it has been there.
+fn times_off(edit governor: Governor, frames: Int, frame: fn(Size, Int) -> Duration) -> List<Int> {
+  var times = List<Int>(), level = levels(governor)[0], age = 0
+  for _ in 0..frames {
+    changes = governor.report(frame(level, age))
+    age += 1
+    if changes.first() is some(change) {
+      if change.index == 1 { times.push(age) }
+      level = change.index
+      age = 0
+    }
+  }
+
+  times
+}
+
+fn impatient() -> Governor {
+  options = Options { window: 5, tolerated: 1, first_wait: 10, longest_wait: 80, probation: 50 }
+  Governor.new(10ms, [ladder("a", [0, 1])], options: options)
+}
+
+test "an upgrade that's too slow is undone, and waits twice as long each time" {
+  var governor = impatient()
+  times = times_off(edit governor, 2000, (level, _) => if level == 1 { 12ms } else { 5ms })
+  expect times == [80, 80, 160, 320, 640, 640]
+}
+
+test "an upgrade that goes wrong during its probation has failed too" {
+  var governor = impatient()
+  times =
+    times_off(edit governor, 500, (level, age) => if level == 1 and age >= 20 { 11ms } else { 1ms })
+  expect times == [80, 10, 20, 40, 80, 80]
+}
+
+test "an upgrade that lasts clears its failures, and so does a pin" {
+  var governor = impatient()
+  _ = times_off(edit governor, 2000, (level, _) => if level == 1 { 12ms } else { 5ms })
+  if each(true, false) {
+    _ = governor.pin("a", "1")
+    governor.unpin("a")
+  } else {
+    _ = times_off(edit governor, 1000, (_, _) => 1ms)
+  }
+
+  expect levels(governor) == [1]
+  _ = times_off(edit governor, 20, (_, _) => 11ms)
+  expect levels(governor) == [0]
+  expect play(edit governor, Scene { base: 0ms, costs: [[0, 0]] }, 10).size == 1
+}
+
+test "an upgrade isn't undone if it's pinned during its measurement" {
+  costs: List<List<Int>> = [[0, 5], [0, 5]]
+  var governor = Governor.new(100ms, [ladder("a", [0, 9]), ladder("b", [0, 1])])
+  start_low(edit governor, costs)
+  _ = play(edit governor, Scene { base: 50ms, costs }, 40)
+  expect governor.pin("b", "1").is_empty()
+  expect play(edit governor, Scene { base: 95ms, costs }, 20) == ["20: a=0 over_budget"]
+}
