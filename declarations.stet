@@ -14,6 +14,8 @@ pub data Dependency { setting: Text, level: Text, needs: Text, at_least: Text }
 
 // The defaults suit 60 frames a second. Every count is a number of frames.
 pub data Options {
+  // One frame that's slower than this lowers quality at once. The default is three budgets.
+  emergency: Duration? = none,
   // The number of frames in one measurement.
   window: Size = 20,
   // How many frames of a window may be over budget before quality is lowered. It's at least 1.
@@ -66,7 +68,9 @@ fn checked_limits(budget: Duration, options: Options) -> Limits fails Problem {
     fail :bad_option("tolerated has to be at least 1, and less than window")
   }
 
-  Limits { budget, emergency: budget * 3, window, tolerated, settle }
+  emergency = options.emergency else (budget * 3)
+  if emergency < budget { fail :bad_option("emergency has to be at least the budget") }
+  Limits { budget, emergency, window, tolerated, settle }
 }
 
 fn checked_headroom(budget: Duration, options: Options) -> Duration fails Problem {

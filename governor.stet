@@ -27,7 +27,7 @@ data Trial { setting: Size, is_upgrade: Bool, before: Duration }
 // A setting's recommended level. `index` is the level's position, where 0 is the lowest.
 pub data Choice { setting: Text, level: Text, index: Size }
 
-pub type Reason = over_budget | room_to_spare | failed_upgrade | pinned
+pub type Reason = over_budget | room_to_spare | failed_upgrade | emergency | pinned
 
 // A setting's new level, for the caller to apply before its next frame.
 pub data Change { setting: Text, level: Text, index: Size, reason: Reason }
@@ -54,7 +54,8 @@ pub fn Governor.report(edit self, frame: Duration) -> List<Change> {
 
   @now += 1
   match @monitor.observe(frame) {
-    :undecided | :emergency => []
+    :undecided => []
+    :emergency => @handle_emergency(frame)
     :late(measurement) => @downgrade(measurement)
     :on_time(measurement) => @upgrade(measurement)
   }
@@ -109,9 +110,9 @@ pub fn Governor.unpin(edit self, setting: Str) fails Problem {
 
 fn Governor.downgrade(edit self, measurement: Measurement) -> List<Change> {
   trial = @finish_trial(measurement)
-  if trial is some(tried) and tried.is_upgrade and @combination.can_lower(tried.setting) {
-    @lower(tried.setting)
-    return @start_trial(tried.setting, :failed_upgrade, measurement)
+  if @upgrade_to_undo(trial) is some(upgraded) {
+    @lower(upgraded)
+    return @start_trial(upgraded, :failed_upgrade, measurement)
   }
 
   excess = measurement.high - @monitor.limits.budget
@@ -128,6 +129,33 @@ fn Governor.upgrade(edit self, measurement: Measurement) -> List<Change> {
   setting = policy.next_upgrade(@combination, @ledger, room, guess, @now, @patience) else return []
   @raise(setting)
   @start_trial(setting, :room_to_spare, measurement)
+}
+
+// Nothing is learned here, since one frame is no measurement, and several steps may share a saving.
+fn Governor.handle_emergency(edit self, frame: Duration) -> List<Change> {
+  before = copy @combination.levels
+  trial = @trial.take()
+  if @upgrade_to_undo(trial) is some(upgraded) {
+    // The upgrade is the likely cause. If it isn't, the next frame will say so.
+    @lower(upgraded)
+  } else {
+    excess = frame - @monitor.limits.budget
+    @combination = policy.shed(@combination, @ledger, excess, @ledger.guess(frame))
+    for setting, was in before {
+      for level in @combination.levels[setting]..was {
+        @ledger.steps[setting][level].give_up(@now, @patience)
+      }
+    }
+  }
+
+  if @combination.levels != before { @monitor.restart() }
+  @changes_since(before, :emergency)
+}
+
+// Returns the setting that a trial raised, unless a pin has held it there since.
+fn Governor.upgrade_to_undo(self, trial: Trial?) -> Size? {
+  Trial { setting, is_upgrade, .. } = try trial
+  if is_upgrade and @combination.can_lower(setting) { setting } else { none }
 }
 
 fn Governor.lower(edit self, setting: Size) {

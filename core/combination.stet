@@ -108,7 +108,7 @@ pub fn Combination.can_raise(self, setting: Size) -> Bool {
 pub fn Combination.move_alone(edit self, setting: Size, level: Size) {
   require setting < @tops.size and level <= @tops[setting]
   proved require @can_move_alone(setting, level)
-  claim identical(self, Combination { ..old self, levels: @levels })
+  claim @has_same_rules(old self)
   claim every at, now in @levels {
     now == if at == setting { level } else { (old @levels)[at] }
   }
@@ -193,6 +193,10 @@ pub fn are_in_range(requirements: [Requirement], tops: [Size]) -> Bool {
 }
 
 // The claims above are written in terms of these definitions.
+
+pub spec fn Combination.has_same_rules(self, other: Combination) -> Bool {
+  @tops == other.tops and @requirements == other.requirements and @pins == other.pins
+}
 
 spec fn is_allowed(
   levels: [Size],

@@ -4,7 +4,7 @@
 // setting or behind a dependency. So the policy compares whole routes, each of which leads to one
 // level of one setting, and then takes only the first step of the best.
 
-import ./combination { Combination }
+import ./combination { Combination, is_at_most }
 import ./ledger { Ledger, Patience, Step, total_cost, total_value }
 
 data Route { levels: List<Size>, worth: Worth }
@@ -46,6 +46,28 @@ pub fn next_downgrade(
   settings(current)
     .filter(at => best.levels[at] < current.levels[at] and current.can_lower(at))
     .min_by(at => worth([ledger.steps[at][current.levels[at] - 1]], guess))
+}
+
+// Returns the combination after enough downgrades to save `excess`, or as many as there can be.
+pub fn shed(
+  current: Combination,
+  ledger: Ledger,
+  excess: Duration,
+  guess: Duration,
+) -> Combination {
+  claim result.has_same_rules(current) and is_at_most(result.levels, current.levels)
+
+  var lowered = copy current, left = excess
+  while left > 0s and next_downgrade(lowered, ledger, left, guess) is some(setting) {
+    invariant lowered.has_same_rules(current) and is_at_most(lowered.levels, current.levels)
+    decreases lowered.levels.sum()
+
+    level = lowered.levels[setting] - 1
+    lowered.move_alone(setting, level)
+    left -= ledger.steps[setting][level].cost else guess
+  }
+
+  lowered
 }
 
 // `spare` is how far the frames are under budget, and `headroom` is how much of it to keep free.

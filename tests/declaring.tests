@@ -43,6 +43,7 @@ test "mistaken dependencies are refused" {
 test "mistaken options are refused" {
   expect Governor.new(0s, []) fails :bad_option(_)
   options = each(
+    Options { emergency: 9ms },
     Options { tolerated: 0 },
     Options { window: 2, tolerated: 2 },
     Options { headroom: -1us },

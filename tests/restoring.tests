@@ -89,6 +89,18 @@ test "an upgrade that goes wrong during its probation has failed too" {
   expect times == [80, 10, 20, 40, 80, 80]
 }
 
+test "an upgrade that causes an emergency has failed too" {
+  var governor = impatient()
+  delay = each(0, 20)
+  times = times_off(edit governor, 260 + 6 * delay, (level, age) => if level == 1 and age >= delay {
+    31ms
+  } else {
+    1ms
+  })
+
+  expect times[1..] == [10, 20, 40, 80, 80]
+}
+
 test "an upgrade that lasts clears its failures, and so does a pin" {
   var governor = impatient()
   _ = times_off(edit governor, 2000, (level, _) => if level == 1 { 12ms } else { 5ms })
