@@ -110,13 +110,17 @@ pub fn Governor.unpin(edit self, setting: Str) fails Problem {
 
 fn Governor.downgrade(edit self, measurement: Measurement) -> List<Change> {
   trial = @finish_trial(measurement)
-  if @upgrade_to_undo(trial) is some(upgraded) {
+  excess = measurement.high - @monitor.limits.budget
+  guess = @ledger.guess(measurement.typical)
+
+  // The first downgrades were chosen before their costs were known. Keeping a better upgrade, at
+  // the expense of other steps, is how those choices get corrected.
+  if @upgrade_to_undo(trial) is some(upgraded)
+      and not policy.is_worth_keeping(@combination, @ledger, upgraded, excess, guess) {
     @lower(upgraded)
     return @start_trial(upgraded, :failed_upgrade, measurement)
   }
 
-  excess = measurement.high - @monitor.limits.budget
-  guess = @ledger.guess(measurement.typical)
   setting = policy.next_downgrade(@combination, @ledger, excess, guess) else return []
   @lower(setting)
   @start_trial(setting, :over_budget, measurement)

@@ -70,6 +70,19 @@ pub fn shed(
   lowered
 }
 
+// Whether the step that a setting has just gone up is worth more than all that would have to be
+// given up to pay for it.
+pub fn is_worth_keeping(
+  current: Combination,
+  ledger: Ledger,
+  upgraded: Size,
+  excess: Duration,
+  guess: Duration,
+) -> Bool {
+  lost = ledger.between(shed(current, ledger, excess, guess).levels, current.levels)
+  total_value(lost) < ledger.steps[upgraded][current.levels[upgraded] - 1].value
+}
+
 // `spare` is how far the frames are under budget, and `headroom` is how much of it to keep free.
 pub data Room { spare: Duration, headroom: Duration }
 

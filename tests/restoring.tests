@@ -125,3 +125,14 @@ test "an upgrade isn't undone if it's pinned during its measurement" {
   expect governor.pin("b", "1").is_empty()
   expect play(edit governor, Scene { base: 95ms, costs }, 20) == ["20: a=0 over_budget"]
 }
+
+test "an upgrade that doesn't fit is kept only if what would pay for it is worth less" {
+  (value, outcome) = each((11, "b=0 over_budget"), (10, "a=0 failed_upgrade"))
+  costs: List<List<Int>> = [[0, 20], [0, 30]]
+  var governor = Governor.new(100ms, [ladder("a", [0, u32(value)]), ladder("b", [0, 10])])
+  study(edit governor, costs)
+  _ = governor.pin("a", "0")
+  governor.unpin("a")
+  expect play(edit governor, Scene { base: 55ms, costs }, 1500)
+    == ["960: a=1 room_to_spare", "980: {outcome}"]
+}
