@@ -3,9 +3,9 @@
 
 pub module
 
-part declarations
+part declarations, proved
 
-import ./core/combination { Combination, Requirement }
+import ./core/combination { Combination, Requirement, is_at_most, is_one_step }
 import ./core/ledger { Ledger, Patience }
 import ./core/monitor { Limits, Measurement, Monitor }
 import ./core/policy
@@ -39,6 +39,15 @@ pub fn Governor.new(
   dependencies: [Dependency] = [],
   options: Options = Options {},
 ) -> Governor fails Problem {
+  claim if succeeds {
+    result.settings == settings and result.monitor.limits.budget == budget
+  }
+
+  claim if succeeds { result.monitor.age == 0 and result.monitor.frames.is_empty() }
+  claim if succeeds {
+    are_resolved(settings, dependencies, result.combination.requirements)
+  }
+
   monitor = Monitor.new(checked_limits(budget, options))
   headroom = checked_headroom(budget, options)
   patience = checked_patience(options)
@@ -51,6 +60,31 @@ pub fn Governor.new(
 // the changes to apply before the next frame, and usually there are none.
 pub fn Governor.report(edit self, frame: Duration) -> List<Change> {
   require frame >= 0s
+  spec before = old @combination.levels
+  spec limits = old @monitor.limits
+
+  claim @settings == old @settings and @monitor.limits == limits
+  claim @combination.has_same_rules(old @combination)
+  claim result.is_empty() == (@combination.levels == before)
+  claim @monitor.age == if result.is_empty() { old @monitor.age + 1 } else { 0 }
+  claim @monitor.frames.is_empty() or @monitor.frames == old @monitor.frames + [frame]
+
+  // Outside an emergency, one setting moves one level, after a full measurement.
+  claim if frame <= limits.emergency and not result.is_empty() {
+    result.size == 1
+      and is_one_step(before, @combination.levels)
+      and old @monitor.age + 1 >= limits.settle + limits.window
+  }
+
+  // It takes an emergency, or more late frames than are tolerated, to lower anything.
+  claim if frame <= limits.emergency and (old @monitor).late_count_with(frame) <= limits.tolerated {
+    is_at_most(before, @combination.levels)
+  }
+
+  // A slow frame is never answered with more work.
+  claim if frame > limits.emergency or (old @monitor).late_count_with(frame) > limits.tolerated {
+    is_at_most(@combination.levels, before)
+  }
 
   @now += 1
   match @monitor.observe(frame) {
@@ -63,6 +97,13 @@ pub fn Governor.report(edit self, frame: Duration) -> List<Change> {
 
 // Returns the level of every setting, in the order that they were declared.
 pub fn Governor.recommendation(self) -> List<Choice> {
+  claim result.size == @settings.size
+  claim every at, choice in result {
+    choice.setting == @settings[at].name
+      and choice.index == @combination.levels[at]
+      and choice.level == @settings[at].levels[choice.index].name
+  }
+
   List.filled_by(@settings.size, setting => @choice(setting))
 }
 
@@ -86,6 +127,17 @@ pub fn Governor.can_lower(self) -> Bool { @combination.first_to_lower() is not n
 // Holds a setting at a level until it's unpinned or pinned elsewhere. It moves at once, along with
 // any settings that the dependencies force. A pin that fails changes nothing.
 pub fn Governor.pin(edit self, setting: Str, level: Str) -> List<Change> fails Problem {
+  claim if fails { identical(self, old self) }
+  claim @settings == old @settings and @combination.requirements == old @combination.requirements
+  claim if succeeds and not result.is_empty() { @monitor.age == 0 }
+  claim if succeeds {
+    any pinned, pin in @combination.pins {
+      pin is some(held)
+        and has_names(@settings, pinned, held, setting, level)
+        and @combination.has_other_pins_of(old @combination, pinned)
+    }
+  }
+
   at = find_setting(@settings, setting)
   index = @settings[at].find_level(level)
   before = copy @combination.levels
@@ -105,6 +157,12 @@ pub fn Governor.pin(edit self, setting: Str, level: Str) -> List<Change> fails P
 
 // Lets the governor move a setting again. Its level stays as it is for now.
 pub fn Governor.unpin(edit self, setting: Str) fails Problem {
+  claim @combination.levels == old @combination.levels
+  claim @combination.requirements == old @combination.requirements
+  claim every at, pin in old @combination.pins {
+    @combination.pins[at] == pin or @settings[at].name == setting
+  }
+
   @combination.unpin(find_setting(@settings, setting))
 }
 
@@ -214,8 +272,13 @@ fn Governor.change(self, at: Size, reason: Reason) -> Change {
 }
 
 fn Governor.changes_since(self, before: [Size], reason: Reason) -> List<Change> {
+  require before.size == @combination.levels.size
+  claim result.is_empty() == (@combination.levels == before)
+
   var changes = List<Change>()
   for at, was in before {
+    invariant changes.is_empty() == (@combination.levels[..at] == before[..at])
+
     if @combination.levels[at] != was { changes.push(@change(at, reason)) }
   }
 

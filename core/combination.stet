@@ -159,7 +159,7 @@ pub fn Combination.pin(edit self, setting: Size, level: Size) -> Bool {
   require setting < @tops.size and level <= @tops[setting]
   claim @tops == old @tops and @requirements == old @requirements
   claim if result { @pins[setting] == level } else { identical(self, old self) }
-  claim every other in 0..@pins.size { other == setting or @pins[other] == (old @pins)[other] }
+  claim @has_other_pins_of(old self, setting)
 
   var unpinned = copy self
   unpinned.unpin(setting)
@@ -172,7 +172,7 @@ pub fn Combination.pin(edit self, setting: Size, level: Size) -> Bool {
 pub fn Combination.unpin(edit self, setting: Size) {
   require setting < @tops.size
   claim identical(self, Combination { ..old self, pins: @pins }) and @pins[setting] is none
-  claim every other in 0..@pins.size { other == setting or @pins[other] == (old @pins)[other] }
+  claim @has_other_pins_of(old self, setting)
 
   @pins[setting] = none
 }
@@ -198,6 +198,11 @@ pub spec fn Combination.has_same_rules(self, other: Combination) -> Bool {
   @tops == other.tops and @requirements == other.requirements and @pins == other.pins
 }
 
+pub spec fn Combination.has_other_pins_of(self, other: Combination, setting: Size) -> Bool {
+  @pins.size == other.pins.size
+    and every at, pin in @pins { at == setting or pin == other.pins[at] }
+}
+
 spec fn is_allowed(
   levels: [Size],
   tops: [Size],
@@ -219,4 +224,12 @@ spec fn is_within(levels: [Size], tops: [Size], pins: [Size?]) -> Bool {
 
 pub spec fn is_at_most(levels: [Size], others: [Size]) -> Bool {
   levels.size == others.size and every setting, level in levels { level <= others[setting] }
+}
+
+// Whether exactly one setting differs, and by one level.
+pub spec fn is_one_step(before: [Size], after: [Size]) -> Bool {
+  before.size == after.size and any moved in 0..before.size {
+    (after[moved] - before[moved]).abs() == 1
+      and every other in 0..before.size { other == moved or after[other] == before[other] }
+  }
 }

@@ -6,7 +6,7 @@ pub data Limits {
   window: Size,     // The number of frames in a measurement.
   tolerated: Size,  // How many of those may be over budget.
   settle: Size,     // The number of frames that are ignored after a change.
-} where 1 <= tolerated < window
+} where 1 <= tolerated < window and budget <= emergency
 
 // `typical` is a window's median frame, and `high` is its slowest apart from the tolerated ones.
 pub data Measurement { typical: Duration, high: Duration }

@@ -1,0 +1,60 @@
+// This file is only here for its proofs.
+
+part of governor
+
+// A law about several calls is a function that makes them. This one says that a lone slow frame
+// lowers nothing, wherever it comes in a run of any length.
+fn report_one_slow_frame(
+  edit governor: Governor,
+  earlier: [Duration],
+  slow: Duration,
+  later: [Duration],
+) {
+  spec limits = old governor.monitor.limits
+  spec start = old governor.combination.levels
+
+  proved require late_count(governor) == 0 and slow <= governor.monitor.limits.emergency
+  proved require every frame in earlier + later { frame <= governor.monitor.limits.budget }
+  claim is_at_most(start, governor.combination.levels)
+
+  for frame in earlier {
+    invariant governor.monitor.limits == limits and late_count(governor) == 0
+    invariant is_at_most(start, governor.combination.levels)
+
+    _ = governor.report(frame)
+  }
+
+  _ = governor.report(slow)
+  for frame in later {
+    invariant governor.monitor.limits == limits and late_count(governor) <= 1
+    invariant is_at_most(start, governor.combination.levels)
+
+    _ = governor.report(frame)
+  }
+}
+
+spec fn late_count(governor: Governor) -> Int {
+  governor.monitor.frames.count(frame => frame > governor.monitor.limits.budget)
+}
+
+// Whether each requirement has the numbers of the settings and levels that its dependency names.
+spec fn are_resolved(
+  settings: [Setting],
+  dependencies: [Dependency],
+  requirements: [Requirement],
+) -> Bool {
+  requirements.size == dependencies.size and every at, named in dependencies {
+    numbered = requirements[at]
+    has_names(settings, numbered.setting, numbered.level, named.setting, named.level)
+      and has_names(
+        settings, numbered.needs_setting, numbered.needs_level, named.needs, named.at_least,
+      )
+  }
+}
+
+spec fn has_names(settings: [Setting], at: Size, index: Size, setting: Str, level: Str) -> Bool {
+  at < settings.size
+    and settings[at].name == setting
+    and index < settings[at].levels.size
+    and settings[at].levels[index].name == level
+}
