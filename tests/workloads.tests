@@ -1,0 +1,150 @@
+// Runs generated declarations and workloads, and watches the governor only as its caller could.
+
+import random
+import ../governor { Change, Governor, Options }
+import ./helpers { Scene, ladder, levels, needs, play }
+
+type Which = Size where it <= 3
+type Rung = Size where it <= 2
+type Gain = Int where 0 <= it <= 20
+type Needs = List<(Which, Rung, Which, Rung)> where it.size <= 5
+
+// Four settings of three levels, with the value and the milliseconds that each step adds.
+data World { values: [(Gain, Gain); 4], costs: [(Gain, Gain); 4], needs: Needs }
+
+const budget = 100ms
+const window = 4
+
+// Returns none if the dependencies have a cycle.
+fn World.governor(self, settle: Size = 0) -> Governor? {
+  settings = List.filled_by(4, at => {
+    (first, second) = @values[at]
+    ladder("{at}", [0, u32(first), u32(first + second)])
+  })
+
+  dependencies = @needs.map(((a, level, b, least)) => needs("{a}", level, "{b}", least))
+  options = Options { window, tolerated: 1, settle, first_wait: 4, longest_wait: 64, probation: 20 }
+  Governor.new(budget, settings, dependencies, options) catch :dependency_cycle(_) { return none }
+}
+
+fn World.scene(self, base: Duration) -> Scene {
+  Scene {
+    base,
+    costs: @costs.map(
+      ((first, second)) => List<Int>.filled_by(3, at => [0, first, first + second][at])
+    ),
+  }
+}
+
+fn World.allows(self, at: [Size]) -> Bool {
+  @needs.all(((a, level, b, least)) => at[a] < level or at[b] >= least)
+}
+
+fn apply(edit applied: List<Size>, changes: [Change]) {
+  for change in changes {
+    setting = change.setting.to_int() else panic("settings are named by their numbers")
+    expect applied[setting] != change.index and change.level == "{change.index}"
+    applied[setting] = change.index
+  }
+}
+
+type Load = Int where 0 <= it <= 120
+type Event = run(Load) | spike(u16) | pin(Which, Rung) | unpin(Which)
+type Events = List<Event> where it.size <= 30
+
+test "the promises hold through noise, spikes and pins" (
+  world: World,
+  events: Events,
+  settle: Rung,
+  seed: u64,
+) {
+  var governor = world.governor(settle) else return
+  var rng = random.new(seed), applied = levels(governor), pins = Map<Size, Size>()
+  var since_change = List<Duration>()
+  for event in events {
+    var bases = List<Duration>()
+    match event {
+      :run(load) => bases = List.filled_by(30, _ => (load + rng.below(10)) * 1ms)
+      :spike(ms) => bases = [Int(ms) * 1ms]
+      :pin(setting, level) => {
+        changes = governor.pin("{setting}", "{level}") catch :pin_conflict(_, _) { continue }
+        apply(edit applied, changes)
+        pins[setting] = level
+        if not changes.is_empty() { since_change.clear() }
+      }
+      :unpin(setting) => {
+        governor.unpin("{setting}")
+        _ = pins.swap_remove(setting)
+      }
+    }
+
+    for base in bases {
+      before = copy applied
+      frame = world.scene(base).frame(applied)
+      since_change.push(frame)
+      changes = governor.report(frame)
+      apply(edit applied, changes)
+      expect world.allows(applied) and pins.all((setting, level) => applied[setting] == level)
+      if changes.is_empty() { continue }
+
+      if frame <= budget * 3 {
+        expect changes.size == 1 and (applied.sum() - before.sum()).abs() == 1
+        expect since_change.size >= settle + window
+        late = since_change.last_items(window).count(each => each > budget)
+        expect (applied.sum() < before.sum()) == (late >= 2)
+      }
+
+      since_change.clear()
+    }
+
+    expect applied == levels(governor) and world.allows(applied)
+  }
+}
+
+test "a steady load ends up within the budget, if any combination is" (world: World, load: Load) {
+  var governor = world.governor() else return
+  scene = world.scene(load * 1ms)
+  _ = play(edit governor, scene, 2000)
+
+  // Each of the eight steps may be tried again every 512 frames, for a window each time.
+  var late = 0
+  for _ in 0..512 {
+    frame = scene.frame(levels(governor))
+    if frame > budget and governor.can_lower() { late += 1 }
+    _ = governor.report(frame)
+  }
+
+  expect late <= 8 * window
+}
+
+test "all the quality comes back once the work is light, whatever came before" (
+  world: World,
+  loads: [Load; 3],
+) {
+  var governor = world.governor() else return
+  for load in loads { _ = play(edit governor, world.scene(load * 2ms), 150) }
+  _ = play(edit governor, Scene { base: 80ms, costs: List<List<Int>>.filled(4, [0, 1, 2]) }, 1200)
+  expect levels(governor) == [2, 2, 2, 2]
+}
+
+test "a late governor gives something up whenever it can" (world: World) {
+  var governor = world.governor() else return
+  for _ in 0..8 * window { _ = governor.report(budget + 1us) }
+  expect not governor.can_lower()
+}
+
+test "a governor with nothing to change, and extreme times, change nothing" {
+  settings = [ladder("only", [7])]
+  var governor = Governor.new(each(1us, Duration.from_ms(Int.max_value())), settings[..each(0, 1)])
+  frame = each(0s, 2us, Duration.from_ms(Int.max_value()))
+  for _ in 0..50 { expect governor.report(frame).is_empty() }
+}
+
+test "any times at all can be reported" (limit: Duration, frames: List<Duration>, value: u32) {
+  options = Options { window: 2, tolerated: 1, first_wait: 1 }
+  settings = [ladder("a", [0, value, value]), ladder("b", [0, value])]
+  var governor = Governor.new(max(limit.abs(), 1us), settings, options: options)
+  for frame in frames {
+    for _ in 0..3 { expect governor.report(frame.abs()).size <= 2 }
+  }
+}
