@@ -129,7 +129,13 @@ pub fn Governor.can_lower(self) -> Bool { @combination.first_to_lower() is not n
 pub fn Governor.pin(edit self, setting: Str, level: Str) -> List<Change> fails Problem {
   claim if fails { identical(self, old self) }
   claim @settings == old @settings and @combination.requirements == old @combination.requirements
-  claim if succeeds and not result.is_empty() { @monitor.age == 0 }
+  claim @monitor.limits == old @monitor.limits
+  claim if @combination.levels == old @combination.levels {
+    @monitor == old @monitor
+  } else {
+    @monitor.age == 0
+  }
+
   claim if succeeds {
     any pinned, pin in @combination.pins {
       pin is some(held)
@@ -157,6 +163,7 @@ pub fn Governor.pin(edit self, setting: Str, level: Str) -> List<Change> fails P
 
 // Lets the governor move a setting again. Its level stays as it is for now.
 pub fn Governor.unpin(edit self, setting: Str) fails Problem {
+  claim @settings == old @settings and @monitor == old @monitor
   claim @combination.levels == old @combination.levels
   claim @combination.requirements == old @combination.requirements
   claim every at, pin in old @combination.pins {

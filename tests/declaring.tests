@@ -60,9 +60,18 @@ test "two settings may need each other at different levels" {
   expect levels(Governor.new(10ms, both, [needs("a", 2, "b", 1), needs("b", 1, "a", 1)])) == [2, 1]
 }
 
-test "a problem says what's wrong" {
-  expect "{Problem.dependency_cycle(["a", "b"])}"
-    == "levels of a, b need each other, so they can't change one at a time"
+fn message(problem: Problem) -> Text { "{problem}" }
+
+test message {
+  :bad_option("no")             => "no"
+  :no_levels("fog")             => "fog has no levels"
+  :duplicate_setting("fog")     => "there are two settings named fog"
+  :duplicate_level("fog", "on") => "fog has two levels named on"
+  :value_falls("fog", "on")     => "level on of fog is worth less than the one before it, but levels go lowest first"
+  :dependency_cycle(["a", "b"]) => "levels of a, b need each other, so they can't change one at a time"
+  :unknown_setting("fog")       => "there's no setting named fog"
+  :unknown_level("fog", "on")   => "fog has no level named on"
+  :pin_conflict("fog", "on")    => "fog can't be pinned at on without breaking a dependency or another pin"
 }
 
 test "a pin takes along the settings that its dependencies force" {
