@@ -17,3 +17,19 @@
 4. When frames are late, I lose the least value for the time that it saves, going by what was measured.
 5. When there's room again, my quality comes back.
 6. An upgrade that keeps failing is tried less and less often.
+
+## Other rules that a user would notice
+- A frame that takes exactly the budget is on time, and one exactly at the emergency limit is no emergency.
+- When frames turn late after a window that was on time, a fresh window has to confirm it, so a short burst lowers nothing.
+- Dependencies in a cycle are refused, since their levels couldn't change one at a time.
+- A dependency of a setting's lowest level always applies, and so sets a floor for the other setting.
+- A level may be worth the same as the one below it, but not less.
+- A cost is the difference between the median frames before and after a change, or zero if that's negative. Each new measurement is averaged with the earlier estimate.
+- A step that hasn't been measured is assumed to cost an equal share of the frame. It's restored whenever the headroom is free.
+- Between steps of the same value per unit of time, the less valuable goes first, and the more valuable comes back first.
+- A step that costs less than the headroom only has to leave its own cost free.
+- A step that isn't expected to fit is tried only while the headroom is free, and may make a window of frames late.
+- An emergency teaches no costs. During an upgrade's measurement it undoes only that upgrade, and a second one gives up more.
+- An upgrade that the governor gives up within its probation has failed, whatever made the frames slow.
+- A step's failures are forgotten when an upgrade outlasts its probation, or a pin moves it.
+- A pin that moves nothing doesn't disturb a measurement, so it can be repeated on every frame.
