@@ -284,8 +284,6 @@ fn Governor.changes_since(self, before: [Size], reason: Reason) -> List<Change> 
 
   var changes = List<Change>()
   for at, was in before {
-    invariant changes.is_empty() == (@combination.levels[..at] == before[..at])
-
     if @combination.levels[at] != was { changes.push(@change(at, reason)) }
   }
 

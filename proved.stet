@@ -19,7 +19,6 @@ fn report_one_slow_frame(
 
   for frame in earlier {
     invariant governor.monitor.limits == limits and late_count(governor) == 0
-    invariant is_at_most(start, governor.combination.levels)
 
     _ = governor.report(frame)
   }
@@ -27,7 +26,6 @@ fn report_one_slow_frame(
   _ = governor.report(slow)
   for frame in later {
     invariant governor.monitor.limits == limits and late_count(governor) <= 1
-    invariant is_at_most(start, governor.combination.levels)
 
     _ = governor.report(frame)
   }

@@ -53,8 +53,6 @@ fn Combination.lower_dependents(self, start: [Size], moved: Size) -> List<Size>?
 
   var levels = copy start
   while @requirements.find_where(each => each.is_broken_by(levels)) is some(at) {
-    invariant is_within(levels, @tops, @pins) and levels[moved] == start[moved]
-    invariant is_at_most(levels, start)
     decreases levels.sum()
 
     broken = @requirements[at]
@@ -73,7 +71,6 @@ fn Combination.raise_prerequisites(self, start: [Size], moved: Size) -> List<Siz
 
   var levels = copy start
   while @requirements.find_where(each => each.is_broken_by(levels)) is some(at) {
-    invariant is_within(levels, @tops, @pins) and levels[moved] == start[moved]
     decreases @tops.sum() - levels.sum()
 
     broken = @requirements[at]

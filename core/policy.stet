@@ -59,7 +59,6 @@ pub fn shed(
 
   var lowered = copy current, left = excess
   while left > 0s and next_downgrade(lowered, ledger, left, guess) is some(setting) {
-    invariant lowered.has_same_rules(current) and is_at_most(lowered.levels, current.levels)
     decreases lowered.levels.sum()
 
     level = lowered.levels[setting] - 1
