@@ -40,7 +40,7 @@ pub fn Governor.new(
   options: Options = Options {},
 ) -> Governor fails Problem {
   claim if succeeds {
-    result.settings == settings and result.monitor.limits.budget == budget
+    result.settings == settings and result.has_options(budget, options)
   }
 
   claim if succeeds { result.monitor.age == 0 and result.monitor.frames.is_empty() }
@@ -63,7 +63,7 @@ pub fn Governor.report(edit self, frame: Duration) -> List<Change> {
   spec before = old @combination.levels
   spec limits = old @monitor.limits
 
-  claim @settings == old @settings and @monitor.limits == limits
+  claim @has_same_setup(old self)
   claim @combination.has_same_rules(old @combination)
   claim result.is_empty() == (@combination.levels == before)
   claim @monitor.age == if result.is_empty() { old @monitor.age + 1 } else { 0 }
@@ -128,8 +128,7 @@ pub fn Governor.can_lower(self) -> Bool { @combination.first_to_lower() is not n
 // any settings that the dependencies force. A pin that fails changes nothing.
 pub fn Governor.pin(edit self, setting: Str, level: Str) -> List<Change> fails Problem {
   claim if fails { identical(self, old self) }
-  claim @settings == old @settings and @combination.requirements == old @combination.requirements
-  claim @monitor.limits == old @monitor.limits
+  claim @has_same_setup(old self)
   claim if @combination.levels == old @combination.levels {
     @monitor == old @monitor
   } else {
@@ -163,9 +162,8 @@ pub fn Governor.pin(edit self, setting: Str, level: Str) -> List<Change> fails P
 
 // Lets the governor move a setting again. Its level stays as it is for now.
 pub fn Governor.unpin(edit self, setting: Str) fails Problem {
-  claim @settings == old @settings and @monitor == old @monitor
+  claim @has_same_setup(old self) and @monitor == old @monitor
   claim @combination.levels == old @combination.levels
-  claim @combination.requirements == old @combination.requirements
   claim every at, pin in old @combination.pins {
     @combination.pins[at] == pin or @settings[at].name == setting
   }

@@ -35,6 +35,29 @@ spec fn late_count(governor: Governor) -> Int {
   governor.monitor.frames.count(frame => frame > governor.monitor.limits.budget)
 }
 
+// Whether a governor works to the budget and the options that its caller gave.
+spec fn Governor.has_options(self, budget: Duration, options: Options) -> Bool {
+  limits = @monitor.limits
+  limits.budget == budget
+    and limits.emergency == (options.emergency else (budget * 3))
+    and limits.window == options.window
+    and limits.tolerated == options.tolerated
+    and limits.settle == options.settle
+    and @headroom == (options.headroom else (budget / 10))
+    and @patience.first_wait == options.first_wait
+    and @patience.longest_wait == options.longest_wait
+    and @patience.probation == options.settle + options.window + options.probation
+}
+
+// Whether all that was declared is the same, including the options.
+spec fn Governor.has_same_setup(self, other: Governor) -> Bool {
+  @settings == other.settings
+    and @combination.requirements == other.combination.requirements
+    and @monitor.limits == other.monitor.limits
+    and @headroom == other.headroom
+    and @patience == other.patience
+}
+
 // Whether each requirement has the numbers of the settings and levels that its dependency names.
 spec fn are_resolved(
   settings: [Setting],
