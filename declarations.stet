@@ -92,6 +92,8 @@ fn checked_patience(options: Options) -> Patience fails Problem {
 }
 
 fn check_settings(settings: [Setting]) fails Problem {
+  claim if succeeds { have_distinct_names(settings) }
+
   for at, setting in settings {
     if setting.levels.is_empty() { fail :no_levels(setting.name) }
     if settings[..at].any(earlier => earlier.name == setting.name) {

@@ -20,6 +20,9 @@ pub type Governor {
   now: Size = 0,  // The number of frames that have been reported.
   trial: Trial? = none,
 }
+  claim have_distinct_names(@settings)
+  claim @combination.tops.size == @settings.size
+  claim every at, setting in @settings { @combination.tops[at] == setting.levels.size - 1 }
 
 // A change whose effect is being measured. `before` is the typical frame from before it was made.
 data Trial { setting: Size, is_upgrade: Bool, before: Duration }
@@ -69,6 +72,14 @@ pub fn Governor.report(edit self, frame: Duration) -> List<Change> {
   claim @monitor.age == if result.is_empty() { old @monitor.age + 1 } else { 0 }
   claim @monitor.frames.is_empty() or @monitor.frames == old @monitor.frames + [frame]
 
+  // The caller is told of exactly what moved, and why.
+  claim @is_described_by(result, before)
+  claim every change in result {
+    change.reason != :pinned
+      and (change.reason == :emergency) == (frame > limits.emergency)
+      and (change.reason == :room_to_spare) == is_at_most(before, @combination.levels)
+  }
+
   // Outside an emergency, one setting moves one level, after a full measurement.
   claim if frame <= limits.emergency and not result.is_empty() {
     result.size == 1
@@ -109,6 +120,13 @@ pub fn Governor.recommendation(self) -> List<Choice> {
 
 // Returns the name of one setting's level.
 pub fn Governor.level(self, setting: Str) -> Str fails Problem {
+  claim succeeds == @settings.any(declared => declared.name == setting)
+  claim if succeeds {
+    every at, declared in @settings {
+      if declared.name == setting { result == declared.levels[@combination.levels[at]].name }
+    }
+  }
+
   at = find_setting(@settings, setting)
   @settings[at].levels[@combination.levels[at]].name
 }
@@ -143,6 +161,11 @@ pub fn Governor.pin(edit self, setting: Str, level: Str) -> List<Change> fails P
     }
   }
 
+  claim if succeeds {
+    @is_described_by(result, old @combination.levels)
+      and every change in result { change.reason == :pinned }
+  }
+
   at = find_setting(@settings, setting)
   index = @settings[at].find_level(level)
   before = copy @combination.levels
@@ -164,8 +187,9 @@ pub fn Governor.pin(edit self, setting: Str, level: Str) -> List<Change> fails P
 pub fn Governor.unpin(edit self, setting: Str) fails Problem {
   claim @has_same_setup(old self) and @monitor == old @monitor
   claim @combination.levels == old @combination.levels
-  claim every at, pin in old @combination.pins {
-    @combination.pins[at] == pin or @settings[at].name == setting
+  claim succeeds == @settings.any(declared => declared.name == setting)
+  claim every at, pin in @combination.pins {
+    if @settings[at].name == setting { pin is none } else { pin == (old @combination.pins)[at] }
   }
 
   @combination.unpin(find_setting(@settings, setting))
@@ -279,6 +303,7 @@ fn Governor.change(self, at: Size, reason: Reason) -> Change {
 fn Governor.changes_since(self, before: [Size], reason: Reason) -> List<Change> {
   require before.size == @combination.levels.size
   claim result.is_empty() == (@combination.levels == before)
+  claim @is_described_by(result, before) and every change in result { change.reason == reason }
 
   var changes = List<Change>()
   for at, was in before {

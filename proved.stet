@@ -58,6 +58,29 @@ spec fn Governor.has_same_setup(self, other: Governor) -> Bool {
     and @patience == other.patience
 }
 
+// Whether the changes give the new level of each setting that has moved since `before`, and nothing
+// else. No two settings share a name, so a caller who applies them has the governor's combination.
+spec fn Governor.is_described_by(self, changes: [Change], before: [Size]) -> Bool {
+  levels = @combination.levels
+  before.size == levels.size
+    and (every change in changes {
+      any at, level in levels {
+        level != before[at]
+          and change.index == level
+          and has_names(@settings, at, level, change.setting, change.level)
+      }
+    })
+    and every at, level in levels {
+      if level != before[at] { changes.any(change => change.setting == @settings[at].name) }
+    }
+}
+
+spec fn have_distinct_names(settings: [Setting]) -> Bool {
+  every at, setting in settings {
+    every earlier in 0..at { settings[earlier].name != setting.name }
+  }
+}
+
 // Whether each requirement has the numbers of the settings and levels that its dependency names.
 spec fn are_resolved(
   settings: [Setting],
