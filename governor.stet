@@ -23,6 +23,7 @@ pub type Governor {
   claim have_distinct_names(@settings)
   claim @combination.tops.size == @settings.size
   claim every at, setting in @settings { @combination.tops[at] == setting.levels.size - 1 }
+  claim has_declared_values(@ledger, @settings)
 
 // A change whose effect is being measured. `before` is the typical frame from before it was made.
 data Trial { setting: Size, is_upgrade: Bool, before: Duration }
@@ -134,6 +135,8 @@ pub fn Governor.level(self, setting: Str) -> Str fails Problem {
 // Returns the time that a level was measured to add to a frame, compared with the level below it.
 // That's none for a lowest level, and for a step that hasn't been measured yet.
 pub fn Governor.cost(self, setting: Str, level: Str) -> Duration? fails Problem {
+  claim if succeeds and result is some(cost) { cost >= 0s }
+
   at = find_setting(@settings, setting)
   index = @settings[at].find_level(level)
   if index == 0 { none } else { @ledger.steps[at][index - 1].cost }

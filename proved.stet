@@ -75,6 +75,16 @@ spec fn Governor.is_described_by(self, changes: [Change], before: [Size]) -> Boo
     }
 }
 
+// Whether each step is worth the difference between the two levels that it joins.
+spec fn has_declared_values(ledger: Ledger, settings: [Setting]) -> Bool {
+  ledger.steps.size == settings.size and every at, ladder in ledger.steps {
+    levels = settings[at].levels
+    ladder.size == levels.size - 1 and every level, step in ladder {
+      step.value == levels[level + 1].value - levels[level].value
+    }
+  }
+}
+
 spec fn have_distinct_names(settings: [Setting]) -> Bool {
   every at, setting in settings {
     every earlier in 0..at { settings[earlier].name != setting.name }

@@ -19,12 +19,24 @@ pub type Step {
   // Whether that move was an upgrade of the governor's.
   pub readonly is_restored: Bool = false,
 }
+  // A step that seemed to save time by being on would be expected to fit any budget.
+  claim if @cost is some(known) { known >= 0s }
 
 // steps[setting][level] is the step between that level and the one above it.
 pub data Ledger { steps: List<List<Step>> }
 
 // Takes the value of each level of each setting.
 pub fn Ledger.new(values: [List<u32>]) -> Ledger {
+  claim result.steps.size == values.size
+  claim every at, ladder in result.steps {
+    ladder.size == values[at].size - 1 and every level, step in ladder {
+      step.value == values[at][level + 1] - values[at][level]
+        and step.cost is none
+        and step.wait == 0
+        and not step.is_restored
+    }
+  }
+
   Ledger {
     steps: values.map(ladder => {
       List.filled_by(ladder.size - 1, level => Step { value: ladder[level + 1] - ladder[level] })
@@ -52,12 +64,15 @@ pub fn Ledger.guess(self, frame: Duration) -> Duration {
 // Learns from typical frames with and without this step. The load may have shifted between the two,
 // so a new measurement only counts for half, and one that's below zero counts as zero.
 pub fn Step.learn(edit self, with_step: Duration, without_step: Duration) {
+  claim identical(self, Step { ..old self, cost: @cost }) and @cost is not none
+
   measured = max(with_step - without_step, 0s)
   @cost = if @cost is some(known) { (known + measured) / 2 } else { measured }
 }
 
 pub fn Step.give_up(edit self, now: Size, patience: Patience) {
-  claim @moved_at == now and @wait <= patience.longest_wait
+  claim @value == old @value and @cost == old @cost
+  claim not @is_restored and @moved_at == now and @wait <= patience.longest_wait
   claim if old @is_restored and now - old @moved_at <= patience.probation {
     @wait >= patience.first_wait and @wait >= min(old @wait * 2, patience.longest_wait)
   } else {
@@ -77,7 +92,7 @@ pub fn Step.give_up(edit self, now: Size, patience: Patience) {
 
 pub fn Step.restore(edit self, now: Size) {
   require @has_waited(now)
-  claim @is_restored and @moved_at == now and @wait == old @wait
+  claim identical(self, Step { ..old self, moved_at: now, is_restored: true })
 
   @moved_at = now
   @is_restored = true

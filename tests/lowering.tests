@@ -83,3 +83,17 @@ test "a pin that moves something starts the measurement again, and one that does
   expect play(edit governor, scene, 5) == ["5: b=0 over_budget"]
   expect governor.cost("a", "1") is none
 }
+
+test "a step is worth the difference between its levels, whatever they start from" {
+  start: u32 = each(0, 1000)
+  var governor =
+    Governor.new(10ms, [ladder("a", [0, 5]), ladder("b", [start, start + 50, start + 52])])
+  expect play(edit governor, Scene { base: 11ms, costs: [[0, 0], [0, 0, 0]] }, 60)
+    == ["20: b=1 over_budget", "40: a=0 over_budget", "60: b=0 over_budget"]
+}
+
+test "a step costs nothing if the frames got slower without it" {
+  var governor = Governor.new(10ms, [ladder("a", [0, 1])])
+  expect play(edit governor, Scene { base: 11ms, costs: [[4, 0]] }, 40) == ["20: a=0 over_budget"]
+  expect governor.cost("a", "1") == 0s
+}
