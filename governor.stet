@@ -98,6 +98,9 @@ pub fn Governor.report(edit self, frame: Duration) -> List<Change> {
     is_at_most(@combination.levels, before)
   }
 
+  // Each step that's given up or restored is recorded, and no other step's wait is touched.
+  claim @now == old @now + 1 and @has_recorded_moves_since(old self)
+
   @now += 1
   match @monitor.observe(frame) {
     :undecided => []
@@ -164,6 +167,18 @@ pub fn Governor.pin(edit self, setting: Str, level: Str) -> List<Change> fails P
     }
   }
 
+  // A pin clears the failures of just the steps that it moves, and forgets no costs.
+  claim @now == old @now and every at, ladder in @ledger.steps {
+    every index, step in ladder {
+      was = (old @ledger.steps)[at][index]
+      if (index < @combination.levels[at]) == (index < (old @combination.levels)[at]) {
+        step == was
+      } else {
+        step.cost == was.cost and step.wait == 0 and not step.is_restored
+      }
+    }
+  }
+
   claim if succeeds {
     @is_described_by(result, old @combination.levels)
       and every change in result { change.reason == :pinned }
@@ -188,7 +203,8 @@ pub fn Governor.pin(edit self, setting: Str, level: Str) -> List<Change> fails P
 
 // Lets the governor move a setting again. Its level stays as it is for now.
 pub fn Governor.unpin(edit self, setting: Str) fails Problem {
-  claim @has_same_setup(old self) and @monitor == old @monitor
+  claim identical(self, Governor { ..old self, combination: @combination })
+  claim @has_same_setup(old self)
   claim @combination.levels == old @combination.levels
   claim succeeds == @settings.any(declared => declared.name == setting)
   claim every at, pin in @combination.pins {
@@ -227,6 +243,8 @@ fn Governor.upgrade(edit self, measurement: Measurement) -> List<Change> {
 
 // Nothing is learned here, since one frame is no measurement, and several steps may share a saving.
 fn Governor.handle_emergency(edit self, frame: Duration) -> List<Change> {
+  claim @has_recorded_moves_since(old self)
+
   before = copy @combination.levels
   trial = @trial.take()
   if @upgrade_to_undo(trial) is some(upgraded) {
@@ -235,11 +253,7 @@ fn Governor.handle_emergency(edit self, frame: Duration) -> List<Change> {
   } else {
     excess = frame - @monitor.limits.budget
     @combination = policy.shed(@combination, @ledger, excess, @ledger.guess(frame))
-    for setting, was in before {
-      for level in @combination.levels[setting]..was {
-        @ledger.steps[setting][level].give_up(@now, @patience)
-      }
-    }
+    @ledger.give_up_between(@combination.levels, before, @now, @patience)
   }
 
   if @combination.levels != before { @monitor.restart() }

@@ -75,6 +75,26 @@ spec fn Governor.is_described_by(self, changes: [Change], before: [Size]) -> Boo
     }
 }
 
+// Whether each step's record follows from how it has moved since `earlier`.
+spec fn Governor.has_recorded_moves_since(self, earlier: Governor) -> Bool {
+  @settings == earlier.settings and every at, ladder in @ledger.steps {
+    every index, step in ladder {
+      was = earlier.ledger.steps[at][index]
+      was_on = index < earlier.combination.levels[at]
+      is_on = index < @combination.levels[at]
+      if was_on == is_on {
+        step.wait == was.wait
+          and step.moved_at == was.moved_at
+          and step.is_restored == was.is_restored
+      } else if is_on {
+        step.wait == was.wait and step.moved_at == @now and step.is_restored
+      } else {
+        step.is_given_up(was, @now, @patience)
+      }
+    }
+  }
+}
+
 // Whether each step is worth the difference between the two levels that it joins.
 spec fn has_declared_values(ledger: Ledger, settings: [Setting]) -> Bool {
   ledger.steps.size == settings.size and every at, ladder in ledger.steps {

@@ -54,6 +54,26 @@ pub fn Ledger.between(self, low: [Size], high: [Size]) -> List<Step> {
   steps
 }
 
+// Gives up the steps that `high` has and `low` doesn't.
+pub fn Ledger.give_up_between(edit self, low: [Size], high: [Size], now: Size, patience: Patience) {
+  proved require high.size == @steps.size
+  claim @steps.size == old @steps.size and every setting, ladder in @steps {
+    earlier = (old @steps)[setting]
+    ladder.size == earlier.size and every level, step in ladder {
+      was = earlier[level]
+      if low[setting] <= level < high[setting] {
+        step.is_given_up(was, now, patience) and step.value == was.value and step.cost == was.cost
+      } else {
+        step == was
+      }
+    }
+  }
+
+  for setting, top in high {
+    for level in low[setting]..top { @steps[setting][level].give_up(now, patience) }
+  }
+}
+
 // The cost to assume for a step that hasn't been measured, which is an equal share of the frame.
 // That's usually too much, since some of a frame is work that no setting controls, and so it favors
 // trying a step and finding out.
@@ -72,12 +92,7 @@ pub fn Step.learn(edit self, with_step: Duration, without_step: Duration) {
 
 pub fn Step.give_up(edit self, now: Size, patience: Patience) {
   claim @value == old @value and @cost == old @cost
-  claim not @is_restored and @moved_at == now and @wait <= patience.longest_wait
-  claim if old @is_restored and now - old @moved_at <= patience.probation {
-    @wait >= patience.first_wait and @wait >= min(old @wait * 2, patience.longest_wait)
-  } else {
-    @wait == 0
-  }
+  claim @is_given_up(old self, now, patience)
 
   has_failed = @is_restored and now - @moved_at <= patience.probation
   @wait = if has_failed {
@@ -118,3 +133,11 @@ pub fn total_cost(steps: [Step], guess: Duration) -> Duration {
 }
 
 pub fn total_value(steps: [Step]) -> Int { steps.sum(step => Int(step.value)) }
+
+// Whether this is the step `was`, given up at `now`. If that came within an upgrade's probation,
+// its wait has doubled, and otherwise it needn't wait.
+pub spec fn Step.is_given_up(self, was: Step, now: Size, patience: Patience) -> Bool {
+  has_failed = was.is_restored and now - was.moved_at <= patience.probation
+  longer = min(max(was.wait * 2, patience.first_wait), patience.longest_wait)
+  not @is_restored and @moved_at == now and @wait == if has_failed { longer } else { 0 }
+}

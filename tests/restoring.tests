@@ -1,5 +1,5 @@
 import ../governor { Governor, Options }
-import ./helpers { Scene, ladder, levels, needs, play, study }
+import ./helpers { Scene, described, ladder, levels, needs, play, study }
 
 // Measures every step, and leaves each setting at its lowest level.
 fn start_low(edit governor: Governor, costs: [List<Int>]) {
@@ -135,4 +135,34 @@ test "an upgrade that doesn't fit is kept only if what would pay for it is worth
   governor.unpin("a")
   expect play(edit governor, Scene { base: 55ms, costs }, 1500)
     == ["960: a=1 room_to_spare", "980: {outcome}"]
+}
+
+test "every upgrade that an emergency gives up has failed" {
+  options = Options { window: 5, first_wait: 100 }
+  var governor = Governor.new(10ms, [ladder("a", [0, 1, 2])], options: options)
+  light = Scene { base: 1ms, costs: [[0, 0, 0]] }
+  _ = governor.report(10s)
+  expect play(edit governor, light, 15) == ["5: a=1 room_to_spare", "10: a=2 room_to_spare"]
+  expect described(governor.report(10s)) == "a=0 emergency"
+  expect play(edit governor, light, 105) == ["100: a=1 room_to_spare", "105: a=2 room_to_spare"]
+
+  // The upper step's failure only shows now, since its second wait is twice as long.
+  expect described(governor.report(10s)) == "a=1 emergency"
+  expect play(edit governor, light, 300) == ["200: a=2 room_to_spare"]
+}
+
+test "a pin leaves the wait of a step that it doesn't move" {
+  options = Options { window: 5, first_wait: 100 }
+  var governor = Governor.new(10ms, [ladder("a", [0, 1, 2]), ladder("b", [0, 1])], options: options)
+  light = Scene { base: 1ms, costs: [[0, 0, 0], [0, 0]] }
+  _ = governor.pin("a", "1")
+  governor.unpin("a")
+  expect play(edit governor, light, 5) == ["5: a=2 room_to_spare"]
+  expect described(governor.report(10s)) == "a=1 emergency"
+
+  // These move another setting, a lower step of the same one, and nothing at all.
+  (setting, level) = each(("b", "0"), ("a", "0"), ("a", "1"))
+  _ = governor.pin(setting, level)
+  governor.unpin("a")
+  expect play(edit governor, light, 200).last() == "100: a=2 room_to_spare"
 }
