@@ -98,7 +98,7 @@ pub fn Governor.report(edit self, frame: Duration) -> List<Change> {
     is_at_most(@combination.levels, before)
   }
 
-  // Each step that's given up or restored is recorded, and no other step's wait is touched.
+  // Each step that moves is recorded, none comes back early, and no other step's wait is touched.
   claim @now == old @now + 1 and @has_recorded_moves_since(old self)
 
   @now += 1
@@ -276,6 +276,7 @@ fn Governor.lower(edit self, setting: Size) {
 
 fn Governor.raise(edit self, setting: Size) {
   proved require @combination.can_raise(setting)
+  proved require @ledger.steps[setting][@combination.levels[setting]].has_waited(@now)
 
   level = @combination.levels[setting]
   @combination.move_alone(setting, level + 1)

@@ -75,7 +75,8 @@ spec fn Governor.is_described_by(self, changes: [Change], before: [Size]) -> Boo
     }
 }
 
-// Whether each step's record follows from how it has moved since `earlier`.
+// Whether each step's record follows from how it has moved since `earlier`, and any step that came
+// back had sat out its wait.
 spec fn Governor.has_recorded_moves_since(self, earlier: Governor) -> Bool {
   @settings == earlier.settings and every at, ladder in @ledger.steps {
     every index, step in ladder {
@@ -87,7 +88,10 @@ spec fn Governor.has_recorded_moves_since(self, earlier: Governor) -> Bool {
           and step.moved_at == was.moved_at
           and step.is_restored == was.is_restored
       } else if is_on {
-        step.wait == was.wait and step.moved_at == @now and step.is_restored
+        @now - was.moved_at >= was.wait
+          and step.wait == was.wait
+          and step.moved_at == @now
+          and step.is_restored
       } else {
         step.is_given_up(was, @now, @patience)
       }

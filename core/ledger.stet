@@ -46,6 +46,14 @@ pub fn Ledger.new(values: [List<u32>]) -> Ledger {
 
 // Returns the steps that `high` has and `low` doesn't.
 pub fn Ledger.between(self, low: [Size], high: [Size]) -> List<Step> {
+  claim if low.size == @steps.size == high.size {
+    every setting, ladder in @steps {
+      every level, step in ladder {
+        if low[setting] <= level < high[setting] { result.has(step) }
+      }
+    }
+  }
+
   var steps = List<Step>()
   for setting, ladder in @steps {
     for level in low[setting]..high[setting] { steps.push(ladder[level]) }
@@ -107,6 +115,7 @@ pub fn Step.give_up(edit self, now: Size, patience: Patience) {
 
 pub fn Step.restore(edit self, now: Size) {
   require @has_waited(now)
+  proved require now - @moved_at >= @wait
   claim identical(self, Step { ..old self, moved_at: now, is_restored: true })
 
   @moved_at = now

@@ -102,11 +102,21 @@ pub fn next_upgrade(
   now: Size,
   patience: Patience,
 ) -> Size? {
+  proved require ledger.steps.size == current.levels.size
   claim if result is some(setting) { current.can_raise(setting) }
+  claim if result is some(setting) {
+    ledger.steps[setting][current.levels[setting]].has_waited(now)
+  }
 
   var fitting = List<Route>(), rechecks = List<Route>()
   for setting, from in current.levels {
+    invariant have_waited(fitting, current, ledger, now)
+      and have_waited(rechecks, current, ledger, now)
+
     for level in from + 1..=current.tops[setting] {
+      invariant have_waited(fitting, current, ledger, now)
+        and have_waited(rechecks, current, ledger, now)
+
       levels = current.levels_after(setting, level) else break
       steps = ledger.between(current.levels, levels)
       if not steps.all(step => step.has_waited(now)) { break }
@@ -129,3 +139,15 @@ pub fn next_upgrade(
 }
 
 fn settings(current: Combination) -> List<Size> { List.filled_by(current.levels.size, at => at) }
+
+// Whether every step on these routes has sat out its wait.
+spec fn have_waited(routes: [Route], current: Combination, ledger: Ledger, now: Size) -> Bool {
+  every route in routes {
+    route.levels.size == current.levels.size == ledger.steps.size
+      and every setting, ladder in ledger.steps {
+        every level, step in ladder {
+          if current.levels[setting] <= level < route.levels[setting] { step.has_waited(now) }
+        }
+      }
+  }
+}
