@@ -7,7 +7,7 @@ part declarations, proved
 
 import ./core/combination { Combination, Requirement, is_at_most, is_one_step }
 import ./core/ledger { Ledger, Patience }
-import ./core/monitor { Limits, Measurement, Monitor }
+import ./core/monitor { Limits, Measurement, Monitor, median }
 import ./core/policy
 
 pub type Governor {
@@ -101,6 +101,14 @@ pub fn Governor.report(edit self, frame: Duration) -> List<Change> {
   // Each step that moves is recorded, none comes back early, and no other step's wait is touched.
   claim @now == old @now + 1 and @has_recorded_moves_since(old self)
 
+  // Outside an emergency, a change is measured before the next is made. An emergency teaches
+  // nothing.
+  claim if frame <= limits.emergency {
+    @has_measured_since(old self, old @monitor.frames + [frame])
+  } else {
+    @has_costs_of(old self)
+  }
+
   @now += 1
   match @monitor.observe(frame) {
     :undecided => []
@@ -154,9 +162,9 @@ pub fn Governor.pin(edit self, setting: Str, level: Str) -> List<Change> fails P
   claim if fails { identical(self, old self) }
   claim @has_same_setup(old self)
   claim if @combination.levels == old @combination.levels {
-    @monitor == old @monitor
+    @monitor == old @monitor and @trial == old @trial
   } else {
-    @monitor.age == 0
+    @monitor.age == 0 and @trial is none
   }
 
   claim if succeeds {
@@ -243,7 +251,7 @@ fn Governor.upgrade(edit self, measurement: Measurement) -> List<Change> {
 
 // Nothing is learned here, since one frame is no measurement, and several steps may share a saving.
 fn Governor.handle_emergency(edit self, frame: Duration) -> List<Change> {
-  claim @has_recorded_moves_since(old self)
+  claim @has_recorded_moves_since(old self) and @has_costs_of(old self)
 
   before = copy @combination.levels
   trial = @trial.take()

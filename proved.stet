@@ -99,6 +99,49 @@ spec fn Governor.has_recorded_moves_since(self, earlier: Governor) -> Bool {
   }
 }
 
+// Whether the step that was being measured in `earlier` still is, with nothing else moved, or else
+// has learned its cost from the whole `window`. No other cost changes, and a step that has moved is
+// the next to be measured.
+spec fn Governor.has_measured_since(self, earlier: Governor, window: [Duration]) -> Bool {
+  is_full = window.size == @monitor.limits.window
+  is_waiting = @trial == earlier.trial and @combination.levels == earlier.combination.levels
+  @settings == earlier.settings and every at, ladder in @ledger.steps {
+    every index, step in ladder {
+      known = earlier.ledger.steps[at][index].cost
+      has_moved = (index < earlier.combination.levels[at]) != (index < @combination.levels[at])
+      has_right_cost = if earlier.trial_of(at, index) is some(trial) and not is_waiting {
+        is_full and step.cost == trial.cost_after(known, median(window))
+      } else {
+        step.cost == known
+      }
+
+      has_right_cost
+        and if has_moved {
+          is_full and @trial_of(at, index) is some(next) and next.before == median(window)
+        }
+    }
+  }
+}
+
+// Returns the trial, if it's of the step above level `index` of this setting.
+spec fn Governor.trial_of(self, at: Int, index: Int) -> Trial? {
+  trial = try @trial
+  level = if trial.is_upgrade { index + 1 } else { index }
+  if trial.setting == at and @combination.levels.get(trial.setting) == level { trial } else { none }
+}
+
+// The cost that a step should have once the typical frame after its trial is known.
+spec fn Trial.cost_after(self, known: Duration?, after: Duration) -> Duration {
+  measured = max(if @is_upgrade { after - @before } else { @before - after }, 0s)
+  if known is some(estimate) { (estimate + measured) / 2 } else { measured }
+}
+
+spec fn Governor.has_costs_of(self, other: Governor) -> Bool {
+  @settings == other.settings and every at, ladder in @ledger.steps {
+    every index, step in ladder { step.cost == other.ledger.steps[at][index].cost }
+  }
+}
+
 // Whether each step is worth the difference between the two levels that it joins.
 spec fn has_declared_values(ledger: Ledger, settings: [Setting]) -> Bool {
   ledger.steps.size == settings.size and every at, ladder in ledger.steps {

@@ -31,6 +31,9 @@ pub fn Monitor.observe(edit self, frame: Duration) -> Verdict {
   claim if result is :on_time(_) | :late(_) { @age >= @limits.settle + @limits.window }
   claim if result is :late(_) { (old self).late_count_with(frame) > @limits.tolerated }
   claim if result is :on_time(_) { (old self).late_count_with(frame) <= @limits.tolerated }
+  claim if result is :on_time(measurement) | :late(measurement) {
+    old @frames.size + 1 == @limits.window and measurement.typical == median(old @frames + [frame])
+  }
 
   @age += 1
   if @age <= @limits.settle { return :undecided }
@@ -84,3 +87,5 @@ fn measure(take frames: List<Duration>, tolerated: Size) -> Measurement {
   frames.sort()
   Measurement { typical: frames[frames.size / 2], high: frames[frames.size - 1 - tolerated] }
 }
+
+pub spec fn median(frames: [Duration]) -> Duration { frames.sorted().get(frames.size / 2) else 0s }
