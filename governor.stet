@@ -5,7 +5,7 @@ pub module
 
 part declarations, proved
 
-import ./core/combination { Combination, Requirement, is_at_most, is_one_step }
+import ./core/combination { Combination, Requirement, is_at_most, is_between, is_one_step }
 import ./core/ledger { Ledger, Patience }
 import ./core/monitor { Limits, Measurement, Monitor, median }
 import ./core/policy
@@ -175,6 +175,14 @@ pub fn Governor.pin(edit self, setting: Str, level: Str) -> List<Change> fails P
     }
   }
 
+  // If any combination could meet the pin, it's accepted, and nothing moves further than it must.
+  claim every pinned: Size, held: Size, other: List<Size> {
+    if has_names(@settings, pinned, held, setting, level)
+        and (old @combination).could_pin(other, pinned, held) {
+      succeeds and is_between(old @combination.levels, @combination.levels, other)
+    }
+  }
+
   // A pin clears the failures of just the steps that it moves, and forgets no costs.
   claim @now == old @now and every at, ladder in @ledger.steps {
     every index, step in ladder {
@@ -196,11 +204,7 @@ pub fn Governor.pin(edit self, setting: Str, level: Str) -> List<Change> fails P
   index = @settings[at].find_level(level)
   before = copy @combination.levels
   if not @combination.pin(at, index) { fail :pin_conflict(setting, level) }
-  for moved, was in before {
-    is_at = @combination.levels[moved]
-    for step in min(was, is_at)..max(was, is_at) { @ledger.steps[moved][step].move_by_pin(@now) }
-  }
-
+  @ledger.move_by_pin(before, @combination.levels, @now)
   if @combination.levels != before {
     @trial = none
     @monitor.restart()

@@ -154,7 +154,14 @@ spec fn has_declared_values(ledger: Ledger, settings: [Setting]) -> Bool {
 
 spec fn have_distinct_names(settings: [Setting]) -> Bool {
   every at, setting in settings {
-    every earlier in 0..at { settings[earlier].name != setting.name }
+    has_distinct_levels(setting)
+      and every earlier in 0..at { settings[earlier].name != setting.name }
+  }
+}
+
+spec fn has_distinct_levels(setting: Setting) -> Bool {
+  every index, level in setting.levels {
+    every lower in 0..index { setting.levels[lower].name != level.name }
   }
 }
 

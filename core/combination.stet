@@ -32,6 +32,11 @@ pub fn Combination.levels_after(self, setting: Size, level: Size) -> List<Size>?
   }
 
   claim if result is some(levels) and level <= @levels[setting] { is_at_most(levels, @levels) }
+  claim every other: List<Size> {
+    if @allows(other, setting, level) {
+      result is some(levels) and is_between(@levels, levels, other)
+    }
+  }
 
   if @pins[setting] is some(pinned) and pinned != level { return none }
   var levels = copy @levels
@@ -45,14 +50,25 @@ pub fn Combination.levels_after(self, setting: Size, level: Size) -> List<Size>?
 
 fn Combination.lower_dependents(self, start: [Size], moved: Size) -> List<Size>? {
   proved require moved < start.size and is_within(start, @tops, @pins)
+  proved require is_at_most(start, @levels) and start == @levels.with_item_at(moved, start[moved])
   claim if result is some(levels) {
     is_allowed(levels, @tops, @requirements, @pins)
       and levels[moved] == start[moved]
       and is_at_most(levels, start)
   }
 
+  claim every other: List<Size> {
+    if @allows(other, moved, start[moved]) {
+      result is some(levels) and is_between(@levels, levels, other)
+    }
+  }
+
   var levels = copy start
   while @requirements.find_where(each => each.is_broken_by(levels)) is some(at) {
+    invariant is_at_most(levels, @levels) and every other: List<Size> {
+      if @allows(other, moved, start[moved]) { is_between(@levels, levels, other) }
+    }
+
     decreases levels.sum()
 
     broken = @requirements[at]
@@ -65,12 +81,23 @@ fn Combination.lower_dependents(self, start: [Size], moved: Size) -> List<Size>?
 
 fn Combination.raise_prerequisites(self, start: [Size], moved: Size) -> List<Size>? {
   proved require moved < start.size and is_within(start, @tops, @pins)
+  proved require is_at_most(@levels, start) and start == @levels.with_item_at(moved, start[moved])
   claim if result is some(levels) {
     is_allowed(levels, @tops, @requirements, @pins) and levels[moved] == start[moved]
   }
 
+  claim every other: List<Size> {
+    if @allows(other, moved, start[moved]) {
+      result is some(levels) and is_between(@levels, levels, other)
+    }
+  }
+
   var levels = copy start
   while @requirements.find_where(each => each.is_broken_by(levels)) is some(at) {
+    invariant is_at_most(@levels, levels) and every other: List<Size> {
+      if @allows(other, moved, start[moved]) { is_between(@levels, levels, other) }
+    }
+
     decreases @tops.sum() - levels.sum()
 
     broken = @requirements[at]
@@ -157,6 +184,11 @@ pub fn Combination.pin(edit self, setting: Size, level: Size) -> Bool {
   claim @tops == old @tops and @requirements == old @requirements
   claim if result { @pins[setting] == level } else { identical(self, old self) }
   claim @has_other_pins_of(old self, setting)
+  claim every other: List<Size> {
+    if (old self).could_pin(other, setting, level) {
+      result and is_between(old @levels, @levels, other)
+    }
+  }
 
   var unpinned = copy self
   unpinned.unpin(setting)
@@ -200,6 +232,17 @@ pub spec fn Combination.has_other_pins_of(self, other: Combination, setting: Siz
     and every at, pin in @pins { at == setting or pin == other.pins[at] }
 }
 
+// Whether `other` is an allowed combination that has this setting at this level.
+spec fn Combination.allows(self, other: [Size], setting: Size, level: Size) -> Bool {
+  is_allowed(other, @tops, @requirements, @pins) and other.get(setting) == level
+}
+
+// Whether `other` would be allowed if this setting were pinned at this level.
+pub spec fn Combination.could_pin(self, other: [Size], setting: Size, level: Size) -> Bool {
+  setting < @pins.size
+    and is_allowed(other, @tops, @requirements, @pins.with_item_at(setting, level))
+}
+
 spec fn is_allowed(
   levels: [Size],
   tops: [Size],
@@ -221,6 +264,13 @@ spec fn is_within(levels: [Size], tops: [Size], pins: [Size?]) -> Bool {
 
 pub spec fn is_at_most(levels: [Size], others: [Size]) -> Bool {
   levels.size == others.size and every setting, level in levels { level <= others[setting] }
+}
+
+// Whether no setting has moved further from `from` than it has in `to`, or in the other direction.
+pub spec fn is_between(from: [Size], levels: [Size], to: [Size]) -> Bool {
+  from.size == levels.size == to.size and every setting, level in levels {
+    min(from[setting], to[setting]) <= level <= max(from[setting], to[setting])
+  }
 }
 
 // Whether exactly one setting differs, and by one level.

@@ -82,6 +82,30 @@ pub fn Ledger.give_up_between(edit self, low: [Size], high: [Size], now: Size, p
   }
 }
 
+// Records that a pin has taken the levels from `before` to `after`.
+pub fn Ledger.move_by_pin(edit self, before: [Size], after: [Size], now: Size) {
+  proved require before.size == @steps.size
+  claim @steps.size == old @steps.size and every setting, ladder in @steps {
+    earlier = (old @steps)[setting]
+    ladder.size == earlier.size and every level, step in ladder {
+      was = earlier[level]
+      if (level < before[setting]) == (level < after[setting]) {
+        step == was
+      } else {
+        step.wait == 0
+          and not step.is_restored
+          and step.value == was.value
+          and step.cost == was.cost
+      }
+    }
+  }
+
+  for setting, from in before {
+    to = after[setting]
+    for level in min(from, to)..max(from, to) { @steps[setting][level].move_by_pin(now) }
+  }
+}
+
 // The cost to assume for a step that hasn't been measured, which is an equal share of the frame.
 // That's usually too much, since some of a frame is work that no setting controls, and so it favors
 // trying a step and finding out.
