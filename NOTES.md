@@ -9,6 +9,10 @@
   setting at that level or above". There's no way to say that two levels exclude each other.
 - **Do the waits grow for ever?** They double up to `longest_wait`, which the caller can raise.
   Otherwise an hour in a heavy scene could hold quality down for an hour after it.
+- **Must every gap between tries be longer than the last?** We take the wait to be the least that a
+  failed upgrade stays off for. One that isn't expected to fit stays off eight times as long, so the
+  gap can shrink when its estimate falls or the load lightens, though never below the doubled wait.
+  Otherwise quality would stay down for minutes after there was plainly room for it.
 
 ## Rules that must always hold
 1. I'm never recommended a combination that breaks one of my dependencies or pins.

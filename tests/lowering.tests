@@ -97,3 +97,17 @@ test "a step costs nothing if the frames got slower without it" {
   expect play(edit governor, Scene { base: 11ms, costs: [[4, 0]] }, 40) == ["20: a=0 over_budget"]
   expect governor.cost("a", "1") == 0s
 }
+
+test "of the steps that clear the way, the one with the least value per unit of time goes first" {
+  (fog_cost, first, second) = each((1, "mirrors", "fog"), (4, "fog", "mirrors"))
+  costs: List<List<Int>> = [[0, 40], [0, 1], [0, fog_cost]]
+  var governor = Governor.new(
+    100ms,
+    [ladder("shadows", [0, 1]), ladder("mirrors", [0, 2]), ladder("fog", [0, 4])],
+    [needs("mirrors", 1, "shadows", 1), needs("fog", 1, "shadows", 1)],
+  )
+
+  study(edit governor, costs)
+  expect play(edit governor, Scene { base: 70ms, costs }, 100)
+    == ["20: {first}=0 over_budget", "40: {second}=0 over_budget", "60: shadows=0 over_budget"]
+}

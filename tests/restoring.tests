@@ -71,8 +71,16 @@ fn times_off(edit governor: Governor, frames: Int, frame: fn(Size, Int) -> Durat
   times
 }
 
-fn impatient() -> Governor {
-  options = Options { window: 5, tolerated: 1, first_wait: 10, longest_wait: 80, probation: 50 }
+fn impatient(emergency: Duration = 30ms) -> Governor {
+  options = Options {
+    emergency,
+    window: 5,
+    tolerated: 1,
+    first_wait: 10,
+    longest_wait: 80,
+    probation: 50,
+  }
+
   Governor.new(10ms, [ladder("a", [0, 1])], options: options)
 }
 
@@ -165,4 +173,51 @@ test "a pin leaves the wait of a step that it doesn't move" {
   _ = governor.pin(setting, level)
   governor.unpin("a")
   expect play(edit governor, light, 200).last() == "100: a=2 room_to_spare"
+}
+
+test "of the steps that a valuable one needs, the best comes back first" {
+  (fog_cost, first, second) = each((1, "fog", "depth"), (4, "depth", "fog"))
+  costs: List<List<Int>> = [[0, 1], [0, fog_cost], [0, 1]]
+  var governor = Governor.new(
+    100ms,
+    [ladder("depth", [0, 2]), ladder("fog", [0, 4]), ladder("rays", [0, 90])],
+    [needs("rays", 1, "depth", 1), needs("rays", 1, "fog", 1)],
+  )
+
+  start_low(edit governor, costs)
+  expect play(edit governor, Scene { base: 50ms, costs }, 100)
+    == ["20: {first}=1 room_to_spare", "40: {second}=1 room_to_spare", "60: rays=1 room_to_spare"]
+}
+
+test "a step that's expected to fit comes before a better one that's only due for a recheck" {
+  costs: List<List<Int>> = [[0, 60], [0, 5]]
+  var governor = Governor.new(100ms, [ladder("a", [0, 900]), ladder("b", [0, 1])])
+  start_low(edit governor, costs)
+  expect play(edit governor, Scene { base: 99ms, costs }, 1000).is_empty()
+  expect play(edit governor, Scene { base: 50ms, costs }, 40)
+    == ["20: b=1 room_to_spare", "40: a=1 room_to_spare"]
+}
+
+test "between equal rates, the less valuable step goes first and comes back last" {
+  (a, b, less, more) = each((1, 2, "a", "b"), (2, 1, "b", "a"))
+  costs: List<List<Int>> = [[0, 3 * a], [0, 3 * b]]
+  var governor = Governor.new(100ms, [ladder("a", [0, u32(a)]), ladder("b", [0, u32(b)])])
+  study(edit governor, costs)
+  expect play(edit governor, Scene { base: 101ms, costs }, 60)
+    == ["20: {less}=0 over_budget", "40: {more}=0 over_budget"]
+  expect play(edit governor, Scene { base: 50ms, costs }, 60)
+    == ["20: {more}=1 room_to_spare", "40: {less}=1 room_to_spare"]
+}
+
+// This is one of the open questions in NOTES.md.
+test "a failing upgrade is tried sooner once it's expected to fit, but still sits out its wait" {
+  var governor = impatient(emergency: 1s)
+  _ = play(edit governor, Scene { base: 5ms, costs: [[0, 200]] }, 10)
+  expect governor.cost("a", "1") == 200ms
+
+  // Two frames in each five are late, but the median is no slower, so the estimate halves as the
+  // step comes back, and again as it's undone. After three tries it's about 3ms, which fits.
+  times =
+    times_off(edit governor, 700, (level, age) => if level == 1 and age < 2 { 11ms } else { 1ms })
+  expect times == [75, 80, 160, 40, 80, 80, 80]
 }
