@@ -2,42 +2,20 @@
 
 import random
 import ../governor { Change, Governor, Options }
-import ./helpers { Scene, ladder, levels, needs, play }
+import ./helpers { Scene, ladder, levels, play }
+import ./worlds { Load, Rung, Which, World, budget }
 
-type Which = Size where it <= 3
-type Rung = Size where it <= 2
-type Gain = Int where 0 <= it <= 20
-type Needs = List<(Which, Rung, Which, Rung)> where it.size <= 5
-
-// Four settings of three levels, with the value and the milliseconds that each step adds.
-data World { values: [(Gain, Gain); 4], costs: [(Gain, Gain); 4], needs: Needs }
-
-const budget = 100ms
 const window = 4
 
-// Returns none if the dependencies have a cycle.
 fn World.governor(self, settle: Size = 0) -> Governor? {
-  settings = List.filled_by(4, at => {
-    (first, second) = @values[at]
-    ladder("{at}", [0, u32(first), u32(first + second)])
+  @governor_with(Options {
+    window,
+    tolerated: 1,
+    settle,
+    first_wait: 4,
+    longest_wait: 64,
+    probation: 20,
   })
-
-  dependencies = @needs.map(((a, level, b, least)) => needs("{a}", level, "{b}", least))
-  options = Options { window, tolerated: 1, settle, first_wait: 4, longest_wait: 64, probation: 20 }
-  Governor.new(budget, settings, dependencies, options) catch :dependency_cycle(_) { return none }
-}
-
-fn World.scene(self, base: Duration) -> Scene {
-  Scene {
-    base,
-    costs: @costs.map(
-      ((first, second)) => List<Int>.filled_by(3, at => [0, first, first + second][at])
-    ),
-  }
-}
-
-fn World.allows(self, at: [Size]) -> Bool {
-  @needs.all(((a, level, b, least)) => at[a] < level or at[b] >= least)
 }
 
 fn apply(edit applied: List<Size>, changes: [Change]) {
@@ -48,7 +26,6 @@ fn apply(edit applied: List<Size>, changes: [Change]) {
   }
 }
 
-type Load = Int where 0 <= it <= 120
 type Event = run(Load) | spike(u16) | pin(Which, Rung) | unpin(Which)
 type Events = List<Event> where it.size <= 30
 
