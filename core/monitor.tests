@@ -39,6 +39,7 @@ test "a short burst passes" {
 
 test "an emergency is reported at once, and begins a new window" {
   expect verdicts(monitor(), [9, 9, 31, 9, 9, 9, 9, 9]) == "..!....+"
+  expect verdicts(monitor(), [9, 9, 9, 9, 9, 31, 20, 20, 20, 20, 20]) == "....+!....-"
 }
 
 test "the frames just after a change are ignored" {

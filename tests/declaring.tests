@@ -1,3 +1,5 @@
+import sim
+import tasks
 import ../governor { Choice, Governor, Level, Options, Problem, Setting }
 import ./helpers { described, ladder, levels, needs }
 
@@ -40,8 +42,22 @@ test "mistaken dependencies are refused" {
   ]) fails :dependency_cycle(["a", "b"])
 }
 
+test "a cycle is reported by the names of just its own settings" {
+  settings = [ladder("a", [0, 1]), ladder("b", [0, 1]), ladder("c", [0, 1])]
+  cycle = [needs("b", 1, "c", 1), needs("c", 1, "b", 1)]
+  expect Governor.new(10ms, settings, cycle) fails :dependency_cycle(["b", "c"])
+}
+
+test "a negative frame time is refused by a panic" {
+  sim.allow_panics(1)
+  expect tasks.isolated(() => {
+    var governor = mirrors_need_shadows()
+    governor.report(-1us)
+  }) fails tasks.StopReport { .. }
+}
+
 test "mistaken options are refused" {
-  expect Governor.new(0s, []) fails :bad_option(_)
+  expect Governor.new(0s, []) fails :bad_option("the budget has to be above zero")
   options = each(
     Options { emergency: 9ms },
     Options { tolerated: 0 },

@@ -111,3 +111,11 @@ test "of the steps that clear the way, the one with the least value per unit of 
   expect play(edit governor, Scene { base: 70ms, costs }, 100)
     == ["20: {first}=0 over_budget", "40: {second}=0 over_budget", "60: shadows=0 over_budget"]
 }
+
+test "a large saving is found however many levels down it is" {
+  costs: List<List<Int>> = [[0, 80, 80, 80, 80], [0, 2]]
+  var governor = Governor.new(100ms, [ladder("a", [0, 1, 2, 3, 4]), ladder("b", [0, 1])])
+  study(edit governor, costs)
+  expect play(edit governor, Scene { base: 30ms, costs }, 200)
+    == ["20: a=3 over_budget", "40: a=2 over_budget", "60: a=1 over_budget", "80: a=0 over_budget"]
+}

@@ -221,3 +221,26 @@ test "a failing upgrade is tried sooner once it's expected to fit, but still sit
     times_off(edit governor, 700, (level, age) => if level == 1 and age < 2 { 11ms } else { 1ms })
   expect times == [75, 80, 160, 40, 80, 80, 80]
 }
+
+test "a valuable level is found however many levels up it is" {
+  costs: List<List<Int>> = [[0, 1, 2, 3, 4], [0, 1]]
+  var governor = Governor.new(100ms, [ladder("a", [0, 0, 0, 0, 90]), ladder("b", [0, 1])])
+  start_low(edit governor, costs)
+  _ = play(edit governor, Scene { base: 50ms, costs }, 80)
+  expect levels(governor) == [4, 0]
+}
+
+test "an unmeasured upgrade is ranked by its share of the typical frame, and not of a slow one" {
+  (typical, first) = each((20ms, "a"), (40ms, "b"))
+  var governor = Governor.new(100ms, [ladder("a", [0, 10]), ladder("b", [0, 10])])
+  _ = governor.pin("a", "0")
+  _ = play(edit governor, Scene { base: 101ms, costs: [[0, 0], [0, 15]] }, 40)
+  governor.unpin("a")
+  expect governor.cost("a", "1") is none and governor.cost("b", "1") == 15ms
+
+  for at in 0..19 {
+    _ = governor.report(if at < 3 { 60ms } else { typical })
+  }
+
+  expect described(governor.report(typical)) == "{first}=1 room_to_spare"
+}
