@@ -52,6 +52,17 @@ pub fn Governor.new(
     are_resolved(settings, dependencies, result.combination.requirements)
   }
 
+  claim if succeeds {
+    result.combination.levels == result.combination.tops
+      and result.combination.pins.all(pin => pin is none)
+      and result.trial is none
+      and every ladder in result.ledger.steps {
+        every step in ladder {
+          step.cost is none and step.wait == 0 and not step.is_restored
+        }
+      }
+  }
+
   monitor = Monitor.new(checked_limits(budget, options))
   headroom = checked_headroom(budget, options)
   patience = checked_patience(options)
@@ -147,6 +158,11 @@ pub fn Governor.level(self, setting: Str) -> Str fails Problem {
 // That's none for a lowest level, and for a step that hasn't been measured yet.
 pub fn Governor.cost(self, setting: Str, level: Str) -> Duration? fails Problem {
   claim if succeeds and result is some(cost) { cost >= 0s }
+  claim every named: Size, upper: Size {
+    if has_names(@settings, named, upper, setting, level) {
+      succeeds and result == if upper == 0 { none } else { @ledger.steps[named][upper - 1].cost }
+    }
+  }
 
   at = find_setting(@settings, setting)
   index = @settings[at].find_level(level)
