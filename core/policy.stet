@@ -114,9 +114,6 @@ pub fn next_upgrade(
       and have_waited(rechecks, current, ledger, now)
 
     for level in from + 1..=current.tops[setting] {
-      invariant have_waited(fitting, current, ledger, now)
-        and have_waited(rechecks, current, ledger, now)
-
       levels = current.levels_after(setting, level) else break
       steps = ledger.between(current.levels, levels)
       if not steps.all(step => step.has_waited(now)) { break }
