@@ -33,7 +33,8 @@
 - Between steps of the same value per unit of time, the less valuable goes first, and the more valuable comes back first.
 - A step that costs less than the headroom only has to leave its own cost free.
 - A step that isn't expected to fit is tried only while the headroom is free, and may make a window of frames late.
-- An emergency teaches no costs. During an upgrade's measurement it undoes only that upgrade, and a second one gives up more.
+- An emergency teaches no costs, and ends a measurement even if it lowers nothing. During an upgrade's measurement it undoes only that upgrade, and a second one gives up more.
 - An upgrade that the governor gives up within its probation has failed, whatever made the frames slow.
 - A step's failures are forgotten when an upgrade outlasts its probation, or a pin moves it.
 - A pin that moves nothing doesn't disturb a measurement, so it can be repeated on every frame.
+- Several changes are listed in the order that their settings were declared, so the dependencies may not hold until all are applied.

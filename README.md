@@ -79,18 +79,34 @@ average. The slowest is an emergency that gives up everything: with four levels 
 took under 2 ms for 30 settings, and up to 90 ms for 100.
 
 ## What's proved
-- Every recommended combination meets the declared dependencies and the pins. A pin that's refused
-  changes nothing.
-- Outside an emergency, a report lowers quality only if more than `tolerated` frames of its window
-  were late. So a lone slow frame lowers nothing, wherever it falls.
-- Outside an emergency, a report moves at most one setting by one level, and only once `settle` and
-  a whole `window` of frames have passed since the last change.
-- A report returns changes exactly when a level has moved, and an emergency never raises one.
-- When a step is recorded as a failed upgrade, its wait at least doubles, up to `longest_wait`.
+These hold for every call that returns. It isn't proved that a call can't panic or run forever.
+- **Options.** The governor keeps the budget, options and level values that you gave it, or the
+  defaults for `emergency` and `headroom`. The limits below are those.
+- **Dependencies and pins.** Every recommended combination meets them. A pin is accepted whenever
+  some combination could meet it, and moves nothing further than it has to. One that's refused
+  changes nothing, and `unpin` frees just the setting that it names.
+- **What you're told.** `report` and `pin` return the new level of each setting that moved, and of no
+  other, so applying them gives you the combination that `recommendation` and `level` show. The
+  reason is `emergency`, `pinned` or `room_to_spare` exactly when that's so.
+- **Slow frames.** Outside an emergency, a report lowers quality only if more than `tolerated` frames
+  of its window were late. So a lone slow frame lowers nothing, wherever it falls. An emergency or a
+  late window never raises a level.
+- **One change at a time.** Outside an emergency, a report moves at most one setting by one level,
+  and only once `settle` and a whole `window` of frames have passed since the last change.
+- **Measuring.** Before it makes another such change, it learns the cost of the last, unless an
+  emergency or a pin that moved something came between. That's the difference between the median
+  frames before and after, never below zero, and averaged with any earlier estimate. Nothing else
+  changes what `cost` returns.
+- **Failed upgrades.** Each upgrade that's given up within its probation, even in an emergency, gets
+  `first_wait` or twice its last wait, up to `longest_wait`. The governor never restores it sooner.
+  Only outlasting a probation, or a pin that moves that step, clears the wait.
 
-That an upgrade has sat out its wait is checked on every upgrade, at run time.
+A governor that never changed a level by itself would keep all of those, so the rest is only tested:
+- that it acts at all, gives up enough in an emergency, and brings quality back
+- which step it chooses, and so that you lose the least value for the time saved
+- how it uses the headroom, when it rechecks a step, and whether it keeps or undoes a late upgrade
+- what `can_lower` says, the other options' defaults, and which declarations and options are refused
 
-The rest is only tested, on examples and on generated settings and workloads: that the governor acts
-at all, which step it chooses, what it learns, that quality comes back, that failures are recorded,
-that the options are passed on, what `level` and each returned change say, and that cycles and
-impossible pins are the only ones refused.
+Besides examples, the tests compare it frame by frame with a plain governor that searches every
+combination (tests/model.tests). That's on generated dependencies, options, pins and workloads, for
+four settings of three levels. A negative frame time is checked for at run time, and panics.
