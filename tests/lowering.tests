@@ -119,3 +119,18 @@ test "a large saving is found however many levels down it is" {
   expect play(edit governor, Scene { base: 30ms, costs }, 200)
     == ["20: a=3 over_budget", "40: a=2 over_budget", "60: a=1 over_budget", "80: a=0 over_budget"]
 }
+
+test "a step that works in every fourth frame goes before one that's worth more and saves less" {
+  var governor = Governor.new(16ms, [ladder("resolution", [0, 60]), ladder("probe", [0, 12])])
+
+  // The first scene is heavy enough to get the probe measured, and the second has room for both.
+  for base in [8ms, 2ms, 5ms] {
+    for number in 0..2000 {
+      [resolution, probe] = levels(governor) else panic("there are two settings")
+      _ = governor.report(base + resolution * 3ms + if number % 4 == 0 { probe * 10ms } else { 0s })
+    }
+  }
+
+  expect levels(governor) == [1, 0]
+  expect governor.cost("probe", "1") == 10ms
+}
