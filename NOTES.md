@@ -29,6 +29,7 @@
 - A dependency of a setting's lowest level always applies, and so sets a floor for the other setting.
 - A level may be worth the same as the one below it, but not less.
 - A cost is the difference between the median frames before and after a change, or zero if that's negative. Each new measurement is averaged with the earlier estimate.
+- A step that works only every few frames costs what it adds to those frames. They have to fall in each of `tolerated` + 1 equal parts of the window, and are compared with the slowest frame without the step. That's used when it's more than the medians show.
 - A step that hasn't been measured is assumed to cost an equal share of the frame. It's restored whenever the headroom is free.
 - Between steps of the same value per unit of time, the less valuable goes first, and the more valuable comes back first.
 - A step that costs less than the headroom only has to leave its own cost free.

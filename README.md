@@ -55,7 +55,8 @@ Unknown names, pins that conflict, and mistaken declarations or options fail wit
 ## How it decides
 - **Late frames.** Frames are judged a window at a time. If too many are over budget, the step with
   the least value per unit of time goes, and the next window measures what it saved. A step that
-  saves little may go first, if a large saving lies behind it.
+  saves little may go first, if a large saving lies behind it. One that works only every few frames
+  is measured by what it adds to those.
 - **Room.** When frames are on time, the best step that's expected to fit comes back. Costs go out of
   date, so one that isn't expected to fit is tried too, after eight times the usual wait.
 - **Failed upgrades.** An upgrade that makes frames late is undone, unless it's worth more than the
@@ -95,8 +96,9 @@ These hold for every call that returns. It isn't proved that a call can't panic 
   and only once `settle` and a whole `window` of frames have passed since the last change.
 - **Measuring.** Before it makes another such change, it learns the cost of the last, unless an
   emergency or a pin that moved something came between. That's the difference between the median
-  frames before and after, never below zero, and averaged with any earlier estimate. Nothing else
-  changes what `cost` returns.
+  frames before and after, or more if slow frames keep recurring with the step and never without it.
+  It's never below zero, and is averaged with any earlier estimate. Nothing else changes what `cost`
+  returns. Finding the frames that recur is only tested.
 - **Failed upgrades.** Each upgrade that's given up within its probation, even in an emergency, gets
   `first_wait` or twice its last wait, up to `longest_wait`. The governor never restores it sooner.
   Only outlasting a probation, or a pin that moves that step, clears the wait.

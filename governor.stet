@@ -7,7 +7,7 @@ part declarations, proved
 
 import ./core/combination { Combination, Requirement, is_at_most, is_between, is_one_step }
 import ./core/ledger { Ledger, Patience }
-import ./core/monitor { Limits, Measurement, Monitor, median }
+import ./core/monitor { Limits, Measurement, Monitor, median, recurring, slowest, time_added }
 import ./core/policy
 
 pub type Governor {
@@ -25,8 +25,8 @@ pub type Governor {
   claim every at, setting in @settings { @combination.tops[at] == setting.levels.size - 1 }
   claim has_declared_values(@ledger, @settings)
 
-// A change whose effect is being measured. `before` is the typical frame from before it was made.
-data Trial { setting: Size, is_upgrade: Bool, before: Duration }
+// A change whose effect is being measured. `before` is the window from just before it was made.
+data Trial { setting: Size, is_upgrade: Bool, before: Measurement }
 
 // A setting's recommended level. `index` is the level's position, where 0 is the lowest.
 pub data Choice { setting: Text, level: Text, index: Size }
@@ -317,7 +317,7 @@ fn Governor.start_trial(
   reason: Reason,
   before: Measurement,
 ) -> List<Change> {
-  @trial = Trial { setting, is_upgrade: reason is :room_to_spare, before: before.typical }
+  @trial = Trial { setting, is_upgrade: reason is :room_to_spare, before }
   @monitor.restart()
   [@change(setting, reason)]
 }
@@ -328,9 +328,9 @@ fn Governor.finish_trial(edit self, after: Measurement) -> Trial? {
   level = @combination.levels[trial.setting]
   edit ladder = @ledger.steps[trial.setting]
   if trial.is_upgrade {
-    ladder[level - 1].learn(with_step: after.typical, without_step: trial.before)
+    ladder[level - 1].learn(time_added(with_step: after, without_step: trial.before))
   } else {
-    ladder[level].learn(with_step: trial.before, without_step: after.typical)
+    ladder[level].learn(time_added(with_step: trial.before, without_step: after))
   }
 
   trial

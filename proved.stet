@@ -103,6 +103,7 @@ spec fn Governor.has_recorded_moves_since(self, earlier: Governor) -> Bool {
 // has learned its cost from the whole `window`. No other cost changes, and a step that has moved is
 // the next to be measured.
 spec fn Governor.has_measured_since(self, earlier: Governor, window: [Duration]) -> Bool {
+  tolerated = @monitor.limits.tolerated
   is_full = window.size == @monitor.limits.window
   is_waiting = @trial == earlier.trial and @combination.levels == earlier.combination.levels
   @settings == earlier.settings and every at, ladder in @ledger.steps {
@@ -110,14 +111,14 @@ spec fn Governor.has_measured_since(self, earlier: Governor, window: [Duration])
       known = earlier.ledger.steps[at][index].cost
       has_moved = (index < earlier.combination.levels[at]) != (index < @combination.levels[at])
       has_right_cost = if earlier.trial_of(at, index) is some(trial) and not is_waiting {
-        is_full and step.cost == trial.cost_after(known, median(window))
+        is_full and step.cost == trial.cost_after(known, window, tolerated)
       } else {
         step.cost == known
       }
 
       has_right_cost
         and if has_moved {
-          is_full and @trial_of(at, index) is some(next) and next.before == median(window)
+          is_full and @trial_of(at, index) is some(next) and next.before.is_of(window, tolerated)
         }
     }
   }
@@ -130,9 +131,15 @@ spec fn Governor.trial_of(self, at: Int, index: Int) -> Trial? {
   if trial.setting == at and @combination.levels.get(trial.setting) == level { trial } else { none }
 }
 
-// The cost that a step should have once the typical frame after its trial is known.
-spec fn Trial.cost_after(self, known: Duration?, after: Duration) -> Duration {
-  measured = max(if @is_upgrade { after - @before } else { @before - after }, 0s)
+// The cost that a step should have once the window after its trial is known.
+spec fn Trial.cost_after(self, known: Duration?, after: [Duration], tolerated: Size) -> Duration {
+  added = if @is_upgrade {
+    max(median(after) - @before.typical, recurring(after, tolerated) - @before.slowest)
+  } else {
+    max(@before.typical - median(after), @before.recurring - slowest(after))
+  }
+
+  measured = max(added, 0s)
   if known is some(estimate) { (estimate + measured) / 2 } else { measured }
 }
 

@@ -113,12 +113,12 @@ pub fn Ledger.guess(self, frame: Duration) -> Duration {
   frame / max(@steps.sum(ladder => ladder.size), 1)
 }
 
-// Learns from typical frames with and without this step. The load may have shifted between the two,
-// so a new measurement only counts for half, and one that's below zero counts as zero.
-pub fn Step.learn(edit self, with_step: Duration, without_step: Duration) {
+// Learns from the time that this step was seen to add. The load may have shifted meanwhile, so a
+// new measurement only counts for half, and one that's below zero counts as zero.
+pub fn Step.learn(edit self, added: Duration) {
   claim identical(self, Step { ..old self, cost: @cost }) and @cost is not none
 
-  measured = max(with_step - without_step, 0s)
+  measured = max(added, 0s)
   @cost = if @cost is some(known) { (known + measured) / 2 } else { measured }
 }
 

@@ -1,7 +1,7 @@
 // Returns a step's cost after it has been measured with and without it, in milliseconds.
 fn learned(measurements: [(Int, Int)]) -> Duration? {
   var step = Step { value: 1 }
-  for (on, off) in measurements { step.learn(with_step: on * 1ms, without_step: off * 1ms) }
+  for (on, off) in measurements { step.learn((on - off) * 1ms) }
   step.cost
 }
 

@@ -8,8 +8,20 @@ pub data Limits {
   settle: Size,     // The number of frames that are ignored after a change.
 } where 1 <= tolerated < window and budget <= emergency
 
-// `typical` is a window's median frame, and `high` is its slowest apart from the tolerated ones.
-pub data Measurement { typical: Duration, high: Duration }
+// What a full window of frames took.
+pub data Measurement {
+  typical: Duration,    // The median frame.
+  recurring: Duration,  // The longest time that's reached in every part of the window.
+  high: Duration,       // The slowest frame apart from the tolerated ones.
+  slowest: Duration,
+}
+
+// Returns the time that a step adds to the frames that it works in. The medians miss work that's
+// only done every few frames. That shows as slow frames that keep coming with the step and never
+// without it, which is rarely true of a burst, or of spikes from something else.
+pub fn time_added(with_step: Measurement, without_step: Measurement) -> Duration {
+  max(with_step.typical - without_step.typical, with_step.recurring - without_step.slowest)
+}
 
 pub type Verdict = undecided | on_time(Measurement) | late(Measurement) | emergency
 
@@ -32,7 +44,8 @@ pub fn Monitor.observe(edit self, frame: Duration) -> Verdict {
   claim if result is :late(_) { (old self).late_count_with(frame) > @limits.tolerated }
   claim if result is :on_time(_) { (old self).late_count_with(frame) <= @limits.tolerated }
   claim if result is :on_time(measurement) | :late(measurement) {
-    old @frames.size + 1 == @limits.window and measurement.typical == median(old @frames + [frame])
+    old @frames.size + 1 == @limits.window
+      and measurement.is_of(old @frames + [frame], @limits.tolerated)
   }
 
   @age += 1
@@ -81,11 +94,39 @@ fn Monitor.start_window(edit self, was_on_time: Bool) {
   @was_on_time = was_on_time
 }
 
-fn measure(take frames: List<Duration>, tolerated: Size) -> Measurement {
+fn measure(frames: [Duration], tolerated: Size) -> Measurement {
   require tolerated < frames.size
 
-  frames.sort()
-  Measurement { typical: frames[frames.size / 2], high: frames[frames.size - 1 - tolerated] }
+  sorted = frames.sorted()
+  Measurement {
+    typical: sorted[sorted.size / 2],
+    recurring: recurring(frames, tolerated),
+    high: sorted[sorted.size - 1 - tolerated],
+    slowest: sorted[sorted.size - 1],
+  }
 }
+
+// Returns the longest time that's reached in every part of a window. There's a part for each frame
+// that it takes to make the window late, so evenly spaced work that does that falls in them all.
+pub fn recurring(frames: [Duration], tolerated: Size) -> Duration {
+  require tolerated < frames.size
+
+  parts = tolerated + 1
+  peaks = List.filled_by(parts, at => {
+    part = frames[at * frames.size / parts..(at + 1) * frames.size / parts]
+    part.max() else panic("there are no more parts than frames")
+  })
+
+  peaks.min() else panic("there's at least one part")
+}
+
+pub spec fn Measurement.is_of(self, frames: [Duration], tolerated: Size) -> Bool {
+  tolerated < frames.size
+    and @typical == median(frames)
+    and @recurring == recurring(frames, tolerated)
+    and @slowest == slowest(frames)
+}
+
+pub spec fn slowest(frames: [Duration]) -> Duration { frames.sorted().last() else 0s }
 
 pub spec fn median(frames: [Duration]) -> Duration { frames.sorted().get(frames.size / 2) else 0s }

@@ -26,7 +26,8 @@ test "a window is late when more frames than are tolerated are over budget" {
 test "a window's measurement leaves out the tolerated frames" {
   var watcher = monitor()
   for frame in [4ms, 25ms, 1ms, 7ms] { _ = watcher.observe(frame) }
-  expect watcher.observe(2ms) == :on_time(Measurement { typical: 4ms, high: 7ms })
+  expect watcher.observe(2ms)
+    == :on_time(Measurement { typical: 4ms, recurring: 7ms, high: 7ms, slowest: 25ms })
 }
 
 test "a rise in the load gets a window of its own" {

@@ -12,7 +12,7 @@ type Levels = List<Size>
 type Step = (Size, Size)
 
 data History { cost: Duration? = none, wait: Int = 0, moved_at: Int = 0, is_upgrade: Bool = false }
-data Trial { step: Step, before: Duration }
+data Trial { step: Step, before: List<Duration> }
 
 type Model {
   world: World,
@@ -177,6 +177,25 @@ fn Model.undoable(self) -> Step? {
   if @history(step).is_upgrade and @can_toggle(@levels, step) { step } else { none }
 }
 
+fn middle(frames: [Duration]) -> Duration { frames.sorted().reversed()[(frames.size - 1) / 2] }
+
+// The largest gain that shows in the middle frames, or else in every part of the window.
+fn Model.added(self, with_step: [Duration], without_step: [Duration]) -> Duration {
+  parts = @options.tolerated + 1
+  var most = max(middle(with_step) - middle(without_step), 0s)
+  for frame in with_step {
+    var reached = Set<Int>()
+    for at, other in with_step {
+      if other >= frame { reached.add(((at + 1) * parts - 1) / with_step.size) }
+    }
+
+    gain = without_step.map(other => frame - other).sorted()[0]
+    if reached.size == parts { most = max(most, gain) }
+  }
+
+  most
+}
+
 fn Model.report(edit self, frame: Duration) -> Text {
   @now += 1
   if @now <= @changed_at + @options.settle { return "" }
@@ -192,22 +211,26 @@ fn Model.report(edit self, frame: Duration) -> Text {
   if @was_on_time and @window.count(each => each > budget) > @options.tolerated { @start_window() }
   if @window.size < @options.window { return "" }
 
-  slowest_first = @window.sorted().reversed()
-  typical = slowest_first[(@options.window - 1) / 2]
-  spare = budget - slowest_first[@options.tolerated]
+  frames = copy @window
+  spare = budget - frames.sorted().reversed()[@options.tolerated]
   @window.clear()
   @was_on_time = spare >= 0s
 
   undoable = @undoable()
   if @trial.take() is some(Trial { step, before }) {
+    measured = if @history(step).is_upgrade {
+      @added(frames, before)
+    } else {
+      @added(before, frames)
+    }
+
     edit past = @histories[step.0][step.1]
-    measured = max(if past.is_upgrade { typical - before } else { before - typical }, 0s)
     past.cost = ((past.cost else measured) + measured) / 2
   }
 
-  (step, reason) = @choose(spare, typical / 8, undoable) else return ""
+  (step, reason) = @choose(spare, middle(frames) / 8, undoable) else return ""
   changes = @go(toggled(@levels, step), reason)
-  @trial = Trial { step, before: typical }
+  @trial = Trial { step, before: frames }
   changes
 }
 
