@@ -244,3 +244,15 @@ test "an unmeasured upgrade is ranked by its share of the typical frame, and not
 
   expect described(governor.report(typical)) == "{first}=1 room_to_spare"
 }
+
+test "upgrades that keep failing don't keep out one that fits" {
+  // A dashboard refreshes every six seconds, so its longest wait is a minute.
+  var governor = Governor.new(
+    100ms,
+    [ladder("map", [0, 50]), ladder("chart", [0, 40]), ladder("labels", [0, 5])],
+    options: Options { window: 5, first_wait: 1, longest_wait: 10 },
+  )
+
+  _ = play(edit governor, Scene { base: 20ms, costs: [[0, 400], [0, 400], [0, 1]] }, 10_000)
+  expect governor.level("labels") == "1"
+}
