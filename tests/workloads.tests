@@ -3,7 +3,7 @@
 import random
 import ../governor { Change, Governor, Options }
 import ./helpers { Scene, ladder, levels, play }
-import ./worlds { Load, Rung, Which, World, budget }
+import ./worlds { Gain, Load, Rung, Which, World, budget }
 
 const window = 4
 
@@ -102,6 +102,40 @@ test "all the quality comes back once the work is light, whatever came before" (
   for load in loads { _ = play(edit governor, world.scene(load * 2ms), 150) }
   _ = play(edit governor, Scene { base: 80ms, costs: List<List<Int>>.filled(4, [0, 1, 2]) }, 1200)
   expect levels(governor) == [2, 2, 2, 2]
+}
+
+type Weight = light | too_slow | emergency
+type Wait = Size where 1 <= it <= 40
+
+test "every step that fits comes back, however many others keep failing" (
+  steps: [(Gain, Weight); 6],
+  first_wait: Wait,
+  longest_wait: Wait,
+  settle: Rung,
+) {
+  var governor = Governor.new(
+    budget,
+    List.filled_by(6, at => ladder("{at}", [0, u32(steps[at].0)])),
+    options: Options {
+      window,
+      tolerated: 1,
+      settle,
+      first_wait: min(first_wait, longest_wait),
+      longest_wait,
+    },
+  )
+
+  costs = steps.map(((_, weight)) => match weight {
+    :light => List.filled_by(2, level => level)
+    :too_slow => List.filled_by(2, level => level * 100)
+    :emergency => List.filled_by(2, level => level * 400)
+  })
+
+  _ = play(edit governor, Scene { base: 10s, costs }, settle + 1)
+  _ = play(edit governor, Scene { base: 20ms, costs }, 2000)
+  for at, (_, weight) in steps {
+    if weight is :light { expect levels(governor)[at] == 1 }
+  }
 }
 
 test "a late governor gives something up whenever it can" (world: World) {
