@@ -36,6 +36,7 @@
 - A step that isn't expected to fit is tried only while the headroom is free, and may make a window of frames late.
 - An emergency teaches no costs, and ends a measurement even if it lowers nothing. During an upgrade's measurement it undoes only that upgrade, and a second one gives up more.
 - An upgrade that the governor gives up within its probation has failed, whatever made the frames slow.
+- Even once its wait is over, a failed upgrade isn't tried again until a window has been on time with nothing else to restore.
 - A step's failures are forgotten when an upgrade outlasts its probation, or a pin moves it.
 - A pin that moves nothing doesn't disturb a measurement, so it can be repeated on every frame.
 - Several changes are listed in the order that their settings were declared, so the dependencies may not hold until all are applied.

@@ -60,7 +60,8 @@ Unknown names, pins that conflict, and mistaken declarations or options fail wit
 - **Room.** When frames are on time, the best step that's expected to fit comes back. Costs go out of
   date, so one that isn't expected to fit is tried too, after eight times the usual wait.
 - **Failed upgrades.** An upgrade that makes frames late is undone, unless it's worth more than the
-  steps that would pay for it. Each failure in a row doubles its wait.
+  steps that would pay for it. Each failure in a row doubles its wait, and the other steps get their
+  turns before it's tried again.
 - **Emergencies.** One frame over the limit gives up as many steps as are expected to make it fit.
 
 It chooses greedily, and doesn't promise the best possible combination.

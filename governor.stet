@@ -17,7 +17,8 @@ pub type Governor {
   ledger: Ledger,
   headroom: Duration,
   patience: Patience,
-  now: Size = 0,  // The number of frames that have been reported.
+  now: Size = 0,           // The number of frames that have been reported.
+  caught_up_at: Size = 0,  // The last frame in which a window was on time and nothing was restored.
   trial: Trial? = none,
 }
   claim have_distinct_names(@settings)
@@ -264,7 +265,12 @@ fn Governor.upgrade(edit self, measurement: Measurement) -> List<Change> {
   _ = @finish_trial(measurement)
   room = policy.Room { spare: @monitor.limits.budget - measurement.high, headroom: @headroom }
   guess = @ledger.guess(measurement.typical)
-  setting = policy.next_upgrade(@combination, @ledger, room, guess, @now, @patience) else return []
+  next = policy.next_upgrade(@combination, @ledger, room, guess, @now, @caught_up_at, @patience)
+  setting = next else {
+    @caught_up_at = @now
+    return []
+  }
+
   @raise(setting)
   @start_trial(setting, :room_to_spare, measurement)
 }

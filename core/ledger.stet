@@ -155,6 +155,8 @@ pub fn Step.move_by_pin(edit self, now: Size) {
 
 pub fn Step.has_waited(self, now: Size) -> Bool { now - @moved_at >= @wait }
 
+pub fn Step.has_failed_since(self, frame: Size) -> Bool { @wait > 0 and @moved_at > frame }
+
 pub fn Step.is_due_for_recheck(self, now: Size, patience: Patience) -> Bool {
   now - @moved_at >= recheck_factor * max(@wait, patience.first_wait)
 }

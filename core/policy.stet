@@ -93,13 +93,15 @@ fn Room.fits(self, steps: [Step]) -> Bool {
   known + (if is_measured { min(known, @headroom) } else { @headroom }) <= @spare
 }
 
-// Returns the setting to raise by one level.
+// Returns the setting to raise by one level. A step that has failed since `caught_up_at` is left
+// out, or a few whose waits are short could take every turn and keep the rest off for good.
 pub fn next_upgrade(
   current: Combination,
   ledger: Ledger,
   room: Room,
   guess: Duration,
   now: Size,
+  caught_up_at: Size,
   patience: Patience,
 ) -> Size? {
   proved require ledger.steps.size == current.levels.size
@@ -117,6 +119,7 @@ pub fn next_upgrade(
       levels = current.levels_after(setting, level) else break
       steps = ledger.between(current.levels, levels)
       if not steps.all(step => step.has_waited(now)) { break }
+      if steps.any(step => step.has_failed_since(caught_up_at)) { break }
 
       route = Route { levels, worth: worth(steps, guess) }
       if room.fits(steps) {

@@ -28,6 +28,7 @@ type Model {
   window: List<Duration> = [],
   was_on_time: Bool = false,
   trial: Trial? = none,
+  failed_this_round: Set<Step> = Set(),
 }
 
 fn Model.new(world: World, options: Options) -> Model {
@@ -117,6 +118,7 @@ fn Model.next_gain(self, spare: Duration, guess: Duration) -> Step? {
   for at in 0..4 {
     for level in @levels[at] + 1..=2 {
       route = steps_between(@levels, @nearest(@levels, at, level) else continue)
+      if @failed_this_round.has_any(Set.of(route)) { continue }
       histories = route.map(step => @history(step))
       has_waited = histories.all(past => @now >= past.moved_at + past.wait)
       is_due =
@@ -145,6 +147,11 @@ fn Model.go(edit self, to: Levels, reason: Reason) -> Text {
 
     past.moved_at = @now
     past.is_upgrade = reason is :room_to_spare
+    if reason is :pinned {
+      _ = @failed_this_round.swap_remove((at, level))
+    } else if has_failed {
+      @failed_this_round.add((at, level))
+    }
   }
 
   moved = [0, 1, 2, 3].filter(at => to[at] != @levels[at])
@@ -228,7 +235,11 @@ fn Model.report(edit self, frame: Duration) -> Text {
     past.cost = ((past.cost else measured) + measured) / 2
   }
 
-  (step, reason) = @choose(spare, middle(frames) / 8, undoable) else return ""
+  (step, reason) = @choose(spare, middle(frames) / 8, undoable) else {
+    if spare >= 0s { @failed_this_round.clear() }
+    return ""
+  }
+
   changes = @go(toggled(@levels, step), reason)
   @trial = Trial { step, before: frames }
   changes
