@@ -121,6 +121,10 @@ pub fn Governor.report(edit self, frame: Duration) -> List<Change> {
     @has_costs_of(old self)
   }
 
+  // Only a change starts a measurement, and none outlasts an emergency.
+  claim if result.is_empty() { @trial is none or @trial == old @trial }
+  claim if frame > limits.emergency and old @monitor.age >= limits.settle { @trial is none }
+
   @now += 1
   match @monitor.observe(frame) {
     :undecided => []
@@ -277,7 +281,7 @@ fn Governor.upgrade(edit self, measurement: Measurement) -> List<Change> {
 
 // Nothing is learned here, since one frame is no measurement, and several steps may share a saving.
 fn Governor.handle_emergency(edit self, frame: Duration) -> List<Change> {
-  claim @has_recorded_moves_since(old self) and @has_costs_of(old self)
+  claim @has_recorded_moves_since(old self) and @has_costs_of(old self) and @trial is none
 
   before = copy @combination.levels
   trial = @trial.take()
