@@ -43,9 +43,10 @@ pub fn next_downgrade(
   }
 
   best = try routes.min_by(route => route.worth)
-  settings(current)
+  first = settings(current)
     .filter(at => best.levels[at] < current.levels[at] and current.can_lower(at))
     .min_by(at => worth([ledger.steps[at][current.levels[at] - 1]], guess))
+  first else panic("without a cycle, every route has a first step")
 }
 
 // Returns the combination after enough downgrades to save `excess`, or as many as there can be.
@@ -133,9 +134,10 @@ pub fn next_upgrade(
 
   routes = if fitting.is_empty() { rechecks } else { fitting }
   best = try routes.max_by(route => route.worth)
-  settings(current)
+  first = settings(current)
     .filter(at => best.levels[at] > current.levels[at] and current.can_raise(at))
     .max_by(at => worth([ledger.steps[at][current.levels[at]]], guess))
+  first else panic("without a cycle, every route has a first step")
 }
 
 fn settings(current: Combination) -> List<Size> { List.filled_by(current.levels.size, at => at) }
