@@ -1,14 +1,27 @@
 # Notes
 
 ## Open questions about the spec
+- **Has an upgrade failed if something else made the frames slow?** We say yes, since the governor
+  can't see the cause. So a 60 ms hitch, or a burst of six late frames, every five seconds keeps a
+  scene that needs half its budget at the lowest quality over 90% of the time. Blaming an upgrade
+  only during its own measurement would cure that, but one that goes wrong later would never wait.
+  A shorter `probation` is the caller's way to choose.
+- **Should quality come back when the headroom isn't free?** We try no step then, unless it's been
+  measured to fit. So after one emergency, a scene that takes 91% of its budget at the lowest
+  quality stays there, even if the highest would fit. Cheap steps can also use up the headroom, and
+  keep out for good one that's worth far more than all of them. Trying it anyway would risk late
+  frames.
 - **May a pin move several settings at once?** A pin has to hold in every recommendation, and so do
   the dependencies, so it can't wait for them to move one at a time. We take "one setting at a time"
   to be about the governor's own changes. A pin takes effect at once, even during a measurement, and
-  moves what its dependencies force. The governor then measures afresh before it changes anything.
+  moves what its dependencies force. The governor then measures afresh before it changes anything,
+  so while a pin moves more often than once a window, only an emergency lowers quality.
 - **What is a dependency?** We take it to be "this setting, at this level or above, needs that
   setting at that level or above". There's no way to say that two levels exclude each other.
 - **Do the waits grow for ever?** They double up to `longest_wait`, which the caller can raise.
-  Otherwise an hour in a heavy scene could hold quality down for an hour after it.
+  Otherwise an hour in a heavy scene could hold quality down for an hour after it. A step that isn't
+  expected to fit still waits eight times that, which is 8.5 minutes by default, however light the
+  scene has become. It could be tried as soon as the load falls, at the risk of more failures.
 - **Must every gap between tries be longer than the last?** We take the wait to be the least that a
   failed upgrade stays off for. One that isn't expected to fit stays off eight times as long, so the
   gap can shrink when its estimate falls or the load lightens, though never below the doubled wait.
@@ -24,7 +37,7 @@
 
 ## Other rules that a user would notice
 - A frame that takes exactly the budget is on time, and one exactly at the emergency limit is no emergency.
-- When frames turn late after a window that was on time, a fresh window has to confirm it, so a short burst lowers nothing.
+- When frames turn late after a window that was on time, a fresh window has to confirm it, so a burst of up to twice `tolerated` frames, and one more, lowers nothing. The first window after a change needs no confirming.
 - Dependencies in a cycle are refused, since their levels couldn't change one at a time.
 - A dependency of a setting's lowest level always applies, and so sets a floor for the other setting.
 - A level may be worth the same as the one below it, but not less.

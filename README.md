@@ -76,9 +76,14 @@ It chooses greedily, and doesn't promise the best possible combination.
 | `probation` | 600 | The frames that an upgrade has to last after its measurement, or it has failed. |
 | `first_wait`, `longest_wait` | 120, 3840 | The frames to wait after the first failure, and the most that the wait doubles to. |
 
-The defaults suit 60 frames a second, so shorten them for slower work. A report takes about 20 ns on
-average. The slowest is an emergency that gives up everything: with four levels to a setting, that
-took under 2 ms for 30 settings, and up to 90 ms for 100.
+The defaults suit 60 frames a second, so shorten them for slower work. If something else, such as an
+autosave, causes regular hitches, don't report those frames, or make `probation` much shorter than
+the gap between them. Otherwise each one fails the latest upgrades, and quality stays low.
+
+A report takes about 20 ns on average. The slowest is an emergency that gives up everything, which
+grows steeply with the number of levels and dependencies. With four levels to a setting, it took 1
+ms for 30 settings and 10 ms for 100, or 5 ms and 400 ms if each setting needed the one before. Five
+settings of 100 levels took 40 ms.
 
 ## What's proved
 These hold for every call that returns. It isn't proved that a call can't panic or run forever.
@@ -108,6 +113,7 @@ A governor that never changed a level by itself would keep all of those, so the 
 - that it acts at all, gives up enough in an emergency, and brings quality back
 - which step it chooses, and so that you lose the least value for the time saved
 - how it uses the headroom, when it rechecks a step, and whether it keeps or undoes a late upgrade
+- that upgrades that keep failing don't hold the others off
 - what `can_lower` says, the other options' defaults, and which declarations and options are refused
 
 Besides examples, the tests compare it frame by frame with a plain governor that searches every

@@ -134,3 +134,12 @@ test "a step that works in every fourth frame goes before one that's worth more 
   expect levels(governor) == [1, 0]
   expect governor.cost("probe", "1") == 10ms
 }
+
+test "after an on-time window, a burst lowers nothing until it's late in a second window too" {
+  var governor = Governor.new(10ms, [ladder("a", [0, 1])])
+  _ = play(edit governor, Scene { base: 5ms, costs: [[0, 0]] }, each(20..38))
+  length = each(5, 6)
+  _ = play(edit governor, Scene { base: 20ms, costs: [[0, 0]] }, length)
+  _ = play(edit governor, Scene { base: 5ms, costs: [[0, 0]] }, 20)
+  expect levels(governor) == if length == 5 { [1] } else { [0] }
+}
