@@ -11,21 +11,6 @@
   quality stays there, even if the highest would fit. Cheap steps can also use up the headroom, and
   keep out for good one that's worth far more than all of them. Trying it anyway would risk late
   frames.
-- **May a pin move several settings at once?** A pin has to hold in every recommendation, and so do
-  the dependencies, so it can't wait for them to move one at a time. We take "one setting at a time"
-  to be about the governor's own changes. A pin takes effect at once, even during a measurement, and
-  moves what its dependencies force. The governor then measures afresh before it changes anything,
-  so while a pin moves more often than once a window, only an emergency lowers quality.
-- **What is a dependency?** We take it to be "this setting, at this level or above, needs that
-  setting at that level or above". There's no way to say that two levels exclude each other.
-- **Do the waits grow for ever?** They double up to `longest_wait`, which the caller can raise.
-  Otherwise an hour in a heavy scene could hold quality down for an hour after it. A step that isn't
-  expected to fit still waits eight times that, which is 8.5 minutes by default, however light the
-  scene has become. It could be tried as soon as the load falls, at the risk of more failures.
-- **Must every gap between tries be longer than the last?** We take the wait to be the least that a
-  failed upgrade stays off for. One that isn't expected to fit stays off eight times as long, so the
-  gap can shrink when its estimate falls or the load lightens, though never below the doubled wait.
-  Otherwise quality would stay down for minutes after there was plainly room for it.
 
 ## Rules that must always hold
 1. I'm never recommended a combination that breaks one of my dependencies or pins.
@@ -33,11 +18,12 @@
 3. Outside an emergency, one setting changes at a time, and its effect is measured before the next.
 4. When frames are late, I lose the least value for the time that it saves, going by what was measured.
 5. When there's room again, my quality comes back.
-6. An upgrade that keeps failing is tried less and less often.
+6. An upgrade that keeps failing has its least wait doubled each time, up to `longest_wait`. The real gap between tries may shrink, but never below that wait.
 
 ## Other rules that a user would notice
 - A frame that takes exactly the budget is on time, and one exactly at the emergency limit is no emergency.
 - When frames turn late after a window that was on time, a fresh window has to confirm it, so a burst of up to twice `tolerated` frames, and one more, lowers nothing. The first window after a change needs no confirming.
+- A dependency means "needs at least", and nothing else. There's no way to say that two levels exclude each other.
 - Dependencies in a cycle are refused, since their levels couldn't change one at a time.
 - A dependency of a setting's lowest level always applies, and so sets a floor for the other setting.
 - A level may be worth the same as the one below it, but not less.
@@ -51,5 +37,6 @@
 - An upgrade that the governor gives up within its probation has failed, whatever made the frames slow.
 - Even once its wait is over, a failed upgrade isn't tried again until a window has been on time with nothing else to restore.
 - A step's failures are forgotten when an upgrade outlasts its probation, or a pin moves it.
+- A pin moves at once all that it forces, even during a measurement. Rule 3 is about the governor's own changes.
 - A pin that moves nothing doesn't disturb a measurement, so it can be repeated on every frame.
 - Several changes are listed in the order that their settings were declared, so the dependencies may not hold until all are applied.

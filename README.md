@@ -52,6 +52,9 @@ room to spare. Apply each change before the next frame. demo/main.stet is a long
 
 Unknown names, pins that conflict, and mistaken declarations or options fail with a `Problem`.
 
+A pin that moves anything starts a fresh window. So while a pin moves more often than once a window,
+only an emergency lowers quality.
+
 ## How it decides
 - **Late frames.** Frames are judged a window at a time. If too many are over budget, the step with
   the least value per unit of time goes, and the next window measures what it saved. A step that
