@@ -51,3 +51,24 @@ pub fn study(edit governor: Governor, costs: [List<Int>]) {
   for top in tops { _ = governor.pin(top.setting, top.level) }
   for top in tops { governor.unpin(top.setting) }
 }
+
+// Like `play`, for work that varies. `frame` is given the frame's number, from 1, and the levels.
+pub fn run(edit governor: Governor, frames: Int, frame: fn(Int, [Size]) -> Duration) -> List<Text> {
+  var log = List<Text>(), applied = levels(governor)
+  for number in 1..=frames {
+    changes = governor.report(frame(number, applied))
+    if not changes.is_empty() {
+      log.push("{number}: {described(changes)}")
+      applied = levels(governor)
+    }
+  }
+
+  log
+}
+
+// Returns the numbers of the frames in a log that led to a change such as "a=1".
+pub fn frames_of(log: [Text], change: Str) -> List<Int> {
+  log
+    .filter(line => line.contains(change))
+    .map(line => line.cut(':').0.to_int() else panic("a line starts with its frame's number"))
+}
