@@ -1,7 +1,8 @@
 // An upgrade that's lost to a passing hitch is forgiven, and any other failure has to wait.
 
 import ../governor { Governor, Options }
-import ./helpers { frames_of, ladder, run }
+import ./helpers { frames_of, ladder, levels, run }
+import ./worlds { Rung, World, budget }
 
 fn one_setting(options: Options = Options {}) -> Governor {
   Governor.new(16ms, [ladder("a", [0, 10])], options: options)
@@ -44,4 +45,28 @@ test "an upgrade that makes most frames late after a while isn't forgiven" {
 
   expect frames_of(log, "a=1") == [21, 264, 2307]
   expect frames_of(log, "a=0") == [1, 144, 387, 2430]
+}
+
+// A longer burst would make most of a window late, and a shorter calm couldn't restore eight steps.
+type Length = Int where 1 <= it <= 12
+type Calm = Int where 250 <= it <= 700
+
+data Hitch { is_emergency: Bool, length: Length, calm: Calm }
+
+test "a scene that fits gets all its quality back after every hitch" (
+  world: World,
+  hitches: [Hitch; 6],
+  settle: Rung,
+) {
+  var governor = world.governor_with(Options { settle }) else return
+
+  // The highest quality leaves exactly the headroom free.
+  scene = world.scene(0s)
+  base = budget - 10ms - scene.frame([2, 2, 2, 2]) / 2
+  _ = run(edit governor, 100, (_, on) => base + scene.frame(on) / 2)
+  for hitch in hitches {
+    _ = run(edit governor, hitch.length, (_, _) => budget * if hitch.is_emergency { 4 } else { 2 })
+    _ = run(edit governor, hitch.calm, (_, on) => base + scene.frame(on) / 2)
+    expect levels(governor) == [2, 2, 2, 2]
+  }
 }
