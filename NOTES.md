@@ -1,11 +1,6 @@
 # Notes
 
 ## Open questions about the spec
-- **Has an upgrade failed if something else made the frames slow?** We say yes, since the governor
-  can't see the cause. So a 60 ms hitch, or a burst of six late frames, every five seconds keeps a
-  scene that needs half its budget at the lowest quality over 90% of the time. Blaming an upgrade
-  only during its own measurement would cure that, but one that goes wrong later would never wait.
-  A shorter `probation` is the caller's way to choose.
 - **Should quality come back when the headroom isn't free?** We try no step then, unless it's been
   measured to fit. So after one emergency, a scene that takes 91% of its budget at the lowest
   quality stays there, even if the highest would fit. Cheap steps can also use up the headroom, and
@@ -19,6 +14,8 @@
 4. When frames are late, I lose the least value for the time that it saves, going by what was measured.
 5. When there's room again, my quality comes back.
 6. An upgrade that keeps failing has its least wait doubled each time, up to `longest_wait`. The real gap between tries may shrink, but never below that wait.
+7. A hitch that passes doesn't keep my quality down when there's room for it.
+8. A failed upgrade that wasn't forgiven never comes back before its doubled wait is over, and one that failed during its own measurement is never forgiven.
 
 ## Other rules that a user would notice
 - A frame that takes exactly the budget is on time, and one exactly at the emergency limit is no emergency.
@@ -34,9 +31,11 @@
 - A step that costs less than the headroom only has to leave its own cost free.
 - A step that isn't expected to fit is tried only while the headroom is free, and may make a window of frames late.
 - An emergency teaches no costs, and ends a measurement even if it lowers nothing. During an upgrade's measurement it undoes only that upgrade, and a second one gives up more.
-- An upgrade that the governor gives up within its probation has failed, whatever made the frames slow.
+- An upgrade that the governor gives up within its probation has failed, whatever made the frames slow, though it may then be forgiven.
+- An upgrade whose measurement was cut short by a pin or an emergency can't be forgiven, since no window measured it.
+- A second emergency, or a pin of another setting, only puts off the full window that decides forgiveness. The cost that's used includes what that window measured.
 - Even once its wait is over, a failed upgrade isn't tried again until a window has been on time with nothing else to restore.
-- A step's failures are forgotten when an upgrade outlasts its probation, or a pin moves it.
+- A step's failures are forgotten when an upgrade outlasts its probation or is forgiven, or a pin moves it.
 - A pin moves at once all that it forces, even during a measurement. Rule 3 is about the governor's own changes.
 - A pin that moves nothing doesn't disturb a measurement, so it can be repeated on every frame.
 - Several changes are listed in the order that their settings were declared, so the dependencies may not hold until all are applied.

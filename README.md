@@ -65,6 +65,10 @@ only an emergency lowers quality.
 - **Failed upgrades.** An upgrade that makes frames late is undone, unless it's worth more than the
   steps that would pay for it. Each failure in a row doubles its wait, and the other steps get their
   turns before it's tried again.
+- **Hitches.** A failed upgrade is forgiven if the window that measured it was on time, it was given
+  up in an emergency or for a late window whose median frame was within the budget, and the next full
+  window has time to spare for its cost plus the whole headroom. Its failures are forgotten, and that
+  same window may bring it back.
 - **Emergencies.** One frame over the limit gives up as many steps as are expected to make it fit.
 
 It chooses greedily, and doesn't promise the best possible combination.
@@ -78,10 +82,13 @@ It chooses greedily, and doesn't promise the best possible combination.
 | `headroom` | a tenth of the budget | The time that an upgrade is expected to leave free. |
 | `probation` | 600 | The frames that an upgrade has to last after its measurement, or it has failed. |
 | `first_wait`, `longest_wait` | 120, 3840 | The frames to wait after the first failure, and the most that the wait doubles to. |
+| `forgive_hitches` | true | Whether an upgrade that's lost to a hitch can be forgiven. |
 
-The defaults suit 60 frames a second, so shorten them for slower work. If something else, such as an
-autosave, causes regular hitches, don't report those frames, or make `probation` much shorter than
-the gap between them. Otherwise each one fails the latest upgrades, and quality stays low.
+The defaults suit 60 frames a second, so shorten them for slower work.
+
+A step whose only harm is an occasional hitch can't be told from an autosave, so it's forgiven too,
+and keeps coming back. If you have such a step, set `forgive_hitches` to false. Then nothing is
+forgiven, and regular hitches from any cause keep quality low, unless you don't report those frames.
 
 A report takes about 20 ns on average. The slowest is an emergency that gives up everything, which
 grows steeply with the number of levels and dependencies. With four levels to a setting, it took 1

@@ -30,6 +30,9 @@ pub data Options {
   // The wait after an upgrade fails. It doubles with each failure in a row, up to `longest_wait`.
   first_wait: Size = 120,
   longest_wait: Size = 3840,
+  // Whether an upgrade that's lost to a passing hitch may come back without a wait. Turn it off if
+  // one of your steps causes occasional hitches itself.
+  forgive_hitches: Bool = true,
 }
 
 pub type Problem =
@@ -83,12 +86,12 @@ fn checked_headroom(budget: Duration, options: Options) -> Duration fails Proble
 }
 
 fn checked_patience(options: Options) -> Patience fails Problem {
-  Options { first_wait, longest_wait, probation, settle, window, .. } = options
+  Options { first_wait, longest_wait, probation, settle, window, forgive_hitches, .. } = options
   if not (1 <= first_wait <= longest_wait) {
     fail :bad_option("first_wait has to be at least 1, and at most longest_wait")
   }
 
-  Patience { first_wait, longest_wait, probation: settle + window + probation }
+  Patience { first_wait, longest_wait, probation: settle + window + probation, forgive_hitches }
 }
 
 fn check_settings(settings: [Setting]) fails Problem {

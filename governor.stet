@@ -250,24 +250,27 @@ pub fn Governor.unpin(edit self, setting: Str) fails Problem {
 fn Governor.downgrade(edit self, measurement: Measurement) -> List<Change> {
   trial = @finish_trial(measurement)
   excess = measurement.high - @monitor.limits.budget
+  @ledger.decide_forgiveness(-excess, @headroom)
+  is_hitch = measurement.typical <= @monitor.limits.budget
   guess = @ledger.guess(measurement.typical)
 
   // The first downgrades were chosen before their costs were known. Keeping a better upgrade, at
   // the expense of other steps, is how those choices get corrected.
   if @upgrade_to_undo(trial) is some(upgraded)
       and not policy.is_worth_keeping(@combination, @ledger, upgraded, excess, guess) {
-    @lower(upgraded)
+    @lower(upgraded, is_hitch)
     return @start_trial(upgraded, :failed_upgrade, measurement)
   }
 
   setting = policy.next_downgrade(@combination, @ledger, excess, guess) else return []
-  @lower(setting)
+  @lower(setting, is_hitch)
   @start_trial(setting, :over_budget, measurement)
 }
 
 fn Governor.upgrade(edit self, measurement: Measurement) -> List<Change> {
   _ = @finish_trial(measurement)
   room = policy.Room { spare: @monitor.limits.budget - measurement.high, headroom: @headroom }
+  @ledger.decide_forgiveness(room.spare, @headroom)
   guess = @ledger.guess(measurement.typical)
   next = policy.next_upgrade(@combination, @ledger, room, guess, @now, @caught_up_at, @patience)
   setting = next else {
@@ -287,7 +290,7 @@ fn Governor.handle_emergency(edit self, frame: Duration) -> List<Change> {
   trial = @trial.take()
   if @upgrade_to_undo(trial) is some(upgraded) {
     // The upgrade is the likely cause. If it isn't, the next frame will say so.
-    @lower(upgraded)
+    @lower(upgraded, is_hitch: true)
   } else {
     excess = frame - @monitor.limits.budget
     @combination = policy.shed(@combination, @ledger, excess, @ledger.guess(frame))
@@ -304,12 +307,12 @@ fn Governor.upgrade_to_undo(self, trial: Trial?) -> Size? {
   if is_upgrade and @combination.can_lower(setting) { setting } else { none }
 }
 
-fn Governor.lower(edit self, setting: Size) {
+fn Governor.lower(edit self, setting: Size, is_hitch: Bool) {
   proved require @combination.can_lower(setting)
 
   level = @combination.levels[setting] - 1
   @combination.move_alone(setting, level)
-  @ledger.steps[setting][level].give_up(@now, @patience)
+  @ledger.steps[setting][level].give_up(@now, @patience, is_hitch)
 }
 
 fn Governor.raise(edit self, setting: Size) {
@@ -339,6 +342,7 @@ fn Governor.finish_trial(edit self, after: Measurement) -> Trial? {
   edit ladder = @ledger.steps[trial.setting]
   if trial.is_upgrade {
     ladder[level - 1].learn(time_added(with_step: after, without_step: trial.before))
+    if after.high <= @monitor.limits.budget { ladder[level - 1].pass_measurement() }
   } else {
     ladder[level].learn(time_added(with_step: trial.before, without_step: after))
   }

@@ -4,9 +4,13 @@
 // a step that isn't expected to fit is still tried, after this many times the usual wait.
 const recheck_factor = 8
 
-// Each of these is a number of frames. An upgrade fails if it's given up within its `probation`.
-pub data Patience { first_wait: Size, longest_wait: Size, probation: Int }
+// Each number counts frames. An upgrade fails if it's given up within its `probation`.
+pub data Patience { first_wait: Size, longest_wait: Size, probation: Int, forgive_hitches: Bool }
   where 1 <= first_wait <= longest_wait
+
+// An upgrade is `eligible` to be forgiven once the window that measured it was on time. If it then
+// fails in a hitch, it's `pending` until the next full window shows whether there's room for it.
+pub type Forgiveness = ineligible | eligible | pending
 
 pub type Step {
   pub readonly value: u32,
@@ -18,6 +22,7 @@ pub type Step {
   pub readonly moved_at: Size = 0,
   // Whether that move was an upgrade of the governor's.
   pub readonly is_restored: Bool = false,
+  pub readonly forgiveness: Forgiveness = :ineligible,
 }
   // A step that seemed to save time by being on would be expected to fit any budget.
   claim if @cost is some(known) { known >= 0s }
@@ -62,7 +67,7 @@ pub fn Ledger.between(self, low: [Size], high: [Size]) -> List<Step> {
   steps
 }
 
-// Gives up the steps that `high` has and `low` doesn't.
+// Gives up the steps that `high` has and `low` doesn't, in an emergency.
 pub fn Ledger.give_up_between(edit self, low: [Size], high: [Size], now: Size, patience: Patience) {
   proved require high.size == @steps.size
   claim @steps.size == old @steps.size and every setting, ladder in @steps {
@@ -78,7 +83,9 @@ pub fn Ledger.give_up_between(edit self, low: [Size], high: [Size], now: Size, p
   }
 
   for setting, top in high {
-    for level in low[setting]..top { @steps[setting][level].give_up(now, patience) }
+    for level in low[setting]..top {
+      @steps[setting][level].give_up(now, patience, is_hitch: true)
+    }
   }
 }
 
@@ -106,6 +113,14 @@ pub fn Ledger.move_by_pin(edit self, before: [Size], after: [Size], now: Size) {
   }
 }
 
+// Decides each pending failure by a full window that had `spare` time left, which is below zero if
+// the window was late.
+pub fn Ledger.decide_forgiveness(edit self, spare: Duration, headroom: Duration) {
+  for edit ladder in @steps {
+    for edit step in ladder { step.decide_forgiveness(spare, headroom) }
+  }
+}
+
 // The cost to assume for a step that hasn't been measured, which is an equal share of the frame.
 // That's usually too much, since some of a frame is work that no setting controls, and so it favors
 // trying a step and finding out.
@@ -122,7 +137,11 @@ pub fn Step.learn(edit self, added: Duration) {
   @cost = if @cost is some(known) { (known + measured) / 2 } else { measured }
 }
 
-pub fn Step.give_up(edit self, now: Size, patience: Patience) {
+// Records that the window that measured this step's upgrade was on time.
+pub fn Step.pass_measurement(edit self) { @forgiveness = :eligible }
+
+// A hitch is an emergency, or a late window whose median frame was within the budget.
+pub fn Step.give_up(edit self, now: Size, patience: Patience, is_hitch: Bool) {
   claim @value == old @value and @cost == old @cost
   claim @is_given_up(old self, now, patience)
 
@@ -133,17 +152,32 @@ pub fn Step.give_up(edit self, now: Size, patience: Patience) {
     0
   }
 
+  may_forgive = has_failed and is_hitch and patience.forgive_hitches and @forgiveness is :eligible
+  @forgiveness = if may_forgive { :pending } else { :ineligible }
   @moved_at = now
   @is_restored = false
+}
+
+fn Step.decide_forgiveness(edit self, spare: Duration, headroom: Duration) {
+  if @forgiveness is not :pending { return }
+  cost = @cost else panic("an upgrade is measured before it's eligible")
+  if cost + headroom <= spare { @wait = 0 }
+  @forgiveness = :ineligible
 }
 
 pub fn Step.restore(edit self, now: Size) {
   require @has_waited(now)
   proved require now - @moved_at >= @wait
-  claim identical(self, Step { ..old self, moved_at: now, is_restored: true })
+  claim identical(self, Step {
+    ..old self,
+    moved_at: now,
+    is_restored: true,
+    forgiveness: :ineligible,
+  })
 
   @moved_at = now
   @is_restored = true
+  @forgiveness = :ineligible
 }
 
 // A move that the caller asked for isn't an upgrade that can fail, and it clears earlier failures.
@@ -151,6 +185,7 @@ pub fn Step.move_by_pin(edit self, now: Size) {
   @wait = 0
   @moved_at = now
   @is_restored = false
+  @forgiveness = :ineligible
 }
 
 pub fn Step.has_waited(self, now: Size) -> Bool { now - @moved_at >= @wait }

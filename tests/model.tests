@@ -11,7 +11,14 @@ type Levels = List<Size>
 // A step is a setting, and the lower of the two levels that it joins.
 type Step = (Size, Size)
 
-data History { cost: Duration? = none, wait: Int = 0, moved_at: Int = 0, is_upgrade: Bool = false }
+data History {
+  cost: Duration? = none,
+  wait: Int = 0,
+  moved_at: Int = 0,
+  is_upgrade: Bool = false,
+  was_measured_on_time: Bool = false,
+}
+
 data Trial { step: Step, before: List<Duration> }
 
 type Model {
@@ -29,6 +36,7 @@ type Model {
   was_on_time: Bool = false,
   trial: Trial? = none,
   failed_this_round: Set<Step> = Set(),
+  lost_to_hitches: Set<Step> = Set(),
 }
 
 fn Model.new(world: World, options: Options) -> Model {
@@ -134,7 +142,7 @@ fn Model.next_gain(self, spare: Duration, guess: Duration) -> Step? {
 }
 
 // Goes to a combination, and describes the changes.
-fn Model.go(edit self, to: Levels, reason: Reason) -> Text {
+fn Model.go(edit self, to: Levels, reason: Reason, is_hitch: Bool) -> Text {
   Options { settle, window, probation, first_wait, longest_wait, .. } = @options
   for (at, level) in steps_between(@levels, to) {
     edit past = @histories[at][level]
@@ -149,9 +157,13 @@ fn Model.go(edit self, to: Levels, reason: Reason) -> Text {
     past.is_upgrade = reason is :room_to_spare
     if reason is :pinned {
       _ = @failed_this_round.swap_remove((at, level))
+      _ = @lost_to_hitches.swap_remove((at, level))
     } else if has_failed {
       @failed_this_round.add((at, level))
+      if is_hitch and past.was_measured_on_time { @lost_to_hitches.add((at, level)) }
     }
+
+    past.was_measured_on_time = false
   }
 
   moved = [0, 1, 2, 3].filter(at => to[at] != @levels[at])
@@ -175,7 +187,7 @@ fn Model.pin(edit self, setting: Size, level: Size) -> Text? {
   pinned.pins[setting] = level
   to = try pinned.nearest(@levels, setting, level)
   @pins[setting] = level
-  @go(to, :pinned)
+  @go(to, :pinned, is_hitch: false)
 }
 
 // The step that's being measured, if it's an upgrade that can still be undone.
@@ -211,7 +223,7 @@ fn Model.report(edit self, frame: Duration) -> Text {
       else @after_saving(frame - budget, frame / 8)
     @trial = none
     @start_window()
-    return @go(to, :emergency)
+    return @go(to, :emergency, is_hitch: true)
   }
 
   @window.push(frame)
@@ -233,6 +245,14 @@ fn Model.report(edit self, frame: Duration) -> Text {
 
     edit past = @histories[step.0][step.1]
     past.cost = ((past.cost else measured) + measured) / 2
+    past.was_measured_on_time = spare >= 0s
+  }
+
+  for step in replace(edit @lost_to_hitches, Set()) {
+    if @options.forgive_hitches and spare - @headroom >= @cost([step], 0s) {
+      @histories[step.0][step.1].wait = 0
+      _ = @failed_this_round.swap_remove(step)
+    }
   }
 
   (step, reason) = @choose(spare, middle(frames) / 8, undoable) else {
@@ -240,7 +260,7 @@ fn Model.report(edit self, frame: Duration) -> Text {
     return ""
   }
 
-  changes = @go(toggled(@levels, step), reason)
+  changes = @go(toggled(@levels, step), reason, is_hitch: middle(frames) <= budget)
   @trial = Trial { step, before: frames }
   changes
 }
@@ -255,7 +275,7 @@ fn Model.choose(self, spare: Duration, guess: Duration, undoable: Step?) -> (Ste
   (try @next_loss(@levels, -spare, guess), :over_budget)
 }
 
-type Event = run(Load) | busy(Load) | spike(u8) | pin(Which, Rung) | unpin(Which)
+type Event = run(Load) | busy(Load) | spike(u8) | burst(Load) | pin(Which, Rung) | unpin(Which)
 type Events = List<Event> where it.size <= 20
 
 test "the governor does just what a plain one would" (world: World, events: Events, seed: u64) {
@@ -269,6 +289,7 @@ test "the governor does just what a plain one would" (world: World, events: Even
     probation: rng.below(30),
     first_wait: 1 + rng.below(8),
     longest_wait: 8 + rng.below(30),
+    forgive_hitches: rng.below(4) > 0,
   }
 
   var governor = world.governor_with(options) else return
@@ -279,6 +300,10 @@ test "the governor does just what a plain one would" (world: World, events: Even
       :run(load) => bases = List.filled(60, load * 1ms)
       :busy(load) => bases = List.filled_by(60, _ => (load + rng.below(30)) * 1ms)
       :spike(ms) => bases = [Int(ms) * 2ms]
+      :burst(load) => {
+        length = 3 + rng.below(6)
+        bases = List.filled_by(40, at => if 20 <= at < 20 + length { budget } else { load * 1ms })
+      }
       :pin(setting, level) => if model.pin(setting, level) is some(changes) {
         expect described(governor.pin("{setting}", "{level}")) == changes
       } else {

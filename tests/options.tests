@@ -19,6 +19,7 @@ test "the defaults are the ones in the README" {
     probation: 600,
     first_wait: 120,
     longest_wait: 3840,
+    forgive_hitches: true,
   }
 
   expect one_setting(Options {}) == one_setting(documented)
@@ -65,7 +66,8 @@ test "an upgrade leaves the caller's headroom free" {
 test "the probation starts once the upgrade has settled and been measured" {
   (settle, probation) = each((0, 1), (0, 30), (3, 30))
   is_over = each(false, true)
-  var governor = one_setting(Options { settle, window: 5, probation, first_wait: 100 })
+  options = Options { settle, window: 5, probation, first_wait: 100, forgive_hitches: false }
+  var governor = one_setting(options)
   _ = governor.pin("a", "0")
   governor.unpin("a")
   measuring = settle + 5

@@ -71,7 +71,7 @@ fn times_off(edit governor: Governor, frames: Int, frame: fn(Size, Int) -> Durat
   times
 }
 
-fn impatient(emergency: Duration = 30ms) -> Governor {
+fn impatient(emergency: Duration = 30ms, forgive_hitches: Bool = true) -> Governor {
   options = Options {
     emergency,
     window: 5,
@@ -79,6 +79,7 @@ fn impatient(emergency: Duration = 30ms) -> Governor {
     first_wait: 10,
     longest_wait: 80,
     probation: 50,
+    forgive_hitches,
   }
 
   Governor.new(10ms, [ladder("a", [0, 1])], options: options)
@@ -97,8 +98,9 @@ test "an upgrade that goes wrong during its probation has failed too" {
   expect times == [80, 10, 20, 40, 80, 80]
 }
 
-test "an upgrade that causes an emergency has failed too" {
-  var governor = impatient()
+test "an upgrade that causes an emergency has failed too, unless it's forgiven" {
+  forgive_hitches = each(false, true)
+  var governor = impatient(forgive_hitches: forgive_hitches)
   delay = each(0, 20)
   times = times_off(edit governor, 260 + 6 * delay, (level, age) => if level == 1 and age >= delay {
     31ms
@@ -106,7 +108,12 @@ test "an upgrade that causes an emergency has failed too" {
     1ms
   })
 
-  expect times[1..] == [10, 20, 40, 80, 80]
+  // After its measurement, the step's own hitch can't be told from an autosave.
+  if forgive_hitches and delay > 0 {
+    expect times[1..] == [5; 13]
+  } else {
+    expect times[1..] == [10, 20, 40, 80, 80]
+  }
 }
 
 test "an upgrade that lasts clears its failures, and so does a pin" {
@@ -146,7 +153,7 @@ test "an upgrade that doesn't fit is kept only if what would pay for it is worth
 }
 
 test "every upgrade that an emergency gives up has failed" {
-  options = Options { window: 5, first_wait: 100 }
+  options = Options { window: 5, first_wait: 100, forgive_hitches: false }
   var governor = Governor.new(10ms, [ladder("a", [0, 1, 2])], options: options)
   light = Scene { base: 1ms, costs: [[0, 0, 0]] }
   _ = governor.report(10s)
