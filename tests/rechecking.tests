@@ -1,0 +1,42 @@
+// When a step that isn't expected to fit is tried anyway.
+
+import ../governor { Governor }
+import ./helpers { frames_of, ladder, run }
+
+fn one_setting() -> Governor { Governor.new(16ms, [ladder("a", [0, 10])]) }
+
+test "a step that was never measured is tried without free headroom" {
+  var governor = one_setting()
+  log = run(edit governor, 10_000, (number, on) => {
+    if number == 1 { 60ms } else { 14_600us + on[0] * 400us }
+  })
+
+  expect log == ["1: a=0 emergency", "961: a=1 room_to_spare"]
+}
+
+test "a step that turns out to overrun, with nothing to pay for it, isn't tried again" {
+  var governor = one_setting()
+  log = run(edit governor, 40_000, (number, on) => {
+    if number == 1 { 60ms } else { 14_600us + on[0] * 3ms }
+  })
+
+  expect log == ["1: a=0 emergency", "961: a=1 room_to_spare", "981: a=0 failed_upgrade"]
+}
+
+test "a step takes the place of one that's worth less than half as much" {
+  (value, is_tried) = each((100, true), (11, true), (10, false))
+  var governor = Governor.new(16ms, [ladder("a", [0, u32(value)]), ladder("b", [0, 5])])
+  _ = governor.pin("b", "1")
+  expect run(edit governor, 40, (_, on) => 10ms + on[0] * 4ms + on[1] * 5ms)
+    == ["20: a=0 over_budget"]
+  governor.unpin("b")
+
+  // These count from frame 40, so they're frames 980 and 1000.
+  log = run(edit governor, 10_000, (_, on) => 10ms + on[0] * 4ms + on[1] * 5ms)
+  if is_tried {
+    expect log.first_items(2) == ["940: a=1 room_to_spare", "960: b=0 over_budget"]
+    expect frames_of(log, "a=0").is_empty()
+  } else {
+    expect log.is_empty()
+  }
+}
