@@ -1,7 +1,8 @@
 // When a step that isn't expected to fit is tried anyway.
 
-import ../governor { Governor }
-import ./helpers { frames_of, ladder, run }
+import ../governor { Governor, Options, Setting }
+import ./helpers { Scene, frames_of, ladder, levels, play, run, study }
+import ./worlds { Gain, World, budget }
 
 fn one_setting() -> Governor { Governor.new(16ms, [ladder("a", [0, 10])]) }
 
@@ -39,4 +40,40 @@ test "a step takes the place of one that's worth less than half as much" {
   } else {
     expect log.is_empty()
   }
+}
+
+type Spare = Int where 0 <= it <= 15
+type Cost = Int where 1 <= it <= 20
+
+test "if the highest quality fits, it comes back after a hitch, however little is spare" (
+  world: World,
+  spare: Spare,
+) {
+  var governor = world.governor_with(Options { first_wait: 10 }) else return
+  scene = world.scene(0s)
+  base = budget - spare * 1ms - scene.frame([2, 2, 2, 2]) / 10
+  _ = governor.report(10s)
+  _ = run(edit governor, 300, (_, on) => base + scene.frame(on) / 10)
+  expect levels(governor) == [2, 2, 2, 2]
+}
+
+test "lesser steps that fill the budget don't keep out a far better one" (
+  lesser: [(Gain, Cost); 3],
+  spare: Spare,
+  overrun: Cost,
+) {
+  filled = lesser.sum(((_, cost)) => cost)
+  var settings: List<Setting> = [ladder("best", [0, 1000])]
+  var costs: List<List<Int>> = [[0, spare + min(overrun, filled)]]
+  for at, (value, cost) in lesser {
+    settings.push(ladder("{at}", [0, u32(value)]))
+    costs.push([0, cost])
+  }
+
+  var governor = Governor.new(budget, settings, options: Options { first_wait: 10 })
+  study(edit governor, costs)
+  _ = governor.pin("best", "0")
+  governor.unpin("best")
+  log = play(edit governor, Scene { base: budget - (spare + filled) * 1ms, costs }, 500)
+  expect frames_of(log, "best=") == [80]
 }
