@@ -1,12 +1,5 @@
 # Notes
 
-## Open questions about the spec
-- **Should quality come back when the headroom isn't free?** We try no step then, unless it's been
-  measured to fit. So after one emergency, a scene that takes 91% of its budget at the lowest
-  quality stays there, even if the highest would fit. Cheap steps can also use up the headroom, and
-  keep out for good one that's worth far more than all of them. Trying it anyway would risk late
-  frames.
-
 ## Rules that must always hold
 1. I'm never recommended a combination that breaks one of my dependencies or pins.
 2. One slow frame never costs me quality, unless it's over the emergency limit.
@@ -29,7 +22,9 @@
 - A step that hasn't been measured is assumed to cost an equal share of the frame. It's restored whenever the headroom is free.
 - Between steps of the same value per unit of time, the less valuable goes first, and the more valuable comes back first.
 - A step that costs less than the headroom only has to leave its own cost free.
-- A step that isn't expected to fit is tried only while the headroom is free, and may make a window of frames late.
+- Trying a step that isn't expected to fit may make a window of frames late.
+- What would pay for a step is what the governor would give up with that step held on, and it has to save the whole overrun. Without free headroom, a lone step isn't tried if the governor expects that it would then undo it.
+- A step that has only ever caused emergencies has never been measured, so it's rechecked without free headroom too.
 - An emergency teaches no costs, and ends a measurement even if it lowers nothing. During an upgrade's measurement it undoes only that upgrade, and a second one gives up more.
 - An upgrade that the governor gives up within its probation has failed, whatever made the frames slow, though it may then be forgiven.
 - An upgrade whose measurement was cut short by a pin or an emergency can't be forgiven, since no window measured it.

@@ -62,6 +62,10 @@ only an emergency lowers quality.
   is measured by what it adds to those.
 - **Room.** When frames are on time, the best step that's expected to fit comes back. Costs go out of
   date, so one that isn't expected to fit is tried too, after eight times the usual wait.
+- **No headroom.** Such a recheck needs the headroom free, except for a step that has never been
+  measured and isn't known to overrun the budget, or one that's expected to overrun but is worth more
+  than twice all that would be given up to pay for it. Steps that have to come back together are
+  judged together, by the costs that are known.
 - **Failed upgrades.** An upgrade that makes frames late is undone, unless it's worth more than the
   steps that would pay for it. Each failure in a row doubles its wait, and the other steps get their
   turns before it's tried again.

@@ -94,6 +94,34 @@ fn Room.fits(self, steps: [Step]) -> Bool {
   known + (if is_measured { min(known, @headroom) } else { @headroom }) <= @spare
 }
 
+// Whether to risk late frames on `steps`, which take a setting up to `level` and aren't expected to
+// fit.
+fn is_worth_trying(
+  current: Combination,
+  ledger: Ledger,
+  setting: Size,
+  level: Size,
+  steps: [Step],
+  room: Room,
+  guess: Duration,
+) -> Bool {
+  if room.spare >= room.headroom { return true }
+  excess = total_cost(steps, guess: 0s) - room.spare
+  if excess <= 0s { return steps.any(step => step.cost is none) }
+
+  // The pin keeps the route from paying for itself with its own steps.
+  var raised = copy current
+  if not raised.pin(setting, level) { panic("a route leads to an allowed combination") }
+  lost = ledger.between(shed(raised, ledger, excess, guess).levels, raised.levels)
+  if total_cost(lost, guess) < excess or total_value(steps) <= 2 * total_value(lost) {
+    return false
+  }
+
+  // There's no use in trying a step that would then be the one to go.
+  raised.unpin(setting)
+  steps.size > 1 or is_worth_keeping(raised, ledger, setting, excess, guess)
+}
+
 // Returns the setting to raise by one level. A step that has failed since `caught_up_at` is left
 // out, or a few whose waits are short could take every turn and keep the rest off for good.
 pub fn next_upgrade(
@@ -125,8 +153,8 @@ pub fn next_upgrade(
       route = Route { levels, worth: worth(steps, guess) }
       if room.fits(steps) {
         fitting.push(route)
-      } else if room.spare >= room.headroom
-          and steps.all(step => step.is_due_for_recheck(now, patience)) {
+      } else if steps.all(step => step.is_due_for_recheck(now, patience))
+          and is_worth_trying(current, ledger, setting, level, steps, room, guess) {
         rechecks.push(route)
       }
     }

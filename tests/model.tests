@@ -121,6 +121,26 @@ fn Model.fits(self, route: [Step], spare: Duration) -> Bool {
     or (route.all(step => @history(step).cost is not none) and cost * 2 <= spare)
 }
 
+fn Model.may_try(self, route: [Step], spare: Duration, guess: Duration) -> Bool {
+  overrun = @cost(route, 0s) - spare
+  spare >= @headroom
+    or (overrun <= 0s and route.any(step => @history(step).cost is none))
+    or (overrun > 0s and @is_bargain(route, overrun, guess))
+}
+
+fn Model.is_bargain(self, route: [Step], overrun: Duration, guess: Duration) -> Bool {
+  var tried = copy self
+  for (at, _) in route { tried.levels[at] += 1 }
+  if route is [step] and tried.would_undo(step, overrun, guess) { return false }
+  for (at, _) in route { tried.pins[at] = tried.levels[at] }
+  price = steps_between(tried.after_saving(overrun, guess), tried.levels)
+  @cost(price, guess) >= overrun and @value(route) > 2 * @value(price)
+}
+
+fn Model.would_undo(self, step: Step, overrun: Duration, guess: Duration) -> Bool {
+  @value([step]) <= @value(steps_between(@after_saving(overrun, guess), @levels))
+}
+
 fn Model.next_gain(self, spare: Duration, guess: Duration) -> Step? {
   var routes = List<List<Step>>()
   for at in 0..4 {
@@ -131,7 +151,7 @@ fn Model.next_gain(self, spare: Duration, guess: Duration) -> Step? {
       has_waited = histories.all(past => @now >= past.moved_at + past.wait)
       is_due =
         histories.all(past => @now >= past.moved_at + 8 * max(past.wait, @options.first_wait))
-      if has_waited and (@fits(route, spare) or (is_due and spare >= @headroom)) {
+      if has_waited and (@fits(route, spare) or (is_due and @may_try(route, spare, guess))) {
         routes.push(route)
       }
     }
@@ -267,10 +287,7 @@ fn Model.report(edit self, frame: Duration) -> Text {
 
 fn Model.choose(self, spare: Duration, guess: Duration, undoable: Step?) -> (Step, Reason)? {
   if spare >= 0s { return (try @next_gain(spare, guess), :room_to_spare) }
-  if undoable is some(step)
-      and @value([step]) <= @value(steps_between(@after_saving(-spare, guess), @levels)) {
-    return (step, :failed_upgrade)
-  }
+  if undoable is some(step) and @would_undo(step, -spare, guess) { return (step, :failed_upgrade) }
 
   (try @next_loss(@levels, -spare, guess), :over_budget)
 }

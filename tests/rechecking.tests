@@ -1,7 +1,7 @@
 // When a step that isn't expected to fit is tried anyway.
 
 import ../governor { Governor, Options, Setting }
-import ./helpers { Scene, frames_of, ladder, levels, play, run, study }
+import ./helpers { Scene, frames_of, ladder, levels, needs, play, run, study }
 import ./worlds { Gain, World, budget }
 
 fn one_setting() -> Governor { Governor.new(16ms, [ladder("a", [0, 10])]) }
@@ -76,4 +76,58 @@ test "lesser steps that fill the budget don't keep out a far better one" (
   governor.unpin("best")
   log = play(edit governor, Scene { base: budget - (spare + filled) * 1ms, costs }, 500)
   expect frames_of(log, "best=") == [80]
+}
+
+// Returns the first change, if any, once "a" is off and the frames have 5ms of their 100ms to
+// spare. `a_costs` has just the levels of "a" that were measured, and "b" is measured and on.
+fn first_try(a_values: [u32], a_costs: List<Int>, b_value: u32, b_cost: Int) -> Text? {
+  var governor = Governor.new(budget, [ladder("a", a_values), ladder("b", [0, b_value])])
+  _ = governor.pin("a", "{a_costs.size - 1}")
+  governor.unpin("a")
+  study(edit governor, [a_costs, [0, b_cost]])
+  _ = governor.pin("a", "0")
+  governor.unpin("a")
+  run(edit governor, 2000, (_, _) => 95ms).first()
+}
+
+const tried = "960: a=1 room_to_spare"
+
+test "a measured step that isn't expected to overrun still needs the headroom" {
+  expect first_try([0, 100], [0, 5], b_value: 1, b_cost: 20) is none
+  expect first_try([0, 100], [0, 6], b_value: 1, b_cost: 20) == tried
+}
+
+test "a step isn't tried unless the others can save all that it overruns by" {
+  expect first_try([0, 100], [0, 25], b_value: 1, b_cost: 20) == tried
+  expect first_try([0, 100], [0, 26], b_value: 1, b_cost: 20) is none
+}
+
+test "a step isn't tried if it would then be the one to go" {
+  expect first_try([0, 60], [0, 6], b_value: 9, b_cost: 1) == tried
+  expect first_try([0, 60], [0, 6], b_value: 11, b_cost: 1) is none
+}
+
+test "steps that come back together count only the costs that are known" {
+  expect first_try([0, 1, 2], [0, 5], b_value: 50, b_cost: 1) == tried
+  expect first_try([0, 1, 2], [0, 6], b_value: 50, b_cost: 1) is none
+  expect first_try([0, 1, 100], [0, 6], b_value: 50, b_cost: 1) is none
+  expect first_try([0, 1, 101], [0, 6], b_value: 50, b_cost: 1) == tried
+}
+
+test "steps that come back together don't pay for each other" {
+  expect first_try([0, 100, 101], [0, 4, 30], b_value: 900, b_cost: 30) is none
+  expect first_try([0, 100, 101], [0, 4, 30], b_value: 9, b_cost: 30) == tried
+}
+
+test "a step that's pinned, or that the better one needs, can't pay for it" {
+  (is_pinned, is_needed) = each((false, false), (true, false), (false, true))
+  costs: List<List<Int>> = [[0, 20], [0, 30]]
+  dependencies = [needs("a", 1, "b", if is_needed { 1 } else { 0 })]
+  var governor = Governor.new(budget, [ladder("a", [0, 100]), ladder("b", [0, 1])], dependencies)
+  study(edit governor, costs)
+  _ = governor.pin("a", "0")
+  governor.unpin("a")
+  if is_pinned { _ = governor.pin("b", "1") }
+  expect play(edit governor, Scene { base: 65ms, costs }, 2000).is_empty()
+    == (is_pinned or is_needed)
 }
