@@ -131,3 +131,14 @@ test "a step that's pinned, or that the better one needs, can't pay for it" {
   expect play(edit governor, Scene { base: 65ms, costs }, 2000).is_empty()
     == (is_pinned or is_needed)
 }
+
+test "a failed step sits out just its own wait once the scene is lighter by more than the headroom" {
+  (base, back_at) = each((4ms, 34_700), (8399us, 34_700), (8400us, 61_580))
+  var governor = one_setting()
+  log = run(edit governor, 63_000, (number, on) => {
+    if number <= 32_000 { 10ms + on[0] * 14ms } else { base + on[0] * 2ms }
+  })
+
+  expect frames_of(log, "a=1") == [980, 1960, 3900, 7760, 15_460, 30_840, back_at]
+  expect frames_of(log, "a=0") == [20, 1000, 1980, 3920, 7780, 15_480, 30_860]
+}
