@@ -142,3 +142,26 @@ test "a failed step sits out just its own wait once the scene is lighter by more
   expect frames_of(log, "a=1") == [980, 1960, 3900, 7760, 15_460, 30_840, back_at]
   expect frames_of(log, "a=0") == [20, 1000, 1980, 3920, 7780, 15_480, 30_860]
 }
+
+type Stay = Int where 300 <= it <= 2000
+
+test "after a heavy scene, failed steps that now fit are back within about the longest wait" (
+  steps: [(Gain, Cost); 3],
+  spare: Cost,
+  relief: Cost,
+  stay: Stay,
+) {
+  options = Options { window: 4, tolerated: 1, first_wait: 10, longest_wait: 80 }
+  settings = List.filled_by(3, at => ladder("{at}", [0, u32(steps[at].0)]))
+  var governor = Governor.new(budget, settings, options: options)
+
+  // Each step is too slow for the heavy scene, which lasts until they've all been tried and undone.
+  costs = List<List<Int>>.filled_by(3, at => [0, 60 + steps[at].1])
+  heavy = Scene { base: 90ms - spare * 1ms, costs }
+  _ = play(edit governor, heavy, stay)
+  while governor.can_lower() { _ = play(edit governor, heavy, 1) }
+
+  light = Scene { base: heavy.base - 10ms - relief * 1ms, costs: [[0, 1], [0, 1], [0, 1]] }
+  _ = play(edit governor, light, options.longest_wait + 3 * options.window)
+  expect levels(governor) == [1, 1, 1]
+}
