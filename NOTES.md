@@ -25,6 +25,7 @@
 - Trying a step that isn't expected to fit may make a window of frames late.
 - What would pay for a step is what the governor would give up with that step held on, and it has to save the whole overrun. Without free headroom, a lone step isn't tried if the governor expects that it would then undo it.
 - A step that has only ever caused emergencies has never been measured, so it's rechecked without free headroom too.
+- Lighter goes by the time to spare, so a step that comes back can use it up, and leave other failed steps to wait the longer time.
 - An emergency teaches no costs, and ends a measurement even if it lowers nothing. During an upgrade's measurement it undoes only that upgrade, and a second one gives up more.
 - An upgrade that the governor gives up within its probation has failed, whatever made the frames slow, though it may then be forgiven.
 - An upgrade whose measurement was cut short by a pin or an emergency can't be forgiven, since no window measured it.

@@ -69,6 +69,10 @@ only an emergency lowers quality.
 - **Failed upgrades.** An upgrade that makes frames late is undone, unless it's worth more than the
   steps that would pay for it. Each failure in a row doubles its wait, and the other steps get their
   turns before it's tried again.
+- **Lighter scenes.** A failed step that isn't expected to fit sits out just its own wait, and not
+  eight times that, while the time to spare exceeds what was spare just before its last try by more
+  than the headroom. A step that gets cheaper while the rest of the frame doesn't still waits the
+  longer time, which is up to 8.5 minutes by default.
 - **Hitches.** A failed upgrade is forgiven if the window that measured it was on time, it was given
   up in an emergency or for a late window whose median frame was within the budget, and the next full
   window has time to spare for its cost plus the whole headroom. Its failures are forgotten, and that

@@ -278,7 +278,7 @@ fn Governor.upgrade(edit self, measurement: Measurement) -> List<Change> {
     return []
   }
 
-  @raise(setting)
+  @raise(setting, room.spare)
   @start_trial(setting, :room_to_spare, measurement)
 }
 
@@ -315,13 +315,13 @@ fn Governor.lower(edit self, setting: Size, is_hitch: Bool) {
   @ledger.steps[setting][level].give_up(@now, @patience, is_hitch)
 }
 
-fn Governor.raise(edit self, setting: Size) {
+fn Governor.raise(edit self, setting: Size, spare: Duration) {
   proved require @combination.can_raise(setting)
   proved require @ledger.steps[setting][@combination.levels[setting]].has_waited(@now)
 
   level = @combination.levels[setting]
   @combination.move_alone(setting, level + 1)
-  @ledger.steps[setting][level].restore(@now)
+  @ledger.steps[setting][level].restore(@now, spare)
 }
 
 fn Governor.start_trial(

@@ -23,6 +23,8 @@ pub type Step {
   // Whether that move was an upgrade of the governor's.
   pub readonly is_restored: Bool = false,
   pub readonly forgiveness: Forgiveness = :ineligible,
+  // The time that was spare in the window just before its last upgrade.
+  spare_at_last_try: Duration = 0s,
 }
   // A step that seemed to save time by being on would be expected to fit any budget.
   claim if @cost is some(known) { known >= 0s }
@@ -165,7 +167,7 @@ fn Step.decide_forgiveness(edit self, spare: Duration, headroom: Duration) {
   @forgiveness = :ineligible
 }
 
-pub fn Step.restore(edit self, now: Size) {
+pub fn Step.restore(edit self, now: Size, spare: Duration) {
   require @has_waited(now)
   proved require now - @moved_at >= @wait
   claim identical(self, Step {
@@ -173,11 +175,13 @@ pub fn Step.restore(edit self, now: Size) {
     moved_at: now,
     is_restored: true,
     forgiveness: :ineligible,
+    spare_at_last_try: spare,
   })
 
   @moved_at = now
   @is_restored = true
   @forgiveness = :ineligible
+  @spare_at_last_try = spare
 }
 
 // A move that the caller asked for isn't an upgrade that can fail, and it clears earlier failures.
@@ -192,7 +196,15 @@ pub fn Step.has_waited(self, now: Size) -> Bool { now - @moved_at >= @wait }
 
 pub fn Step.has_failed_since(self, frame: Size) -> Bool { @wait > 0 and @moved_at > frame }
 
-pub fn Step.is_due_for_recheck(self, now: Size, patience: Patience) -> Bool {
+pub fn Step.is_due_for_recheck(
+  self,
+  now: Size,
+  patience: Patience,
+  spare: Duration,
+  headroom: Duration,
+) -> Bool {
+  // A failure in a heavier scene says little about this one.
+  if @wait > 0 and spare - @spare_at_last_try > headroom { return @has_waited(now) }
   now - @moved_at >= recheck_factor * max(@wait, patience.first_wait)
 }
 

@@ -153,7 +153,7 @@ pub fn next_upgrade(
       route = Route { levels, worth: worth(steps, guess) }
       if room.fits(steps) {
         fitting.push(route)
-      } else if steps.all(step => step.is_due_for_recheck(now, patience))
+      } else if steps.all(step => step.is_due_for_recheck(now, patience, room.spare, room.headroom))
           and is_worth_trying(current, ledger, setting, level, steps, room, guess) {
         rechecks.push(route)
       }

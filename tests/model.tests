@@ -17,6 +17,7 @@ data History {
   moved_at: Int = 0,
   is_upgrade: Bool = false,
   was_measured_on_time: Bool = false,
+  tried_with: Duration? = none,
 }
 
 data Trial { step: Step, before: List<Duration> }
@@ -149,8 +150,12 @@ fn Model.next_gain(self, spare: Duration, guess: Duration) -> Step? {
       if @failed_this_round.has_any(Set.of(route)) { continue }
       histories = route.map(step => @history(step))
       has_waited = histories.all(past => @now >= past.moved_at + past.wait)
-      is_due =
-        histories.all(past => @now >= past.moved_at + 8 * max(past.wait, @options.first_wait))
+      is_due = histories.all(past => {
+        is_lighter = past.tried_with is some(earlier) and spare > earlier + @headroom
+        factor = if past.wait > 0 and is_lighter { 1 } else { 8 }
+        @now >= past.moved_at + factor * max(past.wait, @options.first_wait)
+      })
+
       if has_waited and (@fits(route, spare) or (is_due and @may_try(route, spare, guess))) {
         routes.push(route)
       }
@@ -282,6 +287,7 @@ fn Model.report(edit self, frame: Duration) -> Text {
 
   changes = @go(toggled(@levels, step), reason, is_hitch: middle(frames) <= budget)
   @trial = Trial { step, before: frames }
+  if reason is :room_to_spare { @histories[step.0][step.1].tried_with = spare }
   changes
 }
 

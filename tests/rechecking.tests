@@ -161,7 +161,58 @@ test "after a heavy scene, failed steps that now fit are back within about the l
   _ = play(edit governor, heavy, stay)
   while governor.can_lower() { _ = play(edit governor, heavy, 1) }
 
-  light = Scene { base: heavy.base - 10ms - relief * 1ms, costs: [[0, 1], [0, 1], [0, 1]] }
+  // The scene is still lighter by more than the headroom once two of the steps are back.
+  light = Scene { base: heavy.base - 12ms - relief * 1ms, costs: [[0, 1], [0, 1], [0, 1]] }
   _ = play(edit governor, light, options.longest_wait + 3 * options.window)
+  expect levels(governor) == [1, 1, 1]
+}
+
+test "a step that fails in the lighter scene too goes back to the longer time" {
+  var governor = one_setting()
+  log = run(
+    edit governor,
+    4000,
+    (number, on) => on[0] * 14ms + if number <= 1000 { 10ms } else { 4ms },
+  )
+  expect frames_of(log, "a=1") == [980, 1120, 3060]
+}
+
+test "a scene that was only lighter for a while doesn't shorten the time" {
+  var governor = one_setting()
+  log = run(edit governor, 2000, (number, on) => {
+    on[0] * 14ms + if 1000 < number <= 1100 { 4ms } else { 10ms }
+  })
+
+  expect frames_of(log, "a=1") == [980, 1960]
+}
+
+test "a step that gets cheaper while the rest of the frame doesn't waits the longer time" {
+  var governor = one_setting()
+  log = run(
+    edit governor,
+    4000,
+    (number, on) => 10ms + on[0] * if number <= 1000 { 14ms } else { 1ms },
+  )
+  expect frames_of(log, "a=1") == [980, 1960]
+}
+
+test "a lighter scene doesn't hurry the recheck of a step that hasn't failed" {
+  var governor = one_setting()
+  log = run(
+    edit governor,
+    1000,
+    (number, on) => on[0] * 14ms + if number <= 40 { 10ms } else { 4ms },
+  )
+  expect frames_of(log, "a=1") == [980]
+}
+
+test "a step that comes back can use up what made the scene lighter for the others" {
+  options = Options { window: 4, tolerated: 1, first_wait: 10, longest_wait: 80 }
+  var governor = Governor.new(budget, List.filled_by(3, at => ladder("{at}", [0, 0])), [], options)
+  _ = play(edit governor, Scene { base: 89ms, costs: [[0, 61], [0, 71], [0, 80]] }, 300)
+  light = Scene { base: 78ms, costs: [[0, 1], [0, 1], [0, 1]] }
+  _ = play(edit governor, light, 92)
+  expect levels(governor) == [1, 0, 0]
+  _ = play(edit governor, light, 8 * 80)
   expect levels(governor) == [1, 1, 1]
 }
