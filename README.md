@@ -103,6 +103,10 @@ grows steeply with the number of levels and dependencies. With four levels to a 
 ms for 30 settings and 10 ms for 100, or 5 ms and 400 ms if each setting needed the one before. Five
 settings of 100 levels took 40 ms.
 
+While steps are off and the headroom isn't free, the report that ends each window weighs them all.
+With half or more of the steps off, that typically took 3 us for 10 settings, 20 us for 30 and 0.2 ms
+for 100, or 0.2 ms and 6 ms if the 30 or the 100 each needed the one before.
+
 ## What's proved
 These hold for every call that returns. It isn't proved that a call can't panic or run forever.
 - **Options.** The governor keeps the budget, options and level values that you gave it, or the

@@ -250,7 +250,7 @@ pub fn Governor.unpin(edit self, setting: Str) fails Problem {
 fn Governor.downgrade(edit self, measurement: Measurement) -> List<Change> {
   trial = @finish_trial(measurement)
   excess = measurement.high - @monitor.limits.budget
-  @ledger.decide_forgiveness(-excess, @headroom)
+  @ledger.decide_forgiveness(@combination.levels, -excess, @headroom)
   is_hitch = measurement.typical <= @monitor.limits.budget
   guess = @ledger.guess(measurement.typical)
 
@@ -270,7 +270,7 @@ fn Governor.downgrade(edit self, measurement: Measurement) -> List<Change> {
 fn Governor.upgrade(edit self, measurement: Measurement) -> List<Change> {
   _ = @finish_trial(measurement)
   room = policy.Room { spare: @monitor.limits.budget - measurement.high, headroom: @headroom }
-  @ledger.decide_forgiveness(room.spare, @headroom)
+  @ledger.decide_forgiveness(@combination.levels, room.spare, @headroom)
   guess = @ledger.guess(measurement.typical)
   next = policy.next_upgrade(@combination, @ledger, room, guess, @now, @caught_up_at, @patience)
   setting = next else {

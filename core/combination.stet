@@ -108,6 +108,21 @@ fn Combination.raise_prerequisites(self, start: [Size], moved: Size) -> List<Siz
   levels
 }
 
+// Returns the lowest levels that the requirements allow while one setting is at `level` or above.
+pub fn Combination.levels_needed_by(self, setting: Size, level: Size) -> List<Size> {
+  require setting < @tops.size and level <= @tops[setting]
+
+  var levels = List<Size>.filled(@tops.size, 0)
+  levels[setting] = level
+  while @requirements.first_where(each => each.is_broken_by(levels)) is some(broken) {
+    decreases @tops.sum() - levels.sum()
+
+    levels[broken.needs_setting] = broken.needs_level
+  }
+
+  levels
+}
+
 // Whether a setting can go to a level while all the others stay where they are.
 pub fn Combination.can_move_alone(self, setting: Size, level: Size) -> Bool {
   require setting < @tops.size and level <= @tops[setting]

@@ -116,10 +116,12 @@ pub fn Ledger.move_by_pin(edit self, before: [Size], after: [Size], now: Size) {
 }
 
 // Decides each pending failure by a full window that had `spare` time left, which is below zero if
-// the window was late.
-pub fn Ledger.decide_forgiveness(edit self, spare: Duration, headroom: Duration) {
-  for edit ladder in @steps {
-    for edit step in ladder { step.decide_forgiveness(spare, headroom) }
+// the window was late. Only the steps that are off at `levels` can be pending.
+pub fn Ledger.decide_forgiveness(edit self, levels: [Size], spare: Duration, headroom: Duration) {
+  for setting, from in levels {
+    for level in from..@steps[setting].size {
+      @steps[setting][level].decide_forgiveness(spare, headroom)
+    }
   }
 }
 

@@ -6,6 +6,7 @@
 
 import ./combination { Combination, is_at_most }
 import ./ledger { Ledger, Patience, Step, total_cost, total_value }
+import ./savings { Savings }
 
 data Route { levels: List<Size>, worth: Worth }
 
@@ -95,7 +96,7 @@ fn Room.fits(self, steps: [Step]) -> Bool {
 }
 
 // Whether to risk late frames on `steps`, which take a setting up to `level` and aren't expected to
-// fit.
+// fit. `savings` is worked out for the first route that needs it, and kept for the others.
 fn is_worth_trying(
   current: Combination,
   ledger: Ledger,
@@ -104,10 +105,17 @@ fn is_worth_trying(
   steps: [Step],
   room: Room,
   guess: Duration,
+  edit savings: Savings?,
 ) -> Bool {
   if room.spare >= room.headroom { return true }
   excess = total_cost(steps, guess: 0s) - room.spare
   if excess <= 0s { return steps.any(step => step.cost is none) }
+
+  if savings is none { savings = Savings.new(current, ledger, guess) }
+  floor = current.levels_needed_by(setting, level)
+  if savings is some(known) and not known.might_save(excess, total_value(steps) / 2, floor) {
+    return false
+  }
 
   // The pin keeps the route from paying for itself with its own steps.
   var raised = copy current
@@ -140,6 +148,7 @@ pub fn next_upgrade(
   }
 
   var fitting = List<Route>(), rechecks = List<Route>()
+  var savings: Savings? = none
   for setting, from in current.levels {
     invariant have_waited(fitting, current, ledger, now)
       and have_waited(rechecks, current, ledger, now)
@@ -154,7 +163,7 @@ pub fn next_upgrade(
       if room.fits(steps) {
         fitting.push(route)
       } else if steps.all(step => step.is_due_for_recheck(now, patience, room.spare, room.headroom))
-          and is_worth_trying(current, ledger, setting, level, steps, room, guess) {
+          and is_worth_trying(current, ledger, setting, level, steps, room, guess, edit savings) {
         rechecks.push(route)
       }
     }

@@ -1,0 +1,59 @@
+// Quickly rules out upgrades that nothing could pay for.
+//
+// While the budget is full, every step that's off is considered again after every window. Searching
+// for what would pay for each of them can take longer than a frame.
+
+import ./combination { Combination }
+import ./ledger { Ledger, total_value }
+
+// What comes of lowering one setting to `level`. `time` and `value` are of its own steps, and
+// `forced_value` includes the steps that depend on those.
+data Saving { level: Size, time: Duration, value: Int, forced_value: Int }
+
+// Each setting's savings, from the smallest to the largest.
+pub type Savings { ladders: List<List<Saving>> }
+
+pub fn Savings.new(current: Combination, ledger: Ledger, guess: Duration) -> Savings {
+  var ladders = List<List<Saving>>()
+  for setting, from in current.levels {
+    var ladder = List<Saving>(), time = 0s, value = 0
+    for level in reverse 0..from {
+      time += ledger.steps[setting][level].cost else guess
+      value += ledger.steps[setting][level].value
+      levels = current.levels_after(setting, level) else continue
+      forced_value = total_value(ledger.between(levels, current.levels))
+      ladder.push(Saving { level, time, value, forced_value })
+    }
+
+    ladders.push(ladder)
+  }
+
+  Savings { ladders }
+}
+
+// Returns false only if there's no way to save `time` that gives up at most `value`, and takes no
+// setting below its `floor`. Any such way passes three tests:
+// - The settings' largest savings add up to `time`.
+// - One of them saves time at the price of `value` for `time`, or less.
+// - If time were worth twice that price, their best gains would add up to `value`.
+pub fn Savings.might_save(self, time: Duration, value: Int, floor: [Size]) -> Bool {
+  var total_time = 0s, is_cheap = false, total_gain = i128(0)
+  for setting, ladder in @ladders {
+    var most_time = 0s, best_gain = i128(0)
+    for saving in ladder {
+      if saving.forced_value > value or saving.level < floor[setting] { break }
+
+      // These values are multiplied by `time`, so that nothing is rounded.
+      earned = i128(value) * saving.time.micros()
+      paid = i128(saving.value) * time.micros()
+      most_time = saving.time
+      is_cheap = is_cheap or paid <= earned
+      best_gain = max(best_gain, 2 * earned - paid)
+    }
+
+    total_time += most_time
+    total_gain += best_gain
+  }
+
+  total_time >= time and is_cheap and total_gain >= i128(value) * time.micros()
+}
