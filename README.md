@@ -128,13 +128,16 @@ These hold for every call that returns. It isn't proved that a call can't panic 
   It's never below zero, and is averaged with any earlier estimate. Nothing else changes what `cost`
   returns. Finding the frames that recur is only tested.
 - **Failed upgrades.** Each upgrade that's given up within its probation, even in an emergency, gets
-  `first_wait` or twice its last wait, up to `longest_wait`. The governor never restores it sooner.
-  Only outlasting a probation, or a pin that moves that step, clears the wait.
+  `first_wait` or twice its last wait, up to `longest_wait`. The governor never restores it sooner,
+  unless it's forgiven. Only that, outlasting a probation, or a pin that moves the step clears the wait.
+- **Hitches.** A failure is forgiven exactly when the three conditions above hold, and never when
+  `forgive_hitches` is false. That the step then comes back is only tested.
 
 A governor that never changed a level by itself would keep all of those, so the rest is only tested:
 - that it acts at all, gives up enough in an emergency, and brings quality back
 - which step it chooses, and so that you lose the least value for the time saved
-- how it uses the headroom, when it rechecks a step, and whether it keeps or undoes a late upgrade
+- what it expects to fit, and whether it keeps or undoes a late upgrade
+- when it rechecks a step, including without free headroom and in a lighter scene
 - that upgrades that keep failing don't hold the others off
 - what `can_lower` says, the other options' defaults, and which declarations and options are refused
 

@@ -7,7 +7,7 @@ part declarations, proved
 
 import ./core/combination { Combination, Requirement, is_at_most, is_between, is_one_step }
 import ./core/ledger { Ledger, Patience }
-import ./core/monitor { Limits, Measurement, Monitor, median, recurring, slowest, time_added }
+import ./core/monitor { Limits, Measurement, Monitor, high, median, recurring, slowest, time_added }
 import ./core/policy
 
 pub type Governor {
@@ -21,6 +21,7 @@ pub type Governor {
   caught_up_at: Size = 0,  // The last frame in which a window was on time and nothing was restored.
   trial: Trial? = none,
 }
+  claim @headroom >= 0s
   claim have_distinct_names(@settings)
   claim @combination.tops.size == @settings.size
   claim every at, setting in @settings { @combination.tops[at] == setting.levels.size - 1 }
@@ -59,7 +60,10 @@ pub fn Governor.new(
       and result.trial is none
       and every ladder in result.ledger.steps {
         every step in ladder {
-          step.cost is none and step.wait == 0 and not step.is_restored
+          step.cost is none
+            and step.wait == 0
+            and not step.is_restored
+            and step.forgiveness is :ineligible
         }
       }
   }
@@ -78,6 +82,9 @@ pub fn Governor.report(edit self, frame: Duration) -> List<Change> {
   require frame >= 0s
   spec before = old @combination.levels
   spec limits = old @monitor.limits
+  spec spare = (old self).spare_after(frame)
+  spec is_hitch = frame > limits.emergency
+    or (spare is not none and median(old @monitor.frames + [frame]) <= limits.budget)
 
   claim @has_same_setup(old self)
   claim @combination.has_same_rules(old @combination)
@@ -110,8 +117,9 @@ pub fn Governor.report(edit self, frame: Duration) -> List<Change> {
     is_at_most(@combination.levels, before)
   }
 
-  // Each step that moves is recorded, none comes back early, and no other step's wait is touched.
-  claim @now == old @now + 1 and @has_recorded_moves_since(old self)
+  // Each step that moves is recorded, none comes back early, and no other step's wait is touched
+  // unless it's forgiven.
+  claim @now == old @now + 1 and @has_recorded_moves_since(old self, spare, is_hitch)
 
   // Outside an emergency, a change is measured before the next is made. An emergency teaches
   // nothing.
@@ -211,7 +219,10 @@ pub fn Governor.pin(edit self, setting: Str, level: Str) -> List<Change> fails P
       if (index < @combination.levels[at]) == (index < (old @combination.levels)[at]) {
         step == was
       } else {
-        step.cost == was.cost and step.wait == 0 and not step.is_restored
+        step.cost == was.cost
+          and step.wait == 0
+          and not step.is_restored
+          and step.forgiveness is :ineligible
       }
     }
   }
@@ -248,9 +259,17 @@ pub fn Governor.unpin(edit self, setting: Str) fails Problem {
 }
 
 fn Governor.downgrade(edit self, measurement: Measurement) -> List<Change> {
-  trial = @finish_trial(measurement)
+  spec budget = old @monitor.limits.budget
+
+  proved require measurement.high > @monitor.limits.budget
+  claim @has_recorded_moves_since(
+    old self,
+    budget - measurement.high,
+    measurement.typical <= budget,
+  )
+
+  trial = @finish_window(measurement)
   excess = measurement.high - @monitor.limits.budget
-  @ledger.decide_forgiveness(@combination.levels, -excess, @headroom)
   is_hitch = measurement.typical <= @monitor.limits.budget
   guess = @ledger.guess(measurement.typical)
 
@@ -268,9 +287,10 @@ fn Governor.downgrade(edit self, measurement: Measurement) -> List<Change> {
 }
 
 fn Governor.upgrade(edit self, measurement: Measurement) -> List<Change> {
-  _ = @finish_trial(measurement)
+  claim @has_recorded_moves_since(old self, @monitor.limits.budget - measurement.high, false)
+
+  _ = @finish_window(measurement)
   room = policy.Room { spare: @monitor.limits.budget - measurement.high, headroom: @headroom }
-  @ledger.decide_forgiveness(@combination.levels, room.spare, @headroom)
   guess = @ledger.guess(measurement.typical)
   next = policy.next_upgrade(@combination, @ledger, room, guess, @now, @caught_up_at, @patience)
   setting = next else {
@@ -284,7 +304,8 @@ fn Governor.upgrade(edit self, measurement: Measurement) -> List<Change> {
 
 // Nothing is learned here, since one frame is no measurement, and several steps may share a saving.
 fn Governor.handle_emergency(edit self, frame: Duration) -> List<Change> {
-  claim @has_recorded_moves_since(old self) and @has_costs_of(old self) and @trial is none
+  claim @has_recorded_moves_since(old self, spare: none, is_hitch: true)
+  claim @has_costs_of(old self) and @trial is none
 
   before = copy @combination.levels
   trial = @trial.take()
@@ -333,6 +354,19 @@ fn Governor.start_trial(
   @trial = Trial { setting, is_upgrade: reason is :room_to_spare, before }
   @monitor.restart()
   [@change(setting, reason)]
+}
+
+// Records what a full window has shown, and returns the change that it measured, if there was one.
+fn Governor.finish_window(edit self, measurement: Measurement) -> Trial? {
+  claim identical(self, Governor { ..old self, ledger: @ledger, trial: none })
+    and result == old @trial
+  claim @has_recorded_moves_since(old self, @monitor.limits.budget - measurement.high, false)
+  claim @has_learned_from(old self, measurement)
+
+  trial = @finish_trial(measurement)
+  spare = @monitor.limits.budget - measurement.high
+  @ledger.decide_forgiveness(@combination.levels, spare, @headroom)
+  trial
 }
 
 // Learns from the change that was being measured, if there was one, and returns it.

@@ -47,6 +47,7 @@ spec fn Governor.has_options(self, budget: Duration, options: Options) -> Bool {
     and @patience.first_wait == options.first_wait
     and @patience.longest_wait == options.longest_wait
     and @patience.probation == options.settle + options.window + options.probation
+    and @patience.forgive_hitches == options.forgive_hitches
 }
 
 // Whether all that was declared is the same, including the options.
@@ -75,25 +76,51 @@ spec fn Governor.is_described_by(self, changes: [Change], before: [Size]) -> Boo
     }
 }
 
+// The time to spare in the window that this frame completes, if it completes one. It's below zero
+// if that window is late.
+spec fn Governor.spare_after(self, frame: Duration) -> Duration? {
+  if not @monitor.is_completed_by(frame) { return none }
+  @monitor.limits.budget - high(@monitor.frames + [frame], @monitor.limits.tolerated)
+}
+
 // Whether each step's record follows from how it has moved since `earlier`, and any step that came
-// back had sat out its wait.
-spec fn Governor.has_recorded_moves_since(self, earlier: Governor) -> Bool {
+// back had sat out its wait or been forgiven. `spare` is from the full window that has ended since.
+spec fn Governor.has_recorded_moves_since(
+  self,
+  earlier: Governor,
+  spare: Duration?,
+  is_hitch: Bool,
+) -> Bool {
   @settings == earlier.settings and every at, ladder in @ledger.steps {
     every index, step in ladder {
       was = earlier.ledger.steps[at][index]
       was_on = index < earlier.combination.levels[at]
       is_on = index < @combination.levels[at]
+      is_on_time = spare is some(left) and left >= 0s
+      has_passed = was_on and earlier.trial_of(at, index) is not none and is_on_time
+      is_judged = not was_on and was.forgiveness is :pending and spare is not none
+      has_room = spare is some(left) and step.cost is some(cost) and cost + @headroom <= left
+      wait = if is_judged and is_on_time and has_room { 0 } else { was.wait }
       if was_on == is_on {
-        step.wait == was.wait
+        step.wait == wait
           and step.moved_at == was.moved_at
           and step.is_restored == was.is_restored
+          and step.forgiveness
+            == if has_passed {
+              :eligible
+            } else if is_judged {
+              :ineligible
+            } else {
+              was.forgiveness
+            }
       } else if is_on {
-        @now - was.moved_at >= was.wait
-          and step.wait == was.wait
+        @now - was.moved_at >= wait
+          and step.wait == wait
           and step.moved_at == @now
           and step.is_restored
+          and step.forgiveness is :ineligible
       } else {
-        step.is_given_up(was, @now, @patience)
+        step.is_given_up(was, @now, @patience, is_hitch)
       }
     }
   }
@@ -111,7 +138,13 @@ spec fn Governor.has_measured_since(self, earlier: Governor, window: [Duration])
       known = earlier.ledger.steps[at][index].cost
       has_moved = (index < earlier.combination.levels[at]) != (index < @combination.levels[at])
       has_right_cost = if earlier.trial_of(at, index) is some(trial) and not is_waiting {
-        is_full and step.cost == trial.cost_after(known, window, tolerated)
+        is_full
+          and step.cost == trial.cost_after(
+            known,
+            median(window),
+            recurring(window, tolerated),
+            slowest(window),
+          )
       } else {
         step.cost == known
       }
@@ -131,16 +164,36 @@ spec fn Governor.trial_of(self, at: Int, index: Int) -> Trial? {
   if trial.setting == at and @combination.levels.get(trial.setting) == level { trial } else { none }
 }
 
-// The cost that a step should have once the window after its trial is known.
-spec fn Trial.cost_after(self, known: Duration?, after: [Duration], tolerated: Size) -> Duration {
+// The cost that a step should have given these times from the window after its trial.
+spec fn Trial.cost_after(
+  self,
+  known: Duration?,
+  typical: Duration,
+  recurrent: Duration,
+  longest: Duration,
+) -> Duration {
   added = if @is_upgrade {
-    max(median(after) - @before.typical, recurring(after, tolerated) - @before.slowest)
+    max(typical - @before.typical, recurrent - @before.slowest)
   } else {
-    max(@before.typical - median(after), @before.recurring - slowest(after))
+    max(@before.typical - typical, @before.recurring - longest)
   }
 
   measured = max(added, 0s)
   if known is some(estimate) { (estimate + measured) / 2 } else { measured }
+}
+
+// Whether the step that was being measured in `earlier` has learned from `after`, and no other has.
+spec fn Governor.has_learned_from(self, earlier: Governor, after: Measurement) -> Bool {
+  @settings == earlier.settings and every at, ladder in @ledger.steps {
+    every index, step in ladder {
+      known = earlier.ledger.steps[at][index].cost
+      if earlier.trial_of(at, index) is some(trial) {
+        step.cost == trial.cost_after(known, after.typical, after.recurring, after.slowest)
+      } else {
+        step.cost == known
+      }
+    }
+  }
 }
 
 spec fn Governor.has_costs_of(self, other: Governor) -> Bool {

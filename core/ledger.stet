@@ -41,6 +41,7 @@ pub fn Ledger.new(values: [List<u32>]) -> Ledger {
         and step.cost is none
         and step.wait == 0
         and not step.is_restored
+        and step.forgiveness is :ineligible
     }
   }
 
@@ -77,7 +78,9 @@ pub fn Ledger.give_up_between(edit self, low: [Size], high: [Size], now: Size, p
     ladder.size == earlier.size and every level, step in ladder {
       was = earlier[level]
       if low[setting] <= level < high[setting] {
-        step.is_given_up(was, now, patience) and step.value == was.value and step.cost == was.cost
+        step.is_given_up(was, now, patience, is_hitch: true)
+          and step.value == was.value
+          and step.cost == was.cost
       } else {
         step == was
       }
@@ -103,6 +106,7 @@ pub fn Ledger.move_by_pin(edit self, before: [Size], after: [Size], now: Size) {
       } else {
         step.wait == 0
           and not step.is_restored
+          and step.forgiveness is :ineligible
           and step.value == was.value
           and step.cost == was.cost
       }
@@ -118,11 +122,25 @@ pub fn Ledger.move_by_pin(edit self, before: [Size], after: [Size], now: Size) {
 // Decides each pending failure by a full window that had `spare` time left, which is below zero if
 // the window was late. Only the steps that are off at `levels` can be pending.
 pub fn Ledger.decide_forgiveness(edit self, levels: [Size], spare: Duration, headroom: Duration) {
-  for setting, from in levels {
-    for level in from..@steps[setting].size {
-      @steps[setting][level].decide_forgiveness(spare, headroom)
+  proved require levels.size == @steps.size
+  claim @steps.size == old @steps.size and every setting, ladder in @steps {
+    earlier = (old @steps)[setting]
+    ladder.size == earlier.size and every level, step in ladder {
+      was = earlier[level]
+      if level >= levels[setting] { step.is_judged(was, spare, headroom) } else { step == was }
     }
   }
+
+  for setting, from in levels { forgive_from(edit @steps[setting], from, spare, headroom) }
+}
+
+fn forgive_from(edit ladder: List<Step>, from: Size, spare: Duration, headroom: Duration) {
+  claim ladder.size == old ladder.size and every level, step in ladder {
+    was = (old ladder)[level]
+    if level >= from { step.is_judged(was, spare, headroom) } else { step == was }
+  }
+
+  for level in from..ladder.size { ladder[level].decide_forgiveness(spare, headroom) }
 }
 
 // The cost to assume for a step that hasn't been measured, which is an equal share of the frame.
@@ -147,7 +165,7 @@ pub fn Step.pass_measurement(edit self) { @forgiveness = :eligible }
 // A hitch is an emergency, or a late window whose median frame was within the budget.
 pub fn Step.give_up(edit self, now: Size, patience: Patience, is_hitch: Bool) {
   claim @value == old @value and @cost == old @cost
-  claim @is_given_up(old self, now, patience)
+  claim @is_given_up(old self, now, patience, is_hitch)
 
   has_failed = @is_restored and now - @moved_at <= patience.probation
   @wait = if has_failed {
@@ -163,6 +181,8 @@ pub fn Step.give_up(edit self, now: Size, patience: Patience, is_hitch: Bool) {
 }
 
 fn Step.decide_forgiveness(edit self, spare: Duration, headroom: Duration) {
+  claim @is_judged(old self, spare, headroom)
+
   if @forgiveness is not :pending { return }
   cost = @cost else panic("an upgrade is measured before it's eligible")
   if cost + headroom <= spare { @wait = 0 }
@@ -219,9 +239,30 @@ pub fn total_cost(steps: [Step], guess: Duration) -> Duration {
 pub fn total_value(steps: [Step]) -> Int { steps.sum(step => Int(step.value)) }
 
 // Whether this is the step `was`, given up at `now`. If that came within an upgrade's probation,
-// its wait has doubled, and otherwise it needn't wait.
-pub spec fn Step.is_given_up(self, was: Step, now: Size, patience: Patience) -> Bool {
+// its wait has doubled, and otherwise it needn't wait. Only a hitch leaves it to be forgiven.
+pub spec fn Step.is_given_up(
+  self,
+  was: Step,
+  now: Size,
+  patience: Patience,
+  is_hitch: Bool,
+) -> Bool {
   has_failed = was.is_restored and now - was.moved_at <= patience.probation
   longer = min(max(was.wait * 2, patience.first_wait), patience.longest_wait)
-  not @is_restored and @moved_at == now and @wait == if has_failed { longer } else { 0 }
+  may_forgive =
+    patience.forgive_hitches and has_failed and is_hitch and was.forgiveness is :eligible
+  not @is_restored
+    and @moved_at == now
+    and @forgiveness is not :eligible
+    and (@forgiveness is :pending) == may_forgive
+    and @wait == if has_failed { longer } else { 0 }
+}
+
+// Whether this is the step `was` after a full window, which decides a failure that's pending.
+spec fn Step.is_judged(self, was: Step, spare: Duration, headroom: Duration) -> Bool {
+  is_pending = was.forgiveness is :pending
+  has_room = was.cost is some(cost) and cost + headroom <= spare
+  self == Step { ..was, wait: @wait, forgiveness: @forgiveness }
+    and @wait == (if is_pending and has_room { 0 } else { was.wait })
+    and @forgiveness == if is_pending { :ineligible } else { was.forgiveness }
 }

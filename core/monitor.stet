@@ -41,11 +41,13 @@ pub fn Monitor.observe(edit self, frame: Duration) -> Verdict {
   claim @frames.is_empty() or @frames == old @frames + [frame]
   claim (result is :emergency) == (frame > @limits.emergency and @age > @limits.settle)
   claim if result is :on_time(_) | :late(_) { @age >= @limits.settle + @limits.window }
+  claim (result is :on_time(_) | :late(_)) == (old self).is_completed_by(frame)
   claim if result is :late(_) { (old self).late_count_with(frame) > @limits.tolerated }
   claim if result is :on_time(_) { (old self).late_count_with(frame) <= @limits.tolerated }
   claim if result is :on_time(measurement) | :late(measurement) {
     old @frames.size + 1 == @limits.window
       and measurement.is_of(old @frames + [frame], @limits.tolerated)
+      and (result is :late(_)) == (measurement.high > @limits.budget)
   }
 
   @age += 1
@@ -70,6 +72,7 @@ pub fn Monitor.observe(edit self, frame: Duration) -> Verdict {
   }
 
   measurement = measure(@frames + [frame], @limits.tolerated)
+  proof high_is_late_if_too_many_are(@frames + [frame], @limits.tolerated, @limits.budget)
   @start_window(was_on_time: not is_late)
   if is_late { :late(measurement) } else { :on_time(measurement) }
 }
@@ -120,13 +123,41 @@ pub fn recurring(frames: [Duration], tolerated: Size) -> Duration {
   peaks.min() else panic("there's at least one part")
 }
 
+// Whether this frame is the last of a full window.
+pub spec fn Monitor.is_completed_by(self, frame: Duration) -> Bool {
+  @frames.size + 1 == @limits.window
+    and frame <= @limits.emergency
+    and not (@was_on_time and @late_count_with(frame) > @limits.tolerated)
+}
+
 pub spec fn Measurement.is_of(self, frames: [Duration], tolerated: Size) -> Bool {
   tolerated < frames.size
     and @typical == median(frames)
     and @recurring == recurring(frames, tolerated)
+    and @high == high(frames, tolerated)
     and @slowest == slowest(frames)
+}
+
+pub spec fn high(frames: [Duration], tolerated: Size) -> Duration {
+  frames.sorted().get(frames.size - 1 - tolerated) else 0s
 }
 
 pub spec fn slowest(frames: [Duration]) -> Duration { frames.sorted().last() else 0s }
 
 pub spec fn median(frames: [Duration]) -> Duration { frames.sorted().get(frames.size / 2) else 0s }
+
+proof fn high_is_late_if_too_many_are(frames: [Duration], tolerated: Size, budget: Duration) {
+  require tolerated < frames.size <= Size.max_items()
+  claim (high(frames, tolerated) > budget) == (frames.count(each => each > budget) > tolerated)
+
+  sorted = frames.sorted()
+  at = frames.size - 1 - tolerated
+  split = if sorted[at] > budget { at } else { at + 1 }
+  prove sorted.count(each => each > budget) == frames.count(each => each > budget)
+  prove sorted == sorted[..split] + sorted[split..]
+  if sorted[at] > budget {
+    prove sorted[split..].count(each => each > budget) == tolerated + 1
+  } else {
+    prove sorted[..split].count(each => each > budget) == 0
+  }
+}
