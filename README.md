@@ -131,7 +131,8 @@ These hold for every call that returns. It isn't proved that a call can't panic 
   `first_wait` or twice its last wait, up to `longest_wait`. The governor never restores it sooner,
   unless it's forgiven. Only that, outlasting a probation, or a pin that moves the step clears the wait.
 - **Hitches.** A failure is forgiven exactly when the three conditions above hold, and never when
-  `forgive_hitches` is false. That the step then comes back is only tested.
+  `forgive_hitches` is false. An upgrade that's given up during its own measurement sits out its whole
+  doubled wait, whatever frames follow. That a forgiven step comes back is only tested.
 
 A governor that never changed a level by itself would keep all of those, so the rest is only tested:
 - that it acts at all, gives up enough in an emergency, and brings quality back

@@ -22,6 +22,7 @@ pub type Governor {
   trial: Trial? = none,
 }
   claim @headroom >= 0s
+  claim @patience.probation >= @monitor.limits.settle + @monitor.limits.window
   claim have_distinct_names(@settings)
   claim @combination.tops.size == @settings.size
   claim every at, setting in @settings { @combination.tops[at] == setting.levels.size - 1 }

@@ -31,6 +31,70 @@ fn report_one_slow_frame(
   }
 }
 
+// If the report of `first` restores a step, and it's given up during its measurement, then no
+// frames at all can bring it back before its doubled wait is over.
+fn is_back_early_after_failed_measurement(
+  edit governor: Governor,
+  at: Size,
+  index: Size,
+  first: Duration,
+  measuring: [Duration],
+  later: [Duration],
+) -> Bool {
+  spec start = old governor
+
+  proved require at < governor.ledger.steps.size and index < governor.ledger.steps[at].size
+  proved require governor.combination.levels[at] <= index
+  proved require measuring.size <= governor.monitor.limits.settle + governor.monitor.limits.window
+  claim not result
+
+  _ = governor.report(first)
+  if governor.combination.levels[at] <= index { return false }
+  last_wait = governor.ledger.steps[at][index].wait
+  wait = (2 * last_wait).clamp(governor.patience.first_wait, governor.patience.longest_wait)
+  for number, frame in measuring {
+    invariant governor.has_same_setup(start) and governor.combination.levels[at] > index
+    invariant governor.monitor.age <= number
+    invariant governor.ledger.steps[at][index].is_restored
+    invariant governor.ledger.steps[at][index].wait == last_wait
+    invariant governor.ledger.steps[at][index].moved_at == governor.now - number
+    invariant number == measuring.size
+      or governor.ledger.steps[at][index].forgiveness is :ineligible
+
+    _ = governor.report(frame)
+    if governor.combination.levels[at] <= index {
+      return is_restored_by(edit governor, at, index, later.first_items(wait - 1))
+    }
+  }
+
+  false
+}
+
+// A step that's off, and isn't up for forgiveness, stays off for all of its wait.
+fn is_restored_by(edit governor: Governor, at: Size, index: Size, frames: [Duration]) -> Bool {
+  spec start = old governor
+
+  proved require at < governor.ledger.steps.size and index < governor.ledger.steps[at].size
+  proved require governor.must_wait(at, index, frames.size)
+  claim not result
+
+  for number, frame in frames {
+    invariant governor.has_same_setup(start) and governor.must_wait(at, index, frames.size - number)
+
+    _ = governor.report(frame)
+    if governor.combination.levels[at] > index { return true }
+  }
+
+  false
+}
+
+spec fn Governor.must_wait(self, at: Size, index: Size, frames: Int) -> Bool {
+  step = @ledger.steps[at][index]
+  @combination.levels[at] <= index
+    and step.forgiveness is not :pending
+    and @now + frames < step.moved_at + step.wait
+}
+
 spec fn late_count(governor: Governor) -> Int {
   governor.monitor.frames.count(frame => frame > governor.monitor.limits.budget)
 }
