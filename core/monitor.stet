@@ -157,7 +157,5 @@ proof fn high_is_late_if_too_many_are(frames: [Duration], tolerated: Size, budge
   prove sorted == sorted[..split] + sorted[split..]
   if sorted[at] > budget {
     prove sorted[split..].count(each => each > budget) == tolerated + 1
-  } else {
-    prove sorted[..split].count(each => each > budget) == 0
   }
 }
