@@ -1,5 +1,13 @@
 # Notes
 
+## Open questions about the spec
+- **Should a measured step that fits the budget, but not the headroom, be rechecked?** It isn't while
+  the headroom is in use, since it's neither unmeasured nor expected to overrun. So with 5 ms of 100
+  to spare, a step worth 1 keeps out one worth 100 that costs 5 ms, though not one that costs 6 ms.
+- **Should steps that come back together also be kept together?** They're judged together for a try,
+  but each is kept or undone by its own value. So if a level worth 1 makes frames late on the way to
+  one worth 100, it's undone each time, though a step worth 5 could have paid for both.
+
 ## Rules that must always hold
 1. I'm never recommended a combination that breaks one of my dependencies or pins.
 2. One slow frame never costs me quality, unless it's over the emergency limit.

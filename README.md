@@ -129,7 +129,8 @@ These hold for every call that returns. It isn't proved that a call can't panic 
   returns. Finding the frames that recur is only tested.
 - **Failed upgrades.** Each upgrade that's given up within its probation, even in an emergency, gets
   `first_wait` or twice its last wait, up to `longest_wait`. The governor never restores it sooner,
-  unless it's forgiven. Only that, outlasting a probation, or a pin that moves the step clears the wait.
+  unless it's forgiven. Only that, outlasting a probation, or a pin that moves the step clears the
+  wait.
 - **Hitches.** A failure is forgiven exactly when the three conditions above hold, and never when
   `forgive_hitches` is false. An upgrade that's given up during its own measurement sits out its whole
   doubled wait, whatever frames follow. That a forgiven step comes back is only tested.

@@ -92,6 +92,7 @@ fn first_try(a_values: [u32], a_costs: List<Int>, b_value: u32, b_cost: Int) -> 
 
 const tried = "960: a=1 room_to_spare"
 
+// This is one of the open questions in NOTES.md.
 test "a measured step that isn't expected to overrun still needs the headroom" {
   expect first_try([0, 100], [0, 5], b_value: 1, b_cost: 20) is none
   expect first_try([0, 100], [0, 6], b_value: 1, b_cost: 20) == tried
@@ -215,4 +216,15 @@ test "a step that comes back can use up what made the scene lighter for the othe
   expect levels(governor) == [1, 0, 0]
   _ = play(edit governor, light, 8 * 80)
   expect levels(governor) == [1, 1, 1]
+}
+
+// This is one of the open questions in NOTES.md.
+test "of steps that come back together, the first is kept or undone by its own value" {
+  costs: List<List<Int>> = [[0, 10, 11], [0, 30]]
+  var governor = Governor.new(budget, [ladder("a", [0, 1, 100]), ladder("b", [0, 5])])
+  study(edit governor, costs)
+  _ = governor.pin("a", "0")
+  governor.unpin("a")
+  expect play(edit governor, Scene { base: 65ms, costs }, 1000)
+    == ["960: a=1 room_to_spare", "980: a=0 failed_upgrade"]
 }
