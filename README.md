@@ -140,6 +140,7 @@ A governor that never changed a level by itself would keep all of those, so the 
 - which step it chooses, and so that you lose the least value for the time saved
 - what it expects to fit, and whether it keeps or undoes a late upgrade
 - when it rechecks a step, including without free headroom and in a lighter scene
+- when a window that turns late is started afresh, and so isn't a full one
 - that upgrades that keep failing don't hold the others off
 - what `can_lower` says, the other options' defaults, and which declarations and options are refused
 
