@@ -79,7 +79,13 @@ only an emergency lowers quality.
   same window may bring it back.
 - **Emergencies.** One frame over the limit gives up as many steps as are expected to make it fit.
 
-It chooses greedily, and doesn't promise the best possible combination.
+It chooses greedily, and doesn't promise the best possible combination. In particular:
+- A measured step that fits the budget, but not the headroom, isn't rechecked while the headroom is
+  in use. So with 5 ms of 100 to spare, a step worth 1 keeps out one worth 100 that costs 5 ms, though
+  not one that costs 6 ms.
+- Steps that come back together are each kept or undone by their own value. So if a level worth 1
+  makes frames late on the way to one worth 100, it's undone each time, though a step worth 5 could
+  have paid for both.
 
 | Option | Default | Meaning |
 |-|-|-|
