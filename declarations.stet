@@ -12,6 +12,10 @@ pub data Setting { name: Text, levels: List<Level> }
 // While `setting` is at `level` or above, `needs` has to be at `at_least` or above.
 pub data Dependency { setting: Text, level: Text, needs: Text, at_least: Text }
 
+// `setting` works in `lane`, which is one of the parts of a frame that run side by side. A setting
+// may have several assignments, and one that has none works in every lane.
+pub data Assignment { setting: Text, lane: Text }
+
 // The defaults suit 60 frames a second. Every count is a number of frames.
 pub data Options {
   // One frame that's slower than this lowers quality at once. The default is three budgets.
@@ -60,6 +64,19 @@ Problem is Shown {
       :unknown_level(setting, level) => "{setting} has no level named {level}"
       :pin_conflict(setting, level) =>
         "{setting} can't be pinned at {level} without breaking a dependency or another pin"
+    }
+  }
+}
+
+// These aren't cases of Problem, so that a caller without lanes needn't match them.
+pub type LaneProblem = duplicate_lane(Text) | duplicate_assignment(Text, Text) | unknown_lane(Text)
+
+LaneProblem is Shown {
+  fn text(self) -> Text {
+    match self {
+      :duplicate_lane(lane) => "there are two lanes named {lane}"
+      :duplicate_assignment(setting, lane) => "{setting} is assigned to the lane {lane} twice"
+      :unknown_lane(lane) => "there's no lane named {lane}"
     }
   }
 }
@@ -117,6 +134,33 @@ fn check_settings(settings: [Setting]) fails Problem {
   }
 }
 
+fn check_lanes(settings: [Setting], lanes: [Text], assignments: [Assignment])
+    fails Problem | LaneProblem {
+  for at, lane in lanes {
+    if lanes[..at].has(lane) { fail LaneProblem.duplicate_lane(lane) }
+  }
+
+  for at, assignment in assignments {
+    _ = find_setting(settings, assignment.setting)
+    _ = find_lane(lanes, assignment.lane)
+    if assignments[..at].has(assignment) {
+      fail LaneProblem.duplicate_assignment(assignment.setting, assignment.lane)
+    }
+  }
+}
+
+// If no lanes are named, the whole frame is one.
+fn lane_count(lanes: [Text]) -> Size { max(lanes.size, 1) }
+
+// Returns whether a setting works in each lane.
+fn lanes_of(setting: Str, lanes: [Text], assignments: [Assignment]) -> List<Bool> {
+  if assignments.all(each => each.setting != setting) {
+    return List.filled(lane_count(lanes), true)
+  }
+
+  lanes.map(lane => assignments.any(each => each.setting == setting and each.lane == lane))
+}
+
 fn top_combination(settings: [Setting], dependencies: [Dependency]) -> Combination fails Problem {
   check_settings(settings)
   requirements = dependencies.map(dependency => requirement_for(settings, dependency))
@@ -138,6 +182,10 @@ fn requirement_for(settings: [Setting], dependency: Dependency) -> Requirement f
 
 fn find_setting(settings: [Setting], name: Str) -> Size fails Problem {
   settings.find_where(setting => setting.name == name) else fail :unknown_setting(name)
+}
+
+fn find_lane(lanes: [Text], name: Str) -> Size fails LaneProblem {
+  lanes.find_where(lane => lane == name) else fail :unknown_lane(name)
 }
 
 fn Setting.find_level(self, name: Str) -> Size fails Problem {

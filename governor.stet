@@ -12,6 +12,8 @@ import ./core/policy
 
 pub type Governor {
   settings: List<Setting>,
+  lanes: List<Text>,
+  assignments: List<Assignment>,
   combination: Combination,
   monitor: Monitor,
   ledger: Ledger,
@@ -27,6 +29,7 @@ pub type Governor {
   claim @combination.tops.size == @settings.size
   claim every at, setting in @settings { @combination.tops[at] == setting.levels.size - 1 }
   claim has_declared_values(@ledger, @settings)
+  claim has_declared_lanes(@ledger, @settings, @lanes, @assignments)
 
 // A change whose effect is being measured. `before` is the window from just before it was made.
 data Trial { setting: Size, is_upgrade: Bool, before: Measurement }
@@ -46,35 +49,47 @@ pub fn Governor.new(
   dependencies: [Dependency] = [],
   options: Options = Options {},
 ) -> Governor fails Problem {
-  claim if succeeds {
-    result.settings == settings and result.has_options(budget, options)
-  }
+  claim if succeeds { result.is_new(budget, settings, dependencies, options) }
+  claim if succeeds { result.lanes.is_empty() and result.assignments.is_empty() }
 
-  claim if succeeds { result.monitor.age == 0 and result.monitor.frames.is_empty() }
-  claim if succeeds {
-    are_resolved(settings, dependencies, result.combination.requirements)
-  }
+  new_governor(budget, settings, [], [], dependencies, options)
+}
 
-  claim if succeeds {
-    result.combination.levels == result.combination.tops
-      and result.combination.pins.all(pin => pin is none)
-      and result.trial is none
-      and every ladder in result.ledger.steps {
-        every step in ladder {
-          step.cost is none
-            and step.wait == 0
-            and not step.is_restored
-            and step.forgiveness is :ineligible
-        }
-      }
-  }
+// Like `new`, for a frame whose parts run side by side and are timed separately. Each lane has the
+// whole budget and the same options.
+pub fn Governor.with_lanes(
+  budget: Duration,
+  settings: [Setting],
+  lanes: [Text],
+  assignments: [Assignment] = [],
+  dependencies: [Dependency] = [],
+  options: Options = Options {},
+) -> Governor fails Problem | LaneProblem {
+  claim if succeeds { result.is_new(budget, settings, dependencies, options) }
+  claim if succeeds { result.lanes == lanes and result.assignments == assignments }
 
+  check_lanes(settings, lanes, assignments)
+  new_governor(budget, settings, lanes, assignments, dependencies, options)
+}
+
+fn new_governor(
+  budget: Duration,
+  settings: [Setting],
+  lanes: [Text],
+  assignments: [Assignment],
+  dependencies: [Dependency],
+  options: Options,
+) -> Governor fails Problem {
   monitor = Monitor.new(checked_limits(budget, options))
   headroom = checked_headroom(budget, options)
   patience = checked_patience(options)
   combination = top_combination(settings, dependencies)
-  ledger = Ledger.new(settings.map(setting => setting.levels.map(level => level.value)))
-  Governor { settings, combination, monitor, ledger, headroom, patience }
+  ledger = Ledger.new(
+    settings.map(setting => setting.levels.map(level => level.value)),
+    settings.map(setting => lanes_of(setting.name, lanes, assignments)),
+  )
+
+  Governor { settings, lanes, assignments, combination, monitor, ledger, headroom, patience }
 }
 
 // Takes the time that one frame's work took, without any wait for the display or a timer. Returns

@@ -99,6 +99,32 @@ spec fn late_count(governor: Governor) -> Int {
   governor.monitor.frames.count(frame => frame > governor.monitor.limits.budget)
 }
 
+// Whether a governor has what its caller declared, is at its highest levels, and has no history.
+spec fn Governor.is_new(
+  self,
+  budget: Duration,
+  settings: [Setting],
+  dependencies: [Dependency],
+  options: Options,
+) -> Bool {
+  @settings == settings
+    and @has_options(budget, options)
+    and are_resolved(settings, dependencies, @combination.requirements)
+    and @monitor.age == 0
+    and @monitor.frames.is_empty()
+    and @combination.levels == @combination.tops
+    and @combination.pins.all(pin => pin is none)
+    and @trial is none
+    and every ladder in @ledger.steps {
+      every step in ladder {
+        step.cost is none
+          and step.wait == 0
+          and not step.is_restored
+          and step.forgiveness is :ineligible
+      }
+    }
+}
+
 // Whether a governor works to the budget and the options that its caller gave.
 spec fn Governor.has_options(self, budget: Duration, options: Options) -> Bool {
   limits = @monitor.limits
@@ -117,6 +143,8 @@ spec fn Governor.has_options(self, budget: Duration, options: Options) -> Bool {
 // Whether all that was declared is the same, including the options.
 spec fn Governor.has_same_setup(self, other: Governor) -> Bool {
   @settings == other.settings
+    and @lanes == other.lanes
+    and @assignments == other.assignments
     and @combination.requirements == other.combination.requirements
     and @monitor.limits == other.monitor.limits
     and @headroom == other.headroom
@@ -274,6 +302,29 @@ spec fn has_declared_values(ledger: Ledger, settings: [Setting]) -> Bool {
       step.value == levels[level + 1].value - levels[level].value
     }
   }
+}
+
+// Whether each step works in just the lanes that its setting does.
+spec fn has_declared_lanes(
+  ledger: Ledger,
+  settings: [Setting],
+  lanes: [Text],
+  assignments: [Assignment],
+) -> Bool {
+  ledger.steps.size == settings.size and every at, ladder in ledger.steps {
+    every step in ladder {
+      step.works_in.size == max(lanes.size, 1) and every lane, works in step.works_in {
+        works == is_assigned(settings[at].name, lane, lanes, assignments)
+      }
+    }
+  }
+}
+
+// Whether a setting names this lane, or names none.
+spec fn is_assigned(setting: Str, lane: Int, lanes: [Text], assignments: [Assignment]) -> Bool {
+  (every each in assignments { each.setting != setting })
+    or (0 <= lane < lanes.size
+      and any each in assignments { each.setting == setting and each.lane == lanes[lane] })
 }
 
 spec fn have_distinct_names(settings: [Setting]) -> Bool {

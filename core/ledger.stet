@@ -14,6 +14,8 @@ pub type Forgiveness = ineligible | eligible | pending
 
 pub type Step {
   pub readonly value: u32,
+  // Whether it works in each lane.
+  pub readonly works_in: List<Bool>,
   // The time that it adds to a frame, once it's been measured.
   pub readonly cost: Duration? = none,
   // The number of frames that it stays off for, which is 0 unless its last upgrade failed.
@@ -32,12 +34,14 @@ pub type Step {
 // steps[setting][level] is the step between that level and the one above it.
 pub data Ledger { steps: List<List<Step>> }
 
-// Takes the value of each level of each setting.
-pub fn Ledger.new(values: [List<u32>]) -> Ledger {
+// Takes the value of each level of each setting, and whether each setting works in each lane.
+pub fn Ledger.new(values: [List<u32>], works_in: [List<Bool>]) -> Ledger {
+  require works_in.size == values.size
   claim result.steps.size == values.size
   claim every at, ladder in result.steps {
     ladder.size == values[at].size - 1 and every level, step in ladder {
       step.value == values[at][level + 1] - values[at][level]
+        and step.works_in == works_in[at]
         and step.cost is none
         and step.wait == 0
         and not step.is_restored
@@ -46,8 +50,10 @@ pub fn Ledger.new(values: [List<u32>]) -> Ledger {
   }
 
   Ledger {
-    steps: values.map(ladder => {
-      List.filled_by(ladder.size - 1, level => Step { value: ladder[level + 1] - ladder[level] })
+    steps: List.filled_by(values.size, at => {
+      List.filled_by(values[at].size - 1, level => {
+        Step { value: values[at][level + 1] - values[at][level], works_in: works_in[at] }
+      })
     }),
   }
 }

@@ -1,6 +1,6 @@
 // Returns a step's cost after it has been measured with and without it, in milliseconds.
 fn learned(measurements: [(Int, Int)]) -> Duration? {
-  var step = Step { value: 1 }
+  var step = Step { value: 1, works_in: [true] }
   for (on, off) in measurements { step.learn((on - off) * 1ms) }
   step.cost
 }
@@ -15,6 +15,6 @@ test "each measurement counts for half, and one below zero counts as zero" {
 }
 
 test "an unmeasured step is taken to cost an equal share of the frame" {
-  expect Ledger.new([[0, 1, 2], [7], [0, 1]]).guess(12ms) == 4ms
-  expect Ledger.new([[7]]).guess(12ms) == 12ms
+  expect Ledger.new([[0, 1, 2], [7], [0, 1]], [[true], [true], [true]]).guess(12ms) == 4ms
+  expect Ledger.new([[7]], [[true]]).guess(12ms) == 12ms
 }

@@ -8,10 +8,11 @@ type Needs = List<(Which, Which, Which, Which)> where it.size <= 4
 // Three settings of three levels. Each step has a value, and its milliseconds if it's been
 // measured.
 fn ledger_of(steps: [[(Small, Small?); 2]; 3]) -> Ledger {
-  var known = Ledger.new(steps.map(([lower, upper]) => {
+  values = steps.map(([lower, upper]) => {
     List.filled_by(3, at => u32([0, lower.0, lower.0 + upper.0][at]))
-  }))
+  })
 
+  var known = Ledger.new(values, [[true], [true], [true]])
   for setting, ladder in steps {
     for level, (_, cost) in ladder {
       if cost is some(ms) { known.steps[setting][level].learn(ms * 1ms) }

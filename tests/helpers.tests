@@ -1,4 +1,4 @@
-import ../governor { Change, Dependency, Governor, Level, Setting }
+import ../governor { Assignment, Change, Dependency, Governor, Level, Setting }
 
 // A setting whose levels are named "0", "1" and so on.
 pub fn ladder(name: Str, values: [u32]) -> Setting {
@@ -11,6 +11,8 @@ pub fn ladder(name: Str, values: [u32]) -> Setting {
 pub fn needs(setting: Str, level: Int, other: Str, at_least: Int) -> Dependency {
   Dependency { setting, level: "{level}", needs: other, at_least: "{at_least}" }
 }
+
+pub fn works(setting: Str, lane: Str) -> Assignment { Assignment { setting, lane } }
 
 pub fn levels(governor: Governor) -> List<Size> {
   governor.recommendation().map(choice => choice.index)

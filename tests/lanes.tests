@@ -1,0 +1,27 @@
+// Declaring lanes, reporting their times, and asking what a step costs in each.
+
+import ../governor { Governor, LaneProblem }
+import ./helpers { ladder, levels, works }
+
+test "mistaken lanes and assignments are refused" {
+  fog = [ladder("fog", [0, 1])]
+  both: List<Text> = ["cpu", "gpu"]
+  on_gpu = works("fog", "gpu")
+  expect levels(Governor.with_lanes(16ms, fog, both, [on_gpu, works("fog", "cpu")])) == [1]
+  expect Governor.with_lanes(16ms, fog, ["cpu", "cpu"]) fails :duplicate_lane("cpu")
+  expect Governor.with_lanes(16ms, fog, both, [on_gpu, on_gpu]) fails :duplicate_assignment(
+    "fog",
+    "gpu",
+  )
+  expect Governor.with_lanes(16ms, fog, both, [works("fog", "audio")]) fails :unknown_lane("audio")
+  expect Governor.with_lanes(16ms, fog, [], [on_gpu]) fails :unknown_lane("gpu")
+  expect Governor.with_lanes(16ms, fog, both, [works("rain", "gpu")]) fails :unknown_setting("rain")
+}
+
+fn message(problem: LaneProblem) -> Text { "{problem}" }
+
+test message {
+  :duplicate_lane("cpu")              => "there are two lanes named cpu"
+  :duplicate_assignment("fog", "gpu") => "fog is assigned to the lane gpu twice"
+  :unknown_lane("audio")              => "there's no lane named audio"
+}
