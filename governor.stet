@@ -24,6 +24,7 @@ pub type Governor {
   trial: Trial? = none,
 }
   claim @headroom >= 0s
+  claim @monitor.tracks.size == 1
   claim @patience.probation >= @monitor.limits.settle + @monitor.limits.window
   claim have_distinct_names(@settings)
   claim @combination.tops.size == @settings.size
@@ -80,7 +81,7 @@ fn new_governor(
   dependencies: [Dependency],
   options: Options,
 ) -> Governor fails Problem {
-  monitor = Monitor.new(checked_limits(budget, options))
+  monitor = Monitor.new(checked_limits(budget, options), lanes: 1)
   headroom = checked_headroom(budget, options)
   patience = checked_patience(options)
   combination = top_combination(settings, dependencies)
@@ -100,13 +101,14 @@ pub fn Governor.report(edit self, frame: Duration) -> List<Change> {
   spec limits = old @monitor.limits
   spec spare = (old self).spare_after(frame)
   spec is_hitch = frame > limits.emergency
-    or (spare is not none and median(old @monitor.frames + [frame]) <= limits.budget)
+    or (spare is not none and median(old @monitor.tracks[0].frames + [frame]) <= limits.budget)
 
   claim @has_same_setup(old self)
   claim @combination.has_same_rules(old @combination)
   claim result.is_empty() == (@combination.levels == before)
   claim @monitor.age == if result.is_empty() { old @monitor.age + 1 } else { 0 }
-  claim @monitor.frames.is_empty() or @monitor.frames == old @monitor.frames + [frame]
+  claim @monitor.tracks[0].frames.is_empty()
+    or @monitor.tracks[0].frames == old @monitor.tracks[0].frames + [frame]
 
   // The caller is told of exactly what moved, and why.
   claim @is_described_by(result, before)
@@ -124,12 +126,12 @@ pub fn Governor.report(edit self, frame: Duration) -> List<Change> {
   }
 
   // It takes an emergency, or more late frames than are tolerated, to lower anything.
-  claim if frame <= limits.emergency and (old @monitor).late_count_with(frame) <= limits.tolerated {
+  claim if frame <= limits.emergency and not (old @monitor).is_late_with([frame], 0) {
     is_at_most(before, @combination.levels)
   }
 
   // A slow frame is never answered with more work.
-  claim if frame > limits.emergency or (old @monitor).late_count_with(frame) > limits.tolerated {
+  claim if frame > limits.emergency or (old @monitor).is_late_with([frame], 0) {
     is_at_most(@combination.levels, before)
   }
 
@@ -140,7 +142,7 @@ pub fn Governor.report(edit self, frame: Duration) -> List<Change> {
   // Outside an emergency, a change is measured before the next is made. An emergency teaches
   // nothing.
   claim if frame <= limits.emergency {
-    @has_measured_since(old self, old @monitor.frames + [frame])
+    @has_measured_since(old self, old @monitor.tracks[0].frames + [frame])
   } else {
     @has_costs_of(old self)
   }
@@ -150,11 +152,11 @@ pub fn Governor.report(edit self, frame: Duration) -> List<Change> {
   claim if frame > limits.emergency and old @monitor.age >= limits.settle { @trial is none }
 
   @now += 1
-  match @monitor.observe(frame) {
+  match @monitor.observe([frame]) {
     :undecided => []
     :emergency => @handle_emergency(frame)
-    :late(measurement) => @downgrade(measurement)
-    :on_time(measurement) => @upgrade(measurement)
+    :full(window) if window[0].high > @monitor.limits.budget => @downgrade(window[0])
+    :full(window) => @upgrade(window[0])
   }
 }
 

@@ -96,7 +96,7 @@ spec fn Governor.must_wait(self, at: Size, index: Size, frames: Int) -> Bool {
 }
 
 spec fn late_count(governor: Governor) -> Int {
-  governor.monitor.frames.count(frame => frame > governor.monitor.limits.budget)
+  governor.monitor.tracks[0].frames.count(frame => frame > governor.monitor.limits.budget)
 }
 
 // Whether a governor has what its caller declared, is at its highest levels, and has no history.
@@ -111,7 +111,7 @@ spec fn Governor.is_new(
     and @has_options(budget, options)
     and are_resolved(settings, dependencies, @combination.requirements)
     and @monitor.age == 0
-    and @monitor.frames.is_empty()
+    and @monitor.filled == 0
     and @combination.levels == @combination.tops
     and @combination.pins.all(pin => pin is none)
     and @trial is none
@@ -171,8 +171,8 @@ spec fn Governor.is_described_by(self, changes: [Change], before: [Size]) -> Boo
 // The time to spare in the window that this frame completes, if it completes one. It's below zero
 // if that window is late.
 spec fn Governor.spare_after(self, frame: Duration) -> Duration? {
-  if not @monitor.is_completed_by(frame) { return none }
-  @monitor.limits.budget - high(@monitor.frames + [frame], @monitor.limits.tolerated)
+  if not @monitor.is_completed_by([frame]) { return none }
+  @monitor.limits.budget - high(@monitor.tracks[0].frames + [frame], @monitor.limits.tolerated)
 }
 
 // Whether each step's record follows from how it has moved since `earlier`, and any step that came

@@ -8,7 +8,7 @@ pub data Limits {
   settle: Size,     // The number of frames that are ignored after a change.
 } where 1 <= tolerated < window and budget <= emergency
 
-// What a full window of frames took.
+// What a full window of frames took in one lane.
 pub data Measurement {
   typical: Duration,    // The median frame.
   recurring: Duration,  // The longest time that's reached in every part of the window.
@@ -23,83 +23,118 @@ pub fn time_added(with_step: Measurement, without_step: Measurement) -> Duration
   max(with_step.typical - without_step.typical, with_step.recurring - without_step.slowest)
 }
 
-pub type Verdict = undecided | on_time(Measurement) | late(Measurement) | emergency
+// A full window has a measurement for each lane.
+pub type Verdict = undecided | full(List<Measurement>) | emergency
+
+// One lane's part of the window.
+pub data Track {
+  frames: List<Duration> = [],
+  was_on_time: Bool = false,  // Whether this window follows one in which the lane was on time.
+}
 
 pub type Monitor {
   pub readonly limits: Limits,
-  pub readonly frames: List<Duration> = [],  // The window so far.
-  pub readonly age: Int = 0,                 // The number of frames since the last change.
-  was_on_time: Bool = false,                 // Whether this window follows one that was on time.
+  pub readonly tracks: List<Track>,
+  pub readonly filled: Size = 0,  // The number of frames in the window so far.
+  pub readonly age: Int = 0,      // The number of frames since the last change.
 }
-  claim @age >= 0 and @frames.size < @limits.window
-  claim @frames.size <= max(@age - @limits.settle, 0)
+  claim @age >= 0 and @filled < @limits.window
+  claim @filled <= max(@age - @limits.settle, 0)
+  claim every track in @tracks { track.frames.size == @filled }
 
-pub fn Monitor.new(limits: Limits) -> Monitor { Monitor { limits } }
+pub fn Monitor.new(limits: Limits, lanes: Size) -> Monitor {
+  Monitor { limits, tracks: List.filled(lanes, Track {}) }
+}
 
-pub fn Monitor.observe(edit self, frame: Duration) -> Verdict {
-  claim @limits == old @limits and @age == old @age + 1
-  claim @frames.is_empty() or @frames == old @frames + [frame]
-  claim (result is :emergency) == (frame > @limits.emergency and @age > @limits.settle)
-  claim if result is :on_time(_) | :late(_) { @age >= @limits.settle + @limits.window }
-  claim (result is :on_time(_) | :late(_)) == (old self).is_completed_by(frame)
-  claim if result is :late(_) { (old self).late_count_with(frame) > @limits.tolerated }
-  claim if result is :on_time(_) { (old self).late_count_with(frame) <= @limits.tolerated }
-  claim if result is :on_time(measurement) | :late(measurement) {
-    old @frames.size + 1 == @limits.window
-      and measurement.is_of(old @frames + [frame], @limits.tolerated)
-      and (result is :late(_)) == (measurement.high > @limits.budget)
+// Takes a frame's time in each lane.
+pub fn Monitor.observe(edit self, times: [Duration]) -> Verdict {
+  proved require times.size == @tracks.size
+  claim @limits == old @limits and @age == old @age + 1 and @tracks.size == times.size
+  claim @filled == 0
+    or every lane, track in @tracks { track.frames == (old self).window_with(times, lane) }
+
+  claim (result is :emergency) == (@is_emergency(times) and @age > @limits.settle)
+  claim (result is :full(_)) == (old self).is_completed_by(times)
+  claim if result is :full(window) {
+    @age >= @limits.settle + @limits.window
+      and window.size == times.size
+      and every lane, measurement in window {
+        measurement.is_of((old self).window_with(times, lane), @limits.tolerated)
+          and (measurement.high > @limits.budget) == (old self).is_late_with(times, lane)
+      }
   }
 
   @age += 1
   if @age <= @limits.settle { return :undecided }
-  if frame > @limits.emergency {
-    @start_window(was_on_time: false)
+  if times.any(time => time > @limits.emergency) {
+    @start_window()
     return :emergency
   }
 
   // When the load has just risen, the window holds frames from before the rise, and a change that's
   // compared with those would seem to save nothing. So measure afresh, which also lets a short
   // burst pass.
-  is_late = @late_count_with(frame) > @limits.tolerated
-  if is_late and @was_on_time {
-    @start_window(was_on_time: false)
+  if @has_turned_late(times) {
+    @start_window()
     return :undecided
   }
 
-  if @frames.size + 1 < @limits.window {
-    @frames.push(frame)
+  if @filled + 1 < @limits.window {
+    for lane, time in times { @tracks[lane].frames.push(time) }
+    @filled += 1
     return :undecided
   }
 
-  measurement = measure(@frames + [frame], @limits.tolerated)
-  proof high_is_late_if_too_many_are(@frames + [frame], @limits.tolerated, @limits.budget)
-  @start_window(was_on_time: not is_late)
-  if is_late { :late(measurement) } else { :on_time(measurement) }
+  window =
+    List.filled_by(times.size, lane => measure(@tracks[lane].frames + [times[lane]], @limits))
+  @start_window()
+  for lane, measurement in window {
+    @tracks[lane].was_on_time = measurement.high <= @limits.budget
+  }
+
+  :full(window)
 }
 
 // Forgets the frames so far, because a setting has changed.
 pub fn Monitor.restart(edit self) {
-  claim @limits == old @limits and @age == 0 and @frames.is_empty()
+  claim @limits == old @limits and @tracks.size == old @tracks.size and @age == 0 and @filled == 0
 
-  @start_window(was_on_time: false)
+  @start_window()
   @age = 0
 }
 
-// The number of frames in the window that are over budget, if this one is added.
-pub fn Monitor.late_count_with(self, frame: Duration) -> Int {
-  claim result == (@frames + [frame]).count(each => each > @limits.budget)
+// Whether this frame makes a lane late that was on time.
+fn Monitor.has_turned_late(self, times: [Duration]) -> Bool {
+  proved require times.size == @tracks.size
+  claim result == any lane, track in @tracks { track.was_on_time and @is_late_with(times, lane) }
 
-  @frames.count(each => each > @limits.budget) + if frame > @limits.budget { 1 } else { 0 }
+  for lane, track in @tracks {
+    earlier = track.frames.count(each => each > @limits.budget)
+    late = earlier + if times[lane] > @limits.budget { 1 } else { 0 }
+    if track.was_on_time and late > @limits.tolerated { return true }
+  }
+
+  false
 }
 
-fn Monitor.start_window(edit self, was_on_time: Bool) {
-  @frames.clear()
-  @was_on_time = was_on_time
+// Starts a window that needs no confirming in any lane.
+fn Monitor.start_window(edit self) {
+  for edit track in @tracks {
+    track.frames.clear()
+    track.was_on_time = false
+  }
+
+  @filled = 0
 }
 
-fn measure(frames: [Duration], tolerated: Size) -> Measurement {
-  require tolerated < frames.size
+fn measure(frames: [Duration], limits: Limits) -> Measurement {
+  require frames.size == limits.window
+  claim result.is_of(frames, limits.tolerated)
+  claim (result.high > limits.budget)
+    == (frames.count(each => each > limits.budget) > limits.tolerated)
 
+  tolerated = limits.tolerated
+  proof high_is_late_if_too_many_are(frames, tolerated, limits.budget)
   sorted = frames.sorted()
   Measurement {
     typical: sorted[sorted.size / 2],
@@ -124,10 +159,24 @@ pub fn recurring(frames: [Duration], tolerated: Size) -> Duration {
 }
 
 // Whether this frame is the last of a full window.
-pub spec fn Monitor.is_completed_by(self, frame: Duration) -> Bool {
-  @frames.size + 1 == @limits.window
-    and frame <= @limits.emergency
-    and not (@was_on_time and @late_count_with(frame) > @limits.tolerated)
+pub spec fn Monitor.is_completed_by(self, times: [Duration]) -> Bool {
+  @filled + 1 == @limits.window
+    and not @is_emergency(times)
+    and not any lane, track in @tracks { track.was_on_time and @is_late_with(times, lane) }
+}
+
+pub spec fn Monitor.is_emergency(self, times: [Duration]) -> Bool {
+  any time in times { time > @limits.emergency }
+}
+
+// Whether a lane has more late frames than are tolerated, once this frame is added.
+pub spec fn Monitor.is_late_with(self, times: [Duration], lane: Int) -> Bool {
+  @window_with(times, lane).count(each => each > @limits.budget) > @limits.tolerated
+}
+
+// A lane's times in this window, once this frame is added.
+pub spec fn Monitor.window_with(self, times: [Duration], lane: Int) -> [Duration] {
+  if 0 <= lane < min(@tracks.size, times.size) { @tracks[lane].frames + [times[lane]] } else { [] }
 }
 
 pub spec fn Measurement.is_of(self, frames: [Duration], tolerated: Size) -> Bool {
