@@ -6,8 +6,8 @@ pub module
 part declarations, proved
 
 import ./core/combination { Combination, Requirement, is_at_most, is_between, is_one_step }
-import ./core/ledger { Ledger, Patience }
-import ./core/monitor { Limits, Measurement, Monitor, high, median, recurring, slowest, time_added }
+import ./core/ledger { Ledger, Patience, Step }
+import ./core/monitor { Limits, Measurement, Monitor, high, median, time_added }
 import ./core/policy
 
 pub type Governor {
@@ -24,7 +24,8 @@ pub type Governor {
   trial: Trial? = none,
 }
   claim @headroom >= 0s
-  claim @monitor.tracks.size == 1
+  claim @monitor.tracks.size == max(@lanes.size, 1)
+  claim if @trial is some(trial) { trial.before.size == @monitor.tracks.size }
   claim @patience.probation >= @monitor.limits.settle + @monitor.limits.window
   claim have_distinct_names(@settings)
   claim @combination.tops.size == @settings.size
@@ -33,7 +34,7 @@ pub type Governor {
   claim has_declared_lanes(@ledger, @settings, @lanes, @assignments)
 
 // A change whose effect is being measured. `before` is the window from just before it was made.
-data Trial { setting: Size, is_upgrade: Bool, before: Measurement }
+data Trial { setting: Size, is_upgrade: Bool, before: List<Measurement> }
 
 // A setting's recommended level. `index` is the level's position, where 0 is the lowest.
 pub data Choice { setting: Text, level: Text, index: Size }
@@ -81,7 +82,7 @@ fn new_governor(
   dependencies: [Dependency],
   options: Options,
 ) -> Governor fails Problem {
-  monitor = Monitor.new(checked_limits(budget, options), lanes: 1)
+  monitor = Monitor.new(checked_limits(budget, options), lane_count(lanes))
   headroom = checked_headroom(budget, options)
   patience = checked_patience(options)
   combination = top_combination(settings, dependencies)
@@ -97,9 +98,10 @@ fn new_governor(
 // the changes to apply before the next frame, and usually there are none.
 pub fn Governor.report(edit self, frame: Duration) -> List<Change> {
   require frame >= 0s
+  spec times = (old @monitor.tracks).map(_ => frame)
   spec before = old @combination.levels
   spec limits = old @monitor.limits
-  spec spare = (old self).spare_after(frame)
+  spec spare = (old self).spare_after(times)
   spec is_hitch = frame > limits.emergency
     or (spare is not none and median(old @monitor.tracks[0].frames + [frame]) <= limits.budget)
 
@@ -126,12 +128,12 @@ pub fn Governor.report(edit self, frame: Duration) -> List<Change> {
   }
 
   // It takes an emergency, or more late frames than are tolerated, to lower anything.
-  claim if frame <= limits.emergency and not (old @monitor).is_late_with([frame], 0) {
+  claim if frame <= limits.emergency and not (old @monitor).is_late_with(times, 0) {
     is_at_most(before, @combination.levels)
   }
 
   // A slow frame is never answered with more work.
-  claim if frame > limits.emergency or (old @monitor).is_late_with([frame], 0) {
+  claim if frame > limits.emergency or (old @monitor).is_late_with(times, 0) {
     is_at_most(@combination.levels, before)
   }
 
@@ -142,7 +144,7 @@ pub fn Governor.report(edit self, frame: Duration) -> List<Change> {
   // Outside an emergency, a change is measured before the next is made. An emergency teaches
   // nothing.
   claim if frame <= limits.emergency {
-    @has_measured_since(old self, old @monitor.tracks[0].frames + [frame])
+    @has_measured_since(old self, times)
   } else {
     @has_costs_of(old self)
   }
@@ -152,11 +154,11 @@ pub fn Governor.report(edit self, frame: Duration) -> List<Change> {
   claim if frame > limits.emergency and old @monitor.age >= limits.settle { @trial is none }
 
   @now += 1
-  match @monitor.observe([frame]) {
+  match @monitor.observe(List.filled(lane_count(@lanes), frame)) {
     :undecided => []
     :emergency => @handle_emergency(frame)
-    :full(window) if window[0].high > @monitor.limits.budget => @downgrade(window[0])
-    :full(window) => @upgrade(window[0])
+    :full(window) if window[0].high > @monitor.limits.budget => @downgrade(window)
+    :full(window) => @upgrade(window)
   }
 }
 
@@ -185,19 +187,45 @@ pub fn Governor.level(self, setting: Str) -> Str fails Problem {
   @settings[at].levels[@combination.levels[at]].name
 }
 
-// Returns the time that a level was measured to add to a frame, compared with the level below it.
-// That's none for a lowest level, and for a step that hasn't been measured yet.
+// Returns the time that a level was measured to add to a frame, compared with the level below it,
+// in the lane where that's largest. It's none for a lowest level, and for a step that hasn't been
+// measured yet.
 pub fn Governor.cost(self, setting: Str, level: Str) -> Duration? fails Problem {
   claim if succeeds and result is some(cost) { cost >= 0s }
   claim every named: Size, upper: Size {
     if has_names(@settings, named, upper, setting, level) {
-      succeeds and result == if upper == 0 { none } else { @ledger.steps[named][upper - 1].cost }
+      succeeds
+        and if upper > 0 and @ledger.steps[named][upper - 1].costs is some(costs) {
+          result is some(largest) and costs.has(largest) and every cost in costs { cost <= largest }
+        } else {
+          result is none
+        }
     }
   }
 
+  (try @measured_costs(setting, level)).max()
+}
+
+// Like `cost`, in one lane. A measured step costs nothing in a lane that it doesn't work in.
+pub fn Governor.cost_in(self, setting: Str, level: Str, lane: Str) -> Duration?
+    fails Problem | LaneProblem {
+  claim if succeeds { @lanes.any(name => name == lane) }
+  claim every named: Size, upper: Size {
+    if has_names(@settings, named, upper, setting, level)
+        and @lanes.find_where(name => name == lane) is some(at) {
+      succeeds
+        and result == if upper == 0 { none } else { @ledger.steps[named][upper - 1].costs?.get(at) }
+    }
+  }
+
+  at = find_lane(@lanes, lane)
+  (try @measured_costs(setting, level))[at]
+}
+
+fn Governor.measured_costs(self, setting: Str, level: Str) -> [Duration]? fails Problem {
   at = find_setting(@settings, setting)
   index = @settings[at].find_level(level)
-  if index == 0 { none } else { @ledger.steps[at][index - 1].cost }
+  if index == 0 { none } else { (try @ledger.steps[at][index - 1].costs)[..] }
 }
 
 // Returns false if the pins and the dependencies leave nothing more to give up.
@@ -237,7 +265,7 @@ pub fn Governor.pin(edit self, setting: Str, level: Str) -> List<Change> fails P
       if (index < @combination.levels[at]) == (index < (old @combination.levels)[at]) {
         step == was
       } else {
-        step.cost == was.cost
+        step.costs == was.costs
           and step.wait == 0
           and not step.is_restored
           and step.forgiveness is :ineligible
@@ -276,48 +304,44 @@ pub fn Governor.unpin(edit self, setting: Str) fails Problem {
   @combination.unpin(find_setting(@settings, setting))
 }
 
-fn Governor.downgrade(edit self, measurement: Measurement) -> List<Change> {
+fn Governor.downgrade(edit self, window: [Measurement]) -> List<Change> {
   spec budget = old @monitor.limits.budget
 
-  proved require measurement.high > @monitor.limits.budget
-  claim @has_recorded_moves_since(
-    old self,
-    budget - measurement.high,
-    measurement.typical <= budget,
-  )
+  proved require window[0].high > @monitor.limits.budget
+  claim @has_recorded_moves_since(old self, budget - window[0].high, window[0].typical <= budget)
 
-  trial = @finish_window(measurement)
-  excess = measurement.high - @monitor.limits.budget
-  is_hitch = measurement.typical <= @monitor.limits.budget
-  guess = @ledger.guess(measurement.typical)
+  trial = @finish_window(window)
+  excess = window[0].high - @monitor.limits.budget
+  is_hitch = window[0].typical <= @monitor.limits.budget
+  lane = @ledger.lane(0, window[0].typical)
 
   // The first downgrades were chosen before their costs were known. Keeping a better upgrade, at
   // the expense of other steps, is how those choices get corrected.
   if @upgrade_to_undo(trial) is some(upgraded)
-      and not policy.is_worth_keeping(@combination, @ledger, upgraded, excess, guess) {
+      and not policy.is_worth_keeping(@combination, @ledger, upgraded, excess, lane) {
     @lower(upgraded, is_hitch)
-    return @start_trial(upgraded, :failed_upgrade, measurement)
+    return @start_trial(upgraded, :failed_upgrade, window)
   }
 
-  setting = policy.next_downgrade(@combination, @ledger, excess, guess) else return []
+  setting = policy.next_downgrade(@combination, @ledger, excess, lane) else return []
   @lower(setting, is_hitch)
-  @start_trial(setting, :over_budget, measurement)
+  @start_trial(setting, :over_budget, window)
 }
 
-fn Governor.upgrade(edit self, measurement: Measurement) -> List<Change> {
-  claim @has_recorded_moves_since(old self, @monitor.limits.budget - measurement.high, false)
+fn Governor.upgrade(edit self, window: [Measurement]) -> List<Change> {
+  claim @has_recorded_moves_since(old self, @monitor.limits.budget - window[0].high, false)
 
-  _ = @finish_window(measurement)
-  room = policy.Room { spare: @monitor.limits.budget - measurement.high, headroom: @headroom }
-  guess = @ledger.guess(measurement.typical)
-  next = policy.next_upgrade(@combination, @ledger, room, guess, @now, @caught_up_at, @patience)
+  _ = @finish_window(window)
+  lane = @ledger.lane(0, window[0].typical)
+  room = policy.Room { lane, spare: @monitor.limits.budget - window[0].high, headroom: @headroom }
+  next = policy.next_upgrade(@combination, @ledger, room, @now, @caught_up_at, @patience)
   setting = next else {
     @caught_up_at = @now
     return []
   }
 
   @raise(setting, room.spare)
-  @start_trial(setting, :room_to_spare, measurement)
+  @start_trial(setting, :room_to_spare, window)
 }
 
 // Nothing is learned here, since one frame is no measurement, and several steps may share a saving.
@@ -332,7 +356,7 @@ fn Governor.handle_emergency(edit self, frame: Duration) -> List<Change> {
     @lower(upgraded, is_hitch: true)
   } else {
     excess = frame - @monitor.limits.budget
-    @combination = policy.shed(@combination, @ledger, excess, @ledger.guess(frame))
+    @combination = policy.shed(@combination, @ledger, excess, @ledger.lane(0, frame))
     @ledger.give_up_between(@combination.levels, before, @now, @patience)
   }
 
@@ -367,7 +391,7 @@ fn Governor.start_trial(
   edit self,
   setting: Size,
   reason: Reason,
-  before: Measurement,
+  before: [Measurement],
 ) -> List<Change> {
   @trial = Trial { setting, is_upgrade: reason is :room_to_spare, before }
   @monitor.restart()
@@ -375,26 +399,26 @@ fn Governor.start_trial(
 }
 
 // Records what a full window has shown, and returns the change that it measured, if there was one.
-fn Governor.finish_window(edit self, measurement: Measurement) -> Trial? {
+fn Governor.finish_window(edit self, window: [Measurement]) -> Trial? {
   claim identical(self, Governor { ..old self, ledger: @ledger, trial: none })
     and result == old @trial
-  claim @has_recorded_moves_since(old self, @monitor.limits.budget - measurement.high, false)
-  claim @has_learned_from(old self, measurement)
+  claim @has_recorded_moves_since(old self, @monitor.limits.budget - window[0].high, false)
+  claim @has_learned_from(old self, window)
 
-  trial = @finish_trial(measurement)
-  spare = @monitor.limits.budget - measurement.high
+  trial = @finish_trial(window)
+  spare = @monitor.limits.budget - window[0].high
   @ledger.decide_forgiveness(@combination.levels, spare, @headroom)
   trial
 }
 
 // Learns from the change that was being measured, if there was one, and returns it.
-fn Governor.finish_trial(edit self, after: Measurement) -> Trial? {
+fn Governor.finish_trial(edit self, after: [Measurement]) -> Trial? {
   trial = try @trial.take()
   level = @combination.levels[trial.setting]
   edit ladder = @ledger.steps[trial.setting]
   if trial.is_upgrade {
     ladder[level - 1].learn(time_added(with_step: after, without_step: trial.before))
-    if after.high <= @monitor.limits.budget { ladder[level - 1].pass_measurement() }
+    if after[0].high <= @monitor.limits.budget { ladder[level - 1].pass_measurement() }
   } else {
     ladder[level].learn(time_added(with_step: trial.before, without_step: after))
   }

@@ -117,7 +117,7 @@ spec fn Governor.is_new(
     and @trial is none
     and every ladder in @ledger.steps {
       every step in ladder {
-        step.cost is none
+        step.costs is none
           and step.wait == 0
           and not step.is_restored
           and step.forgiveness is :ineligible
@@ -170,9 +170,9 @@ spec fn Governor.is_described_by(self, changes: [Change], before: [Size]) -> Boo
 
 // The time to spare in the window that this frame completes, if it completes one. It's below zero
 // if that window is late.
-spec fn Governor.spare_after(self, frame: Duration) -> Duration? {
-  if not @monitor.is_completed_by([frame]) { return none }
-  @monitor.limits.budget - high(@monitor.tracks[0].frames + [frame], @monitor.limits.tolerated)
+spec fn Governor.spare_after(self, times: [Duration]) -> Duration? {
+  if not @monitor.is_completed_by(times) { return none }
+  @monitor.limits.budget - high(@monitor.window_with(times, 0), @monitor.limits.tolerated)
 }
 
 // Whether each step's record follows from how it has moved since `earlier`, and any step that came
@@ -191,7 +191,9 @@ spec fn Governor.has_recorded_moves_since(
       is_on_time = spare is some(left) and left >= 0s
       has_passed = was_on and earlier.trial_of(at, index) is not none and is_on_time
       is_judged = not was_on and was.forgiveness is :pending and spare is not none
-      has_room = spare is some(left) and step.cost is some(cost) and cost + @headroom <= left
+      has_room = spare is some(left)
+        and step.costs is some(costs)
+        and every cost in costs { cost + @headroom <= left }
       wait = if is_judged and is_on_time and has_room { 0 } else { was.wait }
       if was_on == is_on {
         step.wait == wait
@@ -219,32 +221,28 @@ spec fn Governor.has_recorded_moves_since(
 }
 
 // Whether the step that was being measured in `earlier` still is, with nothing else moved, or else
-// has learned its cost from the whole `window`. No other cost changes, and a step that has moved is
-// the next to be measured.
-spec fn Governor.has_measured_since(self, earlier: Governor, window: [Duration]) -> Bool {
-  tolerated = @monitor.limits.tolerated
-  is_full = window.size == @monitor.limits.window
-  is_waiting = @trial == earlier.trial and @combination.levels == earlier.combination.levels
-  @settings == earlier.settings and every at, ladder in @ledger.steps {
-    every index, step in ladder {
-      known = earlier.ledger.steps[at][index].cost
-      has_moved = (index < earlier.combination.levels[at]) != (index < @combination.levels[at])
-      has_right_cost = if earlier.trial_of(at, index) is some(trial) and not is_waiting {
-        is_full
-          and step.cost == trial.cost_after(
-            known,
-            median(window),
-            recurring(window, tolerated),
-            slowest(window),
-          )
-      } else {
-        step.cost == known
-      }
+// has learned its costs from the whole window that `times` ended. No other cost changes, and a step
+// that has moved is the next to be measured.
+spec fn Governor.has_measured_since(self, earlier: Governor, times: [Duration]) -> Bool {
+  if earlier.monitor.is_completed_by(times) {
+    any window: List<Measurement> {
+      earlier.monitor.is_measured_by(window, times)
+        and @has_learned_from(earlier, window)
+        and @is_measuring_moves_since(earlier, window)
+    }
+  } else {
+    @trial == earlier.trial
+      and @combination.levels == earlier.combination.levels
+      and @has_costs_of(earlier)
+  }
+}
 
-      has_right_cost
-        and if has_moved {
-          is_full and @trial_of(at, index) is some(next) and next.before.is_of(window, tolerated)
-        }
+spec fn Governor.is_measuring_moves_since(self, earlier: Governor, window: [Measurement]) -> Bool {
+  @settings == earlier.settings and every at, ladder in @ledger.steps {
+    every index in 0..ladder.size {
+      if (index < earlier.combination.levels[at]) != (index < @combination.levels[at]) {
+        @trial_of(at, index) is some(next) and next.before == window
+      }
     }
   }
 }
@@ -256,33 +254,38 @@ spec fn Governor.trial_of(self, at: Int, index: Int) -> Trial? {
   if trial.setting == at and @combination.levels.get(trial.setting) == level { trial } else { none }
 }
 
-// The cost that a step should have given these times from the window after its trial.
-spec fn Trial.cost_after(
-  self,
-  known: Duration?,
-  typical: Duration,
-  recurrent: Duration,
-  longest: Duration,
-) -> Duration {
-  added = if @is_upgrade {
-    max(typical - @before.typical, recurrent - @before.slowest)
-  } else {
-    max(@before.typical - typical, @before.recurring - longest)
-  }
-
-  measured = max(added, 0s)
+// The cost that a step should have in one of its lanes, given the windows with it and without it.
+spec fn cost_after(known: Duration?, on: Measurement, off: Measurement) -> Duration {
+  measured = max(max(on.typical - off.typical, on.recurring - off.slowest), 0s)
   if known is some(estimate) { (estimate + measured) / 2 } else { measured }
 }
 
+// Whether `step` is the step `was` once it has learned from the window after this trial.
+spec fn Trial.has_taught(self, step: Step, was: Step, after: [Measurement]) -> Bool {
+  step.costs is some(costs)
+    and costs.size == was.works_in.size == @before.size == after.size
+    and every lane, cost in costs {
+      known = was.costs?.get(lane)
+      cost
+        == if not was.works_in[lane] {
+          0s
+        } else if @is_upgrade {
+          cost_after(known, on: after[lane], off: @before[lane])
+        } else {
+          cost_after(known, on: @before[lane], off: after[lane])
+        }
+    }
+}
+
 // Whether the step that was being measured in `earlier` has learned from `after`, and no other has.
-spec fn Governor.has_learned_from(self, earlier: Governor, after: Measurement) -> Bool {
+spec fn Governor.has_learned_from(self, earlier: Governor, after: [Measurement]) -> Bool {
   @settings == earlier.settings and every at, ladder in @ledger.steps {
     every index, step in ladder {
-      known = earlier.ledger.steps[at][index].cost
+      was = earlier.ledger.steps[at][index]
       if earlier.trial_of(at, index) is some(trial) {
-        step.cost == trial.cost_after(known, after.typical, after.recurring, after.slowest)
+        trial.has_taught(step, was, after)
       } else {
-        step.cost == known
+        step.costs == was.costs
       }
     }
   }
@@ -290,7 +293,7 @@ spec fn Governor.has_learned_from(self, earlier: Governor, after: Measurement) -
 
 spec fn Governor.has_costs_of(self, other: Governor) -> Bool {
   @settings == other.settings and every at, ladder in @ledger.steps {
-    every index, step in ladder { step.cost == other.ledger.steps[at][index].cost }
+    every index, step in ladder { step.costs == other.ledger.steps[at][index].costs }
   }
 }
 

@@ -16,8 +16,8 @@ pub type Step {
   pub readonly value: u32,
   // Whether it works in each lane.
   pub readonly works_in: List<Bool>,
-  // The time that it adds to a frame, once it's been measured.
-  pub readonly cost: Duration? = none,
+  // The time that it adds to each lane, once it's been measured.
+  pub readonly costs: List<Duration>? = none,
   // The number of frames that it stays off for, which is 0 unless its last upgrade failed.
   pub readonly wait: Size = 0,
   // The frame in which it was last given up or restored.
@@ -29,7 +29,12 @@ pub type Step {
   spare_at_last_try: Duration = 0s,
 }
   // A step that seemed to save time by being on would be expected to fit any budget.
-  claim if @cost is some(known) { known >= 0s }
+  claim if @costs is some(known) {
+    known.size == @works_in.size and every cost in known { cost >= 0s }
+  }
+
+// A lane's position, and the cost to assume there for a step that hasn't been measured.
+pub data Lane { at: Size, guess: Duration }
 
 // steps[setting][level] is the step between that level and the one above it.
 pub data Ledger { steps: List<List<Step>> }
@@ -42,7 +47,7 @@ pub fn Ledger.new(values: [List<u32>], works_in: [List<Bool>]) -> Ledger {
     ladder.size == values[at].size - 1 and every level, step in ladder {
       step.value == values[at][level + 1] - values[at][level]
         and step.works_in == works_in[at]
-        and step.cost is none
+        and step.costs is none
         and step.wait == 0
         and not step.is_restored
         and step.forgiveness is :ineligible
@@ -59,7 +64,8 @@ pub fn Ledger.new(values: [List<u32>], works_in: [List<Bool>]) -> Ledger {
 }
 
 // Returns the steps that `high` has and `low` doesn't.
-pub fn Ledger.between(self, low: [Size], high: [Size]) -> List<Step> {
+pub fn Ledger.between(self, low: [Size], high: [Size]) -> List<read Step> {
+  from self
   claim if low.size == @steps.size == high.size {
     every setting, ladder in @steps {
       every level, step in ladder {
@@ -68,7 +74,7 @@ pub fn Ledger.between(self, low: [Size], high: [Size]) -> List<Step> {
     }
   }
 
-  var steps = List<Step>()
+  var steps = List<read Step>()
   for setting, ladder in @steps {
     for level in low[setting]..high[setting] { steps.push(ladder[level]) }
   }
@@ -86,7 +92,8 @@ pub fn Ledger.give_up_between(edit self, low: [Size], high: [Size], now: Size, p
       if low[setting] <= level < high[setting] {
         step.is_given_up(was, now, patience, is_hitch: true)
           and step.value == was.value
-          and step.cost == was.cost
+          and step.works_in == was.works_in
+          and step.costs == was.costs
       } else {
         step == was
       }
@@ -114,7 +121,8 @@ pub fn Ledger.move_by_pin(edit self, before: [Size], after: [Size], now: Size) {
           and not step.is_restored
           and step.forgiveness is :ineligible
           and step.value == was.value
-          and step.cost == was.cost
+          and step.works_in == was.works_in
+          and step.costs == was.costs
       }
     }
   }
@@ -149,20 +157,30 @@ fn forgive_from(edit ladder: List<Step>, from: Size, spare: Duration, headroom: 
   for level in from..ladder.size { ladder[level].decide_forgiveness(spare, headroom) }
 }
 
-// The cost to assume for a step that hasn't been measured, which is an equal share of the frame.
-// That's usually too much, since some of a frame is work that no setting controls, and so it favors
-// trying a step and finding out.
-pub fn Ledger.guess(self, frame: Duration) -> Duration {
-  frame / max(@steps.sum(ladder => ladder.size), 1)
+// A step that hasn't been measured is assumed to cost an equal share of its lane's `time`. That's
+// usually too much, since some of a frame is work that no setting controls, and so it favors trying
+// a step and finding out.
+pub fn Ledger.lane(self, at: Size, time: Duration) -> Lane {
+  sharing = @steps.sum(ladder => ladder.count(step => step.works_in[at]))
+  Lane { at, guess: time / max(sharing, 1) }
 }
 
-// Learns from the time that this step was seen to add. The load may have shifted meanwhile, so a
-// new measurement only counts for half, and one that's below zero counts as zero.
-pub fn Step.learn(edit self, added: Duration) {
-  claim identical(self, Step { ..old self, cost: @cost }) and @cost is not none
+pub fn Step.cost_in(self, lane: Size) -> Duration? { (try @costs)[lane] }
 
-  measured = max(added, 0s)
-  @cost = if @cost is some(known) { (known + measured) / 2 } else { measured }
+pub fn Step.expected_cost(self, lane: Lane) -> Duration {
+  @cost_in(lane.at) else if @works_in[lane.at] { lane.guess } else { 0s }
+}
+
+// Learns from the time that this step was seen to add to each lane. The load may have shifted
+// meanwhile, so a new measurement only counts for half, and one that's below zero counts as zero.
+pub fn Step.learn(edit self, added: [Duration]) {
+  require added.size == @works_in.size
+  claim identical(self, Step { ..old self, costs: @costs }) and @costs is not none
+
+  @costs = List.filled_by(added.size, lane => {
+    measured = if @works_in[lane] { max(added[lane], 0s) } else { 0s }
+    if @cost_in(lane) is some(known) { (known + measured) / 2 } else { measured }
+  })
 }
 
 // Records that the window that measured this step's upgrade was on time.
@@ -170,7 +188,7 @@ pub fn Step.pass_measurement(edit self) { @forgiveness = :eligible }
 
 // A hitch is an emergency, or a late window whose median frame was within the budget.
 pub fn Step.give_up(edit self, now: Size, patience: Patience, is_hitch: Bool) {
-  claim @value == old @value and @cost == old @cost
+  claim @value == old @value and @works_in == old @works_in and @costs == old @costs
   claim @is_given_up(old self, now, patience, is_hitch)
 
   has_failed = @is_restored and now - @moved_at <= patience.probation
@@ -190,8 +208,8 @@ fn Step.decide_forgiveness(edit self, spare: Duration, headroom: Duration) {
   claim @is_judged(old self, spare, headroom)
 
   if @forgiveness is not :pending { return }
-  cost = @cost else panic("an upgrade is measured before it's eligible")
-  if cost + headroom <= spare { @wait = 0 }
+  costs = @costs else panic("an upgrade is measured before it's eligible")
+  if costs.all(cost => cost + headroom <= spare) { @wait = 0 }
   @forgiveness = :ineligible
 }
 
@@ -236,13 +254,18 @@ pub fn Step.is_due_for_recheck(
   now - @moved_at >= recheck_factor * max(@wait, patience.first_wait)
 }
 
-pub fn total_cost(steps: [Step], guess: Duration) -> Duration {
+pub fn total_cost(steps: [read Step], lane: Lane) -> Duration {
   var total = 0s
-  for step in steps { total += step.cost else guess }
+  for step in steps { total += step.expected_cost(lane) }
   total
 }
 
-pub fn total_value(steps: [Step]) -> Int { steps.sum(step => Int(step.value)) }
+// Counts only the steps that have been measured.
+pub fn known_cost(steps: [read Step], lane: Lane) -> Duration {
+  total_cost(steps, Lane { ..lane, guess: 0s })
+}
+
+pub fn total_value(steps: [read Step]) -> Int { steps.sum(step => Int(step.value)) }
 
 // Whether this is the step `was`, given up at `now`. If that came within an upgrade's probation,
 // its wait has doubled, and otherwise it needn't wait. Only a hitch leaves it to be forgiven.
@@ -267,7 +290,7 @@ pub spec fn Step.is_given_up(
 // Whether this is the step `was` after a full window, which decides a failure that's pending.
 spec fn Step.is_judged(self, was: Step, spare: Duration, headroom: Duration) -> Bool {
   is_pending = was.forgiveness is :pending
-  has_room = was.cost is some(cost) and cost + headroom <= spare
+  has_room = was.costs is some(costs) and every cost in costs { cost + headroom <= spare }
   self == Step { ..was, wait: @wait, forgiveness: @forgiveness }
     and @wait == (if is_pending and has_room { 0 } else { was.wait })
     and @forgiveness == if is_pending { :ineligible } else { was.forgiveness }

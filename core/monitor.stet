@@ -16,11 +16,14 @@ pub data Measurement {
   slowest: Duration,
 }
 
-// Returns the time that a step adds to the frames that it works in. The medians miss work that's
-// only done every few frames. That shows as slow frames that keep coming with the step and never
-// without it, which is rarely true of a burst, or of spikes from something else.
-pub fn time_added(with_step: Measurement, without_step: Measurement) -> Duration {
-  max(with_step.typical - without_step.typical, with_step.recurring - without_step.slowest)
+// Returns the time that a step adds to each lane, in the frames that it works in. The medians miss
+// work that's only done every few frames. That shows as slow frames that keep coming with the step
+// and never without it, which is rarely true of a burst, or of spikes from something else.
+pub fn time_added(with_step: [Measurement], without_step: [Measurement]) -> List<Duration> {
+  List.filled_by(with_step.size, lane => {
+    (on, off) = (with_step[lane], without_step[lane])
+    max(on.typical - off.typical, on.recurring - off.slowest)
+  })
 }
 
 // A full window has a measurement for each lane.
@@ -57,10 +60,9 @@ pub fn Monitor.observe(edit self, times: [Duration]) -> Verdict {
   claim (result is :full(_)) == (old self).is_completed_by(times)
   claim if result is :full(window) {
     @age >= @limits.settle + @limits.window
-      and window.size == times.size
+      and (old self).is_measured_by(window, times)
       and every lane, measurement in window {
-        measurement.is_of((old self).window_with(times, lane), @limits.tolerated)
-          and (measurement.high > @limits.budget) == (old self).is_late_with(times, lane)
+        (measurement.high > @limits.budget) == (old self).is_late_with(times, lane)
       }
   }
 
@@ -179,7 +181,14 @@ pub spec fn Monitor.window_with(self, times: [Duration], lane: Int) -> [Duration
   if 0 <= lane < min(@tracks.size, times.size) { @tracks[lane].frames + [times[lane]] } else { [] }
 }
 
-pub spec fn Measurement.is_of(self, frames: [Duration], tolerated: Size) -> Bool {
+// Whether `window` is what each lane took, once this frame is added.
+pub spec fn Monitor.is_measured_by(self, window: [Measurement], times: [Duration]) -> Bool {
+  window.size == times.size and every lane, measurement in window {
+    measurement.is_of(@window_with(times, lane), @limits.tolerated)
+  }
+}
+
+spec fn Measurement.is_of(self, frames: [Duration], tolerated: Size) -> Bool {
   tolerated < frames.size
     and @typical == median(frames)
     and @recurring == recurring(frames, tolerated)

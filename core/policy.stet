@@ -5,7 +5,7 @@
 // level of one setting, and then takes only the first step of the best.
 
 import ./combination { Combination, is_at_most }
-import ./ledger { Ledger, Patience, Step, total_cost, total_value }
+import ./ledger { Lane, Ledger, Patience, Step, known_cost, total_cost, total_value }
 import ./savings { Savings }
 
 data Route { levels: List<Size>, worth: Worth }
@@ -13,20 +13,15 @@ data Route { levels: List<Size>, worth: Worth }
 // Value per unit of time, and then the value itself to settle ties.
 type Worth = (F64, Int)
 
-fn worth(steps: [Step], guess: Duration) -> Worth {
+fn worth(steps: [read Step], lane: Lane) -> Worth {
   // A clock can't tell a free step from one that takes less than its tick.
-  cost = max(total_cost(steps, guess), 1us)
+  cost = max(total_cost(steps, lane), 1us)
   value = total_value(steps)
   (F64(value) / F64(cost.micros()), value)
 }
 
 // Returns the setting to lower by one level, when frames take `excess` too long.
-pub fn next_downgrade(
-  current: Combination,
-  ledger: Ledger,
-  excess: Duration,
-  guess: Duration,
-) -> Size? {
+pub fn next_downgrade(current: Combination, ledger: Ledger, excess: Duration, lane: Lane) -> Size? {
   claim if result is some(setting) { current.can_lower(setting) }
 
   var routes = List<Route>()
@@ -37,35 +32,30 @@ pub fn next_downgrade(
 
       // If the earlier steps would be enough, the last would never be taken, so it can't justify
       // them.
-      last_saving = ledger.steps[setting][level].cost else guess
-      if total_cost(steps, guess) - last_saving >= excess { break }
-      routes.push(Route { levels, worth: worth(steps, guess) })
+      last_saving = ledger.steps[setting][level].expected_cost(lane)
+      if total_cost(steps, lane) - last_saving >= excess { break }
+      routes.push(Route { levels, worth: worth(steps, lane) })
     }
   }
 
   best = try routes.min_by(route => route.worth)
   first = settings(current)
     .filter(at => best.levels[at] < current.levels[at] and current.can_lower(at))
-    .min_by(at => worth([ledger.steps[at][current.levels[at] - 1]], guess))
+    .min_by(at => worth([ledger.steps[at][current.levels[at] - 1]], lane))
   first else panic("without a cycle, every route has a first step")
 }
 
 // Returns the combination after enough downgrades to save `excess`, or as many as there can be.
-pub fn shed(
-  current: Combination,
-  ledger: Ledger,
-  excess: Duration,
-  guess: Duration,
-) -> Combination {
+pub fn shed(current: Combination, ledger: Ledger, excess: Duration, lane: Lane) -> Combination {
   claim result.has_same_rules(current) and is_at_most(result.levels, current.levels)
 
   var lowered = copy current, left = excess
-  while left > 0s and next_downgrade(lowered, ledger, left, guess) is some(setting) {
+  while left > 0s and next_downgrade(lowered, ledger, left, lane) is some(setting) {
     decreases lowered.levels.sum()
 
     level = lowered.levels[setting] - 1
     lowered.move_alone(setting, level)
-    left -= ledger.steps[setting][level].cost else guess
+    left -= ledger.steps[setting][level].expected_cost(lane)
   }
 
   lowered
@@ -78,20 +68,20 @@ pub fn is_worth_keeping(
   ledger: Ledger,
   upgraded: Size,
   excess: Duration,
-  guess: Duration,
+  lane: Lane,
 ) -> Bool {
-  lost = ledger.between(shed(current, ledger, excess, guess).levels, current.levels)
+  lost = ledger.between(shed(current, ledger, excess, lane).levels, current.levels)
   total_value(lost) < ledger.steps[upgraded][current.levels[upgraded] - 1].value
 }
 
-// `spare` is how far the frames are under budget, and `headroom` is how much of it to keep free.
-pub data Room { spare: Duration, headroom: Duration }
+// `spare` is how far a lane is under budget, and `headroom` is how much of it to keep free.
+pub data Room { lane: Lane, spare: Duration, headroom: Duration }
 
 // A step that costs less than the headroom only has to leave as much free as it takes. Otherwise a
 // step that was given up for no gain could stay off for good.
-fn Room.fits(self, steps: [Step]) -> Bool {
-  known = total_cost(steps, guess: 0s)
-  is_measured = steps.all(step => step.cost is not none)
+fn Room.fits(self, steps: [read Step]) -> Bool {
+  known = known_cost(steps, @lane)
+  is_measured = steps.all(step => step.costs is not none)
   known + (if is_measured { min(known, @headroom) } else { @headroom }) <= @spare
 }
 
@@ -102,16 +92,16 @@ fn is_worth_trying(
   ledger: Ledger,
   setting: Size,
   level: Size,
-  steps: [Step],
+  steps: [read Step],
   room: Room,
-  guess: Duration,
   edit savings: Savings?,
 ) -> Bool {
+  lane = room.lane
   if room.spare >= room.headroom { return true }
-  excess = total_cost(steps, guess: 0s) - room.spare
-  if excess <= 0s { return steps.any(step => step.cost is none) }
+  excess = known_cost(steps, lane) - room.spare
+  if excess <= 0s { return steps.any(step => step.costs is none) }
 
-  if savings is none { savings = Savings.new(current, ledger, guess) }
+  if savings is none { savings = Savings.new(current, ledger, lane) }
   floor = current.levels_needed_by(setting, level)
   if savings is some(known) and not known.might_save(excess, total_value(steps) / 2, floor) {
     return false
@@ -120,14 +110,12 @@ fn is_worth_trying(
   // The pin keeps the route from paying for itself with its own steps.
   var raised = copy current
   if not raised.pin(setting, level) { panic("a route leads to an allowed combination") }
-  lost = ledger.between(shed(raised, ledger, excess, guess).levels, raised.levels)
-  if total_cost(lost, guess) < excess or total_value(steps) <= 2 * total_value(lost) {
-    return false
-  }
+  lost = ledger.between(shed(raised, ledger, excess, lane).levels, raised.levels)
+  if total_cost(lost, lane) < excess or total_value(steps) <= 2 * total_value(lost) { return false }
 
   // There's no use in trying a step that would then be the one to go.
   raised.unpin(setting)
-  steps.size > 1 or is_worth_keeping(raised, ledger, setting, excess, guess)
+  steps.size > 1 or is_worth_keeping(raised, ledger, setting, excess, lane)
 }
 
 // Returns the setting to raise by one level. A step that has failed since `caught_up_at` is left
@@ -136,7 +124,6 @@ pub fn next_upgrade(
   current: Combination,
   ledger: Ledger,
   room: Room,
-  guess: Duration,
   now: Size,
   caught_up_at: Size,
   patience: Patience,
@@ -159,11 +146,11 @@ pub fn next_upgrade(
       if not steps.all(step => step.has_waited(now)) { break }
       if steps.any(step => step.has_failed_since(caught_up_at)) { break }
 
-      route = Route { levels, worth: worth(steps, guess) }
+      route = Route { levels, worth: worth(steps, room.lane) }
       if room.fits(steps) {
         fitting.push(route)
       } else if steps.all(step => step.is_due_for_recheck(now, patience, room.spare, room.headroom))
-          and is_worth_trying(current, ledger, setting, level, steps, room, guess, edit savings) {
+          and is_worth_trying(current, ledger, setting, level, steps, room, edit savings) {
         rechecks.push(route)
       }
     }
@@ -173,7 +160,7 @@ pub fn next_upgrade(
   best = try routes.max_by(route => route.worth)
   first = settings(current)
     .filter(at => best.levels[at] > current.levels[at] and current.can_raise(at))
-    .max_by(at => worth([ledger.steps[at][current.levels[at]]], guess))
+    .max_by(at => worth([ledger.steps[at][current.levels[at]]], room.lane))
   first else panic("without a cycle, every route has a first step")
 }
 

@@ -4,7 +4,7 @@
 // for what would pay for each of them can take longer than a frame.
 
 import ./combination { Combination }
-import ./ledger { Ledger, total_value }
+import ./ledger { Lane, Ledger, total_value }
 
 // What comes of lowering one setting to `level`. `time` and `value` are of its own steps, and
 // `forced_value` includes the steps that depend on those.
@@ -13,12 +13,12 @@ data Saving { level: Size, time: Duration, value: Int, forced_value: Int }
 // Each setting's savings, from the smallest to the largest.
 pub type Savings { ladders: List<List<Saving>> }
 
-pub fn Savings.new(current: Combination, ledger: Ledger, guess: Duration) -> Savings {
+pub fn Savings.new(current: Combination, ledger: Ledger, lane: Lane) -> Savings {
   var ladders = List<List<Saving>>()
   for setting, from in current.levels {
     var ladder = List<Saving>(), time = 0s, value = 0
     for level in reverse 0..from {
-      time += ledger.steps[setting][level].cost else guess
+      time += ledger.steps[setting][level].expected_cost(lane)
       value += ledger.steps[setting][level].value
       levels = current.levels_after(setting, level) else continue
       forced_value = total_value(ledger.between(levels, current.levels))

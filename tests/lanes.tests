@@ -1,7 +1,7 @@
 // Declaring lanes, reporting their times, and asking what a step costs in each.
 
 import ../governor { Governor, LaneProblem }
-import ./helpers { ladder, levels, works }
+import ./helpers { ladder, levels, run, works }
 
 test "mistaken lanes and assignments are refused" {
   fog = [ladder("fog", [0, 1])]
@@ -24,4 +24,17 @@ test message {
   :duplicate_lane("cpu")              => "there are two lanes named cpu"
   :duplicate_assignment("fog", "gpu") => "fog is assigned to the lane gpu twice"
   :unknown_lane("audio")              => "there's no lane named audio"
+}
+
+test "a step has a cost in every lane once it's measured, and in none before" {
+  var governor =
+    Governor.with_lanes(16ms, [ladder("P", [0, 10])], ["cpu", "gpu"], [works("P", "cpu")])
+  expect governor.cost_in("P", "1", each("cpu", "gpu")) is none
+  expect governor.cost_in("P", "1", "audio") fails :unknown_lane("audio")
+  expect run(edit governor, 40, (_, on) => 18ms + on[0] * 2ms) == ["20: P=0 over_budget"]
+  expect governor.cost_in("P", "1", "cpu") == 2ms and governor.cost_in("P", "1", "gpu") == 0s
+  expect governor.cost("P", "1") == 2ms and governor.cost_in("P", "0", "cpu") is none
+  expect governor.cost_in("P", "1", "audio") fails :unknown_lane("audio")
+  expect governor.cost_in("P", "2", "cpu") fails :unknown_level("P", "2")
+  expect governor.cost_in("Q", "1", "cpu") fails :unknown_setting("Q")
 }
