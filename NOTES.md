@@ -49,5 +49,6 @@ They hold with lanes and without.
 - A governor with no lanes has one that has no name, so `report_lanes` takes one time, and `cost_in` refuses every lane.
 - A step that hasn't been measured has no cost to ask for, even in a lane that it doesn't work in.
 - When steps come back together, a lane asks only those that work in it to be measured or due for a recheck. The value of them all counts.
+- On the way to the step that's chosen, the served lane's own steps go before another lane's, where the dependencies allow.
 - An emergency takes a setting of another lane only if a dependency requires that of the levels that it ends at. Late windows take one step at a time, so such a setting may go for a step that then isn't needed.
 - An upgrade that's given up by the window that measures it isn't forgiven, even if its own lanes were on time and it only stood in the way of another lane's step.

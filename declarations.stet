@@ -69,7 +69,11 @@ Problem is Shown {
 }
 
 // These aren't cases of Problem, so that a caller without lanes needn't match them.
-pub type LaneProblem = duplicate_lane(Text) | duplicate_assignment(Text, Text) | unknown_lane(Text)
+pub type LaneProblem =
+  | duplicate_lane(Text)
+  | duplicate_assignment(Text, Text)
+  | unknown_lane(Text)
+  | wrong_time_count(Size, Size)
 
 LaneProblem is Shown {
   fn text(self) -> Text {
@@ -77,6 +81,8 @@ LaneProblem is Shown {
       :duplicate_lane(lane) => "there are two lanes named {lane}"
       :duplicate_assignment(setting, lane) => "{setting} is assigned to the lane {lane} twice"
       :unknown_lane(lane) => "there's no lane named {lane}"
+      :wrong_time_count(given, lanes) =>
+        "a frame needs one time for each lane, which is {lanes}, and not {given}"
     }
   }
 }

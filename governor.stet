@@ -94,71 +94,89 @@ fn new_governor(
   Governor { settings, lanes, assignments, combination, monitor, ledger, headroom, patience }
 }
 
-// Takes the time that one frame's work took, without any wait for the display or a timer. Returns
-// the changes to apply before the next frame, and usually there are none.
+// Takes the time that one frame's work took, without any wait for the display or a timer, and gives
+// it to every lane. Returns the changes to apply before the next frame, and usually there are none.
 pub fn Governor.report(edit self, frame: Duration) -> List<Change> {
   require frame >= 0s
-  spec times = (old @monitor.tracks).map(_ => frame)
+
+  @report_lanes(List.filled(lane_count(@lanes), frame)) catch _ { panic("each lane has a time") }
+}
+
+// Like `report`, with the frame's time in each lane, in the order that the lanes were declared.
+pub fn Governor.report_lanes(edit self, times: [Duration]) -> List<Change> fails LaneProblem {
+  require times.all(time => time >= 0s)
   spec before = old @combination.levels
   spec limits = old @monitor.limits
-  spec spare = (old self).spare_after(times)
-  spec is_hitch = frame > limits.emergency
-    or (spare is not none and median(old @monitor.tracks[0].frames + [frame]) <= limits.budget)
+  spec is_emergency = (old @monitor).is_emergency(times)
 
+  claim fails == (times.size != max(@lanes.size, 1))
+  claim if fails { identical(self, old self) }
   claim @has_same_setup(old self)
   claim @combination.has_same_rules(old @combination)
-  claim result.is_empty() == (@combination.levels == before)
-  claim @monitor.age == if result.is_empty() { old @monitor.age + 1 } else { 0 }
-  claim @monitor.tracks[0].frames.is_empty()
-    or @monitor.tracks[0].frames == old @monitor.tracks[0].frames + [frame]
+  claim if succeeds { result.is_empty() == (@combination.levels == before) }
+  claim if succeeds {
+    @monitor.age == if result.is_empty() { old @monitor.age + 1 } else { 0 }
+  }
+
+  claim if succeeds and @monitor.filled > 0 {
+    every lane, track in @monitor.tracks { track.frames == (old @monitor).window_with(times, lane) }
+  }
 
   // The caller is told of exactly what moved, and why.
-  claim @is_described_by(result, before)
-  claim every change in result {
-    change.reason != :pinned
-      and (change.reason == :emergency) == (frame > limits.emergency)
-      and (change.reason == :room_to_spare) == is_at_most(before, @combination.levels)
+  claim if succeeds { @is_described_by(result, before) }
+  claim if succeeds {
+    every change in result {
+      change.reason != :pinned
+        and (change.reason == :emergency) == is_emergency
+        and (change.reason == :room_to_spare) == is_at_most(before, @combination.levels)
+    }
   }
 
   // Outside an emergency, one setting moves one level, after a full measurement.
-  claim if frame <= limits.emergency and not result.is_empty() {
+  claim if succeeds and not is_emergency and not result.is_empty() {
     result.size == 1
       and is_one_step(before, @combination.levels)
       and old @monitor.age + 1 >= limits.settle + limits.window
   }
 
-  // It takes an emergency, or more late frames than are tolerated, to lower anything.
-  claim if frame <= limits.emergency and not (old @monitor).is_late_with(times, 0) {
+  // It takes an emergency, or more late frames in one lane than are tolerated, to lower anything.
+  claim if not is_emergency
+      and every lane in 0..times.size { not (old @monitor).is_late_with(times, lane) } {
     is_at_most(before, @combination.levels)
   }
 
-  // A slow frame is never answered with more work.
-  claim if frame > limits.emergency or (old @monitor).is_late_with(times, 0) {
-    is_at_most(@combination.levels, before)
+  // An emergency is never answered with more work, and nor is a late lane.
+  claim if is_emergency { is_at_most(@combination.levels, before) }
+  claim every lane in 0..times.size {
+    if (old @monitor).is_late_with(times, lane) { not @has_added_work_since(old self, lane) }
   }
 
   // Each step that moves is recorded, none comes back early, and no other step's wait is touched
   // unless it's forgiven.
-  claim @now == old @now + 1 and @has_recorded_moves_since(old self, spare, is_hitch)
+  claim if succeeds {
+    @now == old @now + 1
+      and @has_recorded_moves_since(
+        old self,
+        (old self).spare_after(times),
+        (old self).is_hitch(times),
+      )
+  }
 
   // Outside an emergency, a change is measured before the next is made. An emergency teaches
   // nothing.
-  claim if frame <= limits.emergency {
-    @has_measured_since(old self, times)
-  } else {
-    @has_costs_of(old self)
-  }
+  claim if succeeds and not is_emergency { @has_measured_since(old self, times) }
+  claim if is_emergency { @has_costs_of(old self) }
 
   // Only a change starts a measurement, and none outlasts an emergency.
-  claim if result.is_empty() { @trial is none or @trial == old @trial }
-  claim if frame > limits.emergency and old @monitor.age >= limits.settle { @trial is none }
+  claim if succeeds and result.is_empty() { @trial is none or @trial == old @trial }
+  claim if succeeds and is_emergency and old @monitor.age >= limits.settle { @trial is none }
 
+  if times.size != lane_count(@lanes) { fail :wrong_time_count(times.size, lane_count(@lanes)) }
   @now += 1
-  match @monitor.observe(List.filled(lane_count(@lanes), frame)) {
+  match @monitor.observe(times) {
     :undecided => []
-    :emergency => @handle_emergency(frame)
-    :full(window) if window[0].high > @monitor.limits.budget => @downgrade(window)
-    :full(window) => @upgrade(window)
+    :emergency => @handle_emergency(times)
+    :full(window) => @handle_window(window)
   }
 }
 
@@ -304,34 +322,50 @@ pub fn Governor.unpin(edit self, setting: Str) fails Problem {
   @combination.unpin(find_setting(@settings, setting))
 }
 
-fn Governor.downgrade(edit self, window: [Measurement]) -> List<Change> {
-  spec budget = old @monitor.limits.budget
+fn Governor.handle_window(edit self, window: [Measurement]) -> List<Change> {
+  spares = window.map(measurement => @monitor.limits.budget - measurement.high)
+  served = policy.lane_to_serve(@combination, @ledger, spares)
+  if served is some(lane) { @downgrade(window, spares, lane) } else { @upgrade(window, spares) }
+}
 
-  proved require window[0].high > @monitor.limits.budget
-  claim @has_recorded_moves_since(old self, budget - window[0].high, window[0].typical <= budget)
+fn Governor.downgrade(
+  edit self,
+  window: [Measurement],
+  spares: [Duration],
+  served: Size,
+) -> List<Change> {
+  proved require served < window.size == spares.size and spares[served] < 0s
+  claim @has_recorded_moves_since(
+    old self,
+    spares[0],
+    window[served].typical <= @monitor.limits.budget,
+  )
 
   trial = @finish_window(window)
-  excess = window[0].high - @monitor.limits.budget
-  is_hitch = window[0].typical <= @monitor.limits.budget
-  lane = @ledger.lane(0, window[0].typical)
+  excess = -spares[served]
+  is_hitch = window[served].typical <= @monitor.limits.budget
+  lane = @ledger.lane(served, window[served].typical)
 
   // The first downgrades were chosen before their costs were known. Keeping a better upgrade, at
   // the expense of other steps, is how those choices get corrected.
   if @upgrade_to_undo(trial) is some(upgraded)
+      and @top_step(upgraded).works_in[served]
       and not policy.is_worth_keeping(@combination, @ledger, upgraded, excess, lane) {
     @lower(upgraded, is_hitch)
     return @start_trial(upgraded, :failed_upgrade, window)
   }
 
-  setting = policy.next_downgrade(@combination, @ledger, excess, lane) else return []
+  setting = policy.next_downgrade(@combination, @ledger, excess, lane)
+    else panic("the lane served has something to give up")
   @lower(setting, is_hitch)
   @start_trial(setting, :over_budget, window)
 }
 
-fn Governor.upgrade(edit self, window: [Measurement]) -> List<Change> {
+fn Governor.upgrade(edit self, window: [Measurement], spares: [Duration]) -> List<Change> {
   claim @has_recorded_moves_since(old self, @monitor.limits.budget - window[0].high, false)
 
   _ = @finish_window(window)
+  if spares.any(spare => spare < 0s) { return [] }
   lane = @ledger.lane(0, window[0].typical)
   room = policy.Room { lane, spare: @monitor.limits.budget - window[0].high, headroom: @headroom }
   next = policy.next_upgrade(@combination, @ledger, room, @now, @caught_up_at, @patience)
@@ -345,18 +379,18 @@ fn Governor.upgrade(edit self, window: [Measurement]) -> List<Change> {
 }
 
 // Nothing is learned here, since one frame is no measurement, and several steps may share a saving.
-fn Governor.handle_emergency(edit self, frame: Duration) -> List<Change> {
+fn Governor.handle_emergency(edit self, times: [Duration]) -> List<Change> {
   claim @has_recorded_moves_since(old self, spare: none, is_hitch: true)
   claim @has_costs_of(old self) and @trial is none
 
   before = copy @combination.levels
   trial = @trial.take()
-  if @upgrade_to_undo(trial) is some(upgraded) {
+  if @upgrade_to_undo(trial) is some(upgraded)
+      and not @top_step(upgraded).all_lanes(lane => times[lane] <= @monitor.limits.emergency) {
     // The upgrade is the likely cause. If it isn't, the next frame will say so.
     @lower(upgraded, is_hitch: true)
   } else {
-    excess = frame - @monitor.limits.budget
-    @combination = policy.shed(@combination, @ledger, excess, @ledger.lane(0, frame))
+    @combination = policy.shed_for_emergency(@combination, @ledger, times, @monitor.limits)
     @ledger.give_up_between(@combination.levels, before, @now, @patience)
   }
 
@@ -368,6 +402,11 @@ fn Governor.handle_emergency(edit self, frame: Duration) -> List<Change> {
 fn Governor.upgrade_to_undo(self, trial: Trial?) -> Size? {
   Trial { setting, is_upgrade, .. } = try trial
   if is_upgrade and @combination.can_lower(setting) { setting } else { none }
+}
+
+// Returns the step that a setting would lose by going down a level.
+fn Governor.top_step(self, setting: Size) -> read Step {
+  @ledger.steps[setting][@combination.levels[setting] - 1]
 }
 
 fn Governor.lower(edit self, setting: Size, is_hitch: Bool) {

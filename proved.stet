@@ -175,6 +175,29 @@ spec fn Governor.spare_after(self, times: [Duration]) -> Duration? {
   @monitor.limits.budget - high(@monitor.window_with(times, 0), @monitor.limits.tolerated)
 }
 
+// Each lane's time to spare in this window, once this frame is added. It's below zero if it's late.
+spec fn Governor.spares_with(self, times: [Duration]) -> [Duration] {
+  range_list(0, times.size).map(lane => {
+    @monitor.limits.budget - high(@monitor.window_with(times, lane), @monitor.limits.tolerated)
+  })
+}
+
+// Whether this frame is an emergency, or the median of the lane served is within the budget.
+spec fn Governor.is_hitch(self, times: [Duration]) -> Bool {
+  @monitor.is_emergency(times) or any lane in 0..times.size {
+    policy.is_served(@combination, @ledger, @spares_with(times), lane)
+      and median(@monitor.window_with(times, lane)) <= @monitor.limits.budget
+  }
+}
+
+// Whether a step that works in this lane has come back since `earlier`.
+spec fn Governor.has_added_work_since(self, earlier: Governor, lane: Int) -> Bool {
+  any at, level in @combination.levels {
+    earlier.combination.levels.get(at) is some(was)
+      and any index in was..level { @ledger.is_in_lane(at, index, lane) }
+  }
+}
+
 // Whether each step's record follows from how it has moved since `earlier`, and any step that came
 // back had sat out its wait or been forgiven. `spare` is from the full window that has ended since.
 spec fn Governor.has_recorded_moves_since(

@@ -248,7 +248,7 @@ pub spec fn Combination.has_other_pins_of(self, other: Combination, setting: Siz
 }
 
 // Whether `other` is an allowed combination that has this setting at this level.
-spec fn Combination.allows(self, other: [Size], setting: Size, level: Size) -> Bool {
+pub spec fn Combination.allows(self, other: [Size], setting: Size, level: Size) -> Bool {
   is_allowed(other, @tops, @requirements, @pins) and other.get(setting) == level
 }
 

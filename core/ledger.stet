@@ -165,6 +165,15 @@ pub fn Ledger.lane(self, at: Size, time: Duration) -> Lane {
   Lane { at, guess: time / max(sharing, 1) }
 }
 
+// Whether each lane that this step works in passes a test.
+pub fn Step.all_lanes(self, passes: pure fn(Size) -> Bool) -> Bool {
+  for lane, works in @works_in {
+    if works and not passes(lane) { return false }
+  }
+
+  true
+}
+
 pub fn Step.cost_in(self, lane: Size) -> Duration? { (try @costs)[lane] }
 
 pub fn Step.expected_cost(self, lane: Lane) -> Duration {
@@ -266,6 +275,13 @@ pub fn known_cost(steps: [read Step], lane: Lane) -> Duration {
 }
 
 pub fn total_value(steps: [read Step]) -> Int { steps.sum(step => Int(step.value)) }
+
+// Whether the step above this level of a setting works in a lane.
+pub spec fn Ledger.is_in_lane(self, setting: Int, level: Int, lane: Int) -> Bool {
+  0 <= setting < @steps.size
+    and 0 <= level < @steps[setting].size
+    and @steps[setting][level].works_in.get(lane) == true
+}
 
 // Whether this is the step `was`, given up at `now`. If that came within an upgrade's probation,
 // its wait has doubled, and otherwise it needn't wait. Only a hitch leaves it to be forgiven.

@@ -6,6 +6,7 @@
 
 import ./combination { Combination, is_at_most }
 import ./ledger { Lane, Ledger, Patience, Step, known_cost, total_cost, total_value }
+import ./monitor { Limits }
 import ./savings { Savings }
 
 data Route { levels: List<Size>, worth: Worth }
@@ -20,13 +21,41 @@ fn worth(steps: [read Step], lane: Lane) -> Worth {
   (F64(value) / F64(cost.micros()), value)
 }
 
-// Returns the setting to lower by one level, when frames take `excess` too long.
+// Returns the late lane that's furthest over budget, of those with something left to give up.
+// `spares` has each lane's time to spare, which is below zero if it's late.
+pub fn lane_to_serve(current: Combination, ledger: Ledger, spares: [Duration]) -> Size? {
+  var served: Size? = none, least = 0s
+  for lane, spare in spares {
+    if spare < least and can_relieve(current, ledger, lane) {
+      served = lane
+      least = spare
+    }
+  }
+
+  served
+}
+
+// Whether a step that works in this lane could go, along with any that depend on it.
+fn can_relieve(current: Combination, ledger: Ledger, lane: Size) -> Bool {
+  for setting, level in current.levels {
+    if level > 0
+        and ledger.steps[setting][level - 1].works_in[lane]
+        and current.levels_after(setting, level - 1) is not none {
+      return true
+    }
+  }
+
+  false
+}
+
+// Returns the setting to lower by one level, when a lane takes `excess` too long.
 pub fn next_downgrade(current: Combination, ledger: Ledger, excess: Duration, lane: Lane) -> Size? {
   claim if result is some(setting) { current.can_lower(setting) }
 
   var routes = List<Route>()
   for setting, from in current.levels {
     for level in reverse 0..from {
+      if not ledger.steps[setting][level].works_in[lane.at] { break }
       levels = current.levels_after(setting, level) else break
       steps = ledger.between(levels, current.levels)
 
@@ -39,9 +68,14 @@ pub fn next_downgrade(current: Combination, ledger: Ledger, excess: Duration, la
   }
 
   best = try routes.min_by(route => route.worth)
-  first = settings(current)
+  first = positions(current.levels.size)
     .filter(at => best.levels[at] < current.levels[at] and current.can_lower(at))
-    .min_by(at => worth([ledger.steps[at][current.levels[at] - 1]], lane))
+    .min_by(at => {
+      // Another lane's step waits until none of this lane's can go, since those may be enough.
+      step = ledger.steps[at][current.levels[at] - 1]
+      (not step.works_in[lane.at], worth([step], lane))
+    })
+
   first else panic("without a cycle, every route has a first step")
 }
 
@@ -59,6 +93,52 @@ pub fn shed(current: Combination, ledger: Ledger, excess: Duration, lane: Lane) 
   }
 
   lowered
+}
+
+// Returns the combination after a frame that took `times`, of which some are over the limit.
+pub fn shed_for_emergency(
+  current: Combination,
+  ledger: Ledger,
+  times: [Duration],
+  limits: Limits,
+) -> Combination {
+  claim result.has_same_rules(current) and is_at_most(result.levels, current.levels)
+
+  var lowered = copy current
+  over = positions(times.size).filter(at => times[at] > limits.emergency)
+  for at in over.sorted_by(each => -times[each]) {
+    lane = ledger.lane(at, times[at])
+    saved = total_cost(ledger.between(lowered.levels, current.levels), lane)
+    lowered = shed_at_once(lowered, ledger, times[at] - limits.budget - saved, lane)
+  }
+
+  lowered
+}
+
+// `shed` may clear the way to one step, and then find that another will do. When all its moves are
+// made at once, other lanes needn't lose what turned out not to be in the way.
+fn shed_at_once(current: Combination, ledger: Ledger, excess: Duration, lane: Lane) -> Combination {
+  var lowered = shed(current, ledger, excess, lane)
+  while needless_loss(current, lowered, ledger, lane.at) is some(setting) {
+    decreases current.levels.sum() - lowered.levels.sum()
+
+    lowered.move_alone(setting, lowered.levels[setting] + 1)
+  }
+
+  lowered
+}
+
+// Returns a setting that has been lowered, doesn't work in this lane, and could go back up.
+fn needless_loss(current: Combination, lowered: Combination, ledger: Ledger, lane: Size) -> Size? {
+  for setting, level in lowered.levels {
+    if level < current.levels[setting]
+        and not ledger.steps[setting][level].works_in[lane]
+        and lowered.can_raise(setting) {
+      return setting
+    }
+  }
+
+  none
 }
 
 // Whether the step that a setting has just gone up is worth more than all that would have to be
@@ -158,13 +238,13 @@ pub fn next_upgrade(
 
   routes = if fitting.is_empty() { rechecks } else { fitting }
   best = try routes.max_by(route => route.worth)
-  first = settings(current)
+  first = positions(current.levels.size)
     .filter(at => best.levels[at] > current.levels[at] and current.can_raise(at))
     .max_by(at => worth([ledger.steps[at][current.levels[at]]], room.lane))
   first else panic("without a cycle, every route has a first step")
 }
 
-fn settings(current: Combination) -> List<Size> { List.filled_by(current.levels.size, at => at) }
+fn positions(count: Size) -> List<Size> { List.filled_by(count, at => at) }
 
 // Whether every step on these routes has sat out its wait.
 spec fn have_waited(routes: [Route], current: Combination, ledger: Ledger, now: Size) -> Bool {
@@ -175,5 +255,27 @@ spec fn have_waited(routes: [Route], current: Combination, ledger: Ledger, now: 
           if current.levels[setting] <= level < route.levels[setting] { step.has_waited(now) }
         }
       }
+  }
+}
+
+// Whether this is the first of the lanes that are furthest over budget, among those that can be
+// helped.
+pub spec fn is_served(current: Combination, ledger: Ledger, spares: [Duration], lane: Int) -> Bool {
+  0 <= lane < spares.size
+    and spares[lane] < 0s
+    and has_step_to_lose(current, ledger, lane)
+    and every other, spare in spares {
+      if has_step_to_lose(current, ledger, other) {
+        spares[lane] < spare or (spares[lane] == spare and lane <= other)
+      }
+    }
+}
+
+// Whether some allowed combination has one of this lane's settings a level lower.
+spec fn has_step_to_lose(current: Combination, ledger: Ledger, lane: Int) -> Bool {
+  any setting, level in current.levels {
+    level > 0
+      and ledger.is_in_lane(setting, level - 1, lane)
+      and any other: List<Size> { current.allows(other, setting, level - 1) }
   }
 }

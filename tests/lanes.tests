@@ -1,7 +1,11 @@
 // Declaring lanes, reporting their times, and asking what a step costs in each.
 
+import sim
+import tasks
 import ../governor { Governor, LaneProblem }
-import ./helpers { ladder, levels, run, works }
+import ./helpers {
+  cpu_and_gpu, described, ladder, levels, p_and_r, run, run_lanes, with_p_and_r, works,
+}
 
 test "mistaken lanes and assignments are refused" {
   fog = [ladder("fog", [0, 1])]
@@ -24,6 +28,7 @@ test message {
   :duplicate_lane("cpu")              => "there are two lanes named cpu"
   :duplicate_assignment("fog", "gpu") => "fog is assigned to the lane gpu twice"
   :unknown_lane("audio")              => "there's no lane named audio"
+  :wrong_time_count(3, 2)             => "a frame needs one time for each lane, which is 2, and not 3"
 }
 
 test "a step has a cost in every lane once it's measured, and in none before" {
@@ -37,4 +42,42 @@ test "a step has a cost in every lane once it's measured, and in none before" {
   expect governor.cost_in("P", "1", "audio") fails :unknown_lane("audio")
   expect governor.cost_in("P", "2", "cpu") fails :unknown_level("P", "2")
   expect governor.cost_in("Q", "1", "cpu") fails :unknown_setting("Q")
+}
+
+test "a step of two lanes has a cost in each, and `cost` gives the largest" {
+  var governor = cpu_and_gpu([ladder("S", [0, 10]), ladder("R", [0, 5])])
+  log = run_lanes(edit governor, 40, (_, on) => [
+    15ms + on[0] * 3ms,
+    12ms + on[0] * 1ms + on[1] * 4ms,
+  ])
+  expect log == ["20: S=0 over_budget"]
+  expect governor.cost_in("S", "1", "cpu") == 3ms and governor.cost_in("S", "1", "gpu") == 1ms
+  expect governor.cost("S", "1") == 3ms
+}
+
+test "the wrong number of times is refused, and changes nothing" {
+  var governor = p_and_r()
+  expect run_lanes(edit governor, 9, (_, on) => with_p_and_r(18ms, 6ms, on)).is_empty()
+  before = copy governor
+  expect governor.report_lanes([]) fails :wrong_time_count(0, 2)
+  expect governor.report_lanes([60ms]) fails :wrong_time_count(1, 2)
+  expect governor.report_lanes([60ms, 60ms, 60ms]) fails :wrong_time_count(3, 2)
+  expect governor == before
+  expect run_lanes(edit governor, 99, (_, on) => with_p_and_r(18ms, 6ms, on))
+    == ["11: P=0 over_budget"]
+}
+
+test "a governor without lanes takes one time, and has no lane to ask about" {
+  var governor = Governor.new(16ms, [ladder("fog", [0, 1])])
+  expect governor.report_lanes([]) fails :wrong_time_count(0, 1)
+  expect described(governor.report_lanes([60ms])) == "fog=0 emergency"
+  expect governor.cost_in("fog", "1", "") fails :unknown_lane("")
+}
+
+test "a negative time in any lane is refused by a panic" {
+  sim.allow_panics(1)
+  expect tasks.isolated(() => {
+    var governor = p_and_r()
+    governor.report_lanes([1ms, -1us])
+  }) fails tasks.StopReport { .. }
 }
