@@ -41,7 +41,7 @@ They hold with lanes and without.
 - An upgrade that the governor gives up within its probation has failed, whatever made the frames slow, though it may then be forgiven.
 - An upgrade whose measurement was cut short by a pin or an emergency can't be forgiven, since no window measured it.
 - A second emergency, or a pin of another setting, only puts off the full window that decides forgiveness. The cost that's used includes what that window measured.
-- Even once its wait is over, a failed upgrade isn't tried again until a window has been on time in its lanes with nothing else to restore.
+- Even once its wait is over, a failed upgrade isn't tried again until each of its lanes has been on time for a window with nothing else to restore.
 - A step's failures are forgotten when an upgrade outlasts its probation or is forgiven, or a pin moves it.
 - A pin moves at once all that it forces, even during a measurement. Rule 3 is about the governor's own changes.
 - A pin that moves nothing doesn't disturb a measurement, so it can be repeated on every frame.

@@ -19,8 +19,9 @@ pub type Governor {
   ledger: Ledger,
   headroom: Duration,
   patience: Patience,
-  now: Size = 0,           // The number of frames that have been reported.
-  caught_up_at: Size = 0,  // The last frame in which a window was on time and nothing was restored.
+  // For each lane, the last frame in which its window was on time and nothing was restored.
+  caught_up_at: List<Size>,
+  now: Size = 0,  // The number of frames that have been reported.
   trial: Trial? = none,
 }
   claim @headroom >= 0s
@@ -91,7 +92,18 @@ fn new_governor(
     settings.map(setting => lanes_of(setting.name, lanes, assignments)),
   )
 
-  Governor { settings, lanes, assignments, combination, monitor, ledger, headroom, patience }
+  caught_up_at = List<Size>.filled(lane_count(lanes), 0)
+  Governor {
+    settings,
+    lanes,
+    assignments,
+    combination,
+    monitor,
+    ledger,
+    headroom,
+    patience,
+    caught_up_at,
+  }
 }
 
 // Takes the time that one frame's work took, without any wait for the display or a timer, and gives
@@ -365,16 +377,24 @@ fn Governor.upgrade(edit self, window: [Measurement], spares: [Duration]) -> Lis
   claim @has_recorded_moves_since(old self, @monitor.limits.budget - window[0].high, false)
 
   _ = @finish_window(window)
-  if spares.any(spare => spare < 0s) { return [] }
-  lane = @ledger.lane(0, window[0].typical)
-  room = policy.Room { lane, spare: @monitor.limits.budget - window[0].high, headroom: @headroom }
-  next = policy.next_upgrade(@combination, @ledger, room, @now, @caught_up_at, @patience)
+  rooms = List.filled_by(window.size, at => {
+    policy.Room {
+      lane: @ledger.lane(at, window[at].typical),
+      spare: spares[at],
+      headroom: @headroom,
+    }
+  })
+
+  next = policy.next_upgrade(@combination, @ledger, rooms, @now, @caught_up_at, @patience)
   setting = next else {
-    @caught_up_at = @now
+    for lane, spare in spares {
+      if spare >= 0s { @caught_up_at[lane] = @now }
+    }
+
     return []
   }
 
-  @raise(setting, room.spare)
+  @raise(setting, spares)
   @start_trial(setting, :room_to_spare, window)
 }
 
@@ -417,13 +437,13 @@ fn Governor.lower(edit self, setting: Size, is_hitch: Bool) {
   @ledger.steps[setting][level].give_up(@now, @patience, is_hitch)
 }
 
-fn Governor.raise(edit self, setting: Size, spare: Duration) {
+fn Governor.raise(edit self, setting: Size, spares: [Duration]) {
   proved require @combination.can_raise(setting)
   proved require @ledger.steps[setting][@combination.levels[setting]].has_waited(@now)
 
   level = @combination.levels[setting]
   @combination.move_alone(setting, level + 1)
-  @ledger.steps[setting][level].restore(@now, spare)
+  @ledger.steps[setting][level].restore(@now, spares)
 }
 
 fn Governor.start_trial(

@@ -25,8 +25,8 @@ pub type Step {
   // Whether that move was an upgrade of the governor's.
   pub readonly is_restored: Bool = false,
   pub readonly forgiveness: Forgiveness = :ineligible,
-  // The time that was spare in the window just before its last upgrade.
-  spare_at_last_try: Duration = 0s,
+  // The time that was spare in each lane just before its last upgrade, if it has had one.
+  spares_at_last_try: List<Duration> = [],
 }
   // A step that seemed to save time by being on would be expected to fit any budget.
   claim if @costs is some(known) {
@@ -222,7 +222,7 @@ fn Step.decide_forgiveness(edit self, spare: Duration, headroom: Duration) {
   @forgiveness = :ineligible
 }
 
-pub fn Step.restore(edit self, now: Size, spare: Duration) {
+pub fn Step.restore(edit self, now: Size, spares: [Duration]) {
   require @has_waited(now)
   proved require now - @moved_at >= @wait
   claim identical(self, Step {
@@ -230,13 +230,13 @@ pub fn Step.restore(edit self, now: Size, spare: Duration) {
     moved_at: now,
     is_restored: true,
     forgiveness: :ineligible,
-    spare_at_last_try: spare,
+    spares_at_last_try: spares,
   })
 
   @moved_at = now
   @is_restored = true
   @forgiveness = :ineligible
-  @spare_at_last_try = spare
+  @spares_at_last_try = spares
 }
 
 // A move that the caller asked for isn't an upgrade that can fail, and it clears earlier failures.
@@ -249,17 +249,21 @@ pub fn Step.move_by_pin(edit self, now: Size) {
 
 pub fn Step.has_waited(self, now: Size) -> Bool { now - @moved_at >= @wait }
 
-pub fn Step.has_failed_since(self, frame: Size) -> Bool { @wait > 0 and @moved_at > frame }
+// Whether it has failed since the frame that's given for any of its lanes.
+pub fn Step.has_failed_since(self, frames: [Size]) -> Bool {
+  @wait > 0 and not @all_lanes(lane => @moved_at <= frames[lane])
+}
 
 pub fn Step.is_due_for_recheck(
   self,
   now: Size,
   patience: Patience,
+  lane: Size,
   spare: Duration,
   headroom: Duration,
 ) -> Bool {
   // A failure in a heavier scene says little about this one.
-  if @wait > 0 and spare - @spare_at_last_try > headroom { return @has_waited(now) }
+  if @wait > 0 and spare - @spares_at_last_try[lane] > headroom { return @has_waited(now) }
   now - @moved_at >= recheck_factor * max(@wait, patience.first_wait)
 }
 

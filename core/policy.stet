@@ -14,11 +14,10 @@ data Route { levels: List<Size>, worth: Worth }
 // Value per unit of time, and then the value itself to settle ties.
 type Worth = (F64, Int)
 
-fn worth(steps: [read Step], lane: Lane) -> Worth {
+fn worth(steps: [read Step], cost: Duration) -> Worth {
   // A clock can't tell a free step from one that takes less than its tick.
-  cost = max(total_cost(steps, lane), 1us)
   value = total_value(steps)
-  (F64(value) / F64(cost.micros()), value)
+  (F64(value) / F64(max(cost, 1us).micros()), value)
 }
 
 // Returns the late lane that's furthest over budget, of those with something left to give up.
@@ -62,8 +61,9 @@ pub fn next_downgrade(current: Combination, ledger: Ledger, excess: Duration, la
       // If the earlier steps would be enough, the last would never be taken, so it can't justify
       // them.
       last_saving = ledger.steps[setting][level].expected_cost(lane)
-      if total_cost(steps, lane) - last_saving >= excess { break }
-      routes.push(Route { levels, worth: worth(steps, lane) })
+      saving = total_cost(steps, lane)
+      if saving - last_saving >= excess { break }
+      routes.push(Route { levels, worth: worth(steps, saving) })
     }
   }
 
@@ -73,7 +73,7 @@ pub fn next_downgrade(current: Combination, ledger: Ledger, excess: Duration, la
     .min_by(at => {
       // Another lane's step waits until none of this lane's can go, since those may be enough.
       step = ledger.steps[at][current.levels[at] - 1]
-      (not step.works_in[lane.at], worth([step], lane))
+      (not step.works_in[lane.at], worth([step], step.expected_cost(lane)))
     })
 
   first else panic("without a cycle, every route has a first step")
@@ -160,14 +160,52 @@ pub data Room { lane: Lane, spare: Duration, headroom: Duration }
 // A step that costs less than the headroom only has to leave as much free as it takes. Otherwise a
 // step that was given up for no gain could stay off for good.
 fn Room.fits(self, steps: [read Step]) -> Bool {
+  if not steps.any(step => step.works_in[@lane.at]) { return true }
   known = known_cost(steps, @lane)
-  is_measured = steps.all(step => step.costs is not none)
-  known + (if is_measured { min(known, @headroom) } else { @headroom }) <= @spare
+  known + (if @has_measured(steps) { min(known, @headroom) } else { @headroom }) <= @spare
 }
 
-// Whether to risk late frames on `steps`, which take a setting up to `level` and aren't expected to
-// fit. `savings` is worked out for the first route that needs it, and kept for the others.
+fn Room.has_measured(self, steps: [read Step]) -> Bool {
+  steps.all(step => step.costs is not none or not step.works_in[@lane.at])
+}
+
+fn Room.is_due_for_recheck(self, steps: [read Step], now: Size, patience: Patience) -> Bool {
+  @spare >= 0s and steps.all(step => {
+    not step.works_in[@lane.at]
+      or step.is_due_for_recheck(now, patience, @lane.at, @spare, @headroom)
+  })
+}
+
+// Steps that come back are ranked by their largest total in one lane.
+fn worth_restoring(steps: [read Step], rooms: [Room]) -> Worth {
+  var largest = 0s
+  for room in rooms { largest = max(largest, total_cost(steps, room.lane)) }
+  worth(steps, largest)
+}
+
+// Whether to risk late frames on `steps`, which take a setting up to `level`, in each lane where
+// they aren't expected to fit. A lane's `savings` are worked out for the first route that needs
+// them, and kept for the others.
 fn is_worth_trying(
+  current: Combination,
+  ledger: Ledger,
+  setting: Size,
+  level: Size,
+  steps: [read Step],
+  rooms: [Room],
+  edit savings: List<Savings?>,
+) -> Bool {
+  for at, room in rooms {
+    if room.fits(steps) { continue }
+    if not is_worth_trying_in(current, ledger, setting, level, steps, room, edit savings[at]) {
+      return false
+    }
+  }
+
+  true
+}
+
+fn is_worth_trying_in(
   current: Combination,
   ledger: Ledger,
   setting: Size,
@@ -179,7 +217,7 @@ fn is_worth_trying(
   lane = room.lane
   if room.spare >= room.headroom { return true }
   excess = known_cost(steps, lane) - room.spare
-  if excess <= 0s { return steps.any(step => step.costs is none) }
+  if excess <= 0s { return not room.has_measured(steps) }
 
   if savings is none { savings = Savings.new(current, ledger, lane) }
   floor = current.levels_needed_by(setting, level)
@@ -203,9 +241,9 @@ fn is_worth_trying(
 pub fn next_upgrade(
   current: Combination,
   ledger: Ledger,
-  room: Room,
+  rooms: [Room],
   now: Size,
-  caught_up_at: Size,
+  caught_up_at: [Size],
   patience: Patience,
 ) -> Size? {
   proved require ledger.steps.size == current.levels.size
@@ -215,7 +253,7 @@ pub fn next_upgrade(
   }
 
   var fitting = List<Route>(), rechecks = List<Route>()
-  var savings: Savings? = none
+  var savings = List<Savings?>.filled(rooms.size, none)
   for setting, from in current.levels {
     invariant have_waited(fitting, current, ledger, now)
       and have_waited(rechecks, current, ledger, now)
@@ -226,11 +264,11 @@ pub fn next_upgrade(
       if not steps.all(step => step.has_waited(now)) { break }
       if steps.any(step => step.has_failed_since(caught_up_at)) { break }
 
-      route = Route { levels, worth: worth(steps, room.lane) }
-      if room.fits(steps) {
+      route = Route { levels, worth: worth_restoring(steps, rooms) }
+      if rooms.all(room => room.fits(steps)) {
         fitting.push(route)
-      } else if steps.all(step => step.is_due_for_recheck(now, patience, room.spare, room.headroom))
-          and is_worth_trying(current, ledger, setting, level, steps, room, edit savings) {
+      } else if rooms.all(room => room.fits(steps) or room.is_due_for_recheck(steps, now, patience))
+          and is_worth_trying(current, ledger, setting, level, steps, rooms, edit savings) {
         rechecks.push(route)
       }
     }
@@ -240,7 +278,7 @@ pub fn next_upgrade(
   best = try routes.max_by(route => route.worth)
   first = positions(current.levels.size)
     .filter(at => best.levels[at] > current.levels[at] and current.can_raise(at))
-    .max_by(at => worth([ledger.steps[at][current.levels[at]]], room.lane))
+    .max_by(at => worth_restoring([ledger.steps[at][current.levels[at]]], rooms))
   first else panic("without a cycle, every route has a first step")
 }
 

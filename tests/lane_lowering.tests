@@ -28,7 +28,7 @@ test "the lane that's furthest over budget is served, and the first in a tie" {
   )
 
   var governor = cpu_and_gpu([ladder("S", [0, 10]), ladder("R", [0, 5])])
-  log = run_lanes(edit governor, 40, (_, on) => [
+  log = run_lanes(edit governor, 900, (_, on) => [
     15ms + on[0] * 3ms,
     gpu + on[0] * 1ms + on[1] * 4ms,
   ])

@@ -1,0 +1,104 @@
+// How quality comes back when there are lanes, and what becomes of an upgrade afterward.
+
+import ../governor { Governor }
+import ./helpers { cpu_and_gpu, ladder, needs, p_and_r, run, run_lanes, with_p_and_r }
+
+test "a late lane with nothing to give up holds back only its own settings" {
+  var governor = p_and_r()
+  log = run_lanes(edit governor, 5000, (number, on) => {
+    if number == 1 { [20ms, 60ms] } else { with_p_and_r(18ms, 6ms, on) }
+  })
+
+  expect log == ["1: R=0 emergency", "21: P=0 over_budget", "41: R=1 room_to_spare"]
+}
+
+test "a failed upgrade gets its turn again while another lane stays late" {
+  var governor = p_and_r()
+  log = run_lanes(edit governor, 5000, (number, on) => {
+    if number is 1 | 50 { [20ms, 60ms] } else { with_p_and_r(18ms, 6ms, on) }
+  })
+
+  expect log[2..] == ["41: R=1 room_to_spare", "50: R=0 emergency", "170: R=1 room_to_spare"]
+}
+
+test "one time is given to every lane" {
+  var governor = p_and_r()
+  expect run_lanes(edit governor, 299, (_, on) => with_p_and_r(6ms, 6ms, on)).is_empty()
+  expect run(edit governor, 1, (_, _) => 60ms) == ["1: P=0 emergency, R=0 emergency"]
+  expect run_lanes(edit governor, 1000, (_, on) => with_p_and_r(6ms, 6ms, on))
+    == ["20: P=1 room_to_spare", "40: R=1 room_to_spare"]
+}
+
+test "an emergency undoes the upgrade that's being measured only if it's in its lane" {
+  (slow, expected) = each(
+    ([60ms, 10ms], ["30: P=0 emergency", "50: P=1 room_to_spare"]),
+    ([8ms, 60ms], ["30: R=0 emergency", "150: R=1 room_to_spare"]),
+    ([90ms, 60ms], ["30: R=0 emergency", "150: R=1 room_to_spare"]),
+  )
+
+  var governor = p_and_r()
+  log = run_lanes(edit governor, 1000, (number, on) => match number {
+    1 => [8ms, 60ms]
+    30 => slow
+    else => with_p_and_r(6ms, 6ms, on)
+  })
+
+  expect log == ["1: R=0 emergency", "21: R=1 room_to_spare", expected[0], expected[1]]
+}
+
+test "a late window undoes the upgrade that it measured only if that's in the lane served" {
+  (cpu, expected) = each((15ms, "41: R=0 failed_upgrade"), (17ms, "41: P=0 over_budget"))
+  var governor = p_and_r()
+  log = run_lanes(edit governor, 41, (number, on) => match number {
+    1 => [8ms, 60ms]
+    2..=21 => [8ms, 6ms]
+    else => with_p_and_r(cpu, 14ms, on)
+  })
+
+  expect log[2..] == [expected]
+}
+
+fn one_shared_step(later_gpu: Duration) -> List<Text> {
+  var governor = cpu_and_gpu([ladder("S", [0, 10])])
+  run_lanes(edit governor, 5000, (number, on) => {
+    cpu = if number <= 40 { 15ms } else { 6ms }
+    gpu = if number <= 200 { 11ms } else { later_gpu }
+    [cpu + on[0] * 3ms, gpu + on[0] * 4ms]
+  })
+}
+
+test "a step is expected to fit only if it fits in all its lanes" {
+  expect one_shared_step(10_400us) == ["20: S=0 over_budget", "220: S=1 room_to_spare"]
+}
+
+test "a step may fit in one lane and be rechecked in another, if that lane allows it" {
+  expect one_shared_step(10_401us) == ["20: S=0 over_budget", "980: S=1 room_to_spare"]
+  expect one_shared_step(each(15ms, 17ms)) == ["20: S=0 over_budget"]
+}
+
+// Measures each step by giving it up, and returns the first change once there's room.
+fn first_back(take governor: Governor, costs: [(Int, Int)]) -> Text {
+  log = run_lanes(edit governor, 220, (number, on) => {
+    var times = [if number <= 200 { 17ms } else { 1ms }; 2]
+    for at, (cpu, gpu) in costs {
+      times[0] += on[at] * cpu * 1ms
+      times[1] += on[at] * gpu * 1ms
+    }
+
+    times
+  })
+
+  log[costs.size]
+}
+
+test "steps are ranked by their largest cost" {
+  governor = cpu_and_gpu([ladder("A", [0, 10]), ladder("B", [0, 10])])
+  expect first_back(governor, [each((4, 1), (1, 4)), (3, 3)]) == "220: B=1 room_to_spare"
+}
+
+test "steps that come back together are ranked by their largest total in one lane" {
+  settings = [ladder("P", [0, 1]), ladder("R", [0, 9]), ladder("S", [0, 10])]
+  governor = cpu_and_gpu(settings, [needs("R", 1, "P", 1)])
+  expect first_back(governor, [(3, 0), (0, 3), (4, 4)]) == "220: P=1 room_to_spare"
+  expect first_back(governor, [(3, 0), (0, 5), (4, 4)]) == "220: S=1 room_to_spare"
+}
