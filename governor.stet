@@ -169,7 +169,7 @@ pub fn Governor.report_lanes(edit self, times: [Duration]) -> List<Change> fails
     @now == old @now + 1
       and @has_recorded_moves_since(
         old self,
-        (old self).spare_after(times),
+        (old self).spares_after(times),
         (old self).is_hitch(times),
       )
   }
@@ -349,11 +349,11 @@ fn Governor.downgrade(
   proved require served < window.size == spares.size and spares[served] < 0s
   claim @has_recorded_moves_since(
     old self,
-    spares[0],
+    spares,
     window[served].typical <= @monitor.limits.budget,
   )
 
-  trial = @finish_window(window)
+  trial = @finish_window(window, spares)
   excess = -spares[served]
   is_hitch = window[served].typical <= @monitor.limits.budget
   lane = @ledger.lane(served, window[served].typical)
@@ -363,20 +363,24 @@ fn Governor.downgrade(
   if @upgrade_to_undo(trial) is some(upgraded)
       and @top_step(upgraded).works_in[served]
       and not policy.is_worth_keeping(@combination, @ledger, upgraded, excess, lane) {
-    @lower(upgraded, is_hitch)
+    @lower(upgraded, is_hitch: false)
     return @start_trial(upgraded, :failed_upgrade, window)
   }
 
   setting = policy.next_downgrade(@combination, @ledger, excess, lane)
     else panic("the lane served has something to give up")
-  @lower(setting, is_hitch)
+
+  // An upgrade that doesn't outlast its measurement is never forgiven, even if its lanes were on
+  // time.
+  is_on_trial = trial is some(tried) and tried.is_upgrade and tried.setting == setting
+  @lower(setting, is_hitch and not is_on_trial)
   @start_trial(setting, :over_budget, window)
 }
 
 fn Governor.upgrade(edit self, window: [Measurement], spares: [Duration]) -> List<Change> {
-  claim @has_recorded_moves_since(old self, @monitor.limits.budget - window[0].high, false)
+  claim @has_recorded_moves_since(old self, spares, false)
 
-  _ = @finish_window(window)
+  _ = @finish_window(window, spares)
   rooms = List.filled_by(window.size, at => {
     policy.Room {
       lane: @ledger.lane(at, window[at].typical),
@@ -400,7 +404,7 @@ fn Governor.upgrade(edit self, window: [Measurement], spares: [Duration]) -> Lis
 
 // Nothing is learned here, since one frame is no measurement, and several steps may share a saving.
 fn Governor.handle_emergency(edit self, times: [Duration]) -> List<Change> {
-  claim @has_recorded_moves_since(old self, spare: none, is_hitch: true)
+  claim @has_recorded_moves_since(old self, spares: [], is_hitch: true)
   claim @has_costs_of(old self) and @trial is none
 
   before = copy @combination.levels
@@ -458,26 +462,27 @@ fn Governor.start_trial(
 }
 
 // Records what a full window has shown, and returns the change that it measured, if there was one.
-fn Governor.finish_window(edit self, window: [Measurement]) -> Trial? {
+fn Governor.finish_window(edit self, window: [Measurement], spares: [Duration]) -> Trial? {
   claim identical(self, Governor { ..old self, ledger: @ledger, trial: none })
     and result == old @trial
-  claim @has_recorded_moves_since(old self, @monitor.limits.budget - window[0].high, false)
+  claim @has_recorded_moves_since(old self, spares, false)
   claim @has_learned_from(old self, window)
 
-  trial = @finish_trial(window)
-  spare = @monitor.limits.budget - window[0].high
-  @ledger.decide_forgiveness(@combination.levels, spare, @headroom)
+  trial = @finish_trial(window, spares)
+  @ledger.decide_forgiveness(@combination.levels, spares, @headroom)
   trial
 }
 
 // Learns from the change that was being measured, if there was one, and returns it.
-fn Governor.finish_trial(edit self, after: [Measurement]) -> Trial? {
+fn Governor.finish_trial(edit self, after: [Measurement], spares: [Duration]) -> Trial? {
   trial = try @trial.take()
   level = @combination.levels[trial.setting]
   edit ladder = @ledger.steps[trial.setting]
   if trial.is_upgrade {
     ladder[level - 1].learn(time_added(with_step: after, without_step: trial.before))
-    if after[0].high <= @monitor.limits.budget { ladder[level - 1].pass_measurement() }
+    if ladder[level - 1].all_lanes(lane => spares[lane] >= 0s) {
+      ladder[level - 1].pass_measurement()
+    }
   } else {
     ladder[level].learn(time_added(with_step: trial.before, without_step: after))
   }

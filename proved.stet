@@ -168,15 +168,10 @@ spec fn Governor.is_described_by(self, changes: [Change], before: [Size]) -> Boo
     }
 }
 
-// The time to spare in the window that this frame completes, if it completes one. It's below zero
-// if that window is late.
-spec fn Governor.spare_after(self, times: [Duration]) -> Duration? {
-  if not @monitor.is_completed_by(times) { return none }
-  @monitor.limits.budget - high(@monitor.window_with(times, 0), @monitor.limits.tolerated)
-}
-
-// Each lane's time to spare in this window, once this frame is added. It's below zero if it's late.
-spec fn Governor.spares_with(self, times: [Duration]) -> [Duration] {
+// Each lane's time to spare in the window that this frame completes, which is below zero if it's
+// late. The list is empty if no window is completed.
+spec fn Governor.spares_after(self, times: [Duration]) -> [Duration] {
+  if not @monitor.is_completed_by(times) { return [] }
   range_list(0, times.size).map(lane => {
     @monitor.limits.budget - high(@monitor.window_with(times, lane), @monitor.limits.tolerated)
   })
@@ -185,7 +180,7 @@ spec fn Governor.spares_with(self, times: [Duration]) -> [Duration] {
 // Whether this frame is an emergency, or the median of the lane served is within the budget.
 spec fn Governor.is_hitch(self, times: [Duration]) -> Bool {
   @monitor.is_emergency(times) or any lane in 0..times.size {
-    policy.is_served(@combination, @ledger, @spares_with(times), lane)
+    policy.is_served(@combination, @ledger, @spares_after(times), lane)
       and median(@monitor.window_with(times, lane)) <= @monitor.limits.budget
   }
 }
@@ -199,11 +194,12 @@ spec fn Governor.has_added_work_since(self, earlier: Governor, lane: Int) -> Boo
 }
 
 // Whether each step's record follows from how it has moved since `earlier`, and any step that came
-// back had sat out its wait or been forgiven. `spare` is from the full window that has ended since.
+// back had sat out its wait or been forgiven. `spares` is from the full window that has ended
+// since.
 spec fn Governor.has_recorded_moves_since(
   self,
   earlier: Governor,
-  spare: Duration?,
+  spares: [Duration],
   is_hitch: Bool,
 ) -> Bool {
   @settings == earlier.settings and every at, ladder in @ledger.steps {
@@ -211,12 +207,11 @@ spec fn Governor.has_recorded_moves_since(
       was = earlier.ledger.steps[at][index]
       was_on = index < earlier.combination.levels[at]
       is_on = index < @combination.levels[at]
-      is_on_time = spare is some(left) and left >= 0s
-      has_passed = was_on and earlier.trial_of(at, index) is not none and is_on_time
-      is_judged = not was_on and was.forgiveness is :pending and spare is not none
-      has_room = spare is some(left)
-        and step.costs is some(costs)
-        and every cost in costs { cost + @headroom <= left }
+      is_on_time = was.is_on_time(spares)
+      is_on_trial = was_on and earlier.trial_of(at, index) is not none and not spares.is_empty()
+      has_passed = is_on_trial and is_on_time
+      is_judged = not was_on and was.forgiveness is :pending and not spares.is_empty()
+      has_room = step.has_room(spares, @headroom)
       wait = if is_judged and is_on_time and has_room { 0 } else { was.wait }
       if was_on == is_on {
         step.wait == wait
@@ -237,7 +232,7 @@ spec fn Governor.has_recorded_moves_since(
           and step.is_restored
           and step.forgiveness is :ineligible
       } else {
-        step.is_given_up(was, @now, @patience, is_hitch)
+        step.is_given_up(was, @now, @patience, is_hitch and not is_on_trial)
       }
     }
   }

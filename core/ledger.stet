@@ -133,28 +133,33 @@ pub fn Ledger.move_by_pin(edit self, before: [Size], after: [Size], now: Size) {
   }
 }
 
-// Decides each pending failure by a full window that had `spare` time left, which is below zero if
-// the window was late. Only the steps that are off at `levels` can be pending.
-pub fn Ledger.decide_forgiveness(edit self, levels: [Size], spare: Duration, headroom: Duration) {
+// Decides each pending failure by a full window that had `spares` left in its lanes, which is below
+// zero for a late one. Only the steps that are off at `levels` can be pending.
+pub fn Ledger.decide_forgiveness(
+  edit self,
+  levels: [Size],
+  spares: [Duration],
+  headroom: Duration,
+) {
   proved require levels.size == @steps.size
   claim @steps.size == old @steps.size and every setting, ladder in @steps {
     earlier = (old @steps)[setting]
     ladder.size == earlier.size and every level, step in ladder {
       was = earlier[level]
-      if level >= levels[setting] { step.is_judged(was, spare, headroom) } else { step == was }
+      if level >= levels[setting] { step.is_judged(was, spares, headroom) } else { step == was }
     }
   }
 
-  for setting, from in levels { forgive_from(edit @steps[setting], from, spare, headroom) }
+  for setting, from in levels { forgive_from(edit @steps[setting], from, spares, headroom) }
 }
 
-fn forgive_from(edit ladder: List<Step>, from: Size, spare: Duration, headroom: Duration) {
+fn forgive_from(edit ladder: List<Step>, from: Size, spares: [Duration], headroom: Duration) {
   claim ladder.size == old ladder.size and every level, step in ladder {
     was = (old ladder)[level]
-    if level >= from { step.is_judged(was, spare, headroom) } else { step == was }
+    if level >= from { step.is_judged(was, spares, headroom) } else { step == was }
   }
 
-  for level in from..ladder.size { ladder[level].decide_forgiveness(spare, headroom) }
+  for level in from..ladder.size { ladder[level].decide_forgiveness(spares, headroom) }
 }
 
 // A step that hasn't been measured is assumed to cost an equal share of its lane's `time`. That's
@@ -192,7 +197,7 @@ pub fn Step.learn(edit self, added: [Duration]) {
   })
 }
 
-// Records that the window that measured this step's upgrade was on time.
+// Records that the window that measured this step's upgrade was on time in its lanes.
 pub fn Step.pass_measurement(edit self) { @forgiveness = :eligible }
 
 // A hitch is an emergency, or a late window whose median frame was within the budget.
@@ -213,12 +218,12 @@ pub fn Step.give_up(edit self, now: Size, patience: Patience, is_hitch: Bool) {
   @is_restored = false
 }
 
-fn Step.decide_forgiveness(edit self, spare: Duration, headroom: Duration) {
-  claim @is_judged(old self, spare, headroom)
+fn Step.decide_forgiveness(edit self, spares: [Duration], headroom: Duration) {
+  claim @is_judged(old self, spares, headroom)
 
   if @forgiveness is not :pending { return }
   costs = @costs else panic("an upgrade is measured before it's eligible")
-  if costs.all(cost => cost + headroom <= spare) { @wait = 0 }
+  if @all_lanes(lane => costs[lane] + headroom <= spares[lane]) { @wait = 0 }
   @forgiveness = :ineligible
 }
 
@@ -308,10 +313,26 @@ pub spec fn Step.is_given_up(
 }
 
 // Whether this is the step `was` after a full window, which decides a failure that's pending.
-spec fn Step.is_judged(self, was: Step, spare: Duration, headroom: Duration) -> Bool {
+spec fn Step.is_judged(self, was: Step, spares: [Duration], headroom: Duration) -> Bool {
   is_pending = was.forgiveness is :pending
-  has_room = was.costs is some(costs) and every cost in costs { cost + headroom <= spare }
+  has_room = was.has_room(spares, headroom)
   self == Step { ..was, wait: @wait, forgiveness: @forgiveness }
     and @wait == (if is_pending and has_room { 0 } else { was.wait })
     and @forgiveness == if is_pending { :ineligible } else { was.forgiveness }
+}
+
+// Whether each of its lanes has time to spare for its cost there, plus the whole headroom.
+pub spec fn Step.has_room(self, spares: [Duration], headroom: Duration) -> Bool {
+  @costs is some(costs) and every lane, works in @works_in {
+    if works {
+      lane < spares.size and costs[lane] + headroom <= spares[lane]
+    }
+  }
+}
+
+// Whether there has been a full window, and it was on time in each of this step's lanes.
+pub spec fn Step.is_on_time(self, spares: [Duration]) -> Bool {
+  spares.size == @works_in.size and every lane, works in @works_in {
+    if works { spares[lane] >= 0s }
+  }
 }
