@@ -3,27 +3,34 @@
 
 import random
 import ../governor { Options, Reason }
-import ./helpers { described, levels }
-import ./worlds { Load, Rung, Which, World, budget }
+import ./helpers { Scene, described, levels }
+import ./worlds { Layout, Load, Rung, Which, World, budget }
 
 type Levels = List<Size>
 
 // A step is a setting, and the lower of the two levels that it joins.
 type Step = (Size, Size)
 
+// A time for each lane.
+type Times = List<Duration>
+
+// A lane, and the time that its unmeasured steps are assumed to share.
+data Lane { at: Size, time: Duration = 0s }
+
 data History {
-  cost: Duration? = none,
+  costs: Times? = none,
   wait: Int = 0,
   moved_at: Int = 0,
   is_upgrade: Bool = false,
   was_measured_on_time: Bool = false,
-  tried_with: Duration? = none,
+  tried_with: Times? = none,
 }
 
-data Trial { step: Step, before: List<Duration> }
+data Trial { step: Step, before: List<Times> }
 
 type Model {
   world: World,
+  layout: Layout,
   options: Options,
   emergency: Duration,
   headroom: Duration,
@@ -33,17 +40,18 @@ type Model {
   histories: [[History; 2]; 4] = [[History {}; 2]; 4],
   now: Int = 0,
   changed_at: Int = 0,
-  window: List<Duration> = [],
-  was_on_time: Bool = false,
+  window: List<Times> = [],
+  were_on_time: List<Size> = [],
   trial: Trial? = none,
-  failed_this_round: Set<Step> = Set(),
+  failed_this_round: Set<(Step, Size)> = Set(),
   lost_to_hitches: Set<Step> = Set(),
 }
 
-fn Model.new(world: World, options: Options) -> Model {
+fn Model.new(world: World, layout: Layout, options: Options) -> Model {
   every_one = List<Levels>.filled_by(81, n => [n % 3, n / 3 % 3, n / 9 % 3, n / 27])
   Model {
     world,
+    layout,
     options,
     emergency: options.emergency else (budget * 3),
     headroom: options.headroom else (budget / 10),
@@ -73,13 +81,20 @@ fn Model.value(self, steps: [Step]) -> Int {
   steps.sum(((at, level)) => if level == 0 { @world.values[at].0 } else { @world.values[at].1 })
 }
 
-fn Model.cost(self, steps: [Step], guess: Duration) -> Duration {
-  steps.sum(step => (@history(step).cost else guess).micros()) * 1us
+fn Model.works_in(self, step: Step, lane: Size) -> Bool { @layout.lanes_of(step.0).has(lane) }
+
+fn Model.cost(self, steps: [Step], lane: Lane) -> Duration {
+  sharing = 2 * [0, 1, 2, 3].count(at => @works_in((at, 0), lane.at))
+  1us * steps.filter(step => @works_in(step, lane.at)).sum(step => {
+    (@history(step).costs.map(costs => costs[lane.at]) else (lane.time / sharing)).micros()
+  })
 }
 
-// The value per unit of time, scaled to a whole number that keeps different rates apart.
-fn Model.rank(self, steps: [Step], guess: Duration) -> (Int, Int) {
-  (@value(steps) * (1 << 54) / max(@cost(steps, guess).micros(), 1), @value(steps))
+// The value per unit of time in the costliest of these lanes, scaled to a whole number that keeps
+// different rates apart.
+fn Model.rank(self, steps: [Step], lanes: [Lane]) -> (Int, Int) {
+  largest = lanes.map(lane => @cost(steps, lane)).sorted().reversed()[0]
+  (@value(steps) * (1 << 54) / max(largest.micros(), 1), @value(steps))
 }
 
 fn Model.keeps_pins(self, to: Levels) -> Bool { @pins.all((at, level) => to[at] == level) }
@@ -95,75 +110,109 @@ fn Model.can_toggle(self, from: Levels, step: Step) -> Bool {
   steps_between(from, to).size == 1 and @allowed.has(to) and @keeps_pins(to)
 }
 
-fn Model.next_loss(self, from: Levels, excess: Duration, guess: Duration) -> Step? {
+fn Model.next_loss(self, from: Levels, excess: Duration, lane: Lane) -> Step? {
   var routes = List<List<Step>>()
   for at in 0..4 {
     for level in reverse 0..from[at] {
+      if not @works_in((at, level), lane.at) { continue }
       route = steps_between(from, @nearest(from, at, level) else continue)
-      if @cost(route.filter(step => step != (at, level)), guess) < excess { routes.push(route) }
+      if @cost(route.filter(step => step != (at, level)), lane) < excess { routes.push(route) }
     }
   }
 
-  best = try routes.min_by(route => @rank(route, guess))
-  best.filter(step => @can_toggle(from, step)).min_by(step => @rank([step], guess))
+  best = try routes.min_by(route => @rank(route, [lane]))
+  ready = best.filter(step => @can_toggle(from, step)).sorted_by(step => @rank([step], [lane]))
+  ready.first_where(step => @works_in(step, lane.at)) else ready[0]
 }
 
-fn Model.after_saving(self, excess: Duration, guess: Duration) -> Levels {
-  var to = copy @levels
+fn Model.after_saving(self, from: Levels, excess: Duration, lane: Lane) -> Levels {
+  var to = copy from
   loop {
-    left = excess - @cost(steps_between(to, @levels), guess)
-    to = toggled(to, @next_loss(to, left, guess) else return to)
+    left = excess - @cost(steps_between(to, @levels), lane)
+    to = toggled(to, @next_loss(to, left, lane) else return to)
   }
 }
 
-fn Model.fits(self, route: [Step], spare: Duration) -> Bool {
-  cost = @cost(route, 0s)
-  cost + @headroom <= spare
-    or (route.all(step => @history(step).cost is not none) and cost * 2 <= spare)
+fn Model.after_emergency(self, frame: Times) -> Levels {
+  over = @layout.lanes().filter(at => frame[at] > @emergency)
+  if @undoable() is some(step) and over.any(at => @works_in(step, at)) {
+    return toggled(@levels, step)
+  }
+
+  var to = copy @levels
+  for at in over.sorted_by(each => (frame[each], -each)).reversed() {
+    lost = steps_between(to, @after_saving(to, frame[at] - budget, Lane { at, time: frame[at] }))
+
+    // The lane's own steps go, along with just what those force.
+    for (setting, level) in lost.filter(step => @works_in(step, at)) {
+      to = @nearest(to, setting, min(level, to[setting])) else panic("this level was reached")
+    }
+  }
+
+  to
 }
 
-fn Model.may_try(self, route: [Step], spare: Duration, guess: Duration) -> Bool {
-  overrun = @cost(route, 0s) - spare
+fn Model.has_unmeasured(self, route: [Step], lane: Size) -> Bool {
+  route.any(step => @works_in(step, lane) and @history(step).costs is none)
+}
+
+fn Model.fits(self, route: [Step], spare: Duration, at: Size) -> Bool {
+  cost = @cost(route, Lane { at })
+  cost + @headroom <= spare or (not @has_unmeasured(route, at) and cost * 2 <= spare)
+}
+
+fn Model.is_due(self, step: Step, spare: Duration, lane: Size) -> Bool {
+  past = @history(step)
+  is_lighter = past.tried_with is some(earlier) and spare > earlier[lane] + @headroom
+  factor = if past.wait > 0 and is_lighter { 1 } else { 8 }
+  @now >= past.moved_at + factor * max(past.wait, @options.first_wait)
+}
+
+fn Model.may_try(self, route: [Step], spare: Duration, lane: Lane) -> Bool {
+  overrun = @cost(route, Lane { at: lane.at }) - spare
   spare >= @headroom
-    or (overrun <= 0s and route.any(step => @history(step).cost is none))
-    or (overrun > 0s and @is_bargain(route, overrun, guess))
+    or (overrun <= 0s and @has_unmeasured(route, lane.at))
+    or (overrun > 0s and @is_bargain(route, overrun, lane))
 }
 
-fn Model.is_bargain(self, route: [Step], overrun: Duration, guess: Duration) -> Bool {
+fn Model.is_bargain(self, route: [Step], overrun: Duration, lane: Lane) -> Bool {
   var tried = copy self
   for (at, _) in route { tried.levels[at] += 1 }
-  if route is [step] and tried.would_undo(step, overrun, guess) { return false }
+  if route is [step] and tried.would_undo(step, overrun, lane) { return false }
   for (at, _) in route { tried.pins[at] = tried.levels[at] }
-  price = steps_between(tried.after_saving(overrun, guess), tried.levels)
-  @cost(price, guess) >= overrun and @value(route) > 2 * @value(price)
+  price = steps_between(tried.after_saving(tried.levels, overrun, lane), tried.levels)
+  @cost(price, lane) >= overrun and @value(route) > 2 * @value(price)
 }
 
-fn Model.would_undo(self, step: Step, overrun: Duration, guess: Duration) -> Bool {
-  @value([step]) <= @value(steps_between(@after_saving(overrun, guess), @levels))
+fn Model.would_undo(self, step: Step, overrun: Duration, lane: Lane) -> Bool {
+  @value([step]) <= @value(steps_between(@after_saving(@levels, overrun, lane), @levels))
 }
 
-fn Model.next_gain(self, spare: Duration, guess: Duration) -> Step? {
+// Whether a step of a route has waited, and each of its lanes is on time and allows it.
+fn Model.may_restore(self, step: Step, route: [Step], spares: Times, lanes: [Lane]) -> Bool {
+  @now >= @history(step).moved_at + @history(step).wait and @layout.lanes_of(step.0).all(at => {
+    spares[at] >= 0s
+      and not @failed_this_round.has((step, at))
+      and (@fits(route, spares[at], at)
+        or (@is_due(step, spares[at], at) and @may_try(route, spares[at], lanes[at])))
+  })
+}
+
+fn Model.next_gain(self, spares: Times, lanes: [Lane]) -> Step? {
   var routes = List<List<Step>>()
   for at in 0..4 {
     for level in @levels[at] + 1..=2 {
       route = steps_between(@levels, @nearest(@levels, at, level) else continue)
-      if @failed_this_round.has_any(Set.of(route)) { continue }
-      histories = route.map(step => @history(step))
-      has_waited = histories.all(past => @now >= past.moved_at + past.wait)
-      is_due = histories.all(past => {
-        is_lighter = past.tried_with is some(earlier) and spare > earlier + @headroom
-        factor = if past.wait > 0 and is_lighter { 1 } else { 8 }
-        @now >= past.moved_at + factor * max(past.wait, @options.first_wait)
-      })
-
-      if has_waited and (@fits(route, spare) or (is_due and @may_try(route, spare, guess))) {
-        routes.push(route)
-      }
+      if route.all(step => @may_restore(step, route, spares, lanes)) { routes.push(route) }
     }
   }
 
-  best = try routes.max_by(route => (@fits(route, spare), @rank(route, guess)))
-  best.filter(step => @can_toggle(@levels, step)).max_by(step => @rank([step], guess))
+  best = try routes.max_by(route => {
+    used = route.flat_map(step => @layout.lanes_of(step.0))
+    (used.all(at => @fits(route, spares[at], at)), @rank(route, lanes))
+  })
+
+  best.filter(step => @can_toggle(@levels, step)).max_by(step => @rank([step], lanes))
 }
 
 // Goes to a combination, and describes the changes.
@@ -181,10 +230,10 @@ fn Model.go(edit self, to: Levels, reason: Reason, is_hitch: Bool) -> Text {
     past.moved_at = @now
     past.is_upgrade = reason is :room_to_spare
     if reason is :pinned {
-      _ = @failed_this_round.swap_remove((at, level))
+      @failed_this_round.retain(((step, _)) => step != (at, level))
       _ = @lost_to_hitches.swap_remove((at, level))
     } else if has_failed {
-      @failed_this_round.add((at, level))
+      for lane in @layout.lanes_of(at) { @failed_this_round.add(((at, level), lane)) }
       if is_hitch and past.was_measured_on_time { @lost_to_hitches.add((at, level)) }
     }
 
@@ -204,7 +253,7 @@ fn Model.go(edit self, to: Levels, reason: Reason, is_hitch: Bool) -> Text {
 
 fn Model.start_window(edit self) {
   @window.clear()
-  @was_on_time = false
+  @were_on_time.clear()
 }
 
 fn Model.pin(edit self, setting: Size, level: Size) -> Text? {
@@ -240,68 +289,113 @@ fn Model.added(self, with_step: [Duration], without_step: [Duration]) -> Duratio
   most
 }
 
-fn Model.report(edit self, frame: Duration) -> Text {
+fn times_in(frames: [Times], lane: Size) -> List<Duration> { frames.map(frame => frame[lane]) }
+
+fn Model.learn(edit self, trial: Trial, after: [Times]) {
+  Trial { step, before } = trial
+  costs = @layout.lanes().map(at => {
+    (earlier, later) = (times_in(before, at), times_in(after, at))
+    measured = if @history(step).is_upgrade {
+      @added(later, earlier)
+    } else {
+      @added(earlier, later)
+    }
+
+    known = @history(step).costs.map(each => each[at]) else measured
+    if @works_in(step, at) { (known + measured) / 2 } else { 0s }
+  })
+
+  @histories[step.0][step.1].costs = costs
+}
+
+fn Model.report(edit self, frame: Times) -> Text {
   @now += 1
   if @now <= @changed_at + @options.settle { return "" }
-  if frame > @emergency {
-    to = @undoable().map(step => toggled(@levels, step))
-      else @after_saving(frame - budget, frame / 8)
+  if frame.any(time => time > @emergency) {
+    to = @after_emergency(frame)
     @trial = none
     @start_window()
     return @go(to, :emergency, is_hitch: true)
   }
 
   @window.push(frame)
-  if @was_on_time and @window.count(each => each > budget) > @options.tolerated { @start_window() }
+  if @were_on_time.any(at => @window.count(each => each[at] > budget) > @options.tolerated) {
+    @start_window()
+  }
+
   if @window.size < @options.window { return "" }
 
-  frames = copy @window
-  spare = budget - frames.sorted().reversed()[@options.tolerated]
-  @window.clear()
-  @was_on_time = spare >= 0s
+  frames = replace(edit @window, [])
+  lanes = @layout.lanes().map(at => Lane { at, time: middle(times_in(frames, at)) })
+  spares =
+    lanes.map(lane => budget - times_in(frames, lane.at).sorted().reversed()[@options.tolerated])
+  on_time = @layout.lanes().filter(at => spares[at] >= 0s)
+  @were_on_time = on_time
 
   undoable = @undoable()
-  if @trial.take() is some(Trial { step, before }) {
-    measured = if @history(step).is_upgrade {
-      @added(frames, before)
-    } else {
-      @added(before, frames)
-    }
-
-    edit past = @histories[step.0][step.1]
-    past.cost = ((past.cost else measured) + measured) / 2
-    past.was_measured_on_time = spare >= 0s
-  }
-
+  trial = @trial.take()
+  if trial is some(tried) { @learn(tried, frames) }
   for step in replace(edit @lost_to_hitches, Set()) {
-    if @options.forgive_hitches and spare - @headroom >= @cost([step], 0s) {
+    has_room =
+      @layout.lanes_of(step.0).all(at => spares[at] - @headroom >= @cost([step], Lane { at }))
+    if @options.forgive_hitches and has_room {
       @histories[step.0][step.1].wait = 0
-      _ = @failed_this_round.swap_remove(step)
+      @failed_this_round.retain(((failed, _)) => failed != step)
     }
   }
 
-  (step, reason) = @choose(spare, middle(frames) / 8, undoable) else {
-    if spare >= 0s { @failed_this_round.clear() }
-    return ""
+  served = lanes
+    .filter(
+      lane => spares[lane.at] < 0s and @next_loss(@levels, -spares[lane.at], lane) is not none
+    )
+    .min_by(lane => (spares[lane.at], lane.at))
+
+  var changes = ""
+  if @choose(spares, lanes, served, undoable) is some((step, reason)) {
+    is_hitch = served is some(lane) and lane.time <= budget
+    changes = @go(toggled(@levels, step), reason, is_hitch)
+    @trial = Trial { step, before: frames }
+    if reason is :room_to_spare { @histories[step.0][step.1].tried_with = spares }
+  } else {
+    @failed_this_round.retain(((_, lane)) => not on_time.has(lane))
   }
 
-  changes = @go(toggled(@levels, step), reason, is_hitch: middle(frames) <= budget)
-  @trial = Trial { step, before: frames }
-  if reason is :room_to_spare { @histories[step.0][step.1].tried_with = spare }
+  if trial is some(Trial { step, .. }) and @history(step).is_upgrade {
+    @histories[step.0][step.1].was_measured_on_time =
+      @layout.lanes_of(step.0).all(at => on_time.has(at))
+  }
+
   changes
 }
 
-fn Model.choose(self, spare: Duration, guess: Duration, undoable: Step?) -> (Step, Reason)? {
-  if spare >= 0s { return (try @next_gain(spare, guess), :room_to_spare) }
-  if undoable is some(step) and @would_undo(step, -spare, guess) { return (step, :failed_upgrade) }
+fn Model.choose(
+  self,
+  spares: Times,
+  lanes: [Lane],
+  served: Lane?,
+  undoable: Step?,
+) -> (Step, Reason)? {
+  lane = served else return (try @next_gain(spares, lanes), :room_to_spare)
+  excess = -spares[lane.at]
+  if undoable is some(step) and @works_in(step, lane.at) and @would_undo(step, excess, lane) {
+    return (step, :failed_upgrade)
+  }
 
-  (try @next_loss(@levels, -spare, guess), :over_budget)
+  (try @next_loss(@levels, excess, lane), :over_budget)
 }
 
 type Event = run(Load) | busy(Load) | spike(u8) | burst(Load) | pin(Which, Rung) | unpin(Which)
 type Events = List<Event> where it.size <= 20
 
 test "the governor does just what a plain one would" (world: World, events: Events, seed: u64) {
+  compare(world, Layout {}, events, seed)
+}
+
+test "it does so with lanes too" (world: World, names: [[Bool; 3]; 4], events: Events, seed: u64) {
+  compare(world, Layout { declared: 3 - Int(seed % 5) / 2, names }, events, seed)
+}
+
+fn compare(world: World, layout: Layout, events: Events, seed: u64) {
   var rng = random.new(seed)
   options = Options {
     emergency: (150 + rng.below(200)) * 1ms,
@@ -315,8 +409,15 @@ test "the governor does just what a plain one would" (world: World, events: Even
     forgive_hitches: rng.below(4) > 0,
   }
 
-  var governor = world.governor_with(options) else return
-  var model = Model.new(world, options)
+  var governor = world.governor_with(options, layout) else return
+  var model = Model.new(world, layout, options)
+
+  // A setting's costs differ from lane to lane, and it has some even where it isn't said to work.
+  scenes = layout.lanes().map(lane => {
+    Scene { base: 0s, costs: List.filled_by(4, at => world.scene(0s).costs[(at + lane) % 4]) }
+  })
+
+  var resting = layout.lanes().map(_ => rng.below(110) * 1ms)
   for event in events {
     var bases = List<Duration>()
     match event {
@@ -338,17 +439,37 @@ test "the governor does just what a plain one would" (world: World, events: Even
       }
     }
 
-    scene = world.scene(0s)
+    // The event falls on some of the lanes, and the others keep the load of their last run.
+    chosen = 1 + rng.below((1 << scenes.size) - 1)
+    affected = layout.lanes().filter(lane => ((chosen >> lane) & 1) == 1)
+    if event is :run(load) {
+      for lane in affected { resting[lane] = load * 1ms }
+    }
+
+    is_one_time = layout.declared == 0 or rng.below(5) == 0
     for base in bases {
-      frame = base + scene.frame(model.levels)
-      expect described(governor.report(frame)) == model.report(frame)
+      times = layout.lanes().map(lane => {
+        (if affected.has(lane) { base } else { resting[lane] }) + scenes[lane].frame(model.levels)
+      })
+
+      if is_one_time {
+        frame = times[affected[0]]
+        expect described(governor.report(frame)) == model.report(List.filled(times.size, frame))
+      } else {
+        expect described(governor.report_lanes(times)) == model.report(times)
+      }
     }
 
     expect levels(governor) == model.levels
     for (at, level) in steps_between([0, 0, 0, 0], [2, 2, 2, 2]) {
-      expect governor.cost("{at}", "{level + 1}") == model.history((at, level)).cost
+      costs = model.history((at, level)).costs
+      expect governor.cost("{at}", "{level + 1}") == costs?.max()
+      for lane in 0..layout.declared {
+        expect governor.cost_in("{at}", "{level + 1}", "{lane}") == costs?.get(lane)
+      }
     }
 
-    expect governor.can_lower() == (model.next_loss(model.levels, 1us, 0s) is not none)
+    expect governor.can_lower()
+      == layout.lanes().any(at => model.next_loss(model.levels, 1us, Lane { at }) is not none)
   }
 }
