@@ -111,7 +111,15 @@ fn new_governor(
 pub fn Governor.report(edit self, frame: Duration) -> List<Change> {
   require frame >= 0s
 
-  @report_lanes(List.filled(lane_count(@lanes), frame)) catch _ { panic("each lane has a time") }
+  // A single lane needs no list to be allocated.
+  count = lane_count(@lanes)
+  (if count == 1 {
+    @report_lanes([frame])
+  } else {
+    @report_lanes(List.filled(count, frame))
+  }) catch _ {
+    panic("each lane has a time")
+  }
 }
 
 // Like `report`, with the frame's time in each lane, in the order that the lanes were declared.

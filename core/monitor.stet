@@ -32,6 +32,7 @@ pub type Verdict = undecided | full(List<Measurement>) | emergency
 // One lane's part of the window.
 pub data Track {
   frames: List<Duration> = [],
+  late: Size = 0,             // How many of those are over budget.
   was_on_time: Bool = false,  // Whether this window follows one in which the lane was on time.
 }
 
@@ -44,6 +45,9 @@ pub type Monitor {
   claim @age >= 0 and @filled < @limits.window
   claim @filled <= max(@age - @limits.settle, 0)
   claim every track in @tracks { track.frames.size == @filled }
+  claim every track in @tracks {
+    track.late == track.frames.count(each => each > @limits.budget)
+  }
 
 pub fn Monitor.new(limits: Limits, lanes: Size) -> Monitor {
   Monitor { limits, tracks: List.filled(lanes, Track {}) }
@@ -81,19 +85,13 @@ pub fn Monitor.observe(edit self, times: [Duration]) -> Verdict {
     return :undecided
   }
 
-  if @filled + 1 < @limits.window {
-    for lane, time in times { @tracks[lane].frames.push(time) }
-    @filled += 1
-    return :undecided
-  }
+  for lane, time in times { @tracks[lane].add(time, @limits.budget) }
+  @filled += 1
+  if @filled < @limits.window { return :undecided }
 
-  window =
-    List.filled_by(times.size, lane => measure(@tracks[lane].frames + [times[lane]], @limits))
-  @start_window()
-  for lane, measurement in window {
-    @tracks[lane].was_on_time = measurement.high <= @limits.budget
-  }
-
+  window = @tracks.map(track => measure(track.frames, @limits))
+  for lane, measurement in window { @tracks[lane].clear(measurement.high <= @limits.budget) }
+  @filled = 0
   :full(window)
 }
 
@@ -111,8 +109,7 @@ fn Monitor.has_turned_late(self, times: [Duration]) -> Bool {
   claim result == any lane, track in @tracks { track.was_on_time and @is_late_with(times, lane) }
 
   for lane, track in @tracks {
-    earlier = track.frames.count(each => each > @limits.budget)
-    late = earlier + if times[lane] > @limits.budget { 1 } else { 0 }
+    late = track.late + if times[lane] > @limits.budget { 1 } else { 0 }
     if track.was_on_time and late > @limits.tolerated { return true }
   }
 
@@ -121,12 +118,19 @@ fn Monitor.has_turned_late(self, times: [Duration]) -> Bool {
 
 // Starts a window that needs no confirming in any lane.
 fn Monitor.start_window(edit self) {
-  for edit track in @tracks {
-    track.frames.clear()
-    track.was_on_time = false
-  }
-
+  for edit track in @tracks { track.clear(was_on_time: false) }
   @filled = 0
+}
+
+fn Track.add(edit self, time: Duration, budget: Duration) {
+  @frames.push(time)
+  if time > budget { @late += 1 }
+}
+
+fn Track.clear(edit self, was_on_time: Bool) {
+  @frames.clear()
+  @late = 0
+  @was_on_time = was_on_time
 }
 
 fn measure(frames: [Duration], limits: Limits) -> Measurement {
