@@ -83,6 +83,8 @@ fn new_governor(
   dependencies: [Dependency],
   options: Options,
 ) -> Governor fails Problem {
+  proved require assignments.is_empty() or not lanes.is_empty()
+
   monitor = Monitor.new(checked_limits(budget, options), lane_count(lanes))
   headroom = checked_headroom(budget, options)
   patience = checked_patience(options)
@@ -165,6 +167,24 @@ pub fn Governor.report_lanes(edit self, times: [Duration]) -> List<Change> fails
     is_at_most(before, @combination.levels)
   }
 
+  // No setting is lost to a lane that it doesn't work in, unless a dependency requires it.
+  claim if is_emergency {
+    policy.has_no_needless_loss(
+      old @combination,
+      @combination,
+      old @ledger,
+      times,
+      limits.emergency,
+    )
+  } else {
+    every at, level in @combination.levels {
+      level >= before[at] or any lane in 0..times.size {
+        (old @monitor).is_late_with(times, lane)
+          and policy.is_in_the_way(old @combination, old @ledger, at, lane)
+      }
+    }
+  }
+
   // An emergency is never answered with more work, and nor is a late lane.
   claim if is_emergency { is_at_most(@combination.levels, before) }
   claim every lane in 0..times.size {
@@ -196,7 +216,24 @@ pub fn Governor.report_lanes(edit self, times: [Duration]) -> List<Change> fails
   match @monitor.observe(times) {
     :undecided => []
     :emergency => @handle_emergency(times)
-    :full(window) => @handle_window(window)
+    :full(window) => {
+      spares = window.map(measurement => @monitor.limits.budget - measurement.high)
+      prove spares == (old self).spares_after(times)
+      served = policy.lane_to_serve(@combination, @ledger, spares)
+      prove (old self).is_hitch(times)
+        == (served is some(lane) and window[lane].typical <= limits.budget)
+      changes = if served is some(lane) {
+        @downgrade(window, spares, lane)
+      } else {
+        @upgrade(window, spares)
+      }
+
+      prove (old @monitor).is_measured_by(window, times)
+      prove @has_learned_from(old self, window)
+      prove @is_measuring_moves_since(old self, window)
+      prove @has_measured_since(old self, times)
+      changes
+    }
   }
 }
 
@@ -342,24 +379,24 @@ pub fn Governor.unpin(edit self, setting: Str) fails Problem {
   @combination.unpin(find_setting(@settings, setting))
 }
 
-fn Governor.handle_window(edit self, window: [Measurement]) -> List<Change> {
-  spares = window.map(measurement => @monitor.limits.budget - measurement.high)
-  served = policy.lane_to_serve(@combination, @ledger, spares)
-  if served is some(lane) { @downgrade(window, spares, lane) } else { @upgrade(window, spares) }
-}
-
 fn Governor.downgrade(
   edit self,
   window: [Measurement],
   spares: [Duration],
   served: Size,
 ) -> List<Change> {
-  proved require served < window.size == spares.size and spares[served] < 0s
+  proved require window.size == spares.size == @monitor.tracks.size
+  proved require served < spares.size and spares[served] < 0s
   claim @has_recorded_moves_since(
     old self,
     spares,
     window[served].typical <= @monitor.limits.budget,
   )
+  claim @has_acted_on(old self, window, result)
+  claim every at, level in @combination.levels {
+    level >= (old @combination.levels)[at]
+      or policy.is_in_the_way(old @combination, old @ledger, at, served)
+  }
 
   trial = @finish_window(window, spares)
   excess = -spares[served]
@@ -386,7 +423,11 @@ fn Governor.downgrade(
 }
 
 fn Governor.upgrade(edit self, window: [Measurement], spares: [Duration]) -> List<Change> {
+  proved require window.size == spares.size == @monitor.tracks.size
   claim @has_recorded_moves_since(old self, spares, false)
+  claim @has_acted_on(old self, window, result)
+  claim is_at_most(old @combination.levels, @combination.levels)
+  claim every lane, spare in spares { spare >= 0s or not @has_added_work_since(old self, lane) }
 
   _ = @finish_window(window, spares)
   rooms = List.filled_by(window.size, at => {
@@ -414,6 +455,13 @@ fn Governor.upgrade(edit self, window: [Measurement], spares: [Duration]) -> Lis
 fn Governor.handle_emergency(edit self, times: [Duration]) -> List<Change> {
   claim @has_recorded_moves_since(old self, spares: [], is_hitch: true)
   claim @has_costs_of(old self) and @trial is none
+  claim policy.has_no_needless_loss(
+    old @combination,
+    @combination,
+    old @ledger,
+    times,
+    @monitor.limits.emergency,
+  )
 
   before = copy @combination.levels
   trial = @trial.take()
@@ -464,6 +512,8 @@ fn Governor.start_trial(
   reason: Reason,
   before: [Measurement],
 ) -> List<Change> {
+  proved require before.size == @monitor.tracks.size
+
   @trial = Trial { setting, is_upgrade: reason is :room_to_spare, before }
   @monitor.restart()
   [@change(setting, reason)]
@@ -471,6 +521,7 @@ fn Governor.start_trial(
 
 // Records what a full window has shown, and returns the change that it measured, if there was one.
 fn Governor.finish_window(edit self, window: [Measurement], spares: [Duration]) -> Trial? {
+  proved require window.size == spares.size == @monitor.tracks.size
   claim identical(self, Governor { ..old self, ledger: @ledger, trial: none })
     and result == old @trial
   claim @has_recorded_moves_since(old self, spares, false)

@@ -2,32 +2,44 @@
 
 part of governor
 
-// A law about several calls is a function that makes them. This one says that a lone slow frame
-// lowers nothing, wherever it comes in a run of any length.
-fn report_one_slow_frame(
-  edit governor: Governor,
-  earlier: [Duration],
-  slow: Duration,
-  later: [Duration],
-) {
+// A frame's time in each lane.
+type Times = List<Duration> where it.all(time => time >= 0s)
+
+// A law about several calls is a function that makes them. This one says that `report` does just
+// what `report_lanes` does with the same time in every lane, so all that's proved of that holds for
+// it.
+fn report_both_ways(edit governor: Governor, edit twin: Governor, frame: Duration) -> Bool {
+  proved require identical(governor, twin)
+  claim succeeds and result and identical(governor, twin)
+
+  governor.report(frame) == twin.report_lanes(List.filled(max(twin.lanes.size, 1), frame))
+}
+
+// A lone slow frame lowers nothing, wherever it comes in a run of any length.
+fn report_one_slow_frame(edit governor: Governor, earlier: [Times], slow: Times, later: [Times]) {
   spec limits = old governor.monitor.limits
   spec start = old governor.combination.levels
 
-  proved require late_count(governor) == 0 and slow <= governor.monitor.limits.emergency
-  proved require every frame in earlier + later { frame <= governor.monitor.limits.budget }
+  proved require has_at_most_late(governor, 0) and not governor.monitor.is_emergency(slow)
+  proved require every frame in earlier + later {
+    every time in frame { time <= governor.monitor.limits.budget }
+  }
+
   claim is_at_most(start, governor.combination.levels)
 
   for frame in earlier {
-    invariant governor.monitor.limits == limits and late_count(governor) == 0
+    invariant governor.monitor.limits == limits and has_at_most_late(governor, 0)
+    invariant is_at_most(start, governor.combination.levels)
 
-    _ = governor.report(frame)
+    _ = governor.report_lanes(frame)
   }
 
-  _ = governor.report(slow)
+  _ = governor.report_lanes(slow)
   for frame in later {
-    invariant governor.monitor.limits == limits and late_count(governor) <= 1
+    invariant governor.monitor.limits == limits and has_at_most_late(governor, 1)
+    invariant is_at_most(start, governor.combination.levels)
 
-    _ = governor.report(frame)
+    _ = governor.report_lanes(frame)
   }
 }
 
@@ -37,18 +49,18 @@ fn is_back_early_after_failed_measurement(
   edit governor: Governor,
   at: Size,
   index: Size,
-  first: Duration,
-  measuring: [Duration],
-  later: [Duration],
+  first: Times,
+  measuring: [Times],
+  later: [Times],
 ) -> Bool {
   spec start = old governor
 
   proved require at < governor.ledger.steps.size and index < governor.ledger.steps[at].size
   proved require governor.combination.levels[at] <= index
   proved require measuring.size <= governor.monitor.limits.settle + governor.monitor.limits.window
-  claim not result
+  claim if succeeds { not result }
 
-  _ = governor.report(first)
+  _ = governor.report_lanes(first)
   if governor.combination.levels[at] <= index { return false }
   last_wait = governor.ledger.steps[at][index].wait
   wait = (2 * last_wait).clamp(governor.patience.first_wait, governor.patience.longest_wait)
@@ -61,7 +73,7 @@ fn is_back_early_after_failed_measurement(
     invariant number == measuring.size
       or governor.ledger.steps[at][index].forgiveness is :ineligible
 
-    _ = governor.report(frame)
+    _ = governor.report_lanes(frame)
     if governor.combination.levels[at] <= index {
       return is_restored_by(edit governor, at, index, later.first_items(wait - 1))
     }
@@ -71,17 +83,17 @@ fn is_back_early_after_failed_measurement(
 }
 
 // A step that's off, and isn't up for forgiveness, stays off for all of its wait.
-fn is_restored_by(edit governor: Governor, at: Size, index: Size, frames: [Duration]) -> Bool {
+fn is_restored_by(edit governor: Governor, at: Size, index: Size, frames: [Times]) -> Bool {
   spec start = old governor
 
   proved require at < governor.ledger.steps.size and index < governor.ledger.steps[at].size
   proved require governor.must_wait(at, index, frames.size)
-  claim not result
+  claim if succeeds { not result }
 
   for number, frame in frames {
     invariant governor.has_same_setup(start) and governor.must_wait(at, index, frames.size - number)
 
-    _ = governor.report(frame)
+    _ = governor.report_lanes(frame)
     if governor.combination.levels[at] > index { return true }
   }
 
@@ -95,8 +107,11 @@ spec fn Governor.must_wait(self, at: Size, index: Size, frames: Int) -> Bool {
     and @now + frames < step.moved_at + step.wait
 }
 
-spec fn late_count(governor: Governor) -> Int {
-  governor.monitor.tracks[0].frames.count(frame => frame > governor.monitor.limits.budget)
+// Whether no lane has more than this many late frames in the window so far.
+spec fn has_at_most_late(governor: Governor, count: Int) -> Bool {
+  every track in governor.monitor.tracks {
+    track.frames.count(frame => frame > governor.monitor.limits.budget) <= count
+  }
 }
 
 // Whether a governor has what its caller declared, is at its highest levels, and has no history.
@@ -253,6 +268,32 @@ spec fn Governor.has_measured_since(self, earlier: Governor, times: [Duration]) 
       and @combination.levels == earlier.combination.levels
       and @has_costs_of(earlier)
   }
+}
+
+// Whether a full window has been learned from, and has led to at most one step, which `changes`
+// gives.
+spec fn Governor.has_acted_on(
+  self,
+  earlier: Governor,
+  window: [Measurement],
+  changes: [Change],
+) -> Bool {
+  before = earlier.combination.levels
+  @has_same_setup(earlier)
+    and @combination.has_same_rules(earlier.combination)
+    and @now == earlier.now
+    and @has_learned_from(earlier, window)
+    and @is_measuring_moves_since(earlier, window)
+    and @is_described_by(changes, before)
+    and if changes.is_empty() {
+      @combination.levels == before and identical(@monitor, earlier.monitor) and @trial is none
+    } else {
+      changes.size == 1
+        and is_one_step(before, @combination.levels)
+        and @monitor.age == 0
+        and changes[0].reason is not :pinned | :emergency
+        and (changes[0].reason == :room_to_spare) == is_at_most(before, @combination.levels)
+    }
 }
 
 spec fn Governor.is_measuring_moves_since(self, earlier: Governor, window: [Measurement]) -> Bool {

@@ -172,6 +172,8 @@ pub fn Ledger.lane(self, at: Size, time: Duration) -> Lane {
 
 // Whether each lane that this step works in passes a test.
 pub fn Step.all_lanes(self, passes: pure fn(Size) -> Bool) -> Bool {
+  claim result == every lane, works in @works_in { not works or passes(lane) }
+
   for lane, works in @works_in {
     if works and not passes(lane) { return false }
   }
@@ -189,10 +191,22 @@ pub fn Step.expected_cost(self, lane: Lane) -> Duration {
 // meanwhile, so a new measurement only counts for half, and one that's below zero counts as zero.
 pub fn Step.learn(edit self, added: [Duration]) {
   require added.size == @works_in.size
-  claim identical(self, Step { ..old self, costs: @costs }) and @costs is not none
+  claim identical(self, Step { ..old self, costs: @costs })
+  claim @costs is some(costs) and every lane, cost in costs {
+    measured = max(added[lane], 0s)
+    cost
+      == if not @works_in[lane] {
+        0s
+      } else if old @costs is some(known) {
+        (known[lane] + measured) / 2
+      } else {
+        measured
+      }
+  }
 
   @costs = List.filled_by(added.size, lane => {
-    measured = if @works_in[lane] { max(added[lane], 0s) } else { 0s }
+    if not @works_in[lane] { return 0s }
+    measured = max(added[lane], 0s)
     if @cost_in(lane) is some(known) { (known + measured) / 2 } else { measured }
   })
 }

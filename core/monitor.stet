@@ -152,7 +152,7 @@ fn measure(frames: [Duration], limits: Limits) -> Measurement {
 
 // Returns the longest time that's reached in every part of a window. There's a part for each frame
 // that it takes to make the window late, so evenly spaced work that does that falls in them all.
-pub fn recurring(frames: [Duration], tolerated: Size) -> Duration {
+fn recurring(frames: [Duration], tolerated: Size) -> Duration {
   require tolerated < frames.size
 
   parts = tolerated + 1
@@ -193,7 +193,7 @@ pub spec fn Monitor.is_measured_by(self, window: [Measurement], times: [Duration
 }
 
 spec fn Measurement.is_of(self, frames: [Duration], tolerated: Size) -> Bool {
-  tolerated < frames.size
+  tolerated < frames.size <= Size.max_items()
     and @typical == median(frames)
     and @recurring == recurring(frames, tolerated)
     and @high == high(frames, tolerated)
@@ -201,12 +201,17 @@ spec fn Measurement.is_of(self, frames: [Duration], tolerated: Size) -> Bool {
 }
 
 pub spec fn high(frames: [Duration], tolerated: Size) -> Duration {
-  frames.sorted().get(frames.size - 1 - tolerated) else 0s
+  in_order(frames).get(frames.size - 1 - tolerated) else 0s
 }
 
-pub spec fn slowest(frames: [Duration]) -> Duration { frames.sorted().last() else 0s }
+spec fn slowest(frames: [Duration]) -> Duration { in_order(frames).last() else 0s }
 
-pub spec fn median(frames: [Duration]) -> Duration { frames.sorted().get(frames.size / 2) else 0s }
+pub spec fn median(frames: [Duration]) -> Duration { in_order(frames).get(frames.size / 2) else 0s }
+
+// A proof's list may be longer than any real one, and so too long to sort.
+spec fn in_order(frames: [Duration]) -> [Duration] {
+  if frames.size <= Size.max_items() { frames.sorted() } else { [] }
+}
 
 proof fn high_is_late_if_too_many_are(frames: [Duration], tolerated: Size, budget: Duration) {
   require tolerated < frames.size <= Size.max_items()

@@ -23,8 +23,26 @@ fn worth(steps: [read Step], cost: Duration) -> Worth {
 // Returns the late lane that's furthest over budget, of those with something left to give up.
 // `spares` has each lane's time to spare, which is below zero if it's late.
 pub fn lane_to_serve(current: Combination, ledger: Ledger, spares: [Duration]) -> Size? {
+  claim every lane in 0..spares.size {
+    (result == lane) == is_served(current, ledger, spares, lane)
+  }
+
+  claim if result is some(lane) { is_served(current, ledger, spares, lane) }
+
   var served: Size? = none, least = 0s
   for lane, spare in spares {
+    invariant if served is some(best) {
+      best < lane and least == spares[best] < 0s and has_step_to_lose(current, ledger, best)
+    } else {
+      least == 0s
+    }
+
+    invariant every earlier in 0..lane {
+      if has_step_to_lose(current, ledger, earlier) {
+        least < spares[earlier] or (least == spares[earlier] and (served else 0) <= earlier)
+      }
+    }
+
     if spare < least and can_relieve(current, ledger, lane) {
       served = lane
       least = spare
@@ -36,6 +54,8 @@ pub fn lane_to_serve(current: Combination, ledger: Ledger, spares: [Duration]) -
 
 // Whether a step that works in this lane could go, along with any that depend on it.
 fn can_relieve(current: Combination, ledger: Ledger, lane: Size) -> Bool {
+  claim result == has_step_to_lose(current, ledger, lane)
+
   for setting, level in current.levels {
     if level > 0
         and ledger.steps[setting][level - 1].works_in[lane]
@@ -50,10 +70,15 @@ fn can_relieve(current: Combination, ledger: Ledger, lane: Size) -> Bool {
 // Returns the setting to lower by one level, when a lane takes `excess` too long.
 pub fn next_downgrade(current: Combination, ledger: Ledger, excess: Duration, lane: Lane) -> Size? {
   claim if result is some(setting) { current.can_lower(setting) }
+  claim if result is some(setting) { is_in_the_way(current, ledger, setting, lane.at) }
 
   var routes = List<Route>()
   for setting, from in current.levels {
+    invariant are_in_the_way(routes, current, ledger, lane.at)
+
     for level in reverse 0..from {
+      invariant are_in_the_way(routes, current, ledger, lane.at)
+
       if not ledger.steps[setting][level].works_in[lane.at] { break }
       levels = current.levels_after(setting, level) else break
       steps = ledger.between(levels, current.levels)
@@ -63,6 +88,11 @@ pub fn next_downgrade(current: Combination, ledger: Ledger, excess: Duration, la
       last_saving = ledger.steps[setting][level].expected_cost(lane)
       saving = total_cost(steps, lane)
       if saving - last_saving >= excess { break }
+      prove current.allows(levels, setting, level) and ledger.is_in_lane(setting, level, lane.at)
+      prove every at, to in levels {
+        to == current.levels[at] or is_in_the_way(current, ledger, at, lane.at)
+      }
+
       routes.push(Route { levels, worth: worth(steps, saving) })
     }
   }
@@ -103,6 +133,7 @@ pub fn shed_for_emergency(
   limits: Limits,
 ) -> Combination {
   claim result.has_same_rules(current) and is_at_most(result.levels, current.levels)
+  claim has_no_needless_loss(current, result, ledger, times, limits.emergency)
 
   var lowered = copy current
   over = positions(times.size).filter(at => times[at] > limits.emergency)
@@ -118,6 +149,11 @@ pub fn shed_for_emergency(
 // `shed` may clear the way to one step, and then find that another will do. When all its moves are
 // made at once, other lanes needn't lose what turned out not to be in the way.
 fn shed_at_once(current: Combination, ledger: Ledger, excess: Duration, lane: Lane) -> Combination {
+  claim result.has_same_rules(current) and is_at_most(result.levels, current.levels)
+  claim every at, level in result.levels {
+    level == current.levels[at] or ledger.is_in_lane(at, level, lane.at) or not result.can_raise(at)
+  }
+
   var lowered = shed(current, ledger, excess, lane)
   while needless_loss(current, lowered, ledger, lane.at) is some(setting) {
     decreases current.levels.sum() - lowered.levels.sum()
@@ -160,6 +196,10 @@ pub data Room { lane: Lane, spare: Duration, headroom: Duration }
 // A step that costs less than the headroom only has to leave as much free as it takes. Otherwise a
 // step that was given up for no gain could stay off for good.
 fn Room.fits(self, steps: [read Step]) -> Bool {
+  claim if result and @spare < 0s <= @headroom {
+    every step in steps { step.works_in.get(@lane.at) != true }
+  }
+
   if not steps.any(step => step.works_in[@lane.at]) { return true }
   known = known_cost(steps, @lane)
   known + (if @has_measured(steps) { min(known, @headroom) } else { @headroom }) <= @spare
@@ -170,6 +210,8 @@ fn Room.has_measured(self, steps: [read Step]) -> Bool {
 }
 
 fn Room.is_due_for_recheck(self, steps: [read Step], now: Size, patience: Patience) -> Bool {
+  claim if result { @spare >= 0s }
+
   @spare >= 0s and steps.all(step => {
     not step.works_in[@lane.at]
       or step.is_due_for_recheck(now, patience, @lane.at, @spare, @headroom)
@@ -247,18 +289,23 @@ pub fn next_upgrade(
   patience: Patience,
 ) -> Size? {
   proved require ledger.steps.size == current.levels.size
+  proved require every room in rooms { room.headroom >= 0s }
   claim if result is some(setting) { current.can_raise(setting) }
   claim if result is some(setting) {
     ledger.steps[setting][current.levels[setting]].has_waited(now)
+      and is_on_time(ledger.steps[setting][current.levels[setting]], rooms)
   }
 
   var fitting = List<Route>(), rechecks = List<Route>()
   var savings = List<Savings?>.filled(rooms.size, none)
   for setting, from in current.levels {
-    invariant have_waited(fitting, current, ledger, now)
-      and have_waited(rechecks, current, ledger, now)
+    invariant may_come_back(fitting, current, ledger, rooms, now)
+      and may_come_back(rechecks, current, ledger, rooms, now)
 
     for level in from + 1..=current.tops[setting] {
+      invariant may_come_back(fitting, current, ledger, rooms, now)
+      invariant may_come_back(rechecks, current, ledger, rooms, now)
+
       levels = current.levels_after(setting, level) else break
       steps = ledger.between(current.levels, levels)
       if not steps.all(step => step.has_waited(now)) { break }
@@ -266,9 +313,11 @@ pub fn next_upgrade(
 
       route = Route { levels, worth: worth_restoring(steps, rooms) }
       if rooms.all(room => room.fits(steps)) {
+        prove every step in steps { is_on_time(step, rooms) }
         fitting.push(route)
       } else if rooms.all(room => room.fits(steps) or room.is_due_for_recheck(steps, now, patience))
           and is_worth_trying(current, ledger, setting, level, steps, rooms, edit savings) {
+        prove every step in steps { is_on_time(step, rooms) }
         rechecks.push(route)
       }
     }
@@ -284,13 +333,21 @@ pub fn next_upgrade(
 
 fn positions(count: Size) -> List<Size> { List.filled_by(count, at => at) }
 
-// Whether every step on these routes has sat out its wait.
-spec fn have_waited(routes: [Route], current: Combination, ledger: Ledger, now: Size) -> Bool {
+// Whether every step on these routes has sat out its wait, and works in no late lane.
+spec fn may_come_back(
+  routes: [Route],
+  current: Combination,
+  ledger: Ledger,
+  rooms: [Room],
+  now: Size,
+) -> Bool {
   every route in routes {
     route.levels.size == current.levels.size == ledger.steps.size
       and every setting, ladder in ledger.steps {
         every level, step in ladder {
-          if current.levels[setting] <= level < route.levels[setting] { step.has_waited(now) }
+          if current.levels[setting] <= level < route.levels[setting] {
+            step.has_waited(now) and is_on_time(step, rooms)
+          }
         }
       }
   }
@@ -315,5 +372,47 @@ spec fn has_step_to_lose(current: Combination, ledger: Ledger, lane: Int) -> Boo
     level > 0
       and ledger.is_in_lane(setting, level - 1, lane)
       and any other: List<Size> { current.allows(other, setting, level - 1) }
+  }
+}
+
+spec fn is_on_time(step: Step, rooms: [Room]) -> Bool {
+  every room in rooms { room.spare >= 0s or step.works_in.get(room.lane.at) != true }
+}
+
+// Whether this lane has a step that can go, but not without lowering `setting`. The step may be
+// that setting's own.
+pub spec fn is_in_the_way(current: Combination, ledger: Ledger, setting: Int, lane: Int) -> Bool {
+  0 <= setting < current.levels.size and any target, from in current.levels {
+    any level in 0..from {
+      ledger.is_in_lane(target, level, lane)
+        and (any other: List<Size> { current.allows(other, target, level) })
+        and every other: List<Size> {
+          if current.allows(other, target, level) { other[setting] < current.levels[setting] }
+        }
+    }
+  }
+}
+
+spec fn are_in_the_way(routes: [Route], current: Combination, ledger: Ledger, lane: Int) -> Bool {
+  every route in routes {
+    every at, level in route.levels {
+      current.levels.get(at) == level or is_in_the_way(current, ledger, at, lane)
+    }
+  }
+}
+
+// Whether each setting that has been lowered works in a lane that's over the limit, or else
+// couldn't be a level higher.
+pub spec fn has_no_needless_loss(
+  current: Combination,
+  lowered: Combination,
+  ledger: Ledger,
+  times: [Duration],
+  limit: Duration,
+) -> Bool {
+  every at, level in lowered.levels {
+    current.levels.get(at) == level
+      or not lowered.can_raise(at)
+      or any lane, time in times { time > limit and ledger.is_in_lane(at, level, lane) }
   }
 }
