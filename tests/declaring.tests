@@ -90,6 +90,15 @@ test message {
   :pin_conflict("fog", "on")    => "fog can't be pinned at on without breaking a dependency or another pin"
 }
 
+test "a caller's complete patterns from before there were lanes still compile" {
+  Setting { name, levels: _ } = ladder("fog", [0])
+  expect match Problem.no_levels(name) {
+    :no_levels(_) => true
+    :bad_option(_) | :duplicate_setting(_) | :duplicate_level(_, _) | :value_falls(_, _) => false
+    :dependency_cycle(_) | :unknown_setting(_) | :unknown_level(_, _) | :pin_conflict(_, _) => false
+  }
+}
+
 test "a pin takes along the settings that its dependencies force" {
   var governor = mirrors_need_shadows()
   expect described(governor.pin("shadows", "0")) == "shadows=0 pinned, mirrors=0 pinned"

@@ -2,20 +2,15 @@
 
 import random
 import ../governor { Change, Governor, Options }
-import ./helpers { Scene, ladder, levels, play }
-import ./worlds { Gain, Load, Rung, Which, World, budget }
+import ./helpers { Scene, ladder, levels, play, run_lanes, works }
+import ./worlds { Gain, Layout, Load, Rung, Which, World, budget }
 
 const window = 4
 
-fn World.governor(self, settle: Size = 0) -> Governor? {
-  @governor_with(Options {
-    window,
-    tolerated: 1,
-    settle,
-    first_wait: 4,
-    longest_wait: 64,
-    probation: 20,
-  })
+fn World.governor(self, settle: Size = 0, layout: Layout = Layout {}) -> Governor? {
+  options = Options { window, tolerated: 1, settle, first_wait: 4, longest_wait: 64, probation: 20 }
+
+  @governor_with(options, layout)
 }
 
 fn apply(edit applied: List<Size>, changes: [Change]) {
@@ -104,6 +99,26 @@ test "all the quality comes back once the work is light, whatever came before" (
   expect levels(governor) == [2, 2, 2, 2]
 }
 
+test "a light lane gets all its quality back, though the other stays late" (
+  world: World,
+  names: [[Bool; 3]; 4],
+  loads: [(Load, Load); 3],
+) {
+  layout = Layout { declared: 2, names }
+  var governor =
+    World { ..world, needs: [] }.governor(layout: layout) else panic("there's no cycle")
+  scene = world.scene(0s)
+  for (first, second) in loads {
+    _ = run_lanes(edit governor, 150, (_, on) => [
+      first * 2ms + scene.frame(on),
+      second * 2ms + scene.frame(on),
+    ])
+  }
+
+  _ = run_lanes(edit governor, 1200, (_, on) => [150ms, 80ms + on.sum() * 1ms])
+  expect levels(governor) == [0, 1, 2, 3].map(at => if layout.lanes_of(at).has(0) { 0 } else { 2 })
+}
+
 type Weight = light | too_slow | emergency
 type Wait = Size where 1 <= it <= 40
 
@@ -157,5 +172,23 @@ test "any times at all can be reported" (limit: Duration, frames: List<Duration>
   var governor = Governor.new(max(limit.abs(), 1us), settings, options: options)
   for frame in frames {
     for _ in 0..3 { expect governor.report(frame.abs()).size <= 2 }
+  }
+}
+
+test "any times at all can be reported in lanes" (
+  limit: Duration,
+  frames: List<(Duration, Duration)>,
+) {
+  options = Options { window: 2, tolerated: 1, first_wait: 1 }
+  settings = [ladder("a", [0, 5, 5]), ladder("b", [0, 1]), ladder("fixed", [7])]
+  var governor = Governor.with_lanes(
+    max(limit.abs(), 1us),
+    settings,
+    ["x", "y"],
+    [works("b", "y")],
+    options: options,
+  )
+  for (x, y) in frames {
+    for _ in 0..3 { expect governor.report_lanes([x.abs(), y.abs()]).size <= 2 }
   }
 }
