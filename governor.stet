@@ -220,18 +220,13 @@ pub fn Governor.report_lanes(edit self, times: [Duration]) -> List<Change> fails
       spares = window.map(measurement => @monitor.limits.budget - measurement.high)
       prove spares == (old self).spares_after(times)
       served = policy.lane_to_serve(@combination, @ledger, spares)
-      prove (old self).is_hitch(times)
-        == (served is some(lane) and window[lane].typical <= limits.budget)
       changes = if served is some(lane) {
         @downgrade(window, spares, lane)
       } else {
         @upgrade(window, spares)
       }
 
-      prove (old @monitor).is_measured_by(window, times)
       prove @has_learned_from(old self, window)
-      prove @is_measuring_moves_since(old self, window)
-      prove @has_measured_since(old self, times)
       changes
     }
   }

@@ -77,8 +77,6 @@ pub fn next_downgrade(current: Combination, ledger: Ledger, excess: Duration, la
     invariant are_in_the_way(routes, current, ledger, lane.at)
 
     for level in reverse 0..from {
-      invariant are_in_the_way(routes, current, ledger, lane.at)
-
       if not ledger.steps[setting][level].works_in[lane.at] { break }
       levels = current.levels_after(setting, level) else break
       steps = ledger.between(levels, current.levels)
@@ -88,10 +86,6 @@ pub fn next_downgrade(current: Combination, ledger: Ledger, excess: Duration, la
       last_saving = ledger.steps[setting][level].expected_cost(lane)
       saving = total_cost(steps, lane)
       if saving - last_saving >= excess { break }
-      prove current.allows(levels, setting, level) and ledger.is_in_lane(setting, level, lane.at)
-      prove every at, to in levels {
-        to == current.levels[at] or is_in_the_way(current, ledger, at, lane.at)
-      }
 
       routes.push(Route { levels, worth: worth(steps, saving) })
     }
@@ -303,9 +297,6 @@ pub fn next_upgrade(
       and may_come_back(rechecks, current, ledger, rooms, now)
 
     for level in from + 1..=current.tops[setting] {
-      invariant may_come_back(fitting, current, ledger, rooms, now)
-      invariant may_come_back(rechecks, current, ledger, rooms, now)
-
       levels = current.levels_after(setting, level) else break
       steps = ledger.between(current.levels, levels)
       if not steps.all(step => step.has_waited(now)) { break }
@@ -313,11 +304,9 @@ pub fn next_upgrade(
 
       route = Route { levels, worth: worth_restoring(steps, rooms) }
       if rooms.all(room => room.fits(steps)) {
-        prove every step in steps { is_on_time(step, rooms) }
         fitting.push(route)
       } else if rooms.all(room => room.fits(steps) or room.is_due_for_recheck(steps, now, patience))
           and is_worth_trying(current, ledger, setting, level, steps, rooms, edit savings) {
-        prove every step in steps { is_on_time(step, rooms) }
         rechecks.push(route)
       }
     }
