@@ -43,17 +43,57 @@ room to spare. Apply each change before the next frame. demo/main.stet is a long
 | Call | What it does |
 |-|-|
 | `Governor.new(budget, settings, dependencies, options)` | Starts with every setting at its highest level. Levels are listed lowest first. The last two arguments are optional. |
-| `report(frame)` | Takes a frame's duration, which mustn't be negative, and returns the changes to apply. |
+| `Governor.with_lanes(budget, settings, lanes, assignments, dependencies, options)` | The same, with [lanes](#lanes). The last three arguments are optional. |
+| `report(frame)` | Takes a frame's duration, which mustn't be negative, and returns the changes to apply. Every lane is given that time. |
+| `report_lanes(times)` | The same, with a time for each lane, in the order that they were declared. |
 | `recommendation()`, `level(setting)` | Return the current level of all the settings, or of one. |
 | `pin(setting, level)` | Holds a setting at a level, and returns the changes to apply, including any that dependencies force. |
 | `unpin(setting)` | Lets the setting move again. To start from saved levels, pin them and then unpin them. |
-| `cost(setting, level)` | Returns what a level adds to a frame over the one below, once that's been measured. |
+| `cost(setting, level)` | Returns what a level adds to a frame over the one below, once that's been measured. With lanes, it's the largest cost in any. |
+| `cost_in(setting, level, lane)` | The same, in one lane. |
 | `can_lower()` | Says whether there's anything left to give up. |
 
-Unknown names, pins that conflict, and mistaken declarations or options fail with a `Problem`.
+Unknown names, pins that conflict, and mistaken declarations or options fail with a `Problem`. A
+repeated or unknown lane, or the wrong number of times, fails with a `LaneProblem`.
 
 A pin that moves anything starts a fresh window. So while a pin moves more often than once a window,
 only an emergency lowers quality.
+
+## Lanes
+With one time for the whole frame, a late CPU costs you every graphics setting, for no gain. Lanes are
+parts of a frame that run side by side, and are timed separately. Each has the whole budget and the
+same options.
+
+```stet
+import local/governor { Assignment, Governor, Level, Setting }
+
+fn on_or_off(name: Str, value: u32) -> Setting {
+  Setting { name, levels: [Level { name: "off", value: 0 }, Level { name: "on", value }] }
+}
+
+fn main() {
+  settings = [on_or_off("crowds", 10), on_or_off("bloom", 5), on_or_off("shadows", 30)]
+
+  // Shadows have no assignment, so they work in every lane.
+  assignments = [
+    Assignment { setting: "crowds", lane: "cpu" },
+    Assignment { setting: "bloom", lane: "gpu" },
+  ]
+
+  var quality = Governor.with_lanes(16ms, settings, ["cpu", "gpu"], assignments)
+  for _ in 0..100 {
+    cpu = if quality.level("crowds") == "on" { 19ms } else { 15ms }
+    gpu = 10ms
+    for change in quality.report_lanes([cpu, gpu]) {
+      Console.print("{change.setting} is now {change.level}")  // crowds is now off
+    }
+  }
+}
+```
+
+**A setting's effect on a lane that it doesn't name goes unseen.** If bloom also took CPU time, its
+cost there would read as zero, it wouldn't be given up for a late CPU, and it could come back while
+the CPU was late. So assign a setting to every lane that it affects, or to none if you aren't sure.
 
 ## How it decides
 - **Late frames.** Frames are judged a window at a time. If too many are over budget, the step with
@@ -78,6 +118,23 @@ only an emergency lowers quality.
   window has time to spare for its cost plus the whole headroom. Its failures are forgotten, and that
   same window may bring it back.
 - **Emergencies.** One frame over the limit gives up as many steps as are expected to make it fit.
+
+With lanes, those rules apply like this:
+- **Judging.** The lanes share one window, but each is late or on time by its own times, and has its
+  own time to spare. A step is measured in each of its lanes, and costs nothing in the others.
+- **Late frames.** Of the late lanes with something left to give up, the one furthest over budget is
+  served, or the first declared in a tie. The step is chosen from its settings, by its costs. Another
+  setting goes only if a dependency puts it in the way, and its value counts in the choice. An upgrade
+  that's being measured is treated as any other step, unless it works in the lane served.
+- **Emergencies.** A time over the limit in any lane is one. An upgrade that's being measured is
+  undone alone if it works in such a lane. Otherwise each of them is served, slowest first, counting
+  what's been given up already. An emergency starts the shared window afresh, so while one lane stays
+  over the limit, no window ends in any.
+- **Room.** A late lane with nothing left to give up holds back only its own settings. Each of a
+  step's lanes has to be on time, and to allow it as fitting or as a recheck. It's expected to fit
+  only if it fits in them all. Steps are ranked by their largest cost in one lane.
+- **Hitches.** A step has one wait. Its own lanes must all qualify for it to be forgiven, but the
+  median that counts is that of the lane served. It has to have outlasted its measurement.
 
 It chooses greedily, and doesn't promise the best possible combination. In particular:
 - A measured step that fits the budget, but not the headroom, isn't rechecked while the headroom is
@@ -104,10 +161,10 @@ A step whose only harm is an occasional hitch can't be told from an autosave, so
 and keeps coming back. If you have such a step, set `forgive_hitches` to false. Then nothing is
 forgiven, and regular hitches from any cause keep quality low, unless you don't report those frames.
 
-A report takes about 20 ns on average. The slowest is an emergency that gives up everything, which
-grows steeply with the number of levels and dependencies. With four levels to a setting, it took 1
-ms for 30 settings and 10 ms for 100, or 5 ms and 400 ms if each setting needed the one before. Five
-settings of 100 levels took 40 ms.
+A report takes about 20 ns on average, and half as much again for each lane after the first. The
+slowest is an emergency that gives up everything, which grows steeply with the number of levels and
+dependencies. With four levels to a setting, it took 1 ms for 30 settings and 10 ms for 100, or 5 ms
+and 400 ms if each setting needed the one before. Five settings of 100 levels took 40 ms.
 
 While steps are off and the headroom isn't free, the report that ends each window weighs them all.
 With half or more of the steps off, that typically took 3 us for 10 settings, 20 us for 30 and 0.2 ms
@@ -115,8 +172,13 @@ for 100, or 0.2 ms and 6 ms if the 30 or the 100 each needed the one before.
 
 ## What's proved
 These hold for every call that returns. It isn't proved that a call can't panic or run forever.
+`report` does just what `report_lanes` does with the same time in every lane, so they hold for both.
 - **Options.** The governor keeps the budget, options and level values that you gave it, or the
   defaults for `emergency` and `headroom`. The limits below are those.
+- **Lanes.** Each setting works in just the lanes that you assigned it, or in all. The wrong number of
+  times is refused and changes nothing, and the right number never is. Late frames lower a setting
+  only if it works in a late lane, or a step that does can't go without it. An emergency lowers it
+  only if it works in a lane that's over the limit, or a dependency keeps it from being a level higher.
 - **Dependencies and pins.** Every recommended combination meets them. A pin is accepted whenever
   some combination could meet it, and moves nothing further than it has to. One that's refused
   changes nothing, and `unpin` frees just the setting that it names.
@@ -124,25 +186,27 @@ These hold for every call that returns. It isn't proved that a call can't panic 
   other, so applying them gives you the combination that `recommendation` and `level` show. The
   reason is `emergency`, `pinned` or `room_to_spare` exactly when that's so.
 - **Slow frames.** Outside an emergency, a report lowers quality only if more than `tolerated` frames
-  of its window were late. So a lone slow frame lowers nothing, wherever it falls. An emergency or a
-  late window never raises a level.
+  of its window were late in one lane. So a lone slow frame lowers nothing, wherever it falls. An
+  emergency never raises a level, and no window raises a setting that works in a late lane.
 - **One change at a time.** Outside an emergency, a report moves at most one setting by one level,
   and only once `settle` and a whole `window` of frames have passed since the last change.
 - **Measuring.** Before it makes another such change, it learns the cost of the last, unless an
-  emergency or a pin that moved something came between. That's the difference between the median
-  frames before and after, or more if slow frames keep recurring with the step and never without it.
-  It's never below zero, and is averaged with any earlier estimate. Nothing else changes what `cost`
-  returns. Finding the frames that recur is only tested.
+  emergency or a pin that moved something came between. In each of the step's lanes, that's the
+  difference between the median frames before and after, or more if slow frames keep recurring with
+  the step and never without it. It's never below zero, is averaged with any earlier estimate, and is
+  zero in other lanes. Nothing else changes what `cost` and `cost_in` return. Finding the frames that
+  recur is only tested.
 - **Failed upgrades.** Each upgrade that's given up within its probation, even in an emergency, gets
   `first_wait` or twice its last wait, up to `longest_wait`. The governor never restores it sooner,
   unless it's forgiven. Only that, outlasting a probation, or a pin that moves the step clears the
   wait.
-- **Hitches.** A failure is forgiven exactly when the three conditions above hold, and never when
+- **Hitches.** A failure is forgiven exactly when the conditions above hold, and never when
   `forgive_hitches` is false. An upgrade that's given up during its own measurement sits out its whole
   doubled wait, whatever frames follow. That a forgiven step comes back is only tested.
 
 A governor that never changed a level by itself would keep all of those, so the rest is only tested:
 - that it acts at all, gives up enough in an emergency, and brings quality back
+- that a late lane doesn't hold back other lanes' settings, and the order in which lanes are served
 - which step it chooses, and so that you lose the least value for the time saved
 - what it expects to fit, and whether it keeps or undoes a late upgrade
 - when it rechecks a step, including without free headroom and in a lighter scene
@@ -152,4 +216,5 @@ A governor that never changed a level by itself would keep all of those, so the 
 
 Besides examples, the tests compare it frame by frame with a plain governor that searches every
 combination (tests/model.tests). That's on generated dependencies, options, pins and workloads, for
-four settings of three levels. A negative frame time is checked for at run time, and panics.
+four settings of three levels in up to three lanes. A negative frame time is checked for at run time,
+and panics.
