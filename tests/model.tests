@@ -360,7 +360,7 @@ fn Model.report(edit self, frame: Times) -> Text {
     @failed_this_round.retain(((_, lane)) => not on_time.has(lane))
   }
 
-  if trial is some(Trial { step, .. }) and @history(step).is_upgrade {
+  if trial is some(Trial { step, .. }) and @history(step).moved_at < @now {
     @histories[step.0][step.1].was_measured_on_time =
       @layout.lanes_of(step.0).all(at => on_time.has(at))
   }
@@ -472,4 +472,9 @@ fn compare(world: World, layout: Layout, events: Events, seed: u64) {
     expect governor.can_lower()
       == layout.lanes().any(at => model.next_loss(model.levels, 1us, Lane { at }) is not none)
   }
+}
+
+test "they agree when the window that measures a downgrade brings that step back" {
+  world = World { values: [(0, 0); 4], costs: [(0, 0), (0, 0), (0, 0), (0, 1)], needs: [] }
+  compare(world, Layout {}, [:spike(0), :burst(0), :spike(85), :run(0)], seed: 2)
 }
