@@ -15,8 +15,9 @@ data Route { levels: List<Size>, worth: Worth }
 type Worth = (F64, Int)
 
 fn worth(steps: [read Step], cost: Duration) -> Worth {
-  // A clock can't tell a free step from one that takes less than its tick.
   value = total_value(steps)
+
+  // A clock can't tell a free step from one that takes less than its tick.
   (F64(value) / F64(max(cost, 1us).micros()), value)
 }
 
