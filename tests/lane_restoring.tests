@@ -102,3 +102,30 @@ test "steps that come back together are ranked by their largest total in one lan
   expect first_back(governor, [(3, 0), (0, 3), (4, 4)]) == "220: P=1 room_to_spare"
   expect first_back(governor, [(3, 0), (0, 5), (4, 4)]) == "220: S=1 room_to_spare"
 }
+
+test "a lane doesn't keep its headroom for another lane's unmeasured step" {
+  settings = [ladder("P", [0, 1]), ladder("R1", [0, 99]), ladder("R2", [0, 50])]
+  var governor = cpu_and_gpu(settings, [needs("R1", 1, "P", 1)])
+  log = run_lanes(edit governor, 61, (number, on) => match number {
+    1 => [6ms, 60ms]
+    2..=41 => [16ms + on[0] * 500us, 17ms]
+    else => [15ms, 6ms]
+  })
+
+  // P and R1 fit together, and so come before R2.
+  expect log[1..] == ["21: P=0 over_budget", "61: P=1 room_to_spare"]
+}
+
+test "a lane's recheck doesn't wait for a step that fits in another lane" {
+  settings = [ladder("P1", [0, 1]), ladder("P2", [0, 5]), ladder("R", [0, 99])]
+  var governor = cpu_and_gpu(settings, [needs("R", 1, "P1", 1)])
+
+  // R fails twice, so it won't be due for a recheck for 1920 frames.
+  expect run_lanes(edit governor, 143, (_, on) => [6ms, 6ms + on[2] * 54ms]).size == 5
+  log = run_lanes(edit governor, 1220, (number, on) => [
+    (if number <= 1200 { 17ms } else { 8ms }) + (on[0] + on[1]) * 10ms,
+    6ms,
+  ])
+
+  expect log == ["20: P1=0 over_budget", "40: P2=0 over_budget", "1220: P1=1 room_to_spare"]
+}
