@@ -1,10 +1,10 @@
 # Notes
 
 ## Open questions about the spec
-- **Should a lane that stays over the emergency limit, with nothing left to give up, stop the others?**
-  It does, since each of its frames is an emergency, which starts the shared window afresh. So while
-  cpu takes 60 ms of 16 in every frame, a gpu setting doesn't come back, and goes only if gpu is over
-  the limit too. A lane that's merely late holds back just its own settings.
+- **Should a new budget get its response at once while a change is still being measured?** It doesn't.
+  The ticket has `set_budget` judge the last full window again, and makes no exception for this. But
+  a second change would break rule 3, and would go by frames from before the first. So the call sets
+  the budget and returns no change, and the measuring window is judged by the new budget when it ends.
 
 ## Rules that must always hold
 They hold with lanes and without.
@@ -18,6 +18,9 @@ They hold with lanes and without.
 8. A failed upgrade that wasn't forgiven never comes back before its doubled wait is over, and one that failed during its own measurement is never forgiven.
 9. I never lose a setting because of a lane that it doesn't work in, unless a dependency requires it.
 10. With no lanes, or just one, a program that was written before lanes needs no edit, and gets the same answers. A new field of `Setting` or `Options`, or a new case of `Problem`, would break its patterns.
+11. Changing the budget never loses a cost that was measured, or frees a pin.
+12. A budget that's refused, or is the same as before, changes nothing.
+13. If I never change the budget, my program needs no edit, and gets the answers that it got before `set_budget`.
 
 ## Other rules that a user would notice
 - A frame that takes exactly the budget is on time, and one exactly at the emergency limit is no emergency.
@@ -52,3 +55,10 @@ They hold with lanes and without.
 - On the way to the step that's chosen, the served lane's own steps go before another lane's, where the dependencies allow.
 - An emergency takes a setting of another lane only if a dependency requires that of the levels that it ends at. Late windows take one step at a time, so such a setting may go for a step that then isn't needed.
 - An upgrade that's given up by the window that measures it isn't forgiven, even if its own lanes were on time and it only stood in the way of another lane's step.
+- While one lane stays over the emergency limit, no window ends in any, even if it has nothing left to give up. So another lane's settings don't come back meanwhile, and go only in an emergency.
+- A step that `set_budget` gives up within its probation has failed, like any other, and is a hitch if the window's median is within the new budget. A larger budget clears no wait.
+- An upgrade's measurement is over once its window is full. If that window is late when it's judged again, the upgrade is treated as any other step, and the reason is `over_budget`.
+- Whether a lane that turns late needs confirming goes by how the last window was judged when it ended. Judging it again doesn't alter that, or count as a window with nothing else to restore.
+- If a new budget makes the window in progress turn late, the next report starts the fresh window that confirms it.
+- A change that `set_budget` makes is measured against the last full window, even if the load has shifted since.
+- The time that a larger budget leaves to spare counts as a lighter scene.
