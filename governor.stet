@@ -216,19 +216,7 @@ pub fn Governor.report_lanes(edit self, times: [Duration]) -> List<Change> fails
   match @monitor.observe(times) {
     :undecided => []
     :emergency => @handle_emergency(times)
-    :full(window) => {
-      spares = window.map(measurement => @monitor.limits.budget - measurement.high)
-      prove spares == (old self).spares_after(times)
-      served = policy.lane_to_serve(@combination, @ledger, spares)
-      changes = if served is some(lane) {
-        @downgrade(window, spares, lane)
-      } else {
-        @upgrade(window, spares)
-      }
-
-      prove @has_learned_from(old self, window)
-      changes
-    }
+    :full(window) => @handle_window(window)
   }
 }
 
@@ -374,11 +362,49 @@ pub fn Governor.unpin(edit self, setting: Str) fails Problem {
   @combination.unpin(find_setting(@settings, setting))
 }
 
+fn Governor.handle_window(edit self, window: [Measurement]) -> List<Change> {
+  proved require window.size == @monitor.tracks.size
+
+  spares = @spares_in(window)
+  trial = @finish_window(window, spares)
+  changes = @judge(window, spares, trial)
+  if changes.is_empty() {
+    for lane, spare in spares {
+      if spare >= 0s { @caught_up_at[lane] = @now }
+    }
+  }
+
+  changes
+}
+
+// Returns each lane's time to spare, which is below zero if it's late.
+fn Governor.spares_in(self, window: [Measurement]) -> List<Duration> {
+  window.map(measurement => @monitor.limits.budget - measurement.high)
+}
+
+// Takes the step that a full window calls for, if any. `trial` is the change that it has just
+// measured.
+fn Governor.judge(
+  edit self,
+  window: [Measurement],
+  spares: [Duration],
+  trial: Trial?,
+) -> List<Change> {
+  proved require window.size == spares.size == @monitor.tracks.size
+
+  if policy.lane_to_serve(@combination, @ledger, spares) is some(lane) {
+    @downgrade(window, spares, lane, trial)
+  } else {
+    @upgrade(window, spares)
+  }
+}
+
 fn Governor.downgrade(
   edit self,
   window: [Measurement],
   spares: [Duration],
   served: Size,
+  trial: Trial?,
 ) -> List<Change> {
   proved require window.size == spares.size == @monitor.tracks.size
   proved require served < spares.size and spares[served] < 0s
@@ -393,7 +419,6 @@ fn Governor.downgrade(
       or policy.is_in_the_way(old @combination, old @ledger, at, served)
   }
 
-  trial = @finish_window(window, spares)
   excess = -spares[served]
   is_hitch = window[served].typical <= @monitor.limits.budget
   lane = @ledger.lane(served, window[served].typical)
@@ -424,7 +449,6 @@ fn Governor.upgrade(edit self, window: [Measurement], spares: [Duration]) -> Lis
   claim is_at_most(old @combination.levels, @combination.levels)
   claim every lane, spare in spares { spare >= 0s or not @has_added_work_since(old self, lane) }
 
-  _ = @finish_window(window, spares)
   rooms = List.filled_by(window.size, at => {
     policy.Room {
       lane: @ledger.lane(at, window[at].typical),
@@ -434,14 +458,7 @@ fn Governor.upgrade(edit self, window: [Measurement], spares: [Duration]) -> Lis
   })
 
   next = policy.next_upgrade(@combination, @ledger, rooms, @now, @caught_up_at, @patience)
-  setting = next else {
-    for lane, spare in spares {
-      if spare >= 0s { @caught_up_at[lane] = @now }
-    }
-
-    return []
-  }
-
+  setting = next else return []
   @raise(setting, spares)
   @start_trial(setting, :room_to_spare, window)
 }
