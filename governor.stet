@@ -14,6 +14,7 @@ pub type Governor {
   settings: List<Setting>,
   lanes: List<Text>,
   assignments: List<Assignment>,
+  options: Options,  // As the caller gave them, so that the defaults can follow a new budget.
   combination: Combination,
   monitor: Monitor,
   ledger: Ledger,
@@ -99,6 +100,7 @@ fn new_governor(
     settings,
     lanes,
     assignments,
+    options,
     combination,
     monitor,
     ledger,
@@ -218,6 +220,16 @@ pub fn Governor.report_lanes(edit self, times: [Duration]) -> List<Change> fails
     :emergency => @handle_emergency(times)
     :full(window) => @handle_window(window)
   }
+}
+
+// Sets the budget of every lane. An emergency limit or a headroom that was left at its default
+// follows it. A budget that's refused, or is already in force, changes nothing.
+pub fn Governor.set_budget(edit self, budget: Duration) -> List<Change> fails Problem {
+  if budget == @monitor.limits.budget { return [] }
+  limits = checked_limits(budget, @options)
+  @headroom = checked_headroom(budget, @options)
+  @monitor.set_limits(limits)
+  []
 }
 
 // Returns the level of every setting, in the order that they were declared.

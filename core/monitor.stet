@@ -103,6 +103,16 @@ pub fn Monitor.restart(edit self) {
   @age = 0
 }
 
+// Takes a new budget and emergency limit. The frames so far are kept, and judged by that budget.
+pub fn Monitor.set_limits(edit self, limits: Limits) {
+  proved require limits.window == @limits.window and limits.settle == @limits.settle
+
+  @limits = limits
+  for edit track in @tracks {
+    track.late = track.frames.count(each => each > limits.budget)
+  }
+}
+
 // Whether this frame makes a lane late that was on time.
 fn Monitor.has_turned_late(self, times: [Duration]) -> Bool {
   proved require times.size == @tracks.size

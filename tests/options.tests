@@ -11,11 +11,11 @@ fn steady(frame: Duration) -> Scene { Scene { base: frame, costs: [[0, 0]] } }
 
 test "the defaults are the ones in the README" {
   documented = Options {
-    emergency: 300ms,
+    emergency: none,
     window: 20,
     tolerated: 2,
     settle: 0,
-    headroom: 10ms,
+    headroom: none,
     probation: 600,
     first_wait: 120,
     longest_wait: 3840,
@@ -38,9 +38,10 @@ test "options at the edge of what's allowed are accepted" {
   expect levels(one_setting(options)) == [1]
 }
 
-test "the emergency limit is the caller's" {
-  limit = each(100ms, 150ms, 900ms)
-  var governor = one_setting(Options { emergency: limit })
+test "the emergency limit is the caller's, or three budgets" {
+  emergency: Duration? = each(none, 100ms, 150ms, 900ms)
+  limit = emergency else 300ms
+  var governor = one_setting(Options { emergency })
   expect governor.report(limit).is_empty() and governor.report(limit + 1us).size == 1
 }
 
@@ -54,9 +55,10 @@ test "a change takes the caller's settle and window, and one more late frame tha
   if late > tolerated { expect log == ["{late}: a=0 over_budget"] } else { expect log.is_empty() }
 }
 
-test "an upgrade leaves the caller's headroom free" {
-  headroom = each(0s, 3ms, 40ms)
-  var governor = one_setting(Options { headroom })
+test "an upgrade leaves the caller's headroom free, or a tenth of the budget" {
+  given: Duration? = each(none, 0s, 3ms, 40ms)
+  headroom = given else 10ms
+  var governor = one_setting(Options { headroom: given })
   _ = governor.pin("a", "0")
   governor.unpin("a")
   expect play(edit governor, steady(100ms - headroom + 1us), 20).is_empty()
