@@ -223,13 +223,16 @@ pub fn Governor.report_lanes(edit self, times: [Duration]) -> List<Change> fails
 }
 
 // Sets the budget of every lane. An emergency limit or a headroom that was left at its default
-// follows it. A budget that's refused, or is already in force, changes nothing.
+// follows it. Returns the change to apply, if the last full window calls for one by this budget and
+// no change is still being measured. A budget that's refused, or is already in force, changes
+// nothing.
 pub fn Governor.set_budget(edit self, budget: Duration) -> List<Change> fails Problem {
   if budget == @monitor.limits.budget { return [] }
   limits = checked_limits(budget, @options)
   @headroom = checked_headroom(budget, @options)
   @monitor.set_limits(limits)
-  []
+  window = @monitor.last_window else return []
+  @judge(window, @spares_in(window), trial: none)
 }
 
 // Returns the level of every setting, in the order that they were declared.

@@ -268,9 +268,10 @@ pub fn Step.move_by_pin(edit self, now: Size) {
 
 pub fn Step.has_waited(self, now: Size) -> Bool { now - @moved_at >= @wait }
 
-// Whether it has failed since the frame that's given for any of its lanes.
+// Whether it has failed since the frame that's given for any of its lanes. A failure with that
+// frame's number came after its report, from a new budget.
 pub fn Step.has_failed_since(self, frames: [Size]) -> Bool {
-  @wait > 0 and not @all_lanes(lane => @moved_at <= frames[lane])
+  @wait > 0 and not @all_lanes(lane => @moved_at < frames[lane])
 }
 
 pub fn Step.is_due_for_recheck(

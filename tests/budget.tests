@@ -1,7 +1,7 @@
 // Changing the budget while the governor runs.
 
 import ../governor { Governor, Options, Problem }
-import ./helpers { described, ladder, levels }
+import ./helpers { described, ladder, levels, p_and_r, run_lanes }
 
 // A governor of the settings A and B, and the number of frames that it has been told of.
 type Game { governor: Governor, frame: Int = 0 }
@@ -92,4 +92,102 @@ test "the budget in force can be set before every frame" {
   }
 
   expect log == ["20: B=0 over_budget"]
+}
+
+test "a window that's now late loses a step at once, and the next one measures it" {
+  var game = Game.new()
+  expect game.play_to(30).is_empty() and game.set_budget(12ms) == "B=0 over_budget"
+  expect game.play_to(49).is_empty() and game.governor.cost("B", "1") is none
+  expect game.play_to(each(50, 500)).is_empty() and game.governor.cost("B", "1") == 4ms
+}
+
+test "a pin holds, and one that moved nothing leaves the window to be judged" {
+  var game = Game.new()
+  expect game.play_to(each(0, 25)).is_empty() and game.governor.pin("B", "1").is_empty()
+  expect game.play_to(30).is_empty() and game.set_budget(12ms) == "A=0 over_budget"
+  expect game.play_to(500).is_empty()
+}
+
+test "a window that takes exactly the new budget is on time" {
+  var game = Game.new()
+  expect game.play_to(30).is_empty() and game.set_budget(14ms) == ""
+  expect game.play_to(500).is_empty()
+}
+
+// B goes after frame 30, for a budget of 12ms.
+fn without_b(last: Int, options: Options = Options {}) -> Game {
+  var game = Game.new(options)
+  expect game.play_to(30).is_empty() and game.set_budget(12ms) == "B=0 over_budget"
+  expect game.play_to(last).is_empty()
+  game
+}
+
+test "a step comes back at once if it leaves the headroom free, which follows unless it was given" {
+  headroom: Duration? = each(none, 1600us)
+  var game = without_b(60, Options { headroom })
+  expect game.set_budget(15_580us) == if headroom is none { "B=1 room_to_spare" } else { "" }
+  expect game.governor.cost("B", "1") == 4ms
+  expect game.play_to(500).is_empty() and game.governor.cost("B", "1") == 4ms
+}
+
+test "a window from before an emergency isn't judged again" {
+  var game = Game.new()
+  expect game.run_to(30, (number, on) => if number == 25 { 60ms } else { usual(on) })
+    == ["25: A=0 emergency, B=0 emergency"]
+  expect game.set_budget(33ms) == ""
+  expect game.play_to(500) == ["45: A=1 room_to_spare", "65: B=1 room_to_spare"]
+}
+
+test "nor is one from before an emergency that lowered nothing" {
+  var game = Game.new()
+  for name in ["A", "B"] { _ = game.governor.pin(name, "1") }
+  expect game.run_to(30, (number, on) => if number == 25 { 60ms } else { usual(on) }).is_empty()
+  game.governor.unpin("B")
+  expect game.set_budget(12ms) == "" and game.play_to(500) == ["45: B=0 over_budget"]
+}
+
+test "nor is one from before a pin that moved something" {
+  var game = Game.new()
+  expect game.play_to(25).is_empty() and described(game.governor.pin("B", "0")) == "B=0 pinned"
+  expect game.play_to(30).is_empty() and game.set_budget(8ms) == ""
+  expect game.play_to(500) == ["45: A=0 over_budget"]
+}
+
+test "a change is measured before a new budget makes another" {
+  var game = without_b(each(30, 31, 49))
+  (budget, change) = each((8ms, "50: A=0 over_budget"), (33ms, "50: B=1 room_to_spare"))
+  expect game.set_budget(budget) == "" and game.play_to(500) == [change]
+  expect game.governor.cost("B", "1") == 4ms
+}
+
+test "every lane gets the budget, and the one furthest over is served first" {
+  var governor = p_and_r()
+  expect run_lanes(edit governor, 30, (_, _) => [14ms, 13ms]).is_empty()
+  expect described(governor.set_budget(12ms)) == "P=0 over_budget"
+  expect run_lanes(edit governor, 470, (_, on) => [10ms + on[0] * 4ms, 9ms + on[1] * 4ms])
+    == ["20: R=0 over_budget"]
+}
+
+test "an upgrade that a smaller budget ends has failed, and a larger one doesn't cut its wait" {
+  var game = without_b(60)
+  expect game.set_budget(16ms) == "B=1 room_to_spare" and game.play_to(85).is_empty()
+  expect game.set_budget(12ms) == "B=0 over_budget" and game.play_to(204).is_empty()
+  expect game.set_budget(33ms) == "" and game.set_budget(16ms) == ""
+  expect game.play_to(500) == ["205: B=1 room_to_spare"]
+}
+
+test "it also sits out a window with nothing to restore, even if one has only just ended" {
+  var game = without_b(60, Options { first_wait: 10 })
+  expect game.set_budget(16ms) == "B=1 room_to_spare" and game.play_to(80).is_empty()
+  expect game.set_budget(12ms) == "B=0 over_budget" and game.set_budget(16ms) == ""
+  expect game.play_to(500) == ["120: B=1 room_to_spare"]
+}
+
+test "it's forgiven if the window's median was within the smaller budget" {
+  (budget, back_at) = each((14ms, 120), (14ms - 1us, 220))
+  var game = without_b(60)
+  expect game.set_budget(33ms) == "B=1 room_to_spare" and game.play_to(97).is_empty()
+  expect game.run_to(100, (_, _) => 20ms).is_empty()
+  expect game.set_budget(budget) == "B=0 over_budget" and game.set_budget(16ms) == ""
+  expect game.play_to(500) == ["{back_at}: B=1 room_to_spare"]
 }
