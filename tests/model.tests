@@ -2,7 +2,7 @@
 // shares no code with the real one, which has to make the same changes on the same frames.
 
 import random
-import ../governor { Options, Reason }
+import ../governor { Governor, Options, Reason }
 import ./helpers { Scene, described, levels }
 import ./worlds { Layout, Load, Rung, Which, World, budget }
 
@@ -32,8 +32,7 @@ type Model {
   world: World,
   layout: Layout,
   options: Options,
-  emergency: Duration,
-  headroom: Duration,
+  budget: Duration,
   allowed: List<Levels>,
   levels: Levels = [2, 2, 2, 2],
   pins: Map<Size, Size> = Map(),
@@ -41,6 +40,7 @@ type Model {
   now: Int = 0,
   changed_at: Int = 0,
   window: List<Times> = [],
+  last_full: List<Times>? = none,
   were_on_time: List<Size> = [],
   trial: Trial? = none,
   failed_this_round: Set<(Step, Size)> = Set(),
@@ -49,15 +49,13 @@ type Model {
 
 fn Model.new(world: World, layout: Layout, options: Options) -> Model {
   every_one = List<Levels>.filled_by(81, n => [n % 3, n / 3 % 3, n / 9 % 3, n / 27])
-  Model {
-    world,
-    layout,
-    options,
-    emergency: options.emergency else (budget * 3),
-    headroom: options.headroom else (budget / 10),
-    allowed: every_one.filter(combination => world.allows(combination)),
-  }
+  allowed = every_one.filter(combination => world.allows(combination))
+  Model { world, layout, options, budget, allowed }
 }
+
+fn Model.emergency(self) -> Duration { @options.emergency else (@budget * 3) }
+
+fn Model.headroom(self) -> Duration { @options.headroom else (@budget / 10) }
 
 // The steps that one of two combinations has and the other doesn't.
 fn steps_between(a: Levels, b: Levels) -> List<Step> {
@@ -134,14 +132,14 @@ fn Model.after_saving(self, from: Levels, excess: Duration, lane: Lane) -> Level
 }
 
 fn Model.after_emergency(self, frame: Times) -> Levels {
-  over = @layout.lanes().filter(at => frame[at] > @emergency)
+  over = @layout.lanes().filter(at => frame[at] > @emergency())
   if @undoable() is some(step) and over.any(at => @works_in(step, at)) {
     return toggled(@levels, step)
   }
 
   var to = copy @levels
   for at in over.sorted_by(each => (frame[each], -each)).reversed() {
-    lost = steps_between(to, @after_saving(to, frame[at] - budget, Lane { at, time: frame[at] }))
+    lost = steps_between(to, @after_saving(to, frame[at] - @budget, Lane { at, time: frame[at] }))
 
     // The lane's own steps go, along with just what those force.
     for (setting, level) in lost.filter(step => @works_in(step, at)) {
@@ -158,19 +156,19 @@ fn Model.has_unmeasured(self, route: [Step], lane: Size) -> Bool {
 
 fn Model.fits(self, route: [Step], spare: Duration, at: Size) -> Bool {
   cost = @cost(route, Lane { at })
-  cost + @headroom <= spare or (not @has_unmeasured(route, at) and cost * 2 <= spare)
+  cost + @headroom() <= spare or (not @has_unmeasured(route, at) and cost * 2 <= spare)
 }
 
 fn Model.is_due(self, step: Step, spare: Duration, lane: Size) -> Bool {
   past = @history(step)
-  is_lighter = past.tried_with is some(earlier) and spare > earlier[lane] + @headroom
+  is_lighter = past.tried_with is some(earlier) and spare > earlier[lane] + @headroom()
   factor = if past.wait > 0 and is_lighter { 1 } else { 8 }
   @now >= past.moved_at + factor * max(past.wait, @options.first_wait)
 }
 
 fn Model.may_try(self, route: [Step], spare: Duration, lane: Lane) -> Bool {
   overrun = @cost(route, Lane { at: lane.at }) - spare
-  spare >= @headroom
+  spare >= @headroom()
     or (overrun <= 0s and @has_unmeasured(route, lane.at))
     or (overrun > 0s and @is_bargain(route, overrun, lane))
 }
@@ -261,6 +259,7 @@ fn Model.pin(edit self, setting: Size, level: Size) -> Text? {
   pinned.pins[setting] = level
   to = try pinned.nearest(@levels, setting, level)
   @pins[setting] = level
+  if to != @levels { @last_full = none }
   @go(to, :pinned, is_hitch: false)
 }
 
@@ -311,24 +310,24 @@ fn Model.learn(edit self, trial: Trial, after: [Times]) {
 fn Model.report(edit self, frame: Times) -> Text {
   @now += 1
   if @now <= @changed_at + @options.settle { return "" }
-  if frame.any(time => time > @emergency) {
+  if frame.any(time => time > @emergency()) {
     to = @after_emergency(frame)
+    @last_full = none
     @trial = none
     @start_window()
     return @go(to, :emergency, is_hitch: true)
   }
 
   @window.push(frame)
-  if @were_on_time.any(at => @window.count(each => each[at] > budget) > @options.tolerated) {
+  if @were_on_time.any(at => @window.count(each => each[at] > @budget) > @options.tolerated) {
     @start_window()
   }
 
   if @window.size < @options.window { return "" }
 
   frames = replace(edit @window, [])
-  lanes = @layout.lanes().map(at => Lane { at, time: middle(times_in(frames, at)) })
-  spares =
-    lanes.map(lane => budget - times_in(frames, lane.at).sorted().reversed()[@options.tolerated])
+  @last_full = frames
+  spares = @spares(frames)
   on_time = @layout.lanes().filter(at => spares[at] >= 0s)
   @were_on_time = on_time
 
@@ -337,26 +336,15 @@ fn Model.report(edit self, frame: Times) -> Text {
   if trial is some(tried) { @learn(tried, frames) }
   for step in replace(edit @lost_to_hitches, Set()) {
     has_room =
-      @layout.lanes_of(step.0).all(at => spares[at] - @headroom >= @cost([step], Lane { at }))
+      @layout.lanes_of(step.0).all(at => spares[at] - @headroom() >= @cost([step], Lane { at }))
     if @options.forgive_hitches and has_room {
       @histories[step.0][step.1].wait = 0
       @failed_this_round.retain(((failed, _)) => failed != step)
     }
   }
 
-  served = lanes
-    .filter(
-      lane => spares[lane.at] < 0s and @next_loss(@levels, -spares[lane.at], lane) is not none
-    )
-    .min_by(lane => (spares[lane.at], lane.at))
-
-  var changes = ""
-  if @choose(spares, lanes, served, undoable) is some((step, reason)) {
-    is_hitch = served is some(lane) and lane.time <= budget
-    changes = @go(toggled(@levels, step), reason, is_hitch)
-    @trial = Trial { step, before: frames }
-    if reason is :room_to_spare { @histories[step.0][step.1].tried_with = spares }
-  } else {
+  changes = @judge(frames, undoable)
+  if changes.is_empty() {
     @failed_this_round.retain(((_, lane)) => not on_time.has(lane))
   }
 
@@ -365,6 +353,36 @@ fn Model.report(edit self, frame: Times) -> Text {
       @layout.lanes_of(step.0).all(at => on_time.has(at))
   }
 
+  changes
+}
+
+// Returns none if the budget is refused.
+fn Model.set_budget(edit self, wanted: Duration) -> Text? {
+  if wanted == @budget { return "" }
+  tried = Model { ..self, budget: wanted }
+  if not (0s <= tried.headroom() < wanted <= tried.emergency()) { return none }
+  @budget = wanted
+  if @trial is none and @last_full is some(frames) { @judge(frames, undoable: none) } else { "" }
+}
+
+fn Model.spares(self, frames: [Times]) -> Times {
+  @layout.lanes().map(at => @budget - times_in(frames, at).sorted().reversed()[@options.tolerated])
+}
+
+fn Model.judge(edit self, frames: [Times], undoable: Step?) -> Text {
+  lanes = @layout.lanes().map(at => Lane { at, time: middle(times_in(frames, at)) })
+  spares = @spares(frames)
+  served = lanes
+    .filter(
+      lane => spares[lane.at] < 0s and @next_loss(@levels, -spares[lane.at], lane) is not none
+    )
+    .min_by(lane => (spares[lane.at], lane.at))
+
+  (step, reason) = @choose(spares, lanes, served, undoable) else return ""
+  is_hitch = served is some(lane) and lane.time <= @budget
+  changes = @go(toggled(@levels, step), reason, is_hitch)
+  @trial = Trial { step, before: frames }
+  if reason is :room_to_spare { @histories[step.0][step.1].tried_with = spares }
   changes
 }
 
@@ -384,20 +402,51 @@ fn Model.choose(
   (try @next_loss(@levels, excess, lane), :over_budget)
 }
 
-type Event = run(Load) | busy(Load) | spike(u8) | burst(Load) | pin(Which, Rung) | unpin(Which)
+type Event =
+  | run(Load)
+  | busy(Load)
+  | spike(u8)
+  | burst(Load)
+  | pin(Which, Rung)
+  | unpin(Which)
+  | set_budget(u8)
+  | switching(Load)  // A busy run, in which the budget changes every few frames.
+
 type Events = List<Event> where it.size <= 20
 
-test "the governor does just what a plain one would" (world: World, events: Events, seed: u64) {
-  compare(world, Layout {}, events, seed)
+// Whether the caller gives each of these options, or leaves it to follow the budget.
+data Given { emergency: Bool = true, headroom: Bool = true }
+
+test "the governor does just what a plain one would" (
+  world: World,
+  events: Events,
+  seed: u64,
+  given: Given,
+) {
+  compare(world, Layout {}, events, seed, given)
 }
 
-test "it does so with lanes too" (world: World, names: [[Bool; 3]; 4], events: Events, seed: u64) {
-  compare(world, Layout { declared: 3 - Int(seed % 5) / 2, names }, events, seed)
+test "it does so with lanes too" (
+  world: World,
+  names: [[Bool; 3]; 4],
+  events: Events,
+  seed: u64,
+  given: Given,
+) {
+  compare(world, Layout { declared: 3 - Int(seed % 5) / 2, names }, events, seed, given)
 }
 
-fn compare(world: World, layout: Layout, events: Events, seed: u64) {
+fn set_both_budgets(edit governor: Governor, edit model: Model, wanted: Duration) {
+  if model.set_budget(wanted) is some(changes) {
+    expect described(governor.set_budget(wanted)) == changes
+  } else {
+    expect governor.set_budget(wanted) fails :bad_option(_)
+  }
+}
+
+fn compare(world: World, layout: Layout, events: Events, seed: u64, given: Given = Given {}) {
   var rng = random.new(seed)
-  options = Options {
+  var options = Options {
     emergency: (150 + rng.below(200)) * 1ms,
     window: 3 + rng.below(4),
     tolerated: 1 + rng.below(2),
@@ -409,6 +458,8 @@ fn compare(world: World, layout: Layout, events: Events, seed: u64) {
     forgive_hitches: rng.below(4) > 0,
   }
 
+  if not given.emergency { options.emergency = none }
+  if not given.headroom { options.headroom = none }
   var governor = world.governor_with(options, layout) else return
   var model = Model.new(world, layout, options)
 
@@ -422,7 +473,8 @@ fn compare(world: World, layout: Layout, events: Events, seed: u64) {
     var bases = List<Duration>()
     match event {
       :run(load) => bases = List.filled(60, load * 1ms)
-      :busy(load) => bases = List.filled_by(60, _ => (load + rng.below(30)) * 1ms)
+      :busy(load) | :switching(load) =>
+        bases = List.filled_by(60, _ => (load + rng.below(30)) * 1ms)
       :spike(ms) => bases = [Int(ms) * 2ms]
       :burst(load) => {
         length = 3 + rng.below(6)
@@ -437,6 +489,7 @@ fn compare(world: World, layout: Layout, events: Events, seed: u64) {
         governor.unpin("{setting}")
         _ = model.pins.swap_remove(setting)
       }
+      :set_budget(ms) => set_both_budgets(edit governor, edit model, Int(ms) * 1ms)
     }
 
     // The event falls on some of the lanes, and the others keep the load of their last run.
@@ -448,6 +501,10 @@ fn compare(world: World, layout: Layout, events: Events, seed: u64) {
 
     is_one_time = layout.declared == 0 or rng.below(5) == 0
     for base in bases {
+      while event is :switching(_) and rng.below(5) == 0 {
+        set_both_budgets(edit governor, edit model, (5 + rng.below(15)) * 10ms)
+      }
+
       times = layout.lanes().map(lane => {
         (if affected.has(lane) { base } else { resting[lane] }) + scenes[lane].frame(model.levels)
       })

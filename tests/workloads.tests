@@ -192,3 +192,17 @@ test "any times at all can be reported in lanes" (
     for _ in 0..3 { expect governor.report_lanes([x.abs(), y.abs()]).size <= 2 }
   }
 }
+
+test "any budgets at all can be set between any times" (steps: List<(Duration, Duration)>) {
+  options = Options { window: 2, tolerated: 1, first_wait: 1 }
+  var governor =
+    Governor.new(budget, [ladder("a", [0, 5, 5]), ladder("b", [0, 1])], options: options)
+  for (limit, frame) in steps {
+    for _ in 0..3 { _ = governor.report(frame.abs()) }
+    if limit > 0s {
+      expect governor.set_budget(limit).size <= 1
+    } else {
+      expect governor.set_budget(limit) fails :bad_option("the budget has to be above zero")
+    }
+  }
+}
