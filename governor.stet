@@ -24,6 +24,8 @@ pub type Governor {
   caught_up_at: List<Size>,
   now: Size = 0,  // The number of frames that have been reported.
   trial: Trial? = none,
+  // The last full window, unless a change or an emergency has come since.
+  last_window: List<Measurement>? = none,
 }
   claim @headroom >= 0s
   claim @monitor.tracks.size == max(@lanes.size, 1)
@@ -231,7 +233,7 @@ pub fn Governor.set_budget(edit self, budget: Duration) -> List<Change> fails Pr
   limits = checked_limits(budget, @options)
   @headroom = checked_headroom(budget, @options)
   @monitor.set_limits(limits)
-  window = @monitor.last_window else return []
+  window = @last_window else return []
   @judge(window, @spares_in(window), trial: none)
 }
 
@@ -358,6 +360,7 @@ pub fn Governor.pin(edit self, setting: Str, level: Str) -> List<Change> fails P
   @ledger.move_by_pin(before, @combination.levels, @now)
   if @combination.levels != before {
     @trial = none
+    @last_window = none
     @monitor.restart()
   }
 
@@ -384,6 +387,7 @@ fn Governor.handle_window(edit self, window: [Measurement]) -> List<Change> {
   trial = @finish_window(window, spares)
   changes = @judge(window, spares, trial)
   if changes.is_empty() {
+    @last_window = window
     for lane, spare in spares {
       if spare >= 0s { @caught_up_at[lane] = @now }
     }
@@ -492,6 +496,7 @@ fn Governor.handle_emergency(edit self, times: [Duration]) -> List<Change> {
 
   before = copy @combination.levels
   trial = @trial.take()
+  @last_window = none
   if @upgrade_to_undo(trial) is some(upgraded)
       and not @top_step(upgraded).all_lanes(lane => times[lane] <= @monitor.limits.emergency) {
     // The upgrade is the likely cause. If it isn't, the next frame will say so.
@@ -542,6 +547,7 @@ fn Governor.start_trial(
   proved require before.size == @monitor.tracks.size
 
   @trial = Trial { setting, is_upgrade: reason is :room_to_spare, before }
+  @last_window = none
   @monitor.restart()
   [@change(setting, reason)]
 }

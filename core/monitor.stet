@@ -41,8 +41,6 @@ pub type Monitor {
   pub readonly tracks: List<Track>,
   pub readonly filled: Size = 0,  // The number of frames in the window so far.
   pub readonly age: Int = 0,      // The number of frames since the last change.
-  // The last full window, unless a change or an emergency has come since.
-  pub readonly last_window: List<Measurement>? = none,
 }
   claim @age >= 0 and @filled < @limits.window
   claim @filled <= max(@age - @limits.settle, 0)
@@ -76,7 +74,6 @@ pub fn Monitor.observe(edit self, times: [Duration]) -> Verdict {
   if @age <= @limits.settle { return :undecided }
   if times.any(time => time > @limits.emergency) {
     @start_window()
-    @last_window = none
     return :emergency
   }
 
@@ -95,7 +92,6 @@ pub fn Monitor.observe(edit self, times: [Duration]) -> Verdict {
   window = @tracks.map(track => measure(track.frames, @limits))
   for lane, measurement in window { @tracks[lane].clear(measurement.high <= @limits.budget) }
   @filled = 0
-  @last_window = window
   :full(window)
 }
 
@@ -104,7 +100,6 @@ pub fn Monitor.restart(edit self) {
   claim @limits == old @limits and @tracks.size == old @tracks.size and @age == 0 and @filled == 0
 
   @start_window()
-  @last_window = none
   @age = 0
 }
 
