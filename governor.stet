@@ -28,8 +28,14 @@ pub type Governor {
   last_window: List<Measurement>? = none,
 }
   claim @headroom >= 0s
+  claim @has_options(@monitor.limits.budget, @options) and @options.allow(@monitor.limits.budget)
   claim @monitor.tracks.size == max(@lanes.size, 1)
   claim if @trial is some(trial) { trial.before.size == @monitor.tracks.size }
+  claim if @last_window is some(window) {
+    window.size == @monitor.tracks.size
+      and @trial is none
+      and @monitor.age >= @monitor.limits.settle + @monitor.limits.window
+  }
   claim @patience.probation >= @monitor.limits.settle + @monitor.limits.window
   claim have_distinct_names(@settings)
   claim @combination.tops.size == @settings.size
@@ -215,12 +221,29 @@ pub fn Governor.report_lanes(edit self, times: [Duration]) -> List<Change> fails
   claim if succeeds and result.is_empty() { @trial is none or @trial == old @trial }
   claim if succeeds and is_emergency and old @monitor.age >= limits.settle { @trial is none }
 
+  // A full window is kept for `set_budget`, until the next, or a change or an emergency.
+  claim if succeeds {
+    if not result.is_empty() or (is_emergency and old @monitor.age >= limits.settle) {
+      @last_window is none
+    } else if (old @monitor).is_completed_by(times) {
+      @last_window is some(window) and (old @monitor).is_measured_by(window, times)
+    } else {
+      @last_window == old @last_window
+    }
+  }
+
   if times.size != lane_count(@lanes) { fail :wrong_time_count(times.size, lane_count(@lanes)) }
   @now += 1
   match @monitor.observe(times) {
     :undecided => []
     :emergency => @handle_emergency(times)
-    :full(window) => @handle_window(window)
+    :full(window) => {
+      spares = @spares_in(window)
+      prove spares == (old self).spares_after(times)
+      changes = @handle_window(window, spares)
+      prove @has_learned_from(old self, window)
+      changes
+    }
   }
 }
 
@@ -229,6 +252,44 @@ pub fn Governor.report_lanes(edit self, times: [Duration]) -> List<Change> fails
 // no change is still being measured. A budget that's refused, or is already in force, changes
 // nothing.
 pub fn Governor.set_budget(edit self, budget: Duration) -> List<Change> fails Problem {
+  spec before = old @combination.levels
+  spec judged = (old @last_window) else []
+  spec spares = judged.map(measurement => budget - measurement.high)
+
+  claim succeeds == @options.allow(budget)
+  claim if fails or budget == old @monitor.limits.budget { identical(self, old self) }
+  claim if succeeds { @has_options(budget, @options) }
+
+  // No cost or pin is lost, and no frame passes.
+  claim @has_same_declarations(old self) and @has_costs_of(old self) and @now == old @now
+  claim @combination.has_same_rules(old @combination)
+
+  // The window in progress goes on, unless one step is taken. That never cuts a measurement short.
+  claim if succeeds { @is_described_by(result, before) }
+  claim if succeeds and result.is_empty() {
+    identical(self, Governor { ..old self, monitor: @monitor, headroom: @headroom })
+      and @monitor.has_frames_of(old @monitor)
+  }
+
+  claim if succeeds and not result.is_empty() {
+    old @last_window is not none
+      and old @trial is none
+      and old @monitor.age >= @options.settle + @options.window
+      and @has_taken_one_step(before, result)
+      and @is_measuring_moves_since(old self, judged)
+      and result[0].reason != :failed_upgrade
+  }
+
+  // A setting goes only for a lane that's late by this budget, and no such lane is given more work.
+  claim @has_respected_lanes(old self, spares)
+
+  // A step that moves is recorded, none comes back early, and none is forgiven.
+  claim @has_recorded_moves_since(
+    old self,
+    spares: [],
+    is_hitch: (old self).is_hitch_in(judged, spares, budget),
+  )
+
   if budget == @monitor.limits.budget { return [] }
   limits = checked_limits(budget, @options)
   @headroom = checked_headroom(budget, @options)
@@ -312,9 +373,9 @@ pub fn Governor.pin(edit self, setting: Str, level: Str) -> List<Change> fails P
   claim if fails { identical(self, old self) }
   claim @has_same_setup(old self)
   claim if @combination.levels == old @combination.levels {
-    @monitor == old @monitor and @trial == old @trial
+    @monitor == old @monitor and @trial == old @trial and @last_window == old @last_window
   } else {
-    @monitor.age == 0 and @trial is none
+    @monitor.age == 0 and @trial is none and @last_window is none
   }
 
   claim if succeeds {
@@ -380,12 +441,35 @@ pub fn Governor.unpin(edit self, setting: Str) fails Problem {
   @combination.unpin(find_setting(@settings, setting))
 }
 
-fn Governor.handle_window(edit self, window: [Measurement]) -> List<Change> {
-  proved require window.size == @monitor.tracks.size
+fn Governor.handle_window(edit self, window: [Measurement], spares: [Duration]) -> List<Change> {
+  proved require window.size == spares.size == @monitor.tracks.size
+  proved require @monitor.age >= @monitor.limits.settle + @monitor.limits.window
+  claim @has_recorded_moves_since(
+    old self,
+    spares,
+    (old self).is_hitch_in(window, spares, @monitor.limits.budget),
+  )
+  claim @has_learned_from(old self, window) and @has_acted_on(old self, window, result)
+  claim @has_respected_lanes(old self, spares)
+  claim if result.is_empty() { @last_window is some(kept) and kept == window }
 
-  spares = @spares_in(window)
   trial = @finish_window(window, spares)
+  prove every lane in 0..spares.size {
+    policy.is_served(@combination, @ledger, spares, lane)
+      == policy.is_served(@combination, old @ledger, spares, lane)
+  }
+
+  prove @is_hitch_in(window, spares, @monitor.limits.budget)
+    == (old self).is_hitch_in(window, spares, @monitor.limits.budget)
   changes = @judge(window, spares, trial)
+  prove every at, ladder in @ledger.steps {
+    every index in 0..ladder.size {
+      if @combination.levels[at] <= index < (old @combination.levels)[at] {
+        @has_undone(trial, old self) == ((old self).trial_of(at, index) is not none)
+      }
+    }
+  }
+
   if changes.is_empty() {
     @last_window = window
     for lane, spare in spares {
@@ -410,6 +494,19 @@ fn Governor.judge(
   trial: Trial?,
 ) -> List<Change> {
   proved require window.size == spares.size == @monitor.tracks.size
+  proved require @trial is none
+  claim @has_recorded_moves_since(
+    old self,
+    spares: [],
+    is_hitch: (old self).is_hitch_in(window, spares, @monitor.limits.budget)
+      and not @has_undone(trial, old self),
+  )
+  claim @has_costs_of(old self) and @has_acted_on(old self, window, result)
+  claim @has_respected_lanes(old self, spares)
+  claim if result.is_empty() { identical(self, old self) }
+  claim if trial is none {
+    every change in result { change.reason != :failed_upgrade }
+  }
 
   if policy.lane_to_serve(@combination, @ledger, spares) is some(lane) {
     @downgrade(window, spares, lane, trial)
@@ -429,10 +526,12 @@ fn Governor.downgrade(
   proved require served < spares.size and spares[served] < 0s
   claim @has_recorded_moves_since(
     old self,
-    spares,
-    window[served].typical <= @monitor.limits.budget,
+    spares: [],
+    is_hitch: window[served].typical <= @monitor.limits.budget and not @has_undone(trial, old self),
   )
-  claim @has_acted_on(old self, window, result)
+  claim @has_costs_of(old self) and @has_acted_on(old self, window, result)
+  claim is_at_most(@combination.levels, old @combination.levels)
+  claim result.size == 1 and if trial is none { result[0].reason == :over_budget }
   claim every at, level in @combination.levels {
     level >= (old @combination.levels)[at]
       or policy.is_in_the_way(old @combination, old @ledger, at, served)
@@ -463,8 +562,10 @@ fn Governor.downgrade(
 
 fn Governor.upgrade(edit self, window: [Measurement], spares: [Duration]) -> List<Change> {
   proved require window.size == spares.size == @monitor.tracks.size
-  claim @has_recorded_moves_since(old self, spares, false)
-  claim @has_acted_on(old self, window, result)
+  proved require @trial is none
+  claim @has_recorded_moves_since(old self, spares: [], is_hitch: false)
+  claim @has_costs_of(old self) and @has_acted_on(old self, window, result)
+  claim if result.is_empty() { identical(self, old self) }
   claim is_at_most(old @combination.levels, @combination.levels)
   claim every lane, spare in spares { spare >= 0s or not @has_added_work_since(old self, lane) }
 
@@ -485,7 +586,7 @@ fn Governor.upgrade(edit self, window: [Measurement], spares: [Duration]) -> Lis
 // Nothing is learned here, since one frame is no measurement, and several steps may share a saving.
 fn Governor.handle_emergency(edit self, times: [Duration]) -> List<Change> {
   claim @has_recorded_moves_since(old self, spares: [], is_hitch: true)
-  claim @has_costs_of(old self) and @trial is none
+  claim @has_costs_of(old self) and @trial is none and @last_window is none
   claim policy.has_no_needless_loss(
     old @combination,
     @combination,

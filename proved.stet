@@ -123,6 +123,7 @@ spec fn Governor.is_new(
   options: Options,
 ) -> Bool {
   @settings == settings
+    and @options == options
     and @has_options(budget, options)
     and are_resolved(settings, dependencies, @combination.requirements)
     and @monitor.age == 0
@@ -130,6 +131,7 @@ spec fn Governor.is_new(
     and @combination.levels == @combination.tops
     and @combination.pins.all(pin => pin is none)
     and @trial is none
+    and @last_window is none
     and every ladder in @ledger.steps {
       every step in ladder {
         step.costs is none
@@ -155,12 +157,24 @@ spec fn Governor.has_options(self, budget: Duration, options: Options) -> Bool {
     and @patience.forgive_hitches == options.forgive_hitches
 }
 
-// Whether all that was declared is the same, including the options.
-spec fn Governor.has_same_setup(self, other: Governor) -> Bool {
+// Whether a budget is above zero, and suits any emergency limit and headroom that the caller gave.
+spec fn Options.allow(self, budget: Duration) -> Bool {
+  budget > 0s
+    and (if @emergency is some(limit) { budget <= limit })
+    and if @headroom is some(headroom) { headroom < budget }
+}
+
+// Whether all that was declared is the same, including the options. The budget may differ.
+spec fn Governor.has_same_declarations(self, other: Governor) -> Bool {
   @settings == other.settings
     and @lanes == other.lanes
     and @assignments == other.assignments
     and @combination.requirements == other.combination.requirements
+    and @options == other.options
+}
+
+spec fn Governor.has_same_setup(self, other: Governor) -> Bool {
+  @has_same_declarations(other)
     and @monitor.limits == other.monitor.limits
     and @headroom == other.headroom
     and @patience == other.patience
@@ -198,6 +212,36 @@ spec fn Governor.is_hitch(self, times: [Duration]) -> Bool {
     policy.is_served(@combination, @ledger, @spares_after(times), lane)
       and median(@monitor.window_with(times, lane)) <= @monitor.limits.budget
   }
+}
+
+// Whether a full window's median is within the budget, in the lane served.
+spec fn Governor.is_hitch_in(
+  self,
+  window: [Measurement],
+  spares: [Duration],
+  budget: Duration,
+) -> Bool {
+  any lane, measurement in window {
+    policy.is_served(@combination, @ledger, spares, lane) and measurement.typical <= budget
+  }
+}
+
+// Whether `trial` was an upgrade, and its setting has moved since `earlier`.
+spec fn Governor.has_undone(self, trial: Trial?, earlier: Governor) -> Bool {
+  trial is some(tried)
+    and tried.is_upgrade
+    and @combination.levels.get(tried.setting) != earlier.combination.levels.get(tried.setting)
+}
+
+// Whether settings have gone down only for the sake of late lanes, and none has added work to one.
+spec fn Governor.has_respected_lanes(self, earlier: Governor, spares: [Duration]) -> Bool {
+  @settings == earlier.settings
+    and (every at, level in @combination.levels {
+      level >= earlier.combination.levels[at] or any lane, spare in spares {
+        spare < 0s and policy.is_in_the_way(earlier.combination, earlier.ledger, at, lane)
+      }
+    })
+    and every lane, spare in spares { spare >= 0s or not @has_added_work_since(earlier, lane) }
 }
 
 // Whether a step that works in this lane has come back since `earlier`.
@@ -270,8 +314,7 @@ spec fn Governor.has_measured_since(self, earlier: Governor, times: [Duration]) 
   }
 }
 
-// Whether a full window has been learned from, and has led to at most one step, which `changes`
-// gives.
+// Whether a full window has led to at most one step, which `changes` gives.
 spec fn Governor.has_acted_on(
   self,
   earlier: Governor,
@@ -282,18 +325,22 @@ spec fn Governor.has_acted_on(
   @has_same_setup(earlier)
     and @combination.has_same_rules(earlier.combination)
     and @now == earlier.now
-    and @has_learned_from(earlier, window)
     and @is_measuring_moves_since(earlier, window)
     and @is_described_by(changes, before)
     and if changes.is_empty() {
       @combination.levels == before and identical(@monitor, earlier.monitor) and @trial is none
     } else {
-      changes.size == 1
-        and is_one_step(before, @combination.levels)
-        and @monitor.age == 0
-        and changes[0].reason is not :pinned | :emergency
-        and (changes[0].reason == :room_to_spare) == is_at_most(before, @combination.levels)
+      @has_taken_one_step(before, changes)
     }
+}
+
+// Whether one setting has moved one level, for a fitting reason, and started a fresh window.
+spec fn Governor.has_taken_one_step(self, before: [Size], changes: [Change]) -> Bool {
+  changes.size == 1
+    and is_one_step(before, @combination.levels)
+    and @monitor.age == 0
+    and changes[0].reason is not :pinned | :emergency
+    and (changes[0].reason == :room_to_spare) == is_at_most(before, @combination.levels)
 }
 
 spec fn Governor.is_measuring_moves_since(self, earlier: Governor, window: [Measurement]) -> Bool {

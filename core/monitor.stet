@@ -106,6 +106,7 @@ pub fn Monitor.restart(edit self) {
 // Takes a new budget and emergency limit. The frames so far are kept, and judged by that budget.
 pub fn Monitor.set_limits(edit self, limits: Limits) {
   proved require limits.window == @limits.window and limits.settle == @limits.settle
+  claim @limits == limits and @has_frames_of(old self)
 
   @limits = limits
   for edit track in @tracks {
@@ -172,6 +173,17 @@ fn recurring(frames: [Duration], tolerated: Size) -> Duration {
   })
 
   peaks.min() else panic("there's at least one part")
+}
+
+// Whether the window in progress is the same, and needs the same confirming.
+pub spec fn Monitor.has_frames_of(self, other: Monitor) -> Bool {
+  @age == other.age
+    and @filled == other.filled
+    and @tracks.size == other.tracks.size
+    and every lane, track in @tracks {
+      track.frames == other.tracks[lane].frames
+        and track.was_on_time == other.tracks[lane].was_on_time
+    }
 }
 
 // Whether this frame is the last of a full window.
