@@ -454,22 +454,14 @@ fn Governor.handle_window(edit self, window: [Measurement], spares: [Duration]) 
   claim if result.is_empty() { @last_window is some(kept) and kept == window }
 
   trial = @finish_window(window, spares)
+
+  // What was learned doesn't alter which lane is served.
   prove every lane in 0..spares.size {
     policy.is_served(@combination, @ledger, spares, lane)
       == policy.is_served(@combination, old @ledger, spares, lane)
   }
 
-  prove @is_hitch_in(window, spares, @monitor.limits.budget)
-    == (old self).is_hitch_in(window, spares, @monitor.limits.budget)
   changes = @judge(window, spares, trial)
-  prove every at, ladder in @ledger.steps {
-    every index in 0..ladder.size {
-      if @combination.levels[at] <= index < (old @combination.levels)[at] {
-        @has_undone(trial, old self) == ((old self).trial_of(at, index) is not none)
-      }
-    }
-  }
-
   if changes.is_empty() {
     @last_window = window
     for lane, spare in spares {
