@@ -46,6 +46,7 @@ room to spare. Apply each change before the next frame. demo/main.stet is a long
 | `Governor.with_lanes(budget, settings, lanes, assignments, dependencies, options)` | The same, with [lanes](#lanes). The last three arguments are optional. |
 | `report(frame)` | Takes a frame's duration, which mustn't be negative, and returns the changes to apply. Every lane is given that time. |
 | `report_lanes(times)` | The same, with a time for each lane, in the order that they were declared. |
+| `set_budget(budget)` | [Changes the budget](#changing-the-budget) of every lane, and returns the change to apply, if any. |
 | `recommendation()`, `level(setting)` | Return the current level of all the settings, or of one. |
 | `pin(setting, level)` | Holds a setting at a level, and returns the changes to apply, including any that dependencies force. |
 | `unpin(setting)` | Lets the setting move again. To start from saved levels, pin them and then unpin them. |
@@ -53,11 +54,51 @@ room to spare. Apply each change before the next frame. demo/main.stet is a long
 | `cost_in(setting, level, lane)` | The same, in one lane. |
 | `can_lower()` | Says whether there's anything left to give up. |
 
-Unknown names, pins that conflict, and mistaken declarations or options fail with a `Problem`. A
-repeated or unknown lane, or the wrong number of times, fails with a `LaneProblem`.
+Unknown names, pins that conflict, and mistaken declarations, budgets or options fail with a
+`Problem`. A repeated or unknown lane, or the wrong number of times, fails with a `LaneProblem`.
 
 A pin that moves anything starts a fresh window. So while a pin moves more often than once a window,
 only an emergency lowers quality.
+
+## Changing the budget
+`set_budget` keeps your pins and every cost that was measured. Setting the budget that's already in
+force does nothing, so you can call it on every frame.
+
+```stet
+import local/governor { Governor, Level, Setting }
+
+fn main() {
+  bloom = Setting {
+    name: "bloom",
+    levels: [Level { name: "off", value: 0 }, Level { name: "on", value: 5 }],
+  }
+
+  var quality = Governor.new(33ms, [bloom])
+  for frame in 0..100 {
+    // The player switches from 30 to 60 frames a second.
+    for change in quality.set_budget(if frame < 30 { 33ms } else { 16ms }) {
+      Console.print("{change.setting} is now {change.level}")  // bloom is now off
+    }
+
+    took = if quality.level("bloom") == "on" { 19ms } else { 14ms }
+    for change in quality.report(took) {
+      Console.print("{change.setting} is now {change.level}")
+    }
+  }
+}
+```
+
+- **It responds at once.** The call judges the last full window again, by the new budget. It takes a
+  step down if that's now late, with no confirming, or a step up if there's room and the step's wait
+  is over. That teaches no cost, forgives nothing, and doesn't count as a frame.
+- **Unless there's no window to go by.** It returns no change if none has been full since the start,
+  the last emergency, or the last change of a level, whether by a pin or by the governor. So a step is
+  still measured before the next is taken. The budget is set all the same.
+- **The window in progress** keeps its frames, unless the call makes a change. They're judged by the
+  new budget, but none of them becomes an emergency.
+- **`emergency` and `headroom`** follow the budget if you left them at their defaults, and otherwise
+  stay as you gave them. A budget that `Governor.new` would refuse with your options fails with the
+  same `Problem`, and changes nothing.
 
 ## Lanes
 With one time for the whole frame, a late CPU costs you every graphics setting, for no gain. Lanes are
@@ -174,7 +215,14 @@ for 100, or 0.2 ms and 6 ms if the 30 or the 100 each needed the one before.
 These hold for every call that returns. It isn't proved that a call can't panic or run forever.
 `report` does just what `report_lanes` does with the same time in every lane, so they hold for both.
 - **Options.** The governor keeps the budget, options and level values that you gave it, or the
-  defaults for `emergency` and `headroom`. The limits below are those.
+  defaults for `emergency` and `headroom`, which follow the budget. The limits below are those.
+- **A new budget.** It's accepted exactly when it's above zero and any headroom that you gave, and
+  isn't above an emergency limit that you gave. One that's refused, or is the same as before, changes
+  nothing. No budget changes a cost or a pin, forgives a failure, or counts as a frame. The call moves
+  at most one setting by one level, and only if a window has been full since the last change or
+  emergency, so never during a measurement. It lowers a setting only for a lane that was late in that
+  window by the new budget, and raises none that works in such a lane. If it moves nothing, the window
+  in progress keeps its frames.
 - **Lanes.** Each setting works in just the lanes that you assigned it, or in all. The wrong number of
   times is refused and changes nothing, and the right number never is. Late frames lower a setting
   only if it works in a late lane, or a step that does can't go without it. An emergency lowers it
@@ -182,9 +230,9 @@ These hold for every call that returns. It isn't proved that a call can't panic 
 - **Dependencies and pins.** Every recommended combination meets them. A pin is accepted whenever
   some combination could meet it, and moves nothing further than it has to. One that's refused
   changes nothing, and `unpin` frees just the setting that it names.
-- **What you're told.** `report` and `pin` return the new level of each setting that moved, and of no
-  other, so applying them gives you the combination that `recommendation` and `level` show. The
-  reason is `emergency`, `pinned` or `room_to_spare` exactly when that's so.
+- **What you're told.** `report`, `set_budget` and `pin` return the new level of each setting that
+  moved, and of no other, so applying them gives you the combination that `recommendation` and `level`
+  show. The reason is `emergency`, `pinned` or `room_to_spare` exactly when that's so.
 - **Slow frames.** Outside an emergency, a report lowers quality only if more than `tolerated` frames
   of its window were late in one lane. So a lone slow frame lowers nothing, wherever it falls. An
   emergency never raises a level, and no window raises a setting that works in a late lane.
@@ -205,7 +253,8 @@ These hold for every call that returns. It isn't proved that a call can't panic 
   doubled wait, whatever frames follow. That a forgiven step comes back is only tested.
 
 A governor that never changed a level by itself would keep all of those, so the rest is only tested:
-- that it acts at all, gives up enough in an emergency, and brings quality back
+- that it acts at all, responds at once to a new budget, gives up enough in an emergency, and brings
+  quality back
 - that a late lane doesn't hold back other lanes' settings, and the order in which lanes are served
 - which step it chooses, and so that you lose the least value for the time saved
 - what it expects to fit, and whether it keeps or undoes a late upgrade
@@ -213,8 +262,9 @@ A governor that never changed a level by itself would keep all of those, so the 
 - when a window that turns late is started afresh, and so isn't a full one
 - that upgrades that keep failing don't hold the others off
 - what `can_lower` says, the other options' defaults, and which declarations and options are refused
+- which `Problem` a refused budget gets
 
 Besides examples, the tests compare it frame by frame with a plain governor that searches every
-combination (tests/model.tests). That's on generated dependencies, options, pins and workloads, for
-four settings of three levels in up to three lanes. A negative frame time is checked for at run time,
-and panics.
+combination (tests/model.tests). That's on generated dependencies, options, pins, budgets and
+workloads, for four settings of three levels in up to three lanes. A negative frame time is checked
+for at run time, and panics.
