@@ -44,6 +44,12 @@ test "its late frames are on time by a larger budget" {
   expect game.run_to(45, (_, _) => 21ms) == ["45: B=0 over_budget"]
 }
 
+test "if they turn it late after a window that's still on time, a fresh one has to confirm that" {
+  var game = Game.new()
+  expect game.run_to(20, (_, _) => 10ms).is_empty() and game.play_to(23).is_empty()
+  expect game.set_budget(12ms) == "" and game.play_to(500) == ["44: B=0 over_budget"]
+}
+
 test "none of its frames becomes an emergency" {
   var game = Game.new()
   expect game.run_to(10, (number, _) => if number == 10 { 14ms } else { 3ms }).is_empty()
