@@ -214,52 +214,59 @@ for 100, or 0.2 ms and 6 ms if the 30 or the 100 each needed the one before.
 ## What's proved
 These hold for every call that returns. It isn't proved that a call can't panic or run forever.
 `report` does just what `report_lanes` does with the same time in every lane, so they hold for both.
-- **Options.** The governor keeps the budget, options and level values that you gave it, or the
-  defaults for `emergency` and `headroom`, which follow the budget. The limits below are those.
-- **A new budget.** It's accepted exactly when it's above zero and any headroom that you gave, and
-  isn't above an emergency limit that you gave. One that's refused, or is the same as before, changes
-  nothing. No budget changes a cost or a pin, forgives a failure, or counts as a frame. The call moves
-  at most one setting by one level, and only if a window has been full since the last change or
-  emergency, so never during a measurement. It lowers a setting only for a lane that was late in that
-  window by the new budget, and raises none that works in such a lane. If it moves nothing, the window
-  in progress keeps its frames.
-- **Lanes.** Each setting works in just the lanes that you assigned it, or in all. The wrong number of
-  times is refused and changes nothing, and the right number never is. Late frames lower a setting
-  only if it works in a late lane, or a step that does can't go without it. An emergency lowers it
-  only if it works in a lane that's over the limit, or a dependency keeps it from being a level higher.
-- **Dependencies and pins.** Every recommended combination meets them. A pin is accepted whenever
-  some combination could meet it, and moves nothing further than it has to. One that's refused
+- **Options.** The governor works to the budget, options and level values that you gave it. If you
+  left `emergency` or `headroom` at its default, that follows the budget.
+- **Dependencies and pins.** Every recommended combination meets them. A pin is accepted whenever your
+  dependencies and other pins allow it, and moves nothing further than it has to. One that's refused
   changes nothing, and `unpin` frees just the setting that it names.
 - **What you're told.** `report`, `set_budget` and `pin` return the new level of each setting that
-  moved, and of no other, so applying them gives you the combination that `recommendation` and `level`
-  show. The reason is `emergency`, `pinned` or `room_to_spare` exactly when that's so.
-- **Slow frames.** Outside an emergency, a report lowers quality only if more than `tolerated` frames
-  of its window were late in one lane. So a lone slow frame lowers nothing, wherever it falls. An
-  emergency never raises a level, and no window raises a setting that works in a late lane.
+  moved, and of no other, so applying them all gives you the combination that `recommendation` and
+  `level` show. The reason is `emergency`, `pinned` or `room_to_spare` exactly when that's so.
+- **Slow frames.** Outside an emergency, a report lowers quality only if a lane is late, which means
+  that more than `tolerated` frames of the window were over budget in it. So a lone slow frame lowers
+  nothing, unless it's over the emergency limit. An emergency never raises a level, and no report
+  raises a setting that works in a late lane.
 - **One change at a time.** Outside an emergency, a report moves at most one setting by one level,
   and only once `settle` and a whole `window` of frames have passed since the last change.
-- **Measuring.** Before it makes another such change, it learns the cost of the last, unless an
-  emergency or a pin that moved something came between. In each of the step's lanes, that's the
-  difference between the median frames before and after, or more if slow frames keep recurring with
-  the step and never without it. It's never below zero, is averaged with any earlier estimate, and is
-  zero in other lanes. Nothing else changes what `cost` and `cost_in` return. Finding the frames that
-  recur is only tested.
-- **Failed upgrades.** Each upgrade that's given up within its probation, even in an emergency, gets
-  `first_wait` or twice its last wait, up to `longest_wait`. The governor never restores it sooner,
-  unless it's forgiven. Only that, outlasting a probation, or a pin that moves the step clears the
-  wait.
-- **Hitches.** A failure is forgiven exactly when the conditions above hold, and never when
-  `forgive_hitches` is false. An upgrade that's given up during its own measurement sits out its whole
-  doubled wait, whatever frames follow. That a forgiven step comes back is only tested.
+- **Measuring.** Each such change is measured before the next, unless an emergency or a pin that moved
+  something came between. In each of the step's lanes, the measurement is how much slower the median
+  frame is with the step, or zero if it's faster. It's more if slow frames recur all through the window
+  with the step, and never without it, but finding those is only tested. A measurement is averaged with
+  any earlier cost, and the cost in other lanes is zero. Nothing else changes `cost` or `cost_in`.
+- **Failed upgrades.** An upgrade has failed if the governor gives it up within its probation, even in
+  an emergency or for a new budget. It then waits `first_wait` or twice its last wait, up to
+  `longest_wait`, and the governor never restores it sooner unless it's forgiven. The wait is cleared
+  only if the step is forgiven, outlasts a probation, or is moved by a pin.
+- **Hitches.** A failure is forgiven exactly when it meets the conditions under
+  [How it decides](#how-it-decides), and never when `forgive_hitches` is false. An upgrade that's given
+  up during its own measurement sits out its whole wait, whatever frames follow.
+- **Lanes.** Each setting works in just the lanes that you assigned it, or in all if you assigned none.
+  A report is refused exactly when it has the wrong number of times, and then changes nothing. Late
+  frames lower a setting only if it works in a late lane, or a dependency puts it in the way of a step
+  that does. That step may then turn out not to be needed. An emergency lowers a setting only if it
+  works in a lane that's over the limit, or a dependency requires it.
+- **A new budget.** It's accepted exactly when it's above zero, above any headroom that you gave, and
+  at most any emergency limit that you gave. One that's refused, or is the same as before, changes
+  nothing. Setting it never changes a cost or a pin, forgives a failure, or counts as a frame.
+- **The response to it.** `set_budget` moves at most one setting by one level, and only if a window has
+  been full since the last change or emergency, so never during a measurement. It lowers a setting only
+  for a lane that was late in that window by the new budget, and raises none that works in such a lane.
+  If it moves nothing, the window in progress keeps its frames.
 
-A governor that never changed a level by itself would keep all of those, so the rest is only tested:
+It isn't proved that a measured cost is the true one. A change in the load between the two windows is
+counted as the step's doing, and work that falls in no more than `tolerated` frames of a window is
+missed. A cost that's too high can keep a step off for as long as the headroom is in use.
+[REVIEWS.md](REVIEWS.md) has examples, and other cases in which quality stays down or frames stay late.
+
+A governor that never changed a level by itself would keep all the proved rules, so the rest is only
+tested:
 - that it acts at all, responds at once to a new budget, gives up enough in an emergency, and brings
-  quality back
+  quality back, even a step that's been forgiven
 - that a late lane doesn't hold back other lanes' settings, and the order in which lanes are served
 - which step it chooses, and so that you lose the least value for the time saved
-- what it expects to fit, and whether it keeps or undoes a late upgrade
+- what it expects to fit, and whether it keeps a late upgrade or undoes it as a `failed_upgrade`
 - when it rechecks a step, including without free headroom and in a lighter scene
-- when a window that turns late is started afresh, and so isn't a full one
+- that when a lane turns late, a fresh window has to confirm it before anything is lowered
 - that upgrades that keep failing don't hold the others off
 - what `can_lower` says, the other options' defaults, and which declarations and options are refused
 - which `Problem` a refused budget gets
