@@ -1,9 +1,10 @@
 // A step with no failure on record gets a try, whatever it seems to cost.
 
-import ../governor { Governor }
-import ./helpers { described, ladder, run }
+import ../governor { Governor, Options }
+import ./helpers { described, ladder, levels, run }
+import ./worlds { Layout, Load, World, budget }
 
-fn one_setting(budget: Duration = 16ms) -> Governor { Governor.new(budget, [ladder("A", [0, 10])]) }
+fn one_setting(limit: Duration = 16ms) -> Governor { Governor.new(limit, [ladder("A", [0, 10])]) }
 
 test "a step whose cost was spoiled by a stutter comes back" {
   var governor = one_setting()
@@ -37,4 +38,56 @@ test "a step that really overruns gets one try" {
   var governor = one_setting()
   expect run(edit governor, 40_000, (_, on) => 14_500us + on[0] * 3ms)
     == ["20: A=0 over_budget", "980: A=1 room_to_spare", "1000: A=0 failed_upgrade"]
+}
+
+type Frames = Size where 1 <= it <= 30
+
+// What a caller can tell of one step, from the changes that it's given.
+data Seen { restored_at: Int? = none, has_failed: Bool = false, untried: Int = 0 }
+
+test "no step that hasn't failed is left untried while its lanes are on time" (
+  world: World,
+  layout: Layout,
+  loads: [Load; 3],
+  stutter: (Frames, Frames, Load),
+  first_wait: Frames,
+  probation: Frames,
+) {
+  options = Options { window: 4, tolerated: 1, first_wait, probation: probation - 1, emergency: 1s }
+  var governor = world.governor_with(options, layout) else return
+  var seen = [[Seen {}; 2]; 4], on = levels(governor)
+  scene = world.scene(0s)
+  (start, length, extra) = stutter
+  for number in 1..=1500 {
+    times = layout.lanes().map(lane => {
+      work = [0, 1, 2, 3].map(at => if layout.lanes_of(at).has(lane) { on[at] } else { 0 })
+      load = loads[lane] + if start <= number < start + length { extra } else { 0 }
+      load * 1ms + scene.frame(work)
+    })
+
+    for at, level in on {
+      var raised = copy on
+      raised[at] += 1
+      if level == 2 or not world.allows(raised) { continue }
+      edit step = seen[at][level]
+      if not step.has_failed and layout.lanes_of(at).all(lane => times[lane] <= budget) {
+        step.untried += 1
+      }
+
+      // It has to be due, and the other steps may have their turns first.
+      expect step.untried <= 8 * first_wait + 300
+    }
+
+    for change in governor.report_lanes(times) {
+      at = change.setting.to_int() else panic("settings are named by their numbers")
+      edit step = seen[at][min(on[at], change.index)]
+      step = if change.reason is :room_to_spare {
+        Seen { restored_at: number }
+      } else {
+        Seen { has_failed: step.restored_at is some(then) and number - then < 4 + probation }
+      }
+
+      on[at] = change.index
+    }
+  }
 }
