@@ -17,10 +17,11 @@ They hold with lanes and without.
 7. A hitch that passes doesn't keep my quality down when there's room for it.
 8. A failed upgrade that wasn't forgiven never comes back before its doubled wait is over, and one that failed during its own measurement is never forgiven.
 9. I never lose a setting because of a lane that it doesn't work in, unless a dependency requires it.
-10. With no lanes, or just one, a program that was written before lanes needs no edit, and gets the same answers. A new field of `Setting` or `Options`, or a new case of `Problem`, would break its patterns.
+10. With no lanes, or just one, a program that was written before lanes needs no edit, and gets the same answers, except where a fault has been fixed since. A new field of `Setting` or `Options`, or a new case of `Problem`, would break its patterns.
 11. Changing the budget never loses a cost that was measured, or frees a pin.
 12. A budget that's refused, or is the same as before, changes nothing.
-13. If I never change the budget, my program needs no edit, and gets the answers that it got before `set_budget`.
+13. If I never change the budget, my program needs no edit, and gets the answers that it got before `set_budget`, except where a fault has been fixed since.
+14. A step that hasn't failed, and could come back by itself, isn't left untried for good while its lanes are on time.
 
 ## Other rules that a user would notice
 - A frame that takes exactly the budget is on time, and one exactly at the emergency limit is no emergency.
@@ -34,11 +35,9 @@ They hold with lanes and without.
 - A step that hasn't been measured is assumed to cost an equal share of each of its lanes, among all the steps that work there, on or off. It's restored whenever the headroom is free in them.
 - Between steps of the same value per unit of time, the less valuable goes first, and the more valuable comes back first.
 - A step that costs less than the headroom only has to leave its own cost free.
-- Trying a step that isn't expected to fit may make a window of frames late.
-- What would pay for a step is what the governor would give up with that step held on, and it has to save the whole overrun. Without free headroom, a lone step isn't tried if the governor expects that it would then undo it.
-- A measured step that fits the budget, but not the headroom, isn't rechecked while the headroom is in use.
+- What would pay for a step is what the governor would give up with that step held on, and it has to save the whole overrun. Without free headroom, a lone step that has failed isn't tried if the governor expects that it would then undo it.
 - Steps that come back together are judged together for a try, but each is kept or undone by its own value.
-- A step that has only ever caused emergencies has never been measured, so it's rechecked without free headroom too.
+- A step that has only ever caused emergencies has failed, but has never been measured, so it's still rechecked without free headroom.
 - Lighter goes by the time to spare, so a step that comes back can use it up, and leave other failed steps to wait the longer time.
 - An emergency teaches no costs, and ends a measurement even if it lowers nothing. During an upgrade's measurement it undoes only that upgrade, and a second one gives up more.
 - An upgrade that the governor gives up within its probation has failed, whatever made the frames slow, though it may then be forgiven.

@@ -143,10 +143,11 @@ the CPU was late. So assign a setting to every lane that it affects, or to none 
   is measured by what it adds to those.
 - **Room.** When frames are on time, the best step that's expected to fit comes back. Costs go out of
   date, so one that isn't expected to fit is tried too, after eight times the usual wait.
-- **No headroom.** Such a recheck needs the headroom free, except for a step that has never been
-  measured and isn't known to overrun the budget, or one that's expected to overrun but is worth more
-  than twice all that would be given up to pay for it. Steps that have to come back together are
-  judged together, by the costs that are known.
+- **No headroom.** A step with no failure on record gets that recheck whatever its cost and value, so
+  long as frames are on time. The try may make a window late. A step that has failed needs the headroom
+  free, unless it has never been measured and isn't known to overrun the budget, or it's expected to
+  overrun but is worth more than twice all that would be given up to pay for it. Steps that have to
+  come back together are judged together, by the costs that are known, and as failed if any one has.
 - **Failed upgrades.** An upgrade that makes frames late is undone, unless it's worth more than the
   steps that would pay for it. Each failure in a row doubles its wait, and the other steps get their
   turns before it's tried again.
@@ -178,9 +179,11 @@ With lanes, those rules apply like this:
   median that counts is that of the lane served. It has to have outlasted its measurement.
 
 It chooses greedily, and doesn't promise the best possible combination. In particular:
-- A measured step that fits the budget, but not the headroom, isn't rechecked while the headroom is
-  in use. So with 5 ms of 100 to spare, a step worth 1 keeps out one worth 100 that costs 5 ms, though
-  not one that costs 6 ms.
+- A step that fails its try can still stay off on a wrong cost, for as long as the headroom is in use.
+  That happens if a second stutter falls in the try, or in the probation after it.
+- A failed step that's measured to fit the budget, but not the headroom, isn't rechecked while the
+  headroom is in use. So with 5 ms of 100 to spare, a step worth 1 keeps out a failed one worth 100 that
+  costs 5 ms, though not one that costs 6 ms.
 - Steps that come back together are each kept or undone by their own value. So if a level worth 1
   makes frames late on the way to one worth 100, it's undone each time, though a step worth 5 could
   have paid for both.
@@ -255,7 +258,7 @@ These hold for every call that returns. It isn't proved that a call can't panic 
 
 It isn't proved that a measured cost is the true one. A change in the load between the two windows is
 counted as the step's doing, and work that falls in no more than `tolerated` frames of a window is
-missed. A cost that's too high can keep a step off for as long as the headroom is in use.
+missed. A cost that's too high can keep a failed step off for as long as the headroom is in use.
 [REVIEWS.md](REVIEWS.md) has examples, and other cases in which quality stays down or frames stay late.
 
 A governor that never changed a level by itself would keep all the proved rules, so the rest is only
@@ -265,7 +268,8 @@ tested:
 - that a late lane doesn't hold back other lanes' settings, and the order in which lanes are served
 - which step it chooses, and so that you lose the least value for the time saved
 - what it expects to fit, and whether it keeps a late upgrade or undoes it as a `failed_upgrade`
-- when it rechecks a step, including without free headroom and in a lighter scene
+- when it rechecks a step, including without free headroom and in a lighter scene, and that one which
+  hasn't failed gets its try
 - that when a lane turns late, a fresh window has to confirm it before anything is lowered
 - that upgrades that keep failing don't hold the others off
 - what `can_lower` says, the other options' defaults, and which declarations and options are refused

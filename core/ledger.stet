@@ -268,10 +268,13 @@ pub fn Step.move_by_pin(edit self, now: Size) {
 
 pub fn Step.has_waited(self, now: Size) -> Bool { now - @moved_at >= @wait }
 
+// Whether a step that's off has a failure on record.
+pub fn Step.has_failed(self) -> Bool { @wait > 0 }
+
 // Whether it has failed since the frame that's given for any of its lanes. A failure with that
 // frame's number came after its report, from a new budget.
 pub fn Step.has_failed_since(self, frames: [Size]) -> Bool {
-  @wait > 0 and not @all_lanes(lane => @moved_at < frames[lane])
+  @has_failed() and not @all_lanes(lane => @moved_at < frames[lane])
 }
 
 pub fn Step.is_due_for_recheck(
@@ -283,7 +286,7 @@ pub fn Step.is_due_for_recheck(
   headroom: Duration,
 ) -> Bool {
   // A failure in a heavier scene says little about this one.
-  if @wait > 0 and spare - @spares_at_last_try[lane] > headroom { return @has_waited(now) }
+  if @has_failed() and spare - @spares_at_last_try[lane] > headroom { return @has_waited(now) }
   now - @moved_at >= recheck_factor * max(@wait, patience.first_wait)
 }
 

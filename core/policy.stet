@@ -232,6 +232,9 @@ fn is_worth_trying(
   rooms: [Room],
   edit savings: List<Savings?>,
 ) -> Bool {
+  // One stutter can spoil a measurement, so a cost only counts against steps once one has failed.
+  if not steps.any(step => step.has_failed()) { return true }
+
   for at, room in rooms {
     if room.fits(steps) { continue }
     if not is_worth_trying_in(current, ledger, setting, level, steps, room, edit savings[at]) {

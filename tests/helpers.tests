@@ -54,6 +54,14 @@ pub fn study(edit governor: Governor, costs: [List<Int>]) {
   for top in tops { governor.unpin(top.setting) }
 }
 
+// Puts a failure on the record of the next step to come back. It fails in an emergency, so its cost
+// stays as it was.
+pub fn fail_next_step(edit governor: Governor) {
+  before = levels(governor)
+  while governor.report(0s).is_empty() {}
+  expect governor.report(10s).size == 1 and levels(governor) == before
+}
+
 // Like `play`, for work that varies. `frame` is given the frame's number, from 1, and the levels.
 pub fn run(edit governor: Governor, frames: Int, frame: fn(Int, [Size]) -> Duration) -> List<Text> {
   var log = List<Text>(), applied = levels(governor)

@@ -73,7 +73,11 @@ test "a step is expected to fit only if it fits in all its lanes" {
 
 test "a step may fit in one lane and be rechecked in another, if that lane allows it" {
   expect one_shared_step(10_401us) == ["20: S=0 over_budget", "980: S=1 room_to_spare"]
-  expect one_shared_step(each(15ms, 17ms)) == ["20: S=0 over_budget"]
+  expect one_shared_step(17ms) == ["20: S=0 over_budget"]
+
+  // Without free headroom, it's only tried until it has failed.
+  expect one_shared_step(15ms)
+    == ["20: S=0 over_budget", "980: S=1 room_to_spare", "1000: S=0 failed_upgrade"]
 }
 
 // Measures each step by giving it up, and returns the first change once there's room.

@@ -168,7 +168,8 @@ fn Model.is_due(self, step: Step, spare: Duration, lane: Size) -> Bool {
 
 fn Model.may_try(self, route: [Step], spare: Duration, lane: Lane) -> Bool {
   overrun = @cost(route, Lane { at: lane.at }) - spare
-  spare >= @headroom()
+  route.all(step => @history(step).wait == 0)
+    or spare >= @headroom()
     or (overrun <= 0s and @has_unmeasured(route, lane.at))
     or (overrun > 0s and @is_bargain(route, overrun, lane))
 }

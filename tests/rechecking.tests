@@ -1,7 +1,7 @@
 // When a step that isn't expected to fit is tried anyway.
 
 import ../governor { Governor, Options, Setting }
-import ./helpers { Scene, frames_of, ladder, levels, needs, play, run, study }
+import ./helpers { Scene, fail_next_step, frames_of, ladder, levels, needs, play, run, study }
 import ./worlds { Gain, World, budget }
 
 fn one_setting() -> Governor { Governor.new(16ms, [ladder("a", [0, 10])]) }
@@ -15,6 +15,15 @@ test "a step that was never measured is tried without free headroom" {
   expect log == ["1: a=0 emergency", "961: a=1 room_to_spare"]
 }
 
+test "so is one that has only ever caused emergencies" {
+  var governor = one_setting()
+  log = run(edit governor, 10_000, (number, on) => {
+    if number is 1 | 962 { 60ms } else { 14_600us + on[0] * 400us }
+  })
+
+  expect log[2..] == ["962: a=0 emergency", "1922: a=1 room_to_spare"]
+}
+
 test "a step that turns out to overrun, with nothing to pay for it, isn't tried again" {
   var governor = one_setting()
   log = run(edit governor, 40_000, (number, on) => {
@@ -24,18 +33,18 @@ test "a step that turns out to overrun, with nothing to pay for it, isn't tried 
   expect log == ["1: a=0 emergency", "961: a=1 room_to_spare", "981: a=0 failed_upgrade"]
 }
 
-test "a step takes the place of one that's worth less than half as much" {
+test "a failed step takes the place of one that's worth less than half as much" {
   (value, is_tried) = each((100, true), (11, true), (10, false))
   var governor = Governor.new(16ms, [ladder("a", [0, u32(value)]), ladder("b", [0, 5])])
   _ = governor.pin("b", "1")
   expect run(edit governor, 40, (_, on) => 10ms + on[0] * 4ms + on[1] * 5ms)
     == ["20: a=0 over_budget"]
   governor.unpin("b")
+  fail_next_step(edit governor)
 
-  // These count from frame 40, so they're frames 980 and 1000.
   log = run(edit governor, 10_000, (_, on) => 10ms + on[0] * 4ms + on[1] * 5ms)
   if is_tried {
-    expect log.first_items(2) == ["940: a=1 room_to_spare", "960: b=0 over_budget"]
+    expect log.first_items(2) == ["960: a=1 room_to_spare", "980: b=0 over_budget"]
     expect frames_of(log, "a=0").is_empty()
   } else {
     expect log.is_empty()
@@ -61,6 +70,7 @@ test "lesser steps that fill the budget don't keep out a far better one" (
   lesser: [(Gain, Cost); 3],
   spare: Spare,
   overrun: Cost,
+  has_failed: Bool,
 ) {
   filled = lesser.sum(((_, cost)) => cost)
   var settings: List<Setting> = [ladder("best", [0, 1000])]
@@ -74,12 +84,14 @@ test "lesser steps that fill the budget don't keep out a far better one" (
   study(edit governor, costs)
   _ = governor.pin("best", "0")
   governor.unpin("best")
+  if has_failed { fail_next_step(edit governor) }
   log = play(edit governor, Scene { base: budget - (spare + filled) * 1ms, costs }, 500)
   expect frames_of(log, "best=") == [80]
 }
 
-// Returns the first change, if any, once "a" is off and the frames have 5ms of their 100ms to
-// spare. `a_costs` has just the levels of "a" that were measured, and "b" is measured and on.
+// Returns the first change, if any, once "a" is off, its first step has failed, and the frames have
+// 5ms of their 100ms to spare. `a_costs` has just the levels of "a" that were measured, and "b" is
+// measured and on.
 fn first_try(a_values: [u32], a_costs: List<Int>, b_value: u32, b_cost: Int) -> Text? {
   var governor = Governor.new(budget, [ladder("a", a_values), ladder("b", [0, b_value])])
   _ = governor.pin("a", "{a_costs.size - 1}")
@@ -87,23 +99,23 @@ fn first_try(a_values: [u32], a_costs: List<Int>, b_value: u32, b_cost: Int) -> 
   study(edit governor, [a_costs, [0, b_cost]])
   _ = governor.pin("a", "0")
   governor.unpin("a")
+  fail_next_step(edit governor)
   run(edit governor, 2000, (_, _) => 95ms).first()
 }
 
 const tried = "960: a=1 room_to_spare"
 
-// This is one of the open questions in NOTES.md.
-test "a measured step that isn't expected to overrun still needs the headroom" {
+test "a failed step that isn't expected to overrun still needs the headroom" {
   expect first_try([0, 100], [0, 5], b_value: 1, b_cost: 20) is none
   expect first_try([0, 100], [0, 6], b_value: 1, b_cost: 20) == tried
 }
 
-test "a step isn't tried unless the others can save all that it overruns by" {
+test "a failed step isn't tried unless the others can save all that it overruns by" {
   expect first_try([0, 100], [0, 25], b_value: 1, b_cost: 20) == tried
   expect first_try([0, 100], [0, 26], b_value: 1, b_cost: 20) is none
 }
 
-test "a step isn't tried if it would then be the one to go" {
+test "a failed step isn't tried if it would then be the one to go" {
   expect first_try([0, 60], [0, 6], b_value: 9, b_cost: 1) == tried
   expect first_try([0, 60], [0, 6], b_value: 11, b_cost: 1) is none
 }
@@ -128,6 +140,7 @@ test "a step that's pinned, or that the better one needs, can't pay for it" {
   study(edit governor, costs)
   _ = governor.pin("a", "0")
   governor.unpin("a")
+  fail_next_step(edit governor)
   if is_pinned { _ = governor.pin("b", "1") }
   expect play(edit governor, Scene { base: 65ms, costs }, 2000).is_empty()
     == (is_pinned or is_needed)
@@ -218,7 +231,7 @@ test "a step that comes back can use up what made the scene lighter for the othe
   expect levels(governor) == [1, 1, 1]
 }
 
-// This is one of the open questions in NOTES.md.
+// README.md gives this as a limit.
 test "of steps that come back together, the first is kept or undone by its own value" {
   costs: List<List<Int>> = [[0, 10, 11], [0, 30]]
   var governor = Governor.new(budget, [ladder("a", [0, 1, 100]), ladder("b", [0, 5])])

@@ -48,10 +48,11 @@ test "a cost that's out of date is checked again" {
   expect governor.cost("a", "1") == 45ms
 }
 
-test "nothing is tried again while there's no room" {
+test "a step that has failed isn't tried again while there's no room" {
   var governor = Governor.new(100ms, [ladder("a", [0, 1])])
   start_low(edit governor, [[0, 80]])
-  expect play(edit governor, Scene { base: 91ms, costs: [[0, 80]] }, 5000).is_empty()
+  expect play(edit governor, Scene { base: 91ms, costs: [[0, 80]] }, 5000)
+    == ["780: a=1 room_to_spare", "800: a=0 failed_upgrade"]
 }
 
 // Returns the number of frames that setting "a" spends at level 0, for each time that it goes back
@@ -200,7 +201,7 @@ test "a step that's expected to fit comes before a better one that's only due fo
   costs: List<List<Int>> = [[0, 60], [0, 5]]
   var governor = Governor.new(100ms, [ladder("a", [0, 900]), ladder("b", [0, 1])])
   start_low(edit governor, costs)
-  expect play(edit governor, Scene { base: 99ms, costs }, 1000).is_empty()
+  expect play(edit governor, Scene { base: 101ms, costs }, 1000).is_empty()
   expect play(edit governor, Scene { base: 50ms, costs }, 40)
     == ["20: b=1 room_to_spare", "40: a=1 room_to_spare"]
 }

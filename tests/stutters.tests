@@ -1,7 +1,7 @@
 // A step with no failure on record gets a try, whatever it seems to cost.
 
 import ../governor { Governor, Options }
-import ./helpers { described, ladder, levels, run }
+import ./helpers { described, fail_next_step, ladder, levels, needs, run, study }
 import ./worlds { Layout, Load, World, budget }
 
 fn one_setting(limit: Duration = 16ms) -> Governor { Governor.new(limit, [ladder("A", [0, 10])]) }
@@ -38,6 +38,21 @@ test "a step that really overruns gets one try" {
   var governor = one_setting()
   expect run(edit governor, 40_000, (_, on) => 14_500us + on[0] * 3ms)
     == ["20: A=0 over_budget", "980: A=1 room_to_spare", "1000: A=0 failed_upgrade"]
+}
+
+test "steps that come back together get that try only if none of them has failed" {
+  (has_failed, expected) = each((false, "B=1 room_to_spare"), (true, "C=1 room_to_spare"))
+  settings = [ladder("A", [0, 90]), ladder("B", [0, 1]), ladder("C", [0, 5])]
+  var governor = Governor.new(budget, settings, [needs("A", 1, "B", 1)])
+  study(edit governor, [[0, 10], [0, 10], [0, 10]])
+  _ = governor.pin("A", "0")
+  governor.unpin("A")
+  if has_failed { fail_next_step(edit governor) }
+  for name in ["B", "C"] { _ = governor.pin(name, "0") }
+  for name in ["B", "C"] { governor.unpin(name) }
+
+  // All three are due at once, and B only comes before C for the sake of A.
+  expect run(edit governor, 960, (_, _) => 95ms) == ["960: {expected}"]
 }
 
 type Frames = Size where 1 <= it <= 30

@@ -1,0 +1,51 @@
+// Late frames that come in short bursts.
+
+import ../governor { Governor }
+import ./helpers { cpu_and_gpu, ladder, run, run_lanes }
+
+fn one_setting() -> Governor { Governor.new(16ms, [ladder("A", [0, 10])]) }
+
+test "a step that makes every seventh frame slow is given up" {
+  var governor = one_setting()
+  log = run(edit governor, 1000, (number, on) => {
+    if number > 100 and on[0] == 1 and number % 7 == 0 { 40ms } else { 8ms }
+  })
+
+  expect log.first() == "159: A=0 over_budget"
+}
+
+test "so is one that makes five frames in a row slow, of every 25" {
+  var governor = one_setting()
+  log = run(edit governor, 1000, (number, on) => {
+    if number > 100 and on[0] == 1 and 1 <= number % 25 <= 5 { 40ms } else { 8ms }
+  })
+
+  expect log.first() == "143: A=0 over_budget"
+}
+
+// Frames 101 to 105 are slow, and so are the three from `second`.
+fn two_bursts(second: Int) -> List<Text> {
+  var governor = one_setting()
+  run(edit governor, 1000, (number, on) => {
+    if 101 <= number <= 105 or second <= number < second + 3 { 20ms } else { 6ms + on[0] * 2ms }
+  })
+}
+
+test "after a burst that wasn't confirmed, just one window needs no confirming" {
+  expect two_bursts(101).is_empty()
+  expect two_bursts(141) == ["143: A=0 over_budget", "163: A=1 room_to_spare"]
+  expect two_bursts(144).is_empty()
+}
+
+test "that's only so in the lane that turned late" {
+  lane = each(0, 1)
+  var governor = cpu_and_gpu([ladder("A", [0, 10])])
+  log = run_lanes(edit governor, 1000, (number, on) => {
+    var times = [6ms + on[0] * 2ms; 2]
+    if 101 <= number <= 105 { times[0] = 20ms }
+    if 141 <= number <= 143 { times[lane] = 20ms }
+    times
+  })
+
+  expect log.first() == if lane == 0 { "143: A=0 over_budget" } else { none }
+}
