@@ -1,6 +1,6 @@
 // Late frames that come in short bursts.
 
-import ../governor { Governor }
+import ../governor { Governor, Options }
 import ./helpers { cpu_and_gpu, ladder, run, run_lanes }
 
 fn one_setting() -> Governor { Governor.new(16ms, [ladder("A", [0, 10])]) }
@@ -48,4 +48,44 @@ test "that's only so in the lane that turned late" {
   })
 
   expect log.first() == if lane == 0 { "143: A=0 over_budget" } else { none }
+}
+
+// Returns whether anything is lowered, if the first window is on time and `is_slow` then says which
+// frames aren't. It's given the number of frames since that window.
+fn is_lowered(window: Size, tolerated: Size, frames: Int, is_slow: fn(Int) -> Bool) -> Bool {
+  var governor = Governor.new(16ms, [ladder("A", [0, 10])], options: Options { window, tolerated })
+  log = run(edit governor, window + frames, (number, _) => {
+    if number > window and is_slow(number - window - 1) { 20ms } else { 8ms }
+  })
+
+  not log.is_empty()
+}
+
+type Rhythm = List<Bool> where 1 <= it.size <= 16
+
+test "any rhythm that puts too many late frames in every two windows lowers quality" (
+  rhythm: Rhythm,
+) {
+  for window in 2..=12 {
+    for tolerated in 1..window {
+      stretches = List.filled_by(rhythm.size, start => {
+        List.filled_by(2 * window, at => rhythm[(start + at) % rhythm.size])
+      })
+
+      if stretches.all(stretch => stretch.count(is_slow => is_slow) > 2 * tolerated) {
+        expect is_lowered(window, tolerated, 4 * window, at => rhythm[at % rhythm.size])
+      }
+    }
+  }
+}
+
+test "one burst of up to twice the tolerated frames, and one more, lowers nothing" {
+  window = each(2..=8)
+  for tolerated in 1..window {
+    for start in 0..2 * window {
+      for length in 1..=2 * tolerated + 1 {
+        expect not is_lowered(window, tolerated, 7 * window, at => start <= at < start + length)
+      }
+    }
+  }
 }
