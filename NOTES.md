@@ -22,10 +22,12 @@ They hold with lanes and without.
 12. A budget that's refused, or is the same as before, changes nothing.
 13. If I never change the budget, my program needs no edit, and gets the answers that it got before `set_budget`, except where a fault has been fixed since.
 14. A step that hasn't failed, and could come back by itself, isn't left untried for good while its lanes are on time.
+15. After a window that's on time, one burst of up to twice `tolerated` late frames, and one more, lowers nothing by itself.
 
 ## Other rules that a user would notice
 - A frame that takes exactly the budget is on time, and one exactly at the emergency limit is no emergency.
-- When a lane turns late after a window in which it was on time, a fresh window has to confirm it, so a burst of up to twice `tolerated` frames, and one more, lowers nothing. That fresh window needs no confirming in any lane, and nor does the first after a change.
+- The fresh window that confirms a late lane needs no confirming in any lane, and nor does the first after a change or an emergency.
+- The window after a fresh one that was on time is still started afresh if another lane turns late in it. The first lane then needs confirming again once that fresh window is over.
 - A dependency means "needs at least", and nothing else. There's no way to say that two levels exclude each other.
 - Dependencies in a cycle are refused, since their levels couldn't change one at a time.
 - A dependency of a setting's lowest level always applies, and so sets a floor for the other setting.

@@ -141,6 +141,11 @@ the CPU was late. So assign a setting to every lane that it affects, or to none 
   the least value per unit of time goes, and the next window measures what it saved. A step that
   saves little may go first, if a large saving lies behind it. One that works only every few frames
   is measured by what it adds to those.
+- **Bursts.** When frames turn late after a window that was on time, a fresh window has to confirm it,
+  so a lone short burst lowers nothing. If that window is on time, the next needs no confirming, which
+  catches regular slow frames. Short bursts that come less often than once a window can still escape.
+  So can slow frames that are only just too frequent, such as every ninth, since two windows in a row
+  can each hold just two of them.
 - **Room.** When frames are on time, the best step that's expected to fit comes back. Costs go out of
   date, so one that isn't expected to fit is tried too, after eight times the usual wait.
 - **No headroom.** A step with no failure on record gets that recheck whatever its cost and value, so
@@ -163,7 +168,8 @@ the CPU was late. So assign a setting to every lane that it affects, or to none 
 
 With lanes, those rules apply like this:
 - **Judging.** The lanes share one window, but each is late or on time by its own times, and has its
-  own time to spare. A step is measured in each of its lanes, and costs nothing in the others.
+  own time to spare. After a fresh window that's on time, only the lanes that had turned late go without
+  confirming. A step is measured in each of its lanes, and costs nothing in the others.
 - **Late frames.** Of the late lanes with something left to give up, the one furthest over budget is
   served, or the first declared in a tie. The step is chosen from its settings, by its costs. Another
   setting goes only if a dependency puts it in the way, and its value counts in the choice. An upgrade
@@ -270,7 +276,8 @@ tested:
 - what it expects to fit, and whether it keeps a late upgrade or undoes it as a `failed_upgrade`
 - when it rechecks a step, including without free headroom and in a lighter scene, and that one which
   hasn't failed gets its try
-- that when a lane turns late, a fresh window has to confirm it before anything is lowered
+- that when a lane turns late, a fresh window has to confirm it before anything is lowered, and that the
+  window after that one needs no confirming
 - that upgrades that keep failing don't hold the others off
 - what `can_lower` says, the other options' defaults, and which declarations and options are refused
 - which `Problem` a refused budget gets

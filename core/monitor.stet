@@ -29,11 +29,17 @@ pub fn time_added(with_step: [Measurement], without_step: [Measurement]) -> List
 // A full window has a measurement for each lane.
 pub type Verdict = undecided | full(List<Measurement>) | emergency
 
+// Where a lane stands as a window begins.
+pub type Standing =
+  | trusted      // If it turns late, a fresh window has to confirm that.
+  | turned_late  // This is that fresh window.
+  | doubted      // It needs no confirming.
+
 // One lane's part of the window.
 pub data Track {
   frames: List<Duration> = [],
-  late: Size = 0,             // How many of those are over budget.
-  was_on_time: Bool = false,  // Whether this window follows one in which the lane was on time.
+  late: Size = 0,  // How many of those are over budget.
+  standing: Standing = :doubted,
 }
 
 pub type Monitor {
@@ -81,7 +87,7 @@ pub fn Monitor.observe(edit self, times: [Duration]) -> Verdict {
   // compared with those would seem to save nothing. So measure afresh, which also lets a short
   // burst pass.
   if @has_turned_late(times) {
-    @start_window()
+    @start_confirming(times)
     return :undecided
   }
 
@@ -90,7 +96,7 @@ pub fn Monitor.observe(edit self, times: [Duration]) -> Verdict {
   if @filled < @limits.window { return :undecided }
 
   window = @tracks.map(track => measure(track.frames, @limits))
-  for lane, measurement in window { @tracks[lane].clear(measurement.high <= @limits.budget) }
+  for lane, measurement in window { @tracks[lane].finish(measurement.high <= @limits.budget) }
   @filled = 0
   :full(window)
 }
@@ -114,22 +120,32 @@ pub fn Monitor.set_limits(edit self, limits: Limits) {
   }
 }
 
-// Whether this frame makes a lane late that was on time.
+// Whether this frame makes a lane late that was trusted.
 fn Monitor.has_turned_late(self, times: [Duration]) -> Bool {
   proved require times.size == @tracks.size
-  claim result == any lane, track in @tracks { track.was_on_time and @is_late_with(times, lane) }
+  claim result
+    == any lane, track in @tracks { track.standing is :trusted and @is_late_with(times, lane) }
 
   for lane, track in @tracks {
-    late = track.late + if times[lane] > @limits.budget { 1 } else { 0 }
-    if track.was_on_time and late > @limits.tolerated { return true }
+    if track.turns_late(times[lane], @limits) { return true }
   }
 
   false
 }
 
+// Starts the fresh window for the lanes that this frame turns late. It needs no confirming in any.
+fn Monitor.start_confirming(edit self, times: [Duration]) {
+  for lane, time in times {
+    edit track = @tracks[lane]
+    track.clear(if track.turns_late(time, @limits) { :turned_late } else { :doubted })
+  }
+
+  @filled = 0
+}
+
 // Starts a window that needs no confirming in any lane.
 fn Monitor.start_window(edit self) {
-  for edit track in @tracks { track.clear(was_on_time: false) }
+  for edit track in @tracks { track.clear(:doubted) }
   @filled = 0
 }
 
@@ -138,10 +154,21 @@ fn Track.add(edit self, time: Duration, budget: Duration) {
   if time > budget { @late += 1 }
 }
 
-fn Track.clear(edit self, was_on_time: Bool) {
+fn Track.turns_late(self, time: Duration, limits: Limits) -> Bool {
+  late = @late + if time > limits.budget { 1 } else { 0 }
+  @standing is :trusted and late > limits.tolerated
+}
+
+// A fresh window begins just after a slow frame, so regular ones can fall short in it every time.
+// That's why it takes one more window for a lane that turned late to be trusted again.
+fn Track.finish(edit self, is_on_time: Bool) {
+  @clear(if is_on_time and @standing is not :turned_late { :trusted } else { :doubted })
+}
+
+fn Track.clear(edit self, standing: Standing) {
   @frames.clear()
   @late = 0
-  @was_on_time = was_on_time
+  @standing = standing
 }
 
 fn measure(frames: [Duration], limits: Limits) -> Measurement {
@@ -181,8 +208,7 @@ pub spec fn Monitor.has_frames_of(self, other: Monitor) -> Bool {
     and @filled == other.filled
     and @tracks.size == other.tracks.size
     and every lane, track in @tracks {
-      track.frames == other.tracks[lane].frames
-        and track.was_on_time == other.tracks[lane].was_on_time
+      track.frames == other.tracks[lane].frames and track.standing == other.tracks[lane].standing
     }
 }
 
@@ -190,7 +216,7 @@ pub spec fn Monitor.has_frames_of(self, other: Monitor) -> Bool {
 pub spec fn Monitor.is_completed_by(self, times: [Duration]) -> Bool {
   @filled + 1 == @limits.window
     and not @is_emergency(times)
-    and not any lane, track in @tracks { track.was_on_time and @is_late_with(times, lane) }
+    and not any lane, track in @tracks { track.standing is :trusted and @is_late_with(times, lane) }
 }
 
 pub spec fn Monitor.is_emergency(self, times: [Duration]) -> Bool {

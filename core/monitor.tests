@@ -46,6 +46,13 @@ test "a short burst passes" {
   expect verdicts(monitor(), [9, 9, 9, 9, 9, 20, 20, 20, 9, 9, 9, 9]) == "....+......+"
 }
 
+test "the window after one that didn't confirm runs to its end, and the next needs confirming" {
+  burst: List<Int> = [9, 9, 9, 9, 9, 20, 20, 9, 9, 9, 9, 9]
+  expect verdicts(monitor(), burst + [20, 20, 9, 9, 9]) == "....+......+....-"
+  expect verdicts(monitor(), burst + [9, 9, 9, 9, 9, 20, 20, 9, 9, 9, 9, 9])
+    == "....+......+....+......+"
+}
+
 test "an emergency is reported at once, and begins a new window" {
   expect verdicts(monitor(), [9, 9, 31, 9, 9, 9, 9, 9]) == "..!....+"
   expect verdicts(monitor(), [9, 9, 9, 9, 9, 31, 20, 20, 20, 20, 20]) == "....+!....-"
@@ -76,4 +83,9 @@ test "a lane that turns late gets a fresh window, even if another was late alrea
 test "a fresh window needs no confirming in any lane" {
   expect two_lanes([9, 9, 9, 9, 9, 20, 20, 9, 9, 9, 9, 9], [9, 9, 9, 9, 9, 9, 9, 20, 20, 9, 9, 9])
     == "....++......+-"
+}
+
+test "each lane that turned late in the same frame needs no confirming afterward" {
+  burst: List<Int> = [9, 9, 9, 9, 9, 20, 20, 9, 9, 9, 9, 9]
+  expect two_lanes(burst + [9; 5], burst + [20, 20, 9, 9, 9]) == "....++......++....+-"
 }

@@ -50,6 +50,12 @@ test "that's only so in the lane that turned late" {
   expect log.first() == if lane == 0 { "143: A=0 over_budget" } else { none }
 }
 
+// README.md gives these as limits.
+test "bursts less often than once a window can escape, and so can every ninth frame" {
+  (length, period) = each((5, 60), (1, 9))
+  expect not is_lowered(20, 2, 5000, at => at % period < length)
+}
+
 // Returns whether anything is lowered, if the first window is on time and `is_slow` then says which
 // frames aren't. It's given the number of frames since that window.
 fn is_lowered(window: Size, tolerated: Size, frames: Int, is_slow: fn(Int) -> Bool) -> Bool {

@@ -41,7 +41,8 @@ type Model {
   changed_at: Int = 0,
   window: List<Times> = [],
   last_full: List<Times>? = none,
-  were_on_time: List<Size> = [],
+  need_confirming: List<Size> = [],
+  being_confirmed: List<Size> = [],
   trial: Trial? = none,
   failed_this_round: Set<(Step, Size)> = Set(),
   lost_to_hitches: Set<Step> = Set(),
@@ -252,7 +253,8 @@ fn Model.go(edit self, to: Levels, reason: Reason, is_hitch: Bool) -> Text {
 
 fn Model.start_window(edit self) {
   @window.clear()
-  @were_on_time.clear()
+  @need_confirming.clear()
+  @being_confirmed.clear()
 }
 
 fn Model.pin(edit self, setting: Size, level: Size) -> Text? {
@@ -320,8 +322,11 @@ fn Model.report(edit self, frame: Times) -> Text {
   }
 
   @window.push(frame)
-  if @were_on_time.any(at => @window.count(each => each[at] > @budget) > @options.tolerated) {
+  turned_late =
+    @need_confirming.filter(at => @window.count(each => each[at] > @budget) > @options.tolerated)
+  if not turned_late.is_empty() {
     @start_window()
+    @being_confirmed = turned_late
   }
 
   if @window.size < @options.window { return "" }
@@ -330,7 +335,8 @@ fn Model.report(edit self, frame: Times) -> Text {
   @last_full = frames
   spares = @spares(frames)
   on_time = @layout.lanes().filter(at => spares[at] >= 0s)
-  @were_on_time = on_time
+  @need_confirming = on_time.filter(at => not @being_confirmed.has(at))
+  @being_confirmed.clear()
 
   undoable = @undoable()
   trial = @trial.take()
