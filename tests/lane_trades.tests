@@ -1,6 +1,8 @@
 // Whether an upgrade that makes several lanes late is kept.
 
-import ./helpers { cpu_and_gpu, ladder, run_lanes }
+import ../governor { Assignment, Governor, Options, Setting }
+import ./helpers { cpu_and_gpu, ladder, levels, run_lanes, works }
+import ./worlds { Gain, budget }
 
 test "an upgrade has to be worth more than what would pay for it in both lanes together" {
   value: u32 = each(10, 18, 19)
@@ -38,4 +40,59 @@ test "an upgrade that can never fit in one lane costs nothing in the other" {
     "3920: S=1 room_to_spare",
     "3940: S=0 failed_upgrade",
   ]
+}
+
+type Value = Int where 0 <= it <= 80
+
+// A lane's time to spare without the upgrade, and what the upgrade adds, in milliseconds. `others`
+// has the value and the cost of each setting that works only there.
+data Part { spare: Gain, added: Gain, others: [(Gain, Gain); 2] }
+
+// The upgrade is the first setting, and each lane's two others follow.
+fn frame(parts: [Part], on: [Size]) -> List<Duration> {
+  List.filled_by(parts.size, lane => {
+    Part { spare, added, others } = parts[lane]
+    saved = [0, 1].sum(at => (1 - on[1 + 2 * lane + at]) * others[at].1)
+    budget + (on[0] * added - spare - saved) * 1ms
+  })
+}
+
+test "with the costs known, trying an upgrade never leaves a scene that was on time worse off" (
+  value: Value,
+  parts: [Part; 3],
+) {
+  var settings: List<Setting> = [ladder("S", [0, u32(value)])], assignments = List<Assignment>()
+  for lane, part in parts {
+    for at, (worth, _) in part.others {
+      settings.push(ladder("{lane}.{at}", [0, u32(worth)]))
+      assignments.push(works("{lane}.{at}", "{lane}"))
+    }
+  }
+
+  options = Options { window: 3, first_wait: 10 }
+  var governor = Governor.with_lanes(budget, settings, ["0", "1", "2"], assignments, [], options)
+
+  // A heavy scene gets every step measured.
+  for _ in 0..30 {
+    _ = governor.report_lanes(frame(parts, levels(governor)).map(time => time + budget))
+  }
+
+  for setting in settings {
+    _ = governor.pin(setting.name, if setting.name == "S" { "0" } else { "1" })
+    governor.unpin(setting.name)
+  }
+
+  least = parts.sum(part => part.others.sum(((worth, _)) => worth))
+  var was_tried = false
+  for _ in 0..150 {
+    on = levels(governor)
+    was_tried = was_tried or on[0] == 1
+    if frame(parts, on).all(time => time <= budget) {
+      expect List.filled_by(7, at => Int(settings[at].levels[on[at]].value)).sum() >= least
+    }
+
+    _ = governor.report_lanes(frame(parts, on))
+  }
+
+  expect was_tried
 }
