@@ -37,7 +37,7 @@ They hold with lanes and without.
 - A step that hasn't been measured is assumed to cost an equal share of each of its lanes, among all the steps that work there, on or off. It's restored whenever the headroom is free in them.
 - Between steps of the same value per unit of time, the less valuable goes first, and the more valuable comes back first.
 - A step that costs less than the headroom only has to leave its own cost free.
-- What would pay for a step is what the governor would give up with that step held on, and it has to save the whole overrun. Without free headroom, a lone step that has failed isn't tried if the governor expects that it would then undo it.
+- What would pay for a step is what the governor would give up with that step held on, and it has to save the whole overrun. Without free headroom, a lone step that has failed isn't tried if the governor expects that it would then undo it. That's asked of each lane alone, so a step may be tried that its lanes together will undo.
 - Steps that come back together are judged together for a try, but each is kept or undone by its own value.
 - A step that has only ever caused emergencies has failed, but has never been measured, so it's still rechecked without free headroom.
 - Lighter goes by the time to spare, so a step that comes back can use it up, and leave other failed steps to wait the longer time.

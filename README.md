@@ -174,6 +174,9 @@ With lanes, those rules apply like this:
   served, or the first declared in a tie. The step is chosen from its settings, by its costs. Another
   setting goes only if a dependency puts it in the way, and its value counts in the choice. An upgrade
   that's being measured is treated as any other step, unless it works in the lane served.
+- **Failed upgrades.** If it does, it's kept only if it's worth more than all that would be given up in
+  its late lanes together. They're worked out in turn, furthest over budget first, counting what's been
+  given up already. So a lane in which nothing else can pay for it undoes it.
 - **Emergencies.** A time over the limit in any lane is one. An upgrade that's being measured is
   undone alone if it works in such a lane. Otherwise each of them is served, slowest first, counting
   what's been given up already. An emergency starts the shared window afresh, so while one lane stays

@@ -477,6 +477,16 @@ fn Governor.spares_in(self, window: [Measurement]) -> List<Duration> {
   window.map(measurement => @monitor.limits.budget - measurement.high)
 }
 
+fn Governor.rooms_in(self, window: [Measurement], spares: [Duration]) -> List<policy.Room> {
+  List.filled_by(window.size, at => {
+    policy.Room {
+      lane: @ledger.lane(at, window[at].typical),
+      spare: spares[at],
+      headroom: @headroom,
+    }
+  })
+}
+
 // Takes the step that a full window calls for, if any. `trial` is the change that it has just
 // measured.
 fn Governor.judge(
@@ -531,18 +541,18 @@ fn Governor.downgrade(
 
   excess = -spares[served]
   is_hitch = window[served].typical <= @monitor.limits.budget
-  lane = @ledger.lane(served, window[served].typical)
+  rooms = @rooms_in(window, spares)
 
   // The first downgrades were chosen before their costs were known. Keeping a better upgrade, at
   // the expense of other steps, is how those choices get corrected.
   if @upgrade_to_undo(trial) is some(upgraded)
       and @top_step(upgraded).works_in[served]
-      and not policy.is_worth_keeping(@combination, @ledger, upgraded, excess, lane) {
+      and not policy.is_worth_keeping(@combination, @ledger, upgraded, rooms) {
     @lower(upgraded, is_hitch: false)
     return @start_trial(upgraded, :failed_upgrade, window)
   }
 
-  setting = policy.next_downgrade(@combination, @ledger, excess, lane)
+  setting = policy.next_downgrade(@combination, @ledger, excess, rooms[served].lane)
     else panic("the lane served has something to give up")
 
   // An upgrade that doesn't outlast its measurement is never forgiven, even if its lanes were on
@@ -561,14 +571,7 @@ fn Governor.upgrade(edit self, window: [Measurement], spares: [Duration]) -> Lis
   claim is_at_most(old @combination.levels, @combination.levels)
   claim every lane, spare in spares { spare >= 0s or not @has_added_work_since(old self, lane) }
 
-  rooms = List.filled_by(window.size, at => {
-    policy.Room {
-      lane: @ledger.lane(at, window[at].typical),
-      spare: spares[at],
-      headroom: @headroom,
-    }
-  })
-
+  rooms = @rooms_in(window, spares)
   next = policy.next_upgrade(@combination, @ledger, rooms, @now, @caught_up_at, @patience)
   setting = next else return []
   @raise(setting, spares)

@@ -173,16 +173,22 @@ fn needless_loss(current: Combination, lowered: Combination, ledger: Ledger, lan
 }
 
 // Whether the step that a setting has just gone up is worth more than all that would have to be
-// given up to pay for it.
+// given up in its late lanes. If nothing else can pay for it in one, that includes the step itself.
 pub fn is_worth_keeping(
   current: Combination,
   ledger: Ledger,
   upgraded: Size,
-  excess: Duration,
-  lane: Lane,
+  rooms: [Room],
 ) -> Bool {
-  lost = ledger.between(shed(current, ledger, excess, lane).levels, current.levels)
-  total_value(lost) < ledger.steps[upgraded][current.levels[upgraded] - 1].value
+  step = ledger.steps[upgraded][current.levels[upgraded] - 1]
+  late = rooms.filter(room => room.spare < 0s and step.works_in[room.lane.at])
+  var lowered = copy current
+  for room in late.sorted_by(each => each.spare) {
+    saved = total_cost(ledger.between(lowered.levels, current.levels), room.lane)
+    lowered = shed(lowered, ledger, -room.spare - saved, room.lane)
+  }
+
+  total_value(ledger.between(lowered.levels, current.levels)) < step.value
 }
 
 // `spare` is how far a lane is under budget, and `headroom` is how much of it to keep free.
@@ -273,7 +279,7 @@ fn is_worth_trying_in(
 
   // There's no use in trying a step that would then be the one to go.
   raised.unpin(setting)
-  steps.size > 1 or is_worth_keeping(raised, ledger, setting, excess, lane)
+  steps.size > 1 or is_worth_keeping(raised, ledger, setting, [Room { ..room, spare: -excess }])
 }
 
 // Returns the setting to raise by one level. A step that has failed since `caught_up_at` is left

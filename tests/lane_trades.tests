@@ -15,7 +15,8 @@ test "an upgrade has to be worth more than what would pay for it in both lanes t
   ])
 
   if value == 19 {
-    expect log == ["20: S=1 room_to_spare", "40: P=0 over_budget", "60: R=0 over_budget"]
+    expect log[..3] == ["20: S=1 room_to_spare", "40: P=0 over_budget", "60: R=0 over_budget"]
+    expect log.all(line => not line.contains("S=0"))
   } else {
     expect log[..2] == ["20: S=1 room_to_spare", "40: S=0 failed_upgrade"]
     expect log.all(line => line.contains("S="))
@@ -40,6 +41,32 @@ test "an upgrade that can never fit in one lane costs nothing in the other" {
     "3920: S=1 room_to_spare",
     "3940: S=0 failed_upgrade",
   ]
+}
+
+// Returns what becomes of the first setting, which comes back at frame 20 and makes the lanes take
+// these times. Nothing has been measured, so the other steps are assumed to share each lane's time.
+fn outcome(take governor: Governor, times: [Duration; 2]) -> Text {
+  name = governor.recommendation()[0].setting
+  _ = governor.pin(name, "0")
+  governor.unpin(name)
+  run_lanes(edit governor, 40, (_, on) => if on[0] == 1 { times } else { [14ms, 14ms] })[1]
+}
+
+test "what's given up for the lane furthest over budget counts in the next" {
+  (times, expected) = each(
+    ([18ms, 17ms], "40: S=0 failed_upgrade"),
+    ([17ms, 17ms], "40: S=0 failed_upgrade"),
+    ([17ms, 18ms], "40: B=0 over_budget"),
+  )
+
+  // B would do for both lanes, but cpu would sooner give up P.
+  settings = [ladder("S", [0, 10]), ladder("B", [0, 6]), ladder("P", [0, 5])]
+  expect outcome(cpu_and_gpu(settings), times) == expected
+}
+
+test "a late lane that the upgrade doesn't work in doesn't count against it" {
+  settings = [ladder("P1", [0, 10]), ladder("P2", [0, 6]), ladder("R", [0, 6])]
+  expect outcome(cpu_and_gpu(settings), [18ms, 17ms]) == "40: P2=0 over_budget"
 }
 
 type Value = Int where 0 <= it <= 80

@@ -178,14 +178,19 @@ fn Model.may_try(self, route: [Step], spare: Duration, lane: Lane) -> Bool {
 fn Model.is_bargain(self, route: [Step], overrun: Duration, lane: Lane) -> Bool {
   var tried = copy self
   for (at, _) in route { tried.levels[at] += 1 }
-  if route is [step] and tried.would_undo(step, overrun, lane) { return false }
+  if route is [step] and tried.would_undo(step, [(lane, overrun)]) { return false }
   for (at, _) in route { tried.pins[at] = tried.levels[at] }
   price = steps_between(tried.after_saving(tried.levels, overrun, lane), tried.levels)
   @cost(price, lane) >= overrun and @value(route) > 2 * @value(price)
 }
 
-fn Model.would_undo(self, step: Step, overrun: Duration, lane: Lane) -> Bool {
-  @value([step]) <= @value(steps_between(@after_saving(@levels, overrun, lane), @levels))
+fn Model.would_undo(self, step: Step, overruns: [(Lane, Duration)]) -> Bool {
+  var to = copy @levels
+  for (lane, overrun) in overruns.sorted_by(((lane, overrun)) => (-overrun, lane.at)) {
+    to = @after_saving(to, overrun, lane)
+  }
+
+  @value([step]) <= @value(steps_between(to, @levels))
 }
 
 // Whether a step of a route has waited, and each of its lanes is on time and allows it.
@@ -402,8 +407,11 @@ fn Model.choose(
 ) -> (Step, Reason)? {
   lane = served else return (try @next_gain(spares, lanes), :room_to_spare)
   excess = -spares[lane.at]
-  if undoable is some(step) and @works_in(step, lane.at) and @would_undo(step, excess, lane) {
-    return (step, :failed_upgrade)
+  if undoable is some(step) and @works_in(step, lane.at) {
+    late = lanes.filter(each => spares[each.at] < 0s and @works_in(step, each.at))
+    if @would_undo(step, late.map(each => (each, -spares[each.at]))) {
+      return (step, :failed_upgrade)
+    }
   }
 
   (try @next_loss(@levels, excess, lane), :over_budget)
