@@ -135,6 +135,8 @@ fn Monitor.has_turned_late(self, times: [Duration]) -> Bool {
 
 // Starts the fresh window for the lanes that this frame turns late. It needs no confirming in any.
 fn Monitor.start_confirming(edit self, times: [Duration]) {
+  proved require times.size == @tracks.size
+
   for lane, time in times {
     edit track = @tracks[lane]
     track.clear(if track.turns_late(time, @limits) { :turned_late } else { :doubted })
