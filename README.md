@@ -214,14 +214,22 @@ A step whose only harm is an occasional hitch can't be told from an autosave, so
 and keeps coming back. If you have such a step, set `forgive_hitches` to false. Then nothing is
 forgiven, and regular hitches from any cause keep quality low, unless you don't report those frames.
 
-A report takes about 20 ns on average, and half as much again for each lane after the first. The
-slowest is an emergency that gives up everything, which grows steeply with the number of levels and
-dependencies. With four levels to a setting, it took 1 ms for 30 settings and 10 ms for 100, or 5 ms
-and 400 ms if each setting needed the one before. Five settings of 100 levels took 40 ms.
+A report takes about 20 ns on average, and half as much again for each lane after the first. Those
+that choose a step take longer, and grow steeply with the number of levels and dependencies. While
+steps are off and the headroom isn't free, that's the last report of every window, even if it changes
+nothing. In these times, a setting has four levels, and "chained" means that each needs the one before.
 
-While steps are off and the headroom isn't free, the report that ends each window weighs them all.
-With half or more of the steps off, that typically took 3 us for 10 settings, 20 us for 30 and 0.2 ms
-for 100, or 0.2 ms and 6 ms if the 30 or the 100 each needed the one before.
+| Report | 30 settings | 30, chained | 100 settings | 100, chained |
+|-|-|-|-|-|
+| An emergency that gives up everything | 0.1 ms | 0.5 ms | 1 ms | 10 ms |
+| The end of a window, with half the steps off | 20 us | 0.2 ms | 0.2 ms | 6 ms |
+| The same, with ten large steps off that the rest could nearly pay for | 50 us | 0.1 ms | 0.3 ms | 4 ms |
+| That, with noisy frames | 0.3 ms | 0.3 ms | 0.6 ms | 6 ms |
+
+**The slowest report that's known** ends a window, and takes about 70 ms. That's with 100 chained
+settings, or five chained settings of 100 levels, while many steps are off. Such a scene can take 10 to
+20 ms at the end of every window, as it does with 33 large steps off, 67 small chained settings on, and
+noisy frames. With 30 settings, none has been seen to take over 5 ms. These aren't proved limits.
 
 ## What's proved
 These hold for every call that returns. It isn't proved that a call can't panic or run forever.
@@ -288,4 +296,4 @@ tested:
 Besides examples, the tests compare it frame by frame with a plain governor that searches every
 combination (tests/model.tests). That's on generated dependencies, options, pins, budgets and
 workloads, for four settings of three levels in up to three lanes. A negative frame time is checked
-for at run time, and panics.
+for at run time, and panics. test/speed.stet checks that a steady scene's reports stay quick.

@@ -6,17 +6,19 @@
 
 import ./combination { Combination, is_at_most }
 import ./ledger { Lane, Ledger, Patience, Step, known_cost, total_cost, total_value }
+import ./losses { Losses }
 import ./monitor { Limits }
 import ./savings { Savings }
 
 data Route { levels: List<Size>, worth: Worth }
 
+// The level that a route leads down to.
+data Target { setting: Size, level: Size, worth: Worth }
+
 // Value per unit of time, and then the value itself to settle ties.
 type Worth = (F64, Int)
 
-fn worth(steps: [read Step], cost: Duration) -> Worth {
-  value = total_value(steps)
-
+fn worth(value: Int, cost: Duration) -> Worth {
   // A clock can't tell a free step from one that takes less than its tick.
   (F64(value) / F64(max(cost, 1us).micros()), value)
 }
@@ -73,51 +75,95 @@ pub fn next_downgrade(current: Combination, ledger: Ledger, excess: Duration, la
   claim if result is some(setting) { current.can_lower(setting) }
   claim if result is some(setting) { is_in_the_way(current, ledger, setting, lane.at) }
 
-  var routes = List<Route>()
-  for setting, from in current.levels {
-    invariant are_in_the_way(routes, current, ledger, lane.at)
+  var losses = Losses.new(current, lane)
+  next_loss(current, ledger, excess, edit losses)
+}
 
-    for level in reverse 0..from {
-      if not ledger.steps[setting][level].works_in[lane.at] { break }
-      levels = current.levels_after(setting, level) else break
-      steps = ledger.between(levels, current.levels)
+fn next_loss(current: Combination, ledger: Ledger, excess: Duration, edit losses: Losses) -> Size? {
+  claim losses.lane == old losses.lane
+  claim if result is some(setting) { current.can_lower(setting) }
+  claim if result is some(setting) { is_in_the_way(current, ledger, setting, losses.lane.at) }
 
-      // If the earlier steps would be enough, the last would never be taken, so it can't justify
-      // them.
-      last_saving = ledger.steps[setting][level].expected_cost(lane)
-      saving = total_cost(steps, lane)
-      if saving - last_saving >= excess { break }
-
-      routes.push(Route { levels, worth: worth(steps, saving) })
-    }
-  }
-
-  best = try routes.min_by(route => route.worth)
+  lane = losses.lane
+  target = try cheapest_target(current, ledger, excess, edit losses)
+  levels = current.levels_after(target.setting, target.level) else panic("its loss was found")
   first = positions(current.levels.size)
-    .filter(at => best.levels[at] < current.levels[at] and current.can_lower(at))
+    .filter(at => levels[at] < current.levels[at] and current.can_lower(at))
     .min_by(at => {
       // Another lane's step waits until none of this lane's can go, since those may be enough.
       step = ledger.steps[at][current.levels[at] - 1]
-      (not step.works_in[lane.at], worth([step], step.expected_cost(lane)))
+      (not step.works_in[lane.at], worth(step.value, step.expected_cost(lane)))
     })
 
   first else panic("without a cycle, every route has a first step")
 }
 
+fn cheapest_target(
+  current: Combination,
+  ledger: Ledger,
+  excess: Duration,
+  edit losses: Losses,
+) -> Target? {
+  claim losses.lane == old losses.lane
+  claim if result is some(target) {
+    target.setting < current.levels.size
+      and target.level < current.levels[target.setting]
+      and ledger.is_in_lane(target.setting, target.level, losses.lane.at)
+  }
+
+  lane = losses.lane
+  var best: Target? = none
+  for setting, from in current.levels {
+    for level in reverse 0..from {
+      step = ledger.steps[setting][level]
+      if not step.works_in[lane.at] { break }
+      loss = losses.of_lowering(current, ledger, setting, level) else break
+
+      // If the earlier steps would be enough, the last would never be taken, so it can't justify
+      // them.
+      if loss.time - step.expected_cost(lane) >= excess { break }
+
+      rank = worth(loss.value, loss.time)
+      if best is some(least) and least.worth <= rank { continue }
+      best = Target { setting, level, worth: rank }
+    }
+  }
+
+  best
+}
+
 // Returns the combination after enough downgrades to save `excess`, or as many as there can be.
-pub fn shed(current: Combination, ledger: Ledger, excess: Duration, lane: Lane) -> Combination {
+fn shed(
+  current: Combination,
+  ledger: Ledger,
+  excess: Duration,
+  take losses: Losses,
+) -> Combination {
   claim result.has_same_rules(current) and is_at_most(result.levels, current.levels)
 
   var lowered = copy current, left = excess
-  while left > 0s and next_downgrade(lowered, ledger, left, lane) is some(setting) {
+  while left > 0s and next_loss(lowered, ledger, left, edit losses) is some(setting) {
     decreases lowered.levels.sum()
 
     level = lowered.levels[setting] - 1
     lowered.move_alone(setting, level)
-    left -= ledger.steps[setting][level].expected_cost(lane)
+    losses.record_move(lowered, ledger, setting, level)
+    left -= ledger.steps[setting][level].expected_cost(losses.lane)
   }
 
   lowered
+}
+
+// Returns the steps that `shed` gives up.
+fn price(
+  current: Combination,
+  ledger: Ledger,
+  excess: Duration,
+  take losses: Losses,
+) -> List<read Step> {
+  from ledger
+
+  ledger.between(shed(current, ledger, excess, losses).levels, current.levels)
 }
 
 // Returns the combination after a frame that took `times`, of which some are over the limit.
@@ -149,7 +195,7 @@ fn shed_at_once(current: Combination, ledger: Ledger, excess: Duration, lane: La
     level == current.levels[at] or ledger.is_in_lane(at, level, lane.at) or not result.can_raise(at)
   }
 
-  var lowered = shed(current, ledger, excess, lane)
+  var lowered = shed(current, ledger, excess, Losses.new(current, lane))
   while needless_loss(current, lowered, ledger, lane.at) is some(setting) {
     decreases current.levels.sum() - lowered.levels.sum()
 
@@ -185,7 +231,7 @@ pub fn is_worth_keeping(
   var lowered = copy current
   for room in late.sorted_by(each => each.spare) {
     saved = total_cost(ledger.between(lowered.levels, current.levels), room.lane)
-    lowered = shed(lowered, ledger, -room.spare - saved, room.lane)
+    lowered = shed(lowered, ledger, -room.spare - saved, Losses.new(lowered, room.lane))
   }
 
   total_value(ledger.between(lowered.levels, current.levels)) < step.value
@@ -223,7 +269,7 @@ fn Room.is_due_for_recheck(self, steps: [read Step], now: Size, patience: Patien
 fn worth_restoring(steps: [read Step], rooms: [Room]) -> Worth {
   var largest = 0s
   for room in rooms { largest = max(largest, total_cost(steps, room.lane)) }
-  worth(steps, largest)
+  worth(total_value(steps), largest)
 }
 
 // Whether to risk late frames on `steps`, which take a setting up to `level`, in each lane where
@@ -266,20 +312,28 @@ fn is_worth_trying_in(
   if excess <= 0s { return not room.has_measured(steps) }
 
   if savings is none { savings = Savings.new(current, ledger, lane) }
+  known = savings else panic("they were just worked out")
   floor = current.levels_needed_by(setting, level)
-  if savings is some(known) and not known.might_save(excess, total_value(steps) / 2, floor) {
-    return false
-  }
+  value = total_value(steps)
+  if not known.might_save(excess, value / 2, floor) { return false }
 
   // The pin keeps the route from paying for itself with its own steps.
-  var raised = copy current
-  if not raised.pin(setting, level) { panic("a route leads to an allowed combination") }
-  lost = ledger.between(shed(raised, ledger, excess, lane).levels, raised.levels)
-  if total_cost(lost, lane) < excess or total_value(steps) <= 2 * total_value(lost) { return false }
+  var held = copy current
+  if not held.pin(setting, level) { panic("a route leads to an allowed combination") }
 
-  // There's no use in trying a step that would then be the one to go.
-  raised.unpin(setting)
-  steps.size > 1 or is_worth_keeping(raised, ledger, setting, [Room { ..room, spare: -excess }])
+  // There's no use in trying a step that would then be the one to go. That's asked first, since the
+  // plan ends as soon as the step goes.
+  if steps.size == 1 {
+    var raised = copy held, losses = copy known.losses
+    raised.unpin(setting)
+    losses.record_move(raised, ledger, setting, level - 1)
+    if total_value(price(raised, ledger, excess, losses)) >= value { return false }
+  }
+
+  var losses = copy known.losses
+  losses.record_pin(floor)
+  lost = price(held, ledger, excess, losses)
+  total_cost(lost, lane) >= excess and value > 2 * total_value(lost)
 }
 
 // Returns the setting to raise by one level. A step that has failed since `caught_up_at` is left
@@ -388,14 +442,6 @@ pub spec fn is_in_the_way(current: Combination, ledger: Ledger, setting: Int, la
         and every other: List<Size> {
           if current.allows(other, target, level) { other[setting] < current.levels[setting] }
         }
-    }
-  }
-}
-
-spec fn are_in_the_way(routes: [Route], current: Combination, ledger: Ledger, lane: Int) -> Bool {
-  every route in routes {
-    every at, level in route.levels {
-      current.levels.get(at) == level or is_in_the_way(current, ledger, at, lane)
     }
   }
 }

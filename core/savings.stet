@@ -4,31 +4,35 @@
 // for what would pay for each of them can take longer than a frame.
 
 import ./combination { Combination }
-import ./ledger { Lane, Ledger, total_value }
+import ./ledger { Lane, Ledger }
+import ./losses { Losses }
 
 // What comes of lowering one setting to `level`. `time` and `value` are of its own steps, and
 // `forced_value` includes the steps that depend on those.
 data Saving { level: Size, time: Duration, value: Int, forced_value: Int }
 
-// Each setting's savings, from the smallest to the largest.
-pub type Savings { ladders: List<List<Saving>> }
+pub type Savings {
+  // Each setting's savings, from the smallest to the largest.
+  ladders: List<List<Saving>>,
+  // What those were worked out from, so that a search needn't find it again.
+  pub readonly losses: Losses,
+}
 
 pub fn Savings.new(current: Combination, ledger: Ledger, lane: Lane) -> Savings {
-  var ladders = List<List<Saving>>()
+  var ladders = List<List<Saving>>(), losses = Losses.new(current, lane)
   for setting, from in current.levels {
     var ladder = List<Saving>(), time = 0s, value = 0
     for level in reverse 0..from {
       time += ledger.steps[setting][level].expected_cost(lane)
       value += ledger.steps[setting][level].value
-      levels = current.levels_after(setting, level) else continue
-      forced_value = total_value(ledger.between(levels, current.levels))
-      ladder.push(Saving { level, time, value, forced_value })
+      loss = losses.of_lowering(current, ledger, setting, level) else continue
+      ladder.push(Saving { level, time, value, forced_value: loss.value })
     }
 
     ladders.push(ladder)
   }
 
-  Savings { ladders }
+  Savings { ladders, losses }
 }
 
 // Returns false only if there's no way to save `time` that gives up at most `value`, and takes no

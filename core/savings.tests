@@ -1,5 +1,5 @@
 import ./combination { Requirement }
-import ./ledger { total_cost }
+import ./ledger { total_cost, total_value }
 
 type Which = Size where it <= 2
 type Small = Int where 0 <= it <= 9
