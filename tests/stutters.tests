@@ -1,7 +1,9 @@
 // A step with no failure on record gets a try, whatever it seems to cost.
 
 import ../governor { Governor, Options }
-import ./helpers { described, fail_next_step, ladder, levels, needs, run, study }
+import ./helpers {
+  cpu_and_gpu, described, fail_next_step, frames_of, ladder, levels, needs, run, run_lanes, study,
+}
 import ./worlds { Layout, Load, World, budget }
 
 fn one_setting(limit: Duration = 16ms) -> Governor { Governor.new(limit, [ladder("A", [0, 10])]) }
@@ -53,6 +55,30 @@ test "steps that come back together get that try only if none of them has failed
 
   // All three are due at once, and B only comes before C for the sake of A.
   expect run(edit governor, 960, (_, _) => 95ms) == ["960: {expected}"]
+}
+
+fn crowded(gpu: Duration, on: [Size]) -> [Duration; 2] {
+  [(81 + on[0] * 29 + on[1] * 9) * 160us, gpu + on[3] * 800us]
+}
+
+test "steps that keep taking each other's place don't keep another from its try" {
+  settings = [
+    ladder("P1", [0, 11]),
+    ladder("P2", [0, 2]),
+    ladder("P3", [0, 50, 100, 150, 157]),
+    ladder("R", [0, 0]),
+  ]
+  var governor = cpu_and_gpu(settings, options: Options { first_wait: 2, probation: 10 })
+  _ = governor.pin("P3", "4")
+  _ = run_lanes(edit governor, 200, (_, on) => crowded(17ms, on))
+  governor.unpin("P3")
+
+  // P1 is kept at the price of P2, on a guess about P3, and then goes too. By then its probation is
+  // over, so neither ever fails. Meanwhile gpu is on time, with room for R but not the headroom.
+  _ = run_lanes(edit governor, 400, (_, on) => crowded(17ms, on))
+  log = run_lanes(edit governor, 5000, (_, on) => crowded(15ms, on))
+  expect frames_of(log, "P1=1").size > 50
+  expect frames_of(log, "R=1").size == 1
 }
 
 type Frames = Size where 1 <= it <= 30
