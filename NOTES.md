@@ -5,6 +5,10 @@
   The ticket has `set_budget` judge the last full window again, and makes no exception for this. But
   a second change would break rule 3, and would go by frames from before the first. So the call sets
   the budget and returns no change, and the measuring window is judged by the new budget when it ends.
+- **May a step's try ever jump the ranking?** It does, as a last resort. The ticket ranks the try like any
+  recheck, but also requires rule 14, and the two clash when better steps keep taking each other's place
+  without failing. That's been seen with a `probation` shorter than a window. Rule 14 wins: a step that
+  has been due, and has missed four upgrades in a row for each step that was declared, goes next.
 
 ## Rules that must always hold
 They hold with lanes and without.

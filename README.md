@@ -153,6 +153,8 @@ the CPU was late. So assign a setting to every lane that it affects, or to none 
   free, unless it has never been measured and isn't known to overrun the budget, or it's expected to
   overrun but is worth more than twice all that would be given up to pay for it. Steps that have to
   come back together are judged together, by the costs that are known, and as failed if any one has.
+- **Turns.** Steps that are expected to fit come before rechecks. But one that hasn't failed, and could
+  come back by itself, goes first once it's due and has missed four upgrades for every step there is.
 - **Failed upgrades.** An upgrade that makes frames late is undone, unless it's worth more than the
   steps that would pay for it. Each failure in a row doubles its wait, and the other steps get their
   turns before it's tried again.

@@ -22,6 +22,8 @@ pub type Governor {
   patience: Patience,
   // For each lane, the last frame in which its window was on time and nothing was restored.
   caught_up_at: List<Size>,
+  // For each setting, the upgrades in a row that have gone to others while it was due for a try.
+  passed_over: List<Size>,
   now: Size = 0,  // The number of frames that have been reported.
   trial: Trial? = none,
   // The last full window, unless a change or an emergency has come since.
@@ -115,6 +117,7 @@ fn new_governor(
     headroom,
     patience,
     caught_up_at,
+    passed_over: List<Size>.filled(settings.size, 0),
   }
 }
 
@@ -573,7 +576,8 @@ fn Governor.upgrade(edit self, window: [Measurement], spares: [Duration]) -> Lis
 
   rooms = @rooms_in(window, spares)
   next = policy.next_upgrade(@combination, @ledger, rooms, @now, @caught_up_at, @patience)
-  setting = next else return []
+  best = next else return []
+  setting = policy.take_turn(best, @combination, @ledger, rooms, @now, @patience, edit @passed_over)
   @raise(setting, spares)
   @start_trial(setting, :room_to_spare, window)
 }

@@ -384,6 +384,51 @@ pub fn next_upgrade(
   first else panic("without a cycle, every route has a first step")
 }
 
+// A step is overdue once every step could have come back this many times ahead of it. Fewer would
+// reorder steps that were only waiting their turn.
+const overdue_rounds = 4
+
+// Returns the setting to raise, which is `best` unless another is overdue. Steps can keep taking
+// each other's place without ever failing, and a lesser step would then never get its try.
+// `passed_over` counts the upgrades in a row that each setting has been due for, and missed.
+pub fn take_turn(
+  best: Size,
+  current: Combination,
+  ledger: Ledger,
+  rooms: [Room],
+  now: Size,
+  patience: Patience,
+  edit passed_over: List<Size>,
+) -> Size {
+  proved require ledger.steps.size == current.levels.size
+  claim result == best
+    or (current.can_raise(result)
+      and ledger.steps[result][current.levels[result]].has_waited(now)
+      and is_on_time(ledger.steps[result][current.levels[result]], rooms))
+
+  due = positions(current.levels.size).filter(at => {
+    current.can_raise(at)
+      and is_due_for_try(ledger.steps[at][current.levels[at]], rooms, now, patience)
+  })
+
+  overdue = overdue_rounds * current.tops.sum()
+  chosen = due.filter(at => passed_over[at] >= overdue).max_by(at => passed_over[at]) else best
+  for at, edit count in passed_over {
+    count = if at != chosen and due.has(at) { count + 1 } else { 0 }
+  }
+
+  chosen
+}
+
+// Whether a step has no failure on record, is due for a recheck, and works in no late lane.
+fn is_due_for_try(step: Step, rooms: [Room], now: Size, patience: Patience) -> Bool {
+  claim if result { step.has_waited(now) and is_on_time(step, rooms) }
+
+  not step.has_failed() and step.has_waited(now) and rooms.all(room => {
+    not step.works_in[room.lane.at] or room.is_due_for_recheck([step], now, patience)
+  })
+}
+
 fn positions(count: Size) -> List<Size> { List.filled_by(count, at => at) }
 
 // Whether every step on these routes has sat out its wait, and works in no late lane.

@@ -46,6 +46,7 @@ type Model {
   trial: Trial? = none,
   failed_this_round: Set<(Step, Size)> = Set(),
   lost_to_hitches: Set<Step> = Set(),
+  passed_over: [Int; 4] = [0; 4],
 }
 
 fn Model.new(world: World, layout: Layout, options: Options) -> Model {
@@ -220,6 +221,22 @@ fn Model.next_gain(self, spares: Times, lanes: [Lane]) -> Step? {
   best.filter(step => @can_toggle(@levels, step)).max_by(step => @rank([step], lanes))
 }
 
+// A step that's owed a try goes first once it has missed four upgrades for each of the eight steps.
+fn Model.take_turn(edit self, best: Step, spares: Times) -> Step {
+  owed = steps_between(@levels, [2, 2, 2, 2]).filter(step => {
+    step.1 == @levels[step.0]
+      and @can_toggle(@levels, step)
+      and @history(step).wait == 0
+      and @layout.lanes_of(step.0).all(at => spares[at] >= 0s and @is_due(step, spares[at], at))
+  })
+
+  longest = owed.sorted_by(step => -@passed_over[step.0]).first() else best
+  chosen = if owed.has(longest) and @passed_over[longest.0] >= 32 { longest } else { best }
+  missed = replace(edit @passed_over, [0; 4])
+  for (at, _) in owed.filter(step => step != chosen) { @passed_over[at] = missed[at] + 1 }
+  chosen
+}
+
 // Goes to a combination, and describes the changes.
 fn Model.go(edit self, to: Levels, reason: Reason, is_hitch: Bool) -> Text {
   Options { settle, window, probation, first_wait, longest_wait, .. } = @options
@@ -390,7 +407,8 @@ fn Model.judge(edit self, frames: [Times], undoable: Step?) -> Text {
     )
     .min_by(lane => (spares[lane.at], lane.at))
 
-  (step, reason) = @choose(spares, lanes, served, undoable) else return ""
+  (best, reason) = @choose(spares, lanes, served, undoable) else return ""
+  step = if reason is :room_to_spare { @take_turn(best, spares) } else { best }
   is_hitch = served is some(lane) and lane.time <= @budget
   changes = @go(toggled(@levels, step), reason, is_hitch)
   @trial = Trial { step, before: frames }

@@ -78,7 +78,11 @@ test "steps that keep taking each other's place don't keep another from its try"
   _ = run_lanes(edit governor, 400, (_, on) => crowded(17ms, on))
   log = run_lanes(edit governor, 5000, (_, on) => crowded(15ms, on))
   expect frames_of(log, "P1=1").size > 50
-  expect frames_of(log, "R=1").size == 1
+
+  // R waits for four upgrades for each of the seven steps, and no longer.
+  upgrades = log.filter(line => line.contains("room_to_spare"))
+  expect upgrades.find_where(line => line.contains("R=1")) == 28
+  expect frames_of(log, "R=").size == 1
 }
 
 type Frames = Size where 1 <= it <= 30
