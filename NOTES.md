@@ -1,10 +1,6 @@
 # Notes
 
 ## Open questions about the spec
-- **Should a new budget get its response at once while a change is still being measured?** It doesn't.
-  The ticket has `set_budget` judge the last full window again, and makes no exception for this. But
-  a second change would break rule 3, and would go by frames from before the first. So the call sets
-  the budget and returns no change, and the measuring window is judged by the new budget when it ends.
 - **May a step's try ever jump the ranking?** It does, as a last resort. The ticket ranks the try like any
   recheck, but also requires rule 14, and the two clash when better steps keep taking each other's place
   without failing. That's been seen with a `probation` shorter than a window. Rule 14 wins: a step that
@@ -41,9 +37,10 @@ They hold with lanes and without.
 - A step that hasn't been measured is assumed to cost an equal share of each of its lanes, among all the steps that work there, on or off. It's restored whenever the headroom is free in them.
 - Between steps of the same value per unit of time, the less valuable goes first, and the more valuable comes back first.
 - A step that costs less than the headroom only has to leave its own cost free.
-- What would pay for a step is what the governor would give up with that step held on, and it has to save the whole overrun. Without free headroom, a lone step that has failed isn't tried if the governor expects that it would then undo it. That's asked of each lane alone, so a step may be tried that its lanes together will undo.
+- When deciding whether to try a failed step, what would pay for it is what the governor would give up with that step held on, and it has to save the whole overrun. Without free headroom, a lone step that has failed isn't tried if the governor expects that it would then undo it. That's asked of each lane alone, so a step may be tried that its lanes together will undo.
+- When deciding whether to keep a late upgrade, it isn't held on. It's undone if it would itself be among the steps to go, by least value per unit of time, even where a step worth far less could pay.
 - Steps that come back together are judged together for a try, but each is kept or undone by its own value.
-- A step that has only ever caused emergencies has failed, but has never been measured, so it's still rechecked without free headroom.
+- A step that has only ever caused emergencies has never been measured, so it's rechecked without free headroom even once it has failed.
 - Lighter goes by the time to spare, so a step that comes back can use it up, and leave other failed steps to wait the longer time.
 - An emergency teaches no costs, and ends a measurement even if it lowers nothing. During an upgrade's measurement it undoes only that upgrade, and a second one gives up more.
 - An upgrade that the governor gives up within its probation has failed, whatever made the frames slow, though it may then be forgiven.
@@ -60,8 +57,9 @@ They hold with lanes and without.
 - On the way to the step that's chosen, the served lane's own steps go before another lane's, where the dependencies allow.
 - An emergency takes a setting of another lane only if a dependency requires that of the levels that it ends at. Late windows take one step at a time, so such a setting may go for a step that then isn't needed.
 - An upgrade that's given up by the window that measures it isn't forgiven, even if its own lanes were on time and it only stood in the way of another lane's step.
-- While one lane stays over the emergency limit, no window ends in any, even if it has nothing left to give up. So another lane's settings don't come back meanwhile, and go only in an emergency.
+- While one lane stays over the emergency limit, no window ends in any, even if it has nothing left to give up. So another lane's settings don't come back meanwhile, and go only in an emergency. For rule 14, a lane is only on time when a full window says so.
 - A step that `set_budget` gives up within its probation has failed, like any other, and is a hitch if the window's median is within the new budget. A larger budget clears no wait.
+- During a measurement, `set_budget` sets the budget and returns no change. The measuring window is judged by the new budget when it ends.
 - An upgrade's measurement is over once its window is full. If that window is late when it's judged again, the upgrade is treated as any other step, and the reason is `over_budget`.
 - Whether a lane that turns late needs confirming goes by how the last window was judged when it ended. Judging it again doesn't alter that, or count as a window with nothing else to restore.
 - If a new budget makes the window in progress turn late, the next report starts the fresh window that confirms it.

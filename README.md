@@ -92,8 +92,9 @@ fn main() {
   step down if that's now late, with no confirming, or a step up if there's room and the step's wait
   is over. That teaches no cost, forgives nothing, and doesn't count as a frame.
 - **Unless there's no window to go by.** It returns no change if none has been full since the start,
-  the last emergency, or the last change of a level, whether by a pin or by the governor. So a step is
-  still measured before the next is taken. The budget is set all the same.
+  the last emergency, or the last change of a level, whether by a pin or by the governor. So during a
+  measurement it returns no change, and the step is still measured before the next is taken. The budget
+  is set all the same, and that window is judged by it when it ends.
 - **The window in progress** keeps its frames, unless the call makes a change. They're judged by the
   new budget, but none of them becomes an emergency.
 - **`emergency` and `headroom`** follow the budget if you left them at their defaults, and otherwise
@@ -156,8 +157,8 @@ the CPU was late. So assign a setting to every lane that it affects, or to none 
 - **Turns.** Steps that are expected to fit come before rechecks. But one that hasn't failed, and could
   come back by itself, goes first once it's due and has missed four upgrades for every step there is.
 - **Failed upgrades.** An upgrade that makes frames late is undone, unless it's worth more than the
-  steps that would pay for it. Each failure in a row doubles its wait, and the other steps get their
-  turns before it's tried again.
+  steps that would go next, and isn't one of them itself. Each failure in a row doubles its wait, and
+  the other steps get their turns before it's tried again.
 - **Lighter scenes.** A failed step that isn't expected to fit sits out just its own wait, and not
   eight times that, while the time to spare exceeds what was spare just before its last try by more
   than the headroom. A step that gets cheaper while the rest of the frame doesn't still waits the
@@ -176,9 +177,9 @@ With lanes, those rules apply like this:
   served, or the first declared in a tie. The step is chosen from its settings, by its costs. Another
   setting goes only if a dependency puts it in the way, and its value counts in the choice. An upgrade
   that's being measured is treated as any other step, unless it works in the lane served.
-- **Failed upgrades.** If it does, it's kept only if it's worth more than all that would be given up in
-  its late lanes together. They're worked out in turn, furthest over budget first, counting what's been
-  given up already. So a lane in which nothing else can pay for it undoes it.
+- **Failed upgrades.** One that works in the lane served is kept only if it's worth more than all that
+  would be given up in its late lanes together. They're worked out in turn, furthest over budget first,
+  counting what's been given up already. So a lane in which nothing else can pay for it undoes it.
 - **Emergencies.** A time over the limit in any lane is one. An upgrade that's being measured is
   undone alone if it works in such a lane. Otherwise each of them is served, slowest first, counting
   what's been given up already. An emergency starts the shared window afresh, so while one lane stays
@@ -190,6 +191,12 @@ With lanes, those rules apply like this:
   median that counts is that of the lane served. It has to have outlasted its measurement.
 
 It chooses greedily, and doesn't promise the best possible combination. In particular:
+- A late upgrade is undone if it would itself be among the steps to go, by least value per unit of
+  time, even where a step worth far less could pay. Say that the budget is 16 ms, and frames take 5.7 ms,
+  plus 10 ms for A, which is worth 100, and 0.5 ms for B, which is worth 6. With B on, A is undone at
+  every try, though it would fit without B. If B is worth 5, A stays and B goes.
+- What an upgrade will cost in several late lanes is a forecast. Once it's kept, they're served a step
+  at a time, so more may go if other settings work in several lanes too.
 - A step that fails its try can still stay off on a wrong cost, for as long as the headroom is in use.
   That happens if a second stutter falls in the try, or in the probation after it.
 - A failed step that's measured to fit the budget, but not the headroom, isn't rechecked while the
@@ -278,7 +285,7 @@ These hold for every call that returns. It isn't proved that a call can't panic 
 It isn't proved that a measured cost is the true one. A change in the load between the two windows is
 counted as the step's doing, and work that falls in no more than `tolerated` frames of a window is
 missed. A cost that's too high can keep a failed step off for as long as the headroom is in use.
-[REVIEWS.md](REVIEWS.md) has examples, and other cases in which quality stays down or frames stay late.
+[REVIEWS.md](REVIEWS.md) has other cases in which quality stays down or frames stay late.
 
 A governor that never changed a level by itself would keep all the proved rules, so the rest is only
 tested:

@@ -1,5 +1,12 @@
 # Reviews
 
+Each review describes the code as it was then. Since the second:
+- **Fixed:** the first review's two bugs and its items 1 and 3, and the second's bugs 2 and 3. README.md
+  gives the limits that remain, and the slowest reports that are known now, in place of item 8's.
+- **Settled as it was:** the first review's item 7, and the second's bug 1.
+- **Partly changed:** in the second review's items 1 and 2, the step that was lost now gets a try. In
+  item 2 it's then lost again within its probation, and stays off.
+
 ## 2027-01-06, at 4a4b288
 I tried the library through callers that aren't committed. These showed nothing wrong:
 - 46,905 random governors of up to 10 settings and 4 lanes, with dependencies, pins, new budgets,

@@ -69,6 +69,28 @@ test "a late lane that the upgrade doesn't work in doesn't count against it" {
   expect outcome(cpu_and_gpu(settings), [18ms, 17ms]) == "40: P2=0 over_budget"
 }
 
+// README.md gives this as a limit.
+test "more may go than was forecast, if another setting works in both lanes" {
+  settings = [ladder("S", [0, 8]), ladder("B", [0, 6]), ladder("P", [0, 1]), ladder("R", [0, 5])]
+  var governor = cpu_and_gpu(settings)
+  _ = run_lanes(edit governor, 200, (_, on) => shared_load(16ms, on))
+  for name in ["B", "P", "R"] {
+    _ = governor.pin(name, "1")
+    governor.unpin(name)
+  }
+
+  // P and B would do for both lanes, but once P has gone, gpu is served next.
+  log = run_lanes(edit governor, 1000, (_, on) => shared_load(0s, on))
+  expect log.map(line => line.split(' ').list()[1]) == ["S=1", "P=0", "R=0", "B=0"]
+}
+
+fn shared_load(extra: Duration, on: [Size]) -> [Duration; 2] {
+  [
+    extra + 11_500us + on[0] * 4ms + on[1] * 3500us + on[2] * 1ms,
+    extra + 8500us + on[0] * 3500us + on[1] * 4ms + on[3] * 3500us,
+  ]
+}
+
 type Value = Int where 0 <= it <= 80
 
 // A lane's time to spare without the upgrade, and what the upgrade adds, in milliseconds. `others`

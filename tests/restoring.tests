@@ -1,5 +1,5 @@
 import ../governor { Governor, Options }
-import ./helpers { Scene, described, ladder, levels, needs, play, study }
+import ./helpers { Scene, described, ladder, levels, needs, play, run, study }
 
 // Measures every step, and leaves each setting at its lowest level.
 fn start_low(edit governor: Governor, costs: [List<Int>]) {
@@ -151,6 +151,17 @@ test "an upgrade that doesn't fit is kept only if what would pay for it is worth
   governor.unpin("a")
   expect play(edit governor, Scene { base: 55ms, costs }, 1500)
     == ["960: a=1 room_to_spare", "980: {outcome}"]
+}
+
+// README.md gives this as a limit.
+test "a late upgrade is undone if it would be the one to go, though a lesser step could pay" {
+  (value, outcome) = each((6, "1020: A=0 failed_upgrade"), (5, "1020: B=0 over_budget"))
+  var governor = Governor.new(16ms, [ladder("A", [0, 100]), ladder("B", [0, u32(value)])])
+  log = run(edit governor, 1020, (number, on) => {
+    5700us + on[0] * 10ms + on[1] * 500us + if number <= 100 { 11ms } else { 0s }
+  })
+
+  expect log[2..] == ["120: B=1 room_to_spare", "1000: A=1 room_to_spare", outcome]
 }
 
 test "every upgrade that an emergency gives up has failed" {
