@@ -1,28 +1,16 @@
 # Notes
 
-## Open questions about the spec
-- **May a step's try ever jump the ranking?** It does, as a last resort. The ticket ranks the try like any
-  recheck, but also requires rule 14, and the two clash when better steps keep taking each other's place
-  without failing. That's been seen with a `probation` shorter than a window. Rule 14 wins: a step that
-  has been due, and has missed four upgrades in a row for each step that was declared, goes next.
-
 ## Rules that must always hold
 They hold with lanes and without.
 1. I'm never recommended a combination that breaks one of my dependencies or pins.
-2. One slow frame never costs me quality, unless it's over the emergency limit.
-3. Outside an emergency, one setting changes at a time, and its effect is measured before the next.
+2. One slow frame never costs me quality, unless it's over the emergency limit. After a window that's on time, nor does one burst of up to twice `tolerated` late frames, and one more.
+3. Outside an emergency, the governor changes one setting at a time, and measures its effect before the next.
 4. When frames are late, I lose the least value for the time that it saves, going by what was measured.
-5. When there's room again, my quality comes back.
-6. An upgrade that keeps failing has its least wait doubled each time, up to `longest_wait`. The real gap between tries may shrink, but never below that wait.
-7. A hitch that passes doesn't keep my quality down when there's room for it.
-8. A failed upgrade that wasn't forgiven never comes back before its doubled wait is over, and one that failed during its own measurement is never forgiven.
-9. I never lose a setting because of a lane that it doesn't work in, unless a dependency requires it.
-10. With no lanes, or just one, a program that was written before lanes needs no edit, and gets the same answers, except where a fault has been fixed since. A new field of `Setting` or `Options`, or a new case of `Problem`, would break its patterns.
-11. Changing the budget never loses a cost that was measured, or frees a pin.
-12. A budget that's refused, or is the same as before, changes nothing.
-13. If I never change the budget, my program needs no edit, and gets the answers that it got before `set_budget`, except where a fault has been fixed since.
-14. A step that hasn't failed, and could come back by itself, isn't left untried for good while its lanes are on time.
-15. After a window that's on time, one burst of up to twice `tolerated` late frames, and one more, lowers nothing by itself.
+5. I never lose a setting because of a lane that it doesn't work in, unless a dependency requires it.
+6. When there's room again, my quality comes back, and a hitch that passes doesn't keep it down.
+7. A step that hasn't failed, and could come back by itself, isn't left untried for good while full windows show that its lanes are on time. So one that's overdue goes next, ahead of the ranking.
+8. An upgrade that keeps failing has its wait doubled each time, up to `longest_wait`. The real gap between tries may shrink, but never below that wait, unless the failure is forgiven. One that failed during its own measurement never is.
+9. Changing the budget never loses a cost that was measured, or frees a pin. A budget that's refused, or is the same as before, changes nothing.
 
 ## Other rules that a user would notice
 - A frame that takes exactly the budget is on time, and one exactly at the emergency limit is no emergency.
@@ -47,8 +35,9 @@ They hold with lanes and without.
 - An upgrade whose measurement was cut short by a pin or an emergency can't be forgiven, since no window measured it.
 - A second emergency, or a pin of another setting, only puts off the full window that decides forgiveness. The cost that's used includes what that window measured.
 - Even once its wait is over, a failed upgrade isn't tried again until each of its lanes has been on time for a window with nothing else to restore.
+- Of the steps that are overdue, the one that has missed the most upgrades in a row goes first, and the first declared wins a tie. A step only misses an upgrade while it's owed a try. One that's made while it isn't, as when it's pinned, starts its count again.
 - A step's failures are forgotten when an upgrade outlasts its probation or is forgiven, or a pin moves it.
-- A pin moves at once all that it forces, even during a measurement. Rule 3 is about the governor's own changes.
+- A pin moves at once all that it forces, even during a measurement.
 - A pin that moves nothing doesn't disturb a measurement, so it can be repeated on every frame.
 - Several changes are listed in the order that their settings were declared, so the dependencies may not hold until all are applied.
 - A governor with no lanes has one that has no name, so `report_lanes` takes one time, and `cost_in` refuses every lane.
@@ -57,7 +46,7 @@ They hold with lanes and without.
 - On the way to the step that's chosen, the served lane's own steps go before another lane's, where the dependencies allow.
 - An emergency takes a setting of another lane only if a dependency requires that of the levels that it ends at. Late windows take one step at a time, so such a setting may go for a step that then isn't needed.
 - An upgrade that's given up by the window that measures it isn't forgiven, even if its own lanes were on time and it only stood in the way of another lane's step.
-- While one lane stays over the emergency limit, no window ends in any, even if it has nothing left to give up. So another lane's settings don't come back meanwhile, and go only in an emergency. For rule 14, a lane is only on time when a full window says so.
+- While one lane stays over the emergency limit, no window ends in any, even if it has nothing left to give up. So another lane's settings don't come back meanwhile, and go only in an emergency.
 - A step that `set_budget` gives up within its probation has failed, like any other, and is a hitch if the window's median is within the new budget. A larger budget clears no wait.
 - During a measurement, `set_budget` sets the budget and returns no change. The measuring window is judged by the new budget when it ends.
 - An upgrade's measurement is over once its window is full. If that window is late when it's judged again, the upgrade is treated as any other step, and the reason is `over_budget`.

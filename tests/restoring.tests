@@ -228,7 +228,7 @@ test "between equal rates, the less valuable step goes first and comes back last
     == ["20: {more}=1 room_to_spare", "40: {less}=1 room_to_spare"]
 }
 
-// It's the least wait that doubles, as rule 6 in NOTES.md says.
+// It's the least wait that doubles, as rule 8 in NOTES.md says.
 test "a failing upgrade is tried sooner once it's expected to fit, but still sits out its wait" {
   var governor = impatient(emergency: 1s)
   _ = play(edit governor, Scene { base: 5ms, costs: [[0, 200]] }, 10)
