@@ -1,7 +1,8 @@
 // Changing the budget while the governor runs.
 
 import ../governor { Governor, Options, Problem }
-import ./helpers { described, ladder, levels, p_and_r, run_lanes }
+import ./games { p_and_r }
+import ./helpers { described, ladder, levels }
 
 // A governor of the settings A and B, and the number of frames that it has been told of.
 type Game { governor: Governor, frame: Int = 0 }
@@ -167,11 +168,11 @@ test "a change is measured before a new budget makes another" {
 }
 
 test "every lane gets the budget, and the one furthest over is served first" {
-  var governor = p_and_r()
-  expect run_lanes(edit governor, 30, (_, _) => [14ms, 13ms]).is_empty()
-  expect described(governor.set_budget(12ms)) == "P=0 over_budget"
-  expect run_lanes(edit governor, 470, (_, on) => [10ms + on[0] * 4ms, 9ms + on[1] * 4ms])
-    == ["20: R=0 over_budget"]
+  var game = p_and_r()
+  expect game.run_lanes_to(30, (_, _) => [14ms, 13ms]).is_empty()
+  expect described(game.set_budget(12ms)) == "P=0 over_budget"
+  expect game.run_lanes_to(500, (_, on) => [10ms + on[0] * 4ms, 9ms + on[1] * 4ms])
+    == ["50: R=0 over_budget"]
 }
 
 test "an upgrade that a smaller budget ends has failed, and a larger one doesn't cut its wait" {

@@ -1,7 +1,8 @@
 // Late frames that come in short bursts.
 
 import ../governor { Governor, Options }
-import ./helpers { cpu_and_gpu, ladder, run, run_lanes }
+import ./games { cpu_and_gpu }
+import ./helpers { ladder, run }
 
 fn one_setting() -> Governor { Governor.new(16ms, [ladder("A", [0, 10])]) }
 
@@ -39,8 +40,8 @@ test "after a burst that wasn't confirmed, just one window needs no confirming" 
 
 test "that's only so in the lane that turned late" {
   lane = each(0, 1)
-  var governor = cpu_and_gpu([ladder("A", [0, 10])])
-  log = run_lanes(edit governor, 1000, (number, on) => {
+  var game = cpu_and_gpu([ladder("A", [0, 10])])
+  log = game.run_lanes_to(1000, (number, on) => {
     var times = [6ms + on[0] * 2ms; 2]
     if 101 <= number <= 105 { times[0] = 20ms }
     if 141 <= number <= 143 { times[lane] = 20ms }

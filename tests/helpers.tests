@@ -1,4 +1,4 @@
-import ../governor { Assignment, Change, Dependency, Governor, Level, Options, Setting }
+import ../governor { Assignment, Change, Dependency, Governor, Level, Setting }
 
 // A setting whose levels are named "0", "1" and so on.
 pub fn ladder(name: Str, values: [u32]) -> Setting {
@@ -74,49 +74,6 @@ pub fn run(edit governor: Governor, frames: Int, frame: fn(Int, [Size]) -> Durat
   }
 
   log
-}
-
-// Like `run`, for work in two lanes.
-pub fn run_lanes(
-  edit governor: Governor,
-  frames: Int,
-  times: fn(Int, [Size]) -> [Duration; 2],
-) -> List<Text> {
-  var log = List<Text>(), applied = levels(governor)
-  for number in 1..=frames {
-    changes = governor.report_lanes(times(number, applied))
-    if not changes.is_empty() {
-      log.push("{number}: {described(changes)}")
-      applied = levels(governor)
-    }
-  }
-
-  log
-}
-
-// A governor of 16ms with the lanes cpu and gpu. A setting whose name starts with P works in cpu,
-// one that starts with R works in gpu, and any other names no lanes.
-pub fn cpu_and_gpu(
-  settings: [Setting],
-  dependencies: [Dependency] = [],
-  options: Options = Options {},
-) -> Governor {
-  var assignments = List<Assignment>()
-  for setting in settings {
-    if setting.name.starts_with("P") { assignments.push(works(setting.name, "cpu")) }
-    if setting.name.starts_with("R") { assignments.push(works(setting.name, "gpu")) }
-  }
-
-  Governor.with_lanes(16ms, settings, ["cpu", "gpu"], assignments, dependencies, options)
-}
-
-pub fn p_and_r(dependencies: [Dependency] = []) -> Governor {
-  cpu_and_gpu([ladder("P", [0, 10]), ladder("R", [0, 5])], dependencies)
-}
-
-// The times of a frame of `p_and_r`, from what each lane takes with its setting off.
-pub fn with_p_and_r(cpu: Duration, gpu: Duration, on: [Size]) -> [Duration; 2] {
-  [cpu + on[0] * 2ms, gpu + on[1] * 4ms]
 }
 
 // Returns the numbers of the frames in a log that led to a change such as "a=1".

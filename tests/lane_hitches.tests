@@ -1,10 +1,11 @@
 // Which lanes decide whether a failed upgrade is forgiven.
 
-import ./helpers { cpu_and_gpu, frames_of, ladder, needs, p_and_r, run_lanes, with_p_and_r }
+import ./games { cpu_and_gpu, p_and_r, with_p_and_r }
+import ./helpers { frames_of, ladder, needs }
 
 test "a lane that a step doesn't work in has no say in forgiving it" {
-  var governor = p_and_r()
-  log = run_lanes(edit governor, 1000, (number, on) => {
+  var game = p_and_r()
+  log = game.run_lanes_to(1000, (number, on) => {
     with_p_and_r(18ms, if number % 300 == 0 { 60ms } else { 6ms }, on)
   })
 
@@ -13,8 +14,8 @@ test "a lane that a step doesn't work in has no say in forgiving it" {
 
 test "each of a step's lanes needs room for its cost there and the headroom" {
   (gpu, is_forgiven) = each((10_400us, true), (10_401us, false))
-  var governor = cpu_and_gpu([ladder("S", [0, 10])])
-  log = run_lanes(edit governor, 700, (number, on) => [
+  var game = cpu_and_gpu([ladder("S", [0, 10])])
+  log = game.run_lanes_to(700, (number, on) => [
     if number % 300 == 0 { 60ms } else { 12ms + on[0] * 2ms },
     (if number > 600 { gpu } else { 6ms }) + on[0] * 4ms,
   ])
@@ -24,8 +25,8 @@ test "each of a step's lanes needs room for its cost there and the headroom" {
 
 // R needs P, and comes back at 21. Then cpu is late in the frames from `first` to `last`.
 fn with_late_cpu(first: Int, last: Int) -> List<Text> {
-  var governor = p_and_r([needs("R", 1, "P", 1)])
-  log = run_lanes(edit governor, 1000, (number, on) => {
+  var game = p_and_r([needs("R", 1, "P", 1)])
+  log = game.run_lanes_to(1000, (number, on) => {
     cpu = if first <= number <= last { 18ms } else { 6ms }
     with_p_and_r(cpu, if number == 1 { 60ms } else { 6ms }, on)
   })

@@ -1,11 +1,11 @@
 // How quality comes back when there are lanes, and what becomes of an upgrade afterward.
 
-import ../governor { Governor }
-import ./helpers { cpu_and_gpu, ladder, needs, p_and_r, run, run_lanes, with_p_and_r }
+import ./games { Game, cpu_and_gpu, p_and_r, with_p_and_r }
+import ./helpers { ladder, needs }
 
 test "a late lane with nothing to give up holds back only its own settings" {
-  var governor = p_and_r()
-  log = run_lanes(edit governor, 5000, (number, on) => {
+  var game = p_and_r()
+  log = game.run_lanes_to(5000, (number, on) => {
     if number == 1 { [20ms, 60ms] } else { with_p_and_r(18ms, 6ms, on) }
   })
 
@@ -13,8 +13,8 @@ test "a late lane with nothing to give up holds back only its own settings" {
 }
 
 test "a failed upgrade gets its turn again while another lane stays late" {
-  var governor = p_and_r()
-  log = run_lanes(edit governor, 5000, (number, on) => {
+  var game = p_and_r()
+  log = game.run_lanes_to(5000, (number, on) => {
     if number is 1 | 50 { [20ms, 60ms] } else { with_p_and_r(18ms, 6ms, on) }
   })
 
@@ -22,11 +22,11 @@ test "a failed upgrade gets its turn again while another lane stays late" {
 }
 
 test "one time is given to every lane" {
-  var governor = p_and_r()
-  expect run_lanes(edit governor, 299, (_, on) => with_p_and_r(6ms, 6ms, on)).is_empty()
-  expect run(edit governor, 1, (_, _) => 60ms) == ["1: P=0 emergency, R=0 emergency"]
-  expect run_lanes(edit governor, 1000, (_, on) => with_p_and_r(6ms, 6ms, on))
-    == ["20: P=1 room_to_spare", "40: R=1 room_to_spare"]
+  var game = p_and_r()
+  expect game.run_lanes_to(299, (_, on) => with_p_and_r(6ms, 6ms, on)).is_empty()
+  expect game.run_to(300, (_, _) => 60ms) == ["300: P=0 emergency, R=0 emergency"]
+  expect game.run_lanes_to(1300, (_, on) => with_p_and_r(6ms, 6ms, on))
+    == ["320: P=1 room_to_spare", "340: R=1 room_to_spare"]
 }
 
 test "an emergency undoes the upgrade that's being measured only if it's in its lane" {
@@ -36,8 +36,8 @@ test "an emergency undoes the upgrade that's being measured only if it's in its 
     ([90ms, 60ms], ["30: R=0 emergency", "150: R=1 room_to_spare"]),
   )
 
-  var governor = p_and_r()
-  log = run_lanes(edit governor, 1000, (number, on) => match number {
+  var game = p_and_r()
+  log = game.run_lanes_to(1000, (number, on) => match number {
     1 => [8ms, 60ms]
     30 => slow
     else => with_p_and_r(6ms, 6ms, on)
@@ -48,8 +48,8 @@ test "an emergency undoes the upgrade that's being measured only if it's in its 
 
 test "a late window undoes the upgrade that it measured only if that's in the lane served" {
   (cpu, expected) = each((15ms, "41: R=0 failed_upgrade"), (17ms, "41: P=0 over_budget"))
-  var governor = p_and_r()
-  log = run_lanes(edit governor, 41, (number, on) => match number {
+  var game = p_and_r()
+  log = game.run_lanes_to(41, (number, on) => match number {
     1 => [8ms, 60ms]
     2..=21 => [8ms, 6ms]
     else => with_p_and_r(cpu, 14ms, on)
@@ -59,8 +59,8 @@ test "a late window undoes the upgrade that it measured only if that's in the la
 }
 
 fn one_shared_step(later_gpu: Duration) -> List<Text> {
-  var governor = cpu_and_gpu([ladder("S", [0, 10])])
-  run_lanes(edit governor, 5000, (number, on) => {
+  var game = cpu_and_gpu([ladder("S", [0, 10])])
+  game.run_lanes_to(5000, (number, on) => {
     cpu = if number <= 40 { 15ms } else { 6ms }
     gpu = if number <= 200 { 11ms } else { later_gpu }
     [cpu + on[0] * 3ms, gpu + on[0] * 4ms]
@@ -81,8 +81,8 @@ test "a step may fit in one lane and be rechecked in another, if that lane allow
 }
 
 // Measures each step by giving it up, and returns the first change once there's room.
-fn first_back(take governor: Governor, costs: [(Int, Int)]) -> Text {
-  log = run_lanes(edit governor, 220, (number, on) => {
+fn first_back(take game: Game, costs: [(Int, Int)]) -> Text {
+  log = game.run_lanes_to(220, (number, on) => {
     var times = [if number <= 200 { 17ms } else { 1ms }; 2]
     for at, (cpu, gpu) in costs {
       times[0] += on[at] * cpu * 1ms
@@ -96,21 +96,21 @@ fn first_back(take governor: Governor, costs: [(Int, Int)]) -> Text {
 }
 
 test "steps are ranked by their largest cost" {
-  governor = cpu_and_gpu([ladder("A", [0, 10]), ladder("B", [0, 10])])
-  expect first_back(governor, [each((4, 1), (1, 4)), (3, 3)]) == "220: B=1 room_to_spare"
+  game = cpu_and_gpu([ladder("A", [0, 10]), ladder("B", [0, 10])])
+  expect first_back(game, [each((4, 1), (1, 4)), (3, 3)]) == "220: B=1 room_to_spare"
 }
 
 test "steps that come back together are ranked by their largest total in one lane" {
   settings = [ladder("P", [0, 1]), ladder("R", [0, 9]), ladder("S", [0, 10])]
-  governor = cpu_and_gpu(settings, [needs("R", 1, "P", 1)])
-  expect first_back(governor, [(3, 0), (0, 3), (4, 4)]) == "220: P=1 room_to_spare"
-  expect first_back(governor, [(3, 0), (0, 5), (4, 4)]) == "220: S=1 room_to_spare"
+  game = cpu_and_gpu(settings, [needs("R", 1, "P", 1)])
+  expect first_back(game, [(3, 0), (0, 3), (4, 4)]) == "220: P=1 room_to_spare"
+  expect first_back(game, [(3, 0), (0, 5), (4, 4)]) == "220: S=1 room_to_spare"
 }
 
 test "a lane doesn't keep its headroom for another lane's unmeasured step" {
   settings = [ladder("P", [0, 1]), ladder("R1", [0, 99]), ladder("R2", [0, 50])]
-  var governor = cpu_and_gpu(settings, [needs("R1", 1, "P", 1)])
-  log = run_lanes(edit governor, 61, (number, on) => match number {
+  var game = cpu_and_gpu(settings, [needs("R1", 1, "P", 1)])
+  log = game.run_lanes_to(61, (number, on) => match number {
     1 => [6ms, 60ms]
     2..=41 => [16ms + on[0] * 500us, 17ms]
     else => [15ms, 6ms]
@@ -122,14 +122,14 @@ test "a lane doesn't keep its headroom for another lane's unmeasured step" {
 
 test "a lane's recheck doesn't wait for a step that fits in another lane" {
   settings = [ladder("P1", [0, 1]), ladder("P2", [0, 5]), ladder("R", [0, 99])]
-  var governor = cpu_and_gpu(settings, [needs("R", 1, "P1", 1)])
+  var game = cpu_and_gpu(settings, [needs("R", 1, "P1", 1)])
 
   // R fails twice, so it won't be due for a recheck for 1920 frames.
-  expect run_lanes(edit governor, 143, (_, on) => [6ms, 6ms + on[2] * 54ms]).size == 5
-  log = run_lanes(edit governor, 1220, (number, on) => [
-    (if number <= 1200 { 17ms } else { 8ms }) + (on[0] + on[1]) * 10ms,
+  expect game.run_lanes_to(143, (_, on) => [6ms, 6ms + on[2] * 54ms]).size == 5
+  log = game.run_lanes_to(1363, (number, on) => [
+    (if number <= 1343 { 17ms } else { 8ms }) + (on[0] + on[1]) * 10ms,
     6ms,
   ])
 
-  expect log == ["20: P1=0 over_budget", "40: P2=0 over_budget", "1220: P1=1 room_to_spare"]
+  expect log == ["163: P1=0 over_budget", "183: P2=0 over_budget", "1363: P1=1 room_to_spare"]
 }

@@ -1,15 +1,15 @@
 // Whether an upgrade that makes several lanes late is kept.
 
 import ../governor { Assignment, Governor, Options, Setting }
-import ./helpers { cpu_and_gpu, ladder, levels, run_lanes, works }
+import ./games { Game, cpu_and_gpu }
+import ./helpers { ladder, works }
 import ./worlds { Gain, budget }
 
 test "an upgrade has to be worth more than what would pay for it in both lanes together" {
   value: u32 = each(10, 18, 19)
-  var governor = cpu_and_gpu([ladder("S", [0, value]), ladder("P", [0, 9]), ladder("R", [0, 9])])
-  _ = governor.pin("S", "0")
-  governor.unpin("S")
-  log = run_lanes(edit governor, 5000, (_, on) => [
+  var game = cpu_and_gpu([ladder("S", [0, value]), ladder("P", [0, 9]), ladder("R", [0, 9])])
+  game.set_level("S", "0")
+  log = game.run_lanes_to(5000, (_, on) => [
     10ms + on[0] * 4ms + on[1] * 4ms,
     10ms + on[0] * 4ms + on[2] * 4ms,
   ])
@@ -24,11 +24,8 @@ test "an upgrade has to be worth more than what would pay for it in both lanes t
 }
 
 test "an upgrade that can never fit in one lane costs nothing in the other" {
-  var governor = cpu_and_gpu([ladder("S", [0, 60]), ladder("P", [0, 5])])
-  log = run_lanes(edit governor, 5000, (_, on) => [
-    11ms + on[0] * 4ms + on[1] * 4ms,
-    13ms + on[0] * 4ms,
-  ])
+  var game = cpu_and_gpu([ladder("S", [0, 60]), ladder("P", [0, 5])])
+  log = game.run_lanes_to(5000, (_, on) => [11ms + on[0] * 4ms + on[1] * 4ms, 13ms + on[0] * 4ms])
 
   expect log == [
     "20: P=0 over_budget",
@@ -45,11 +42,10 @@ test "an upgrade that can never fit in one lane costs nothing in the other" {
 
 // Returns what becomes of the first setting, which comes back at frame 20 and makes the lanes take
 // these times. Nothing has been measured, so the other steps are assumed to share each lane's time.
-fn outcome(take governor: Governor, times: [Duration; 2]) -> Text {
-  name = governor.recommendation()[0].setting
-  _ = governor.pin(name, "0")
-  governor.unpin(name)
-  run_lanes(edit governor, 40, (_, on) => if on[0] == 1 { times } else { [14ms, 14ms] })[1]
+fn outcome(take game: Game, times: [Duration; 2]) -> Text {
+  name = game.governor.recommendation()[0].setting
+  game.set_level(name, "0")
+  game.run_lanes_to(40, (_, on) => if on[0] == 1 { times } else { [14ms, 14ms] })[1]
 }
 
 test "what's given up for the lane furthest over budget counts in the next" {
@@ -72,15 +68,12 @@ test "a late lane that the upgrade doesn't work in doesn't count against it" {
 // README.md gives this as a limit.
 test "more may go than was forecast, if another setting works in both lanes" {
   settings = [ladder("S", [0, 8]), ladder("B", [0, 6]), ladder("P", [0, 1]), ladder("R", [0, 5])]
-  var governor = cpu_and_gpu(settings)
-  _ = run_lanes(edit governor, 200, (_, on) => shared_load(16ms, on))
-  for name in ["B", "P", "R"] {
-    _ = governor.pin(name, "1")
-    governor.unpin(name)
-  }
+  var game = cpu_and_gpu(settings)
+  _ = game.run_lanes_to(200, (_, on) => shared_load(16ms, on))
+  for name in ["B", "P", "R"] { game.set_level(name, "1") }
 
   // P and B would do for both lanes, but once P has gone, gpu is served next.
-  log = run_lanes(edit governor, 1000, (_, on) => shared_load(0s, on))
+  log = game.run_lanes_to(1200, (_, on) => shared_load(0s, on))
   expect log.map(line => line.split(' ').list()[1]) == ["S=1", "P=0", "R=0", "B=0"]
 }
 
@@ -119,28 +112,28 @@ test "with the costs known, trying an upgrade never leaves a scene that was on t
   }
 
   options = Options { window: 3, first_wait: 10 }
-  var governor = Governor.with_lanes(budget, settings, ["0", "1", "2"], assignments, [], options)
+  governor = Governor.with_lanes(budget, settings, ["0", "1", "2"], assignments, [], options)
+  var game = Game { governor }
 
   // A heavy scene gets every step measured.
   for _ in 0..30 {
-    _ = governor.report_lanes(frame(parts, levels(governor)).map(time => time + budget))
+    _ = game.report_lanes(frame(parts, game.levels()).map(time => time + budget))
   }
 
   for setting in settings {
-    _ = governor.pin(setting.name, if setting.name == "S" { "0" } else { "1" })
-    governor.unpin(setting.name)
+    game.set_level(setting.name, if setting.name == "S" { "0" } else { "1" })
   }
 
   least = parts.sum(part => part.others.sum(((worth, _)) => worth))
   var was_tried = false
   for _ in 0..150 {
-    on = levels(governor)
+    on = game.levels()
     was_tried = was_tried or on[0] == 1
     if frame(parts, on).all(time => time <= budget) {
       expect List.filled_by(7, at => Int(settings[at].levels[on[at]].value)).sum() >= least
     }
 
-    _ = governor.report_lanes(frame(parts, on))
+    _ = game.report_lanes(frame(parts, on))
   }
 
   expect was_tried

@@ -1,9 +1,8 @@
 // A step with no failure on record gets a try, whatever it seems to cost.
 
 import ../governor { Governor, Options }
-import ./helpers {
-  cpu_and_gpu, described, fail_next_step, frames_of, ladder, levels, needs, run, run_lanes, study,
-}
+import ./games { cpu_and_gpu }
+import ./helpers { described, fail_next_step, frames_of, ladder, levels, needs, run, study }
 import ./worlds { Layout, Load, World, budget }
 
 fn one_setting(limit: Duration = 16ms) -> Governor { Governor.new(limit, [ladder("A", [0, 10])]) }
@@ -68,15 +67,15 @@ test "steps that keep taking each other's place don't keep another from its try"
     ladder("P3", [0, 50, 100, 150, 157]),
     ladder("R", [0, 0]),
   ]
-  var governor = cpu_and_gpu(settings, options: Options { first_wait: 2, probation: 10 })
-  _ = governor.pin("P3", "4")
-  _ = run_lanes(edit governor, 200, (_, on) => crowded(17ms, on))
-  governor.unpin("P3")
+  var game = cpu_and_gpu(settings, options: Options { first_wait: 2, probation: 10 })
+  _ = game.pin("P3", "4")
+  _ = game.run_lanes_to(200, (_, on) => crowded(17ms, on))
+  game.unpin("P3")
 
   // P1 is kept at the price of P2, on a guess about P3, and then goes too. By then its probation is
   // over, so neither ever fails. Meanwhile gpu is on time, with room for R but not the headroom.
-  _ = run_lanes(edit governor, 400, (_, on) => crowded(17ms, on))
-  log = run_lanes(edit governor, 5000, (_, on) => crowded(15ms, on))
+  _ = game.run_lanes_to(600, (_, on) => crowded(17ms, on))
+  log = game.run_lanes_to(5600, (_, on) => crowded(15ms, on))
   expect frames_of(log, "P1=1").size > 50
 
   // R waits for four upgrades for each of the seven steps, and no longer.

@@ -2,7 +2,8 @@
 
 import random
 import ../governor { Change, Governor, Options }
-import ./helpers { Scene, ladder, levels, play, run_lanes, works }
+import ./games { Game }
+import ./helpers { Scene, ladder, levels, play, works }
 import ./worlds { Gain, Layout, Load, Rung, Which, World, budget }
 
 const window = 4
@@ -105,18 +106,18 @@ test "a light lane gets all its quality back, though the other stays late" (
   loads: [(Load, Load); 3],
 ) {
   layout = Layout { declared: 2, names }
-  var governor =
-    World { ..world, needs: [] }.governor(layout: layout) else panic("there's no cycle")
+  governor = World { ..world, needs: [] }.governor(layout: layout) else panic("there's no cycle")
+  var game = Game { governor }
   scene = world.scene(0s)
   for (first, second) in loads {
-    _ = run_lanes(edit governor, 150, (_, on) => [
+    _ = game.run_lanes_to(game.frame + 150, (_, on) => [
       first * 2ms + scene.frame(on),
       second * 2ms + scene.frame(on),
     ])
   }
 
-  _ = run_lanes(edit governor, 1200, (_, on) => [150ms, 80ms + on.sum() * 1ms])
-  expect levels(governor) == [0, 1, 2, 3].map(at => if layout.lanes_of(at).has(0) { 0 } else { 2 })
+  _ = game.run_lanes_to(1650, (_, on) => [150ms, 80ms + on.sum() * 1ms])
+  expect game.levels() == [0, 1, 2, 3].map(at => if layout.lanes_of(at).has(0) { 0 } else { 2 })
 }
 
 type Weight = light | too_slow | emergency
