@@ -1,14 +1,12 @@
 // Late frames that come in short bursts.
 
-import ../governor { Governor, Options }
-import ./games { cpu_and_gpu }
-import ./helpers { ladder, run }
-
-fn one_setting() -> Governor { Governor.new(16ms, [ladder("A", [0, 10])]) }
+import ../governor { Options }
+import ./games { cpu_and_gpu, one_setting }
+import ./helpers { ladder }
 
 test "a step that makes every seventh frame slow is given up" {
-  var governor = one_setting()
-  log = run(edit governor, 1000, (number, on) => {
+  var game = one_setting()
+  log = game.run_to(1000, (number, on) => {
     if number > 100 and on[0] == 1 and number % 7 == 0 { 40ms } else { 8ms }
   })
 
@@ -16,8 +14,8 @@ test "a step that makes every seventh frame slow is given up" {
 }
 
 test "so is one that makes five frames in a row slow, of every 25" {
-  var governor = one_setting()
-  log = run(edit governor, 1000, (number, on) => {
+  var game = one_setting()
+  log = game.run_to(1000, (number, on) => {
     if number > 100 and on[0] == 1 and 1 <= number % 25 <= 5 { 40ms } else { 8ms }
   })
 
@@ -26,8 +24,8 @@ test "so is one that makes five frames in a row slow, of every 25" {
 
 // Frames 101 to 105 are slow, and so are the three from `second`.
 fn two_bursts(second: Int) -> List<Text> {
-  var governor = one_setting()
-  run(edit governor, 1000, (number, on) => {
+  var game = one_setting()
+  game.run_to(1000, (number, on) => {
     if 101 <= number <= 105 or second <= number < second + 3 { 20ms } else { 6ms + on[0] * 2ms }
   })
 }
@@ -60,8 +58,8 @@ test "bursts less often than once a window can escape, and so can every ninth fr
 // Returns whether anything is lowered, if the first window is on time and `is_slow` then says which
 // frames aren't. It's given the number of frames since that window.
 fn is_lowered(window: Size, tolerated: Size, frames: Int, is_slow: fn(Int) -> Bool) -> Bool {
-  var governor = Governor.new(16ms, [ladder("A", [0, 10])], options: Options { window, tolerated })
-  log = run(edit governor, window + frames, (number, _) => {
+  var game = one_setting(Options { window, tolerated })
+  log = game.run_to(window + frames, (number, _) => {
     if number > window and is_slow(number - window - 1) { 20ms } else { 8ms }
   })
 

@@ -1,7 +1,7 @@
 // Plays workloads through a governor, and logs its changes.
 
 import ../governor { Assignment, Change, Dependency, Governor, Options, Setting }
-import ./helpers { described, ladder, levels, works }
+import ./helpers { Scene, described, ladder, levels, works }
 
 // A governor, and the number of frames that it has been told of. Frames are numbered from 1, and a
 // log has a line such as "20: A=0 over_budget" for each whose report changed something.
@@ -57,6 +57,11 @@ pub fn Game.run_to(edit self, last: Int, time: fn(Int, [Size]) -> Duration) -> L
   @log_to(last, (edit game, number, on) => game.report(time(number, on)))
 }
 
+// The same, for a scene that doesn't vary.
+pub fn Game.play_to(edit self, last: Int, scene: Scene) -> List<Text> {
+  @run_to(last, (_, on) => scene.frame(on))
+}
+
 fn Game.log_to<E>(
   edit self,
   last: Int,
@@ -74,6 +79,10 @@ fn Game.log_to<E>(
   }
 
   log
+}
+
+pub fn one_setting(options: Options = Options {}, budget: Duration = 16ms) -> Game {
+  Game.new(budget, [ladder("A", [0, 10])], options: options)
 }
 
 // A game of 16ms with the lanes cpu and gpu. A setting whose name starts with P works in cpu,

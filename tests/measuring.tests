@@ -1,7 +1,7 @@
 // A step is measured by what it really adds, in whichever frames it does its work.
 
-import ../governor { Governor, Options }
-import ./helpers { ladder, levels }
+import ../governor { Options }
+import ./games { one_setting }
 
 type Period = Int where 1 <= it <= 12
 type Phase = Int where 0 <= it <= 19
@@ -10,16 +10,12 @@ type Tolerated = Size where 1 <= it <= 5
 type Cost = Int where 51 <= it <= 99
 
 // Returns the cost that's learned from one change of a lone setting, with a budget of 100ms.
-// `frame` is given the frame's number and the setting's level.
+// `frame` is given the number of frames before this one, and the setting's level.
 fn first_cost(options: Options, is_upgrade: Bool, frame: fn(Int, Size) -> Duration) -> Duration? {
-  var governor = Governor.new(100ms, [ladder("a", [0, 1])], options: options)
-  if is_upgrade {
-    _ = governor.pin("a", "0")
-    governor.unpin("a")
-  }
-
-  for number in 0..2 * options.window { _ = governor.report(frame(number, levels(governor)[0])) }
-  governor.cost("a", "1")
+  var game = one_setting(options, 100ms)
+  if is_upgrade { game.set_level("A", "0") }
+  _ = game.run_to(2 * options.window, (number, on) => frame(number - 1, on[0]))
+  game.governor.cost("A", "1")
 }
 
 test "a step that makes frames late is measured in full, however seldom it works" (

@@ -1,13 +1,7 @@
 // Each option has the effect that the README gives it, right up to its edge.
 
-import ../governor { Governor, Options }
-import ./helpers { Scene, ladder, levels, play }
-
-fn one_setting(options: Options) -> Governor {
-  Governor.new(100ms, [ladder("a", [0, 1])], options: options)
-}
-
-fn steady(frame: Duration) -> Scene { Scene { base: frame, costs: [[0, 0]] } }
+import ../governor { Options }
+import ./games { one_setting }
 
 test "the defaults are the ones in the README" {
   documented = Options {
@@ -22,7 +16,7 @@ test "the defaults are the ones in the README" {
     forgive_hitches: true,
   }
 
-  expect one_setting(Options {}) == one_setting(documented)
+  expect one_setting(Options {}, 100ms) == one_setting(documented, 100ms)
 }
 
 test "options at the edge of what's allowed are accepted" {
@@ -35,49 +29,51 @@ test "options at the edge of what's allowed are accepted" {
     Options { first_wait: 1, longest_wait: 1 },
   )
 
-  expect levels(one_setting(options)) == [1]
+  expect one_setting(options, 100ms).levels() == [1]
 }
 
 test "the emergency limit is the caller's, or three budgets" {
   emergency: Duration? = each(none, 100ms, 150ms, 900ms)
   limit = emergency else 300ms
-  var governor = one_setting(Options { emergency })
-  expect governor.report(limit).is_empty() and governor.report(limit + 1us).size == 1
+  var game = one_setting(Options { emergency }, 100ms)
+  expect game.report(limit).is_empty() and game.report(limit + 1us).size == 1
 }
 
 test "a change takes the caller's settle and window, and one more late frame than is tolerated" {
   (settle, window, tolerated) = each((0, 2, 1), (3, 7, 1), (1, 7, 6), (9, 30, 4))
   late = tolerated + each(0, 1)
-  var governor = one_setting(Options { settle, window, tolerated })
-  expect play(edit governor, steady(101ms), settle).is_empty()
-  expect play(edit governor, steady(100ms), window - late).is_empty()
-  log = play(edit governor, steady(101ms), late)
-  if late > tolerated { expect log == ["{late}: a=0 over_budget"] } else { expect log.is_empty() }
+  var game = one_setting(Options { settle, window, tolerated }, 100ms)
+  expect game.run_to(settle, (_, _) => 101ms).is_empty()
+  expect game.run_to(settle + window - late, (_, _) => 100ms).is_empty()
+  log = game.run_to(settle + window, (_, _) => 101ms)
+  if late > tolerated {
+    expect log == ["{settle + window}: A=0 over_budget"]
+  } else {
+    expect log.is_empty()
+  }
 }
 
 test "an upgrade leaves the caller's headroom free, or a tenth of the budget" {
   given: Duration? = each(none, 0s, 3ms, 40ms)
   headroom = given else 10ms
-  var governor = one_setting(Options { headroom: given })
-  _ = governor.pin("a", "0")
-  governor.unpin("a")
-  expect play(edit governor, steady(100ms - headroom + 1us), 20).is_empty()
-  expect play(edit governor, steady(100ms - headroom), 20) == ["20: a=1 room_to_spare"]
+  var game = one_setting(Options { headroom: given }, 100ms)
+  game.set_level("A", "0")
+  expect game.run_to(20, (_, _) => 100ms - headroom + 1us).is_empty()
+  expect game.run_to(40, (_, _) => 100ms - headroom) == ["40: A=1 room_to_spare"]
 }
 
 test "the probation starts once the upgrade has settled and been measured" {
   (settle, probation) = each((0, 1), (0, 30), (3, 30))
   is_over = each(false, true)
   options = Options { settle, window: 5, probation, first_wait: 100, forgive_hitches: false }
-  var governor = one_setting(options)
-  _ = governor.pin("a", "0")
-  governor.unpin("a")
+  var game = one_setting(options, 100ms)
+  game.set_level("A", "0")
   measuring = settle + 5
-  expect play(edit governor, steady(1ms), measuring) == ["{measuring}: a=1 room_to_spare"]
+  expect game.run_to(measuring, (_, _) => 1ms) == ["{measuring}: A=1 room_to_spare"]
 
   // The emergency comes in the last frame of the probation, or in the one after it.
-  _ = play(edit governor, steady(1ms), measuring + probation - if is_over { 0 } else { 1 })
-  expect governor.report(10s).size == 1
-  back_at = if is_over { measuring } else { settle + 100 }
-  expect play(edit governor, steady(1ms), 200) == ["{back_at}: a=1 room_to_spare"]
+  _ = game.run_to(2 * measuring + probation - if is_over { 0 } else { 1 }, (_, _) => 1ms)
+  expect game.report(10s).size == 1
+  back_at = game.frame + if is_over { measuring } else { settle + 100 }
+  expect game.run_to(game.frame + 200, (_, _) => 1ms) == ["{back_at}: A=1 room_to_spare"]
 }
