@@ -1,8 +1,9 @@
-import ../governor { Governor, Options }
-import ./helpers { Scene, described, ladder, levels, needs, play, study }
+import ../governor { Options }
+import ./games { Game }
+import ./helpers { Scene, described, ladder, needs }
 
-fn three_settings(options: Options = Options {}) -> Governor {
-  Governor.new(
+fn three_settings(options: Options = Options {}) -> Game {
+  Game.new(
     100ms,
     [ladder("a", [0, 9]), ladder("b", [0, 2]), ladder("c", [0, 4])],
     [needs("c", 1, "b", 1)],
@@ -11,9 +12,9 @@ fn three_settings(options: Options = Options {}) -> Governor {
 }
 
 test "a frame has to be over the limit to be an emergency" {
-  var governor = three_settings()
-  expect governor.report(300ms).is_empty()
-  expect not governor.report(300ms + 1us).is_empty()
+  var game = three_settings()
+  expect game.report(300ms).is_empty()
+  expect not game.report(300ms + 1us).is_empty()
 }
 
 test "an emergency gives up as much as it's expected to need, all at once" {
@@ -24,48 +25,48 @@ test "an emergency gives up as much as it's expected to need, all at once" {
   )
 
   // None has been measured, so each step is taken to be a third of the frame.
-  var governor = three_settings(Options { emergency: 110ms })
-  expect described(governor.report(frame)) == expected
+  var game = three_settings(Options { emergency: 110ms })
+  expect described(game.report(frame)) == expected
 }
 
 test "an emergency goes by the costs that were measured" {
-  var governor = three_settings(Options { emergency: 140ms })
-  study(edit governor, [[0, 30], [0, 1], [0, 5]])
+  var game = three_settings(Options { emergency: 140ms })
+  game.study([[0, 30], [0, 1], [0, 5]])
 
   // Unmeasured, one step would have seemed enough.
-  expect described(governor.report(141ms)) == "a=0 emergency, b=0 emergency, c=0 emergency"
+  expect described(game.report(141ms)) == "a=0 emergency, b=0 emergency, c=0 emergency"
 }
 
 test "an emergency respects pins, and doesn't wait for a measurement" {
-  var governor = three_settings()
-  _ = governor.pin("b", "1")
+  var game = three_settings()
+  _ = game.pin("b", "1")
   scene = Scene { base: 150ms, costs: [[0, 1], [0, 1], [0, 1]] }
-  expect play(edit governor, scene, 21) == ["20: c=0 over_budget"]
-  expect described(governor.report(10s)) == "a=0 emergency"
-  expect governor.report(10s).is_empty() and levels(governor) == [0, 1, 0]
+  expect game.play_to(21, scene) == ["20: c=0 over_budget"]
+  expect described(game.report(10s)) == "a=0 emergency"
+  expect game.report(10s).is_empty() and game.levels() == [0, 1, 0]
 }
 
 test "quality comes back after a hitch, and the hitch teaches nothing" {
-  var governor = three_settings()
-  expect governor.report(10s).size == 3
-  _ = play(edit governor, Scene { base: 50ms, costs: [[0, 1], [0, 2], [0, 3]] }, 80)
-  expect levels(governor) == [1, 1, 1]
-  expect [governor.cost("a", "1"), governor.cost("b", "1"), governor.cost("c", "1")]
+  var game = three_settings()
+  expect game.report(10s).size == 3
+  _ = game.play_to(81, Scene { base: 50ms, costs: [[0, 1], [0, 2], [0, 3]] })
+  expect game.levels() == [1, 1, 1]
+  expect [game.governor.cost("a", "1"), game.governor.cost("b", "1"), game.governor.cost("c", "1")]
     == [1ms, 2ms, 3ms]
 }
 
 test "an emergency just after an upgrade undoes only that, unless it goes on" {
-  var governor = three_settings()
-  _ = governor.report(10s)
-  log = play(edit governor, Scene { base: 50ms, costs: [[0, 1], [0, 2], [0, 3]] }, 40)
-  expect log == ["20: a=1 room_to_spare", "40: b=1 room_to_spare"]
-  expect described(governor.report(10s)) == "b=0 emergency"
-  expect described(governor.report(10s)) == "a=0 emergency"
+  var game = three_settings()
+  _ = game.report(10s)
+  log = game.play_to(41, Scene { base: 50ms, costs: [[0, 1], [0, 2], [0, 3]] })
+  expect log == ["21: a=1 room_to_spare", "41: b=1 room_to_spare"]
+  expect described(game.report(10s)) == "b=0 emergency"
+  expect described(game.report(10s)) == "a=0 emergency"
 }
 
 test "a hitch while a change settles is no emergency" {
-  var governor = three_settings(Options { settle: 1 })
-  expect governor.report(10s).is_empty()
-  _ = governor.pin("a", "0")
-  expect governor.report(10s).is_empty() and governor.report(10s).size == 2
+  var game = three_settings(Options { settle: 1 })
+  expect game.report(10s).is_empty()
+  _ = game.pin("a", "0")
+  expect game.report(10s).is_empty() and game.report(10s).size == 2
 }

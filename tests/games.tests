@@ -81,6 +81,23 @@ fn Game.log_to<E>(
   log
 }
 
+// Measures every step in frames 1 to 400, with a budget of 100ms, and leaves each setting at the
+// level that it started from.
+pub fn Game.study(edit self, costs: [List<Int>]) {
+  start = @governor.recommendation()
+  _ = @play_to(400, Scene { base: 101ms, costs })
+  expect not @governor.can_lower()
+  for choice in start { _ = @pin(choice.setting, choice.level) }
+  for choice in start { @unpin(choice.setting) }
+}
+
+// The same, but it goes on to frame 600, and leaves each setting at its lowest level.
+pub fn Game.start_low(edit self, costs: [List<Int>]) {
+  @study(costs)
+  _ = @play_to(600, Scene { base: 101ms, costs })
+  expect @levels().sum() == 0
+}
+
 pub fn one_setting(options: Options = Options {}, budget: Duration = 16ms) -> Game {
   Game.new(budget, [ladder("A", [0, 10])], options: options)
 }
