@@ -98,6 +98,14 @@ pub fn Game.start_low(edit self, costs: [List<Int>]) {
   expect @levels().sum() == 0
 }
 
+// Puts a failure on the record of the next step to come back. It fails in an emergency, so its cost
+// stays as it was.
+pub fn Game.fail_next_step(edit self) {
+  before = @levels()
+  while @report(0s).is_empty() {}
+  expect @report(10s).size == 1 and @levels() == before
+}
+
 pub fn one_setting(options: Options = Options {}, budget: Duration = 16ms) -> Game {
   Game.new(budget, [ladder("A", [0, 10])], options: options)
 }

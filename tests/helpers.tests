@@ -31,51 +31,6 @@ pub fn Scene.frame(self, at_levels: [Size]) -> Duration {
   total
 }
 
-// Runs a scene, and lists its changes, each after the number of the frame that led to it.
-pub fn play(edit governor: Governor, scene: Scene, frames: Int) -> List<Text> {
-  var log = List<Text>(), frame = scene.frame(levels(governor))
-  for number in 1..=frames {
-    changes = governor.report(frame)
-    if not changes.is_empty() {
-      log.push("{number}: {described(changes)}")
-      frame = scene.frame(levels(governor))
-    }
-  }
-
-  log
-}
-
-// Measures every step of a governor whose budget is 100ms, and pins each setting back to its top.
-pub fn study(edit governor: Governor, costs: [List<Int>]) {
-  tops = governor.recommendation()
-  _ = play(edit governor, Scene { base: 101ms, costs }, 400)
-  expect not governor.can_lower()
-  for top in tops { _ = governor.pin(top.setting, top.level) }
-  for top in tops { governor.unpin(top.setting) }
-}
-
-// Puts a failure on the record of the next step to come back. It fails in an emergency, so its cost
-// stays as it was.
-pub fn fail_next_step(edit governor: Governor) {
-  before = levels(governor)
-  while governor.report(0s).is_empty() {}
-  expect governor.report(10s).size == 1 and levels(governor) == before
-}
-
-// Like `play`, for work that varies. `frame` is given the frame's number, from 1, and the levels.
-pub fn run(edit governor: Governor, frames: Int, frame: fn(Int, [Size]) -> Duration) -> List<Text> {
-  var log = List<Text>(), applied = levels(governor)
-  for number in 1..=frames {
-    changes = governor.report(frame(number, applied))
-    if not changes.is_empty() {
-      log.push("{number}: {described(changes)}")
-      applied = levels(governor)
-    }
-  }
-
-  log
-}
-
 // Returns the numbers of the frames in a log that led to a change such as "a=1".
 pub fn frames_of(log: [Text], change: Str) -> List<Int> {
   log

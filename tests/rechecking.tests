@@ -1,51 +1,49 @@
 // When a step that isn't expected to fit is tried anyway.
 
-import ../governor { Governor, Options, Setting }
-import ./helpers { Scene, fail_next_step, frames_of, ladder, levels, needs, play, run, study }
+import ../governor { Options, Setting }
+import ./games { Game, one_setting }
+import ./helpers { Scene, frames_of, ladder, needs }
 import ./worlds { Gain, World, budget }
 
-fn one_setting() -> Governor { Governor.new(16ms, [ladder("a", [0, 10])]) }
-
 test "a step that was never measured is tried without free headroom" {
-  var governor = one_setting()
-  log = run(edit governor, 10_000, (number, on) => {
+  var game = one_setting()
+  log = game.run_to(10_000, (number, on) => {
     if number == 1 { 60ms } else { 14_600us + on[0] * 400us }
   })
 
-  expect log == ["1: a=0 emergency", "961: a=1 room_to_spare"]
+  expect log == ["1: A=0 emergency", "961: A=1 room_to_spare"]
 }
 
 test "so is one that has only ever caused emergencies" {
-  var governor = one_setting()
-  log = run(edit governor, 10_000, (number, on) => {
+  var game = one_setting()
+  log = game.run_to(10_000, (number, on) => {
     if number is 1 | 962 { 60ms } else { 14_600us + on[0] * 400us }
   })
 
-  expect log[2..] == ["962: a=0 emergency", "1922: a=1 room_to_spare"]
+  expect log[2..] == ["962: A=0 emergency", "1922: A=1 room_to_spare"]
 }
 
 test "a step that turns out to overrun, with nothing to pay for it, isn't tried again" {
-  var governor = one_setting()
-  log = run(edit governor, 40_000, (number, on) => {
+  var game = one_setting()
+  log = game.run_to(40_000, (number, on) => {
     if number == 1 { 60ms } else { 14_600us + on[0] * 3ms }
   })
 
-  expect log == ["1: a=0 emergency", "961: a=1 room_to_spare", "981: a=0 failed_upgrade"]
+  expect log == ["1: A=0 emergency", "961: A=1 room_to_spare", "981: A=0 failed_upgrade"]
 }
 
 test "a failed step takes the place of one that's worth less than half as much" {
   (value, is_tried) = each((100, true), (11, true), (10, false))
-  var governor = Governor.new(16ms, [ladder("a", [0, u32(value)]), ladder("b", [0, 5])])
-  _ = governor.pin("b", "1")
-  expect run(edit governor, 40, (_, on) => 10ms + on[0] * 4ms + on[1] * 5ms)
-    == ["20: a=0 over_budget"]
-  governor.unpin("b")
-  fail_next_step(edit governor)
+  var game = Game.new(16ms, [ladder("A", [0, u32(value)]), ladder("B", [0, 5])])
+  _ = game.pin("B", "1")
+  expect game.run_to(40, (_, on) => 10ms + on[0] * 4ms + on[1] * 5ms) == ["20: A=0 over_budget"]
+  game.unpin("B")
+  game.fail_next_step()
 
-  log = run(edit governor, 10_000, (_, on) => 10ms + on[0] * 4ms + on[1] * 5ms)
+  log = game.run_to(10_061, (_, on) => 10ms + on[0] * 4ms + on[1] * 5ms)
   if is_tried {
-    expect log.first_items(2) == ["960: a=1 room_to_spare", "980: b=0 over_budget"]
-    expect frames_of(log, "a=0").is_empty()
+    expect log.first_items(2) == ["1021: A=1 room_to_spare", "1041: B=0 over_budget"]
+    expect frames_of(log, "A=0").is_empty()
   } else {
     expect log.is_empty()
   }
@@ -58,12 +56,12 @@ test "if the highest quality fits, it comes back after a hitch, however little i
   world: World,
   spare: Spare,
 ) {
-  var governor = world.governor_with(Options { first_wait: 10 }) else return
+  var game = Game { governor: world.governor_with(Options { first_wait: 10 }) else return }
   scene = world.scene(0s)
   base = budget - spare * 1ms - scene.frame([2, 2, 2, 2]) / 10
-  _ = governor.report(10s)
-  _ = run(edit governor, 300, (_, on) => base + scene.frame(on) / 10)
-  expect levels(governor) == [2, 2, 2, 2]
+  _ = game.report(10s)
+  _ = game.run_to(301, (_, on) => base + scene.frame(on) / 10)
+  expect game.levels() == [2, 2, 2, 2]
 }
 
 test "lesser steps that fill the budget don't keep out a far better one" (
@@ -80,30 +78,29 @@ test "lesser steps that fill the budget don't keep out a far better one" (
     costs.push([0, cost])
   }
 
-  var governor = Governor.new(budget, settings, options: Options { first_wait: 10 })
-  study(edit governor, costs)
-  _ = governor.pin("best", "0")
-  governor.unpin("best")
-  if has_failed { fail_next_step(edit governor) }
-  log = play(edit governor, Scene { base: budget - (spare + filled) * 1ms, costs }, 500)
-  expect frames_of(log, "best=") == [80]
+  var game = Game.new(budget, settings, options: Options { first_wait: 10 })
+  game.study(costs)
+  game.set_level("best", "0")
+  if has_failed { game.fail_next_step() }
+  start = game.frame
+  log = game.play_to(start + 500, Scene { base: budget - (spare + filled) * 1ms, costs })
+  expect frames_of(log, "best=") == [start + 80]
 }
 
-// Returns the first change, if any, once "a" is off, its first step has failed, and the frames have
-// 5ms of their 100ms to spare. `a_costs` has just the levels of "a" that were measured, and "b" is
+// Returns the first change, if any, once "A" is off, its first step has failed, and the frames have
+// 5ms of their 100ms to spare. `a_costs` has just the levels of "A" that were measured, and "B" is
 // measured and on.
 fn first_try(a_values: [u32], a_costs: List<Int>, b_value: u32, b_cost: Int) -> Text? {
-  var governor = Governor.new(budget, [ladder("a", a_values), ladder("b", [0, b_value])])
-  _ = governor.pin("a", "{a_costs.size - 1}")
-  governor.unpin("a")
-  study(edit governor, [a_costs, [0, b_cost]])
-  _ = governor.pin("a", "0")
-  governor.unpin("a")
-  fail_next_step(edit governor)
-  run(edit governor, 2000, (_, _) => 95ms).first()
+  var game = Game.new(budget, [ladder("A", a_values), ladder("B", [0, b_value])])
+  game.set_level("A", "{a_costs.size - 1}")
+  game.study([a_costs, [0, b_cost]])
+  game.set_level("A", "0")
+  game.fail_next_step()
+  game.run_to(2421, (_, _) => 95ms).first()
 }
 
-const tried = "960: a=1 room_to_spare"
+// The step fails in frame 421, and is due for a recheck 960 frames later.
+const tried = "1381: A=1 room_to_spare"
 
 test "a failed step that isn't expected to overrun still needs the headroom" {
   expect first_try([0, 100], [0, 5], b_value: 1, b_cost: 20) is none
@@ -135,26 +132,24 @@ test "steps that come back together don't pay for each other" {
 test "a step that's pinned, or that the better one needs, can't pay for it" {
   (is_pinned, is_needed) = each((false, false), (true, false), (false, true))
   costs: List<List<Int>> = [[0, 20], [0, 30]]
-  dependencies = [needs("a", 1, "b", if is_needed { 1 } else { 0 })]
-  var governor = Governor.new(budget, [ladder("a", [0, 100]), ladder("b", [0, 1])], dependencies)
-  study(edit governor, costs)
-  _ = governor.pin("a", "0")
-  governor.unpin("a")
-  fail_next_step(edit governor)
-  if is_pinned { _ = governor.pin("b", "1") }
-  expect play(edit governor, Scene { base: 65ms, costs }, 2000).is_empty()
-    == (is_pinned or is_needed)
+  dependencies = [needs("A", 1, "B", if is_needed { 1 } else { 0 })]
+  var game = Game.new(budget, [ladder("A", [0, 100]), ladder("B", [0, 1])], dependencies)
+  game.study(costs)
+  game.set_level("A", "0")
+  game.fail_next_step()
+  if is_pinned { _ = game.pin("B", "1") }
+  expect game.play_to(2421, Scene { base: 65ms, costs }).is_empty() == (is_pinned or is_needed)
 }
 
 test "a failed step sits out just its own wait once the scene is lighter by more than the headroom" {
   (base, back_at) = each((4ms, 34_700), (8399us, 34_700), (8400us, 61_580))
-  var governor = one_setting()
-  log = run(edit governor, 63_000, (number, on) => {
+  var game = one_setting()
+  log = game.run_to(63_000, (number, on) => {
     if number <= 32_000 { 10ms + on[0] * 14ms } else { base + on[0] * 2ms }
   })
 
-  expect frames_of(log, "a=1") == [980, 1960, 3900, 7760, 15_460, 30_840, back_at]
-  expect frames_of(log, "a=0") == [20, 1000, 1980, 3920, 7780, 15_480, 30_860]
+  expect frames_of(log, "A=1") == [980, 1960, 3900, 7760, 15_460, 30_840, back_at]
+  expect frames_of(log, "A=0") == [20, 1000, 1980, 3920, 7780, 15_480, 30_860]
 }
 
 type Stay = Int where 300 <= it <= 2000
@@ -167,77 +162,73 @@ test "after a heavy scene, failed steps that now fit are back within about the l
 ) {
   options = Options { window: 4, tolerated: 1, first_wait: 10, longest_wait: 80 }
   settings = List.filled_by(3, at => ladder("{at}", [0, u32(steps[at].0)]))
-  var governor = Governor.new(budget, settings, options: options)
+  var game = Game.new(budget, settings, options: options)
 
   // Each step is too slow for the heavy scene, which lasts until they've all been tried and undone.
   costs = List<List<Int>>.filled_by(3, at => [0, 60 + steps[at].1])
   heavy = Scene { base: 90ms - spare * 1ms, costs }
-  _ = play(edit governor, heavy, stay)
-  while governor.can_lower() { _ = play(edit governor, heavy, 1) }
+  _ = game.play_to(stay, heavy)
+  while game.governor.can_lower() { _ = game.play_to(game.frame + 1, heavy) }
 
   // The scene is still lighter by more than the headroom once two of the steps are back.
   light = Scene { base: heavy.base - 12ms - relief * 1ms, costs: [[0, 1], [0, 1], [0, 1]] }
-  _ = play(edit governor, light, options.longest_wait + 3 * options.window)
-  expect levels(governor) == [1, 1, 1]
+  _ = game.play_to(game.frame + options.longest_wait + 3 * options.window, light)
+  expect game.levels() == [1, 1, 1]
 }
 
 test "a step that fails in the lighter scene too goes back to the longer time" {
-  var governor = one_setting()
-  log = run(
-    edit governor,
-    4000,
-    (number, on) => on[0] * 14ms + if number <= 1000 { 10ms } else { 4ms },
-  )
-  expect frames_of(log, "a=1") == [980, 1120, 3060]
+  var game = one_setting()
+  log = game.run_to(4000, (number, on) => {
+    on[0] * 14ms + if number <= 1000 { 10ms } else { 4ms }
+  })
+
+  expect frames_of(log, "A=1") == [980, 1120, 3060]
 }
 
 test "a scene that was only lighter for a while doesn't shorten the time" {
-  var governor = one_setting()
-  log = run(edit governor, 2000, (number, on) => {
+  var game = one_setting()
+  log = game.run_to(2000, (number, on) => {
     on[0] * 14ms + if 1000 < number <= 1100 { 4ms } else { 10ms }
   })
 
-  expect frames_of(log, "a=1") == [980, 1960]
+  expect frames_of(log, "A=1") == [980, 1960]
 }
 
 test "a step that gets cheaper while the rest of the frame doesn't waits the longer time" {
-  var governor = one_setting()
-  log = run(
-    edit governor,
-    4000,
-    (number, on) => 10ms + on[0] * if number <= 1000 { 14ms } else { 1ms },
-  )
-  expect frames_of(log, "a=1") == [980, 1960]
+  var game = one_setting()
+  log = game.run_to(4000, (number, on) => {
+    10ms + on[0] * if number <= 1000 { 14ms } else { 1ms }
+  })
+
+  expect frames_of(log, "A=1") == [980, 1960]
 }
 
 test "a lighter scene doesn't hurry the recheck of a step that hasn't failed" {
-  var governor = one_setting()
-  log = run(
-    edit governor,
-    1000,
-    (number, on) => on[0] * 14ms + if number <= 40 { 10ms } else { 4ms },
-  )
-  expect frames_of(log, "a=1") == [980]
+  var game = one_setting()
+  log = game.run_to(1000, (number, on) => {
+    on[0] * 14ms + if number <= 40 { 10ms } else { 4ms }
+  })
+
+  expect frames_of(log, "A=1") == [980]
 }
 
 test "a step that comes back can use up what made the scene lighter for the others" {
   options = Options { window: 4, tolerated: 1, first_wait: 10, longest_wait: 80 }
-  var governor = Governor.new(budget, List.filled_by(3, at => ladder("{at}", [0, 0])), [], options)
-  _ = play(edit governor, Scene { base: 89ms, costs: [[0, 61], [0, 71], [0, 80]] }, 300)
+  var game = Game.new(budget, List.filled_by(3, at => ladder("{at}", [0, 0])), [], options)
+  _ = game.play_to(300, Scene { base: 89ms, costs: [[0, 61], [0, 71], [0, 80]] })
   light = Scene { base: 78ms, costs: [[0, 1], [0, 1], [0, 1]] }
-  _ = play(edit governor, light, 92)
-  expect levels(governor) == [1, 0, 0]
-  _ = play(edit governor, light, 8 * 80)
-  expect levels(governor) == [1, 1, 1]
+  _ = game.play_to(392, light)
+  expect game.levels() == [1, 0, 0]
+  _ = game.play_to(392 + 8 * 80, light)
+  expect game.levels() == [1, 1, 1]
 }
 
 // README.md gives this as a limit.
 test "of steps that come back together, the first is kept or undone by its own value" {
   costs: List<List<Int>> = [[0, 10, 11], [0, 30]]
-  var governor = Governor.new(budget, [ladder("a", [0, 1, 100]), ladder("b", [0, 5])])
-  study(edit governor, costs)
-  _ = governor.pin("a", "0")
-  governor.unpin("a")
-  expect play(edit governor, Scene { base: 65ms, costs }, 1000)
-    == ["960: a=1 room_to_spare", "980: a=0 failed_upgrade"]
+  var game = Game.new(budget, [ladder("A", [0, 1, 100]), ladder("B", [0, 5])])
+  game.study(costs)
+  game.set_level("A", "0")
+  expect game.play_to(1400, Scene { base: 65ms, costs })
+    == ["1360: A=1 room_to_spare", "1380: A=0 failed_upgrade"]
 }

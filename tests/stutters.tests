@@ -1,15 +1,13 @@
 // A step with no failure on record gets a try, whatever it seems to cost.
 
-import ../governor { Governor, Options }
-import ./games { cpu_and_gpu }
-import ./helpers { described, fail_next_step, frames_of, ladder, levels, needs, run, study }
+import ../governor { Options }
+import ./games { Game, cpu_and_gpu, one_setting }
+import ./helpers { described, frames_of, ladder, levels, needs }
 import ./worlds { Layout, Load, World, budget }
 
-fn one_setting(limit: Duration = 16ms) -> Governor { Governor.new(limit, [ladder("A", [0, 10])]) }
-
 test "a step whose cost was spoiled by a stutter comes back" {
-  var governor = one_setting()
-  log = run(edit governor, 20_000, (number, on) => {
+  var game = one_setting()
+  log = game.run_to(20_000, (number, on) => {
     14_600us + on[0] * 400us + if 101 <= number <= 113 { 5ms } else { 0s }
   })
 
@@ -17,18 +15,15 @@ test "a step whose cost was spoiled by a stutter comes back" {
 }
 
 test "so does one that a new budget gave up for an earlier stutter" {
-  var governor = one_setting(33ms)
-  expect run(edit governor, 35, (number, _) => if number <= 20 { 20ms } else { 15ms }).is_empty()
-  expect described(governor.set_budget(16ms)) == "A=0 over_budget"
-
-  // This counts from frame 35, so it's frame 995.
-  expect run(edit governor, 20_000, (_, on) => 14_600us + on[0] * 400us)
-    == ["960: A=1 room_to_spare"]
+  var game = one_setting(budget: 33ms)
+  expect game.run_to(35, (number, _) => if number <= 20 { 20ms } else { 15ms }).is_empty()
+  expect described(game.set_budget(16ms)) == "A=0 over_budget"
+  expect game.run_to(20_035, (_, on) => 14_600us + on[0] * 400us) == ["995: A=1 room_to_spare"]
 }
 
 test "a step that fits the budget, but not the headroom, comes back after a burst" {
-  var governor = one_setting()
-  log = run(edit governor, 20_000, (number, on) => {
+  var game = one_setting()
+  log = game.run_to(20_000, (number, on) => {
     if 101 <= number <= 106 { 20ms } else { 14_500us + on[0] * 1ms }
   })
 
@@ -36,24 +31,23 @@ test "a step that fits the budget, but not the headroom, comes back after a burs
 }
 
 test "a step that really overruns gets one try" {
-  var governor = one_setting()
-  expect run(edit governor, 40_000, (_, on) => 14_500us + on[0] * 3ms)
+  var game = one_setting()
+  expect game.run_to(40_000, (_, on) => 14_500us + on[0] * 3ms)
     == ["20: A=0 over_budget", "980: A=1 room_to_spare", "1000: A=0 failed_upgrade"]
 }
 
 test "steps that come back together get that try only if none of them has failed" {
   (has_failed, expected) = each((false, "B=1 room_to_spare"), (true, "C=1 room_to_spare"))
   settings = [ladder("A", [0, 90]), ladder("B", [0, 1]), ladder("C", [0, 5])]
-  var governor = Governor.new(budget, settings, [needs("A", 1, "B", 1)])
-  study(edit governor, [[0, 10], [0, 10], [0, 10]])
-  _ = governor.pin("A", "0")
-  governor.unpin("A")
-  if has_failed { fail_next_step(edit governor) }
-  for name in ["B", "C"] { _ = governor.pin(name, "0") }
-  for name in ["B", "C"] { governor.unpin(name) }
+  var game = Game.new(budget, settings, [needs("A", 1, "B", 1)])
+  game.study([[0, 10], [0, 10], [0, 10]])
+  game.set_level("A", "0")
+  if has_failed { game.fail_next_step() }
+  for name in ["B", "C"] { game.set_level(name, "0") }
 
   // All three are due at once, and B only comes before C for the sake of A.
-  expect run(edit governor, 960, (_, _) => 95ms) == ["960: {expected}"]
+  due_at = game.frame + 960
+  expect game.run_to(due_at, (_, _) => 95ms) == ["{due_at}: {expected}"]
 }
 
 fn crowded(gpu: Duration, on: [Size]) -> [Duration; 2] {

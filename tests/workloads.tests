@@ -3,7 +3,7 @@
 import random
 import ../governor { Change, Governor, Options }
 import ./games { Game }
-import ./helpers { Scene, ladder, levels, play, works }
+import ./helpers { Scene, ladder, levels, works }
 import ./worlds { Gain, Layout, Load, Rung, Which, World, budget }
 
 const window = 4
@@ -75,16 +75,16 @@ test "the promises hold through noise, spikes and pins" (
 }
 
 test "a steady load ends up within the budget, if any combination is" (world: World, load: Load) {
-  var governor = world.governor() else return
+  var game = Game { governor: world.governor() else return }
   scene = world.scene(load * 1ms)
-  _ = play(edit governor, scene, 2000)
+  _ = game.play_to(2000, scene)
 
   // Each of the eight steps may be tried again every 512 frames, for a window each time.
   var late = 0
   for _ in 0..512 {
-    frame = scene.frame(levels(governor))
-    if frame > budget and governor.can_lower() { late += 1 }
-    _ = governor.report(frame)
+    frame = scene.frame(game.levels())
+    if frame > budget and game.governor.can_lower() { late += 1 }
+    _ = game.report(frame)
   }
 
   expect late <= 8 * window
@@ -94,10 +94,10 @@ test "all the quality comes back once the work is light, whatever came before" (
   world: World,
   loads: [Load; 3],
 ) {
-  var governor = world.governor() else return
-  for load in loads { _ = play(edit governor, world.scene(load * 2ms), 150) }
-  _ = play(edit governor, Scene { base: 80ms, costs: List<List<Int>>.filled(4, [0, 1, 2]) }, 1200)
-  expect levels(governor) == [2, 2, 2, 2]
+  var game = Game { governor: world.governor() else return }
+  for load in loads { _ = game.play_to(game.frame + 150, world.scene(load * 2ms)) }
+  _ = game.play_to(1650, Scene { base: 80ms, costs: List<List<Int>>.filled(4, [0, 1, 2]) })
+  expect game.levels() == [2, 2, 2, 2]
 }
 
 test "a light lane gets all its quality back, though the other stays late" (
@@ -129,7 +129,7 @@ test "every step that fits comes back, however many others keep failing" (
   longest_wait: Wait,
   settle: Rung,
 ) {
-  var governor = Governor.new(
+  var game = Game.new(
     budget,
     List.filled_by(6, at => ladder("{at}", [0, u32(steps[at].0)])),
     options: Options {
@@ -147,10 +147,10 @@ test "every step that fits comes back, however many others keep failing" (
     :emergency => List.filled_by(2, level => level * 400)
   })
 
-  _ = play(edit governor, Scene { base: 10s, costs }, settle + 1)
-  _ = play(edit governor, Scene { base: 20ms, costs }, 2000)
+  _ = game.play_to(settle + 1, Scene { base: 10s, costs })
+  _ = game.play_to(game.frame + 2000, Scene { base: 20ms, costs })
   for at, (_, weight) in steps {
-    if weight is :light { expect levels(governor)[at] == 1 }
+    if weight is :light { expect game.levels()[at] == 1 }
   }
 }
 
