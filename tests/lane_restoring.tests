@@ -12,15 +12,6 @@ test "a late lane with nothing to give up holds back only its own settings" {
   expect log == ["1: R=0 emergency", "21: P=0 over_budget", "41: R=1 room_to_spare"]
 }
 
-test "a failed upgrade gets its turn again while another lane stays late" {
-  var game = p_and_r()
-  log = game.run_lanes_to(5000, (number, on) => {
-    if number is 1 | 50 { [20ms, 60ms] } else { with_p_and_r(18ms, 6ms, on) }
-  })
-
-  expect log[2..] == ["41: R=1 room_to_spare", "50: R=0 emergency", "170: R=1 room_to_spare"]
-}
-
 test "one time is given to every lane" {
   var game = p_and_r()
   expect game.run_lanes_to(299, (_, on) => with_p_and_r(6ms, 6ms, on)).is_empty()
@@ -56,28 +47,6 @@ test "a late window undoes the upgrade that it measured only if that's in the la
   })
 
   expect log[2..] == [expected]
-}
-
-fn one_shared_step(later_gpu: Duration) -> List<Text> {
-  var game = cpu_and_gpu([ladder("S", [0, 10])])
-  game.run_lanes_to(5000, (number, on) => {
-    cpu = if number <= 40 { 15ms } else { 6ms }
-    gpu = if number <= 200 { 11ms } else { later_gpu }
-    [cpu + on[0] * 3ms, gpu + on[0] * 4ms]
-  })
-}
-
-test "a step is expected to fit only if it fits in all its lanes" {
-  expect one_shared_step(10_400us) == ["20: S=0 over_budget", "220: S=1 room_to_spare"]
-}
-
-test "a step may fit in one lane and be rechecked in another, if that lane allows it" {
-  expect one_shared_step(10_401us) == ["20: S=0 over_budget", "980: S=1 room_to_spare"]
-  expect one_shared_step(17ms) == ["20: S=0 over_budget"]
-
-  // Without free headroom, it's only tried until it has failed.
-  expect one_shared_step(15ms)
-    == ["20: S=0 over_budget", "980: S=1 room_to_spare", "1000: S=0 failed_upgrade"]
 }
 
 // Measures each step by giving it up, and returns the first change once there's room.
@@ -118,18 +87,4 @@ test "a lane doesn't keep its headroom for another lane's unmeasured step" {
 
   // P and R1 fit together, and so come before R2.
   expect log[1..] == ["21: P=0 over_budget", "61: P=1 room_to_spare"]
-}
-
-test "a lane's recheck doesn't wait for a step that fits in another lane" {
-  settings = [ladder("P1", [0, 1]), ladder("P2", [0, 5]), ladder("R", [0, 99])]
-  var game = cpu_and_gpu(settings, [needs("R", 1, "P1", 1)])
-
-  // R fails twice, so it won't be due for a recheck for 1920 frames.
-  expect game.run_lanes_to(143, (_, on) => [6ms, 6ms + on[2] * 54ms]).size == 5
-  log = game.run_lanes_to(1363, (number, on) => [
-    (if number <= 1343 { 17ms } else { 8ms }) + (on[0] + on[1]) * 10ms,
-    6ms,
-  ])
-
-  expect log == ["163: P1=0 over_budget", "183: P2=0 over_budget", "1363: P1=1 room_to_spare"]
 }

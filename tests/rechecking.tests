@@ -1,9 +1,68 @@
 // When a step that isn't expected to fit is tried anyway.
 
 import ../governor { Options, Setting }
-import ./games { Game, one_setting }
-import ./helpers { Scene, frames_of, ladder, needs }
+import ./games { Game, cpu_and_gpu, one_setting }
+import ./helpers { Scene, described, frames_of, ladder, needs }
 import ./worlds { Gain, World, budget }
+
+test "a cost that's out of date is checked again" {
+  var game = Game.new(100ms, [ladder("a", [0, 1])])
+  game.start_low([[0, 80]])
+  expect game.play_to(2600, Scene { base: 50ms, costs: [[0, 10]] }) == ["1380: a=1 room_to_spare"]
+  expect game.governor.cost("a", "1") == 45ms
+}
+
+test "a step that has failed isn't tried again while there's no room" {
+  var game = Game.new(100ms, [ladder("a", [0, 1])])
+  game.start_low([[0, 80]])
+  expect game.play_to(5600, Scene { base: 91ms, costs: [[0, 80]] })
+    == ["1380: a=1 room_to_spare", "1400: a=0 failed_upgrade"]
+}
+
+test "a step whose cost was spoiled by a stutter comes back" {
+  var game = one_setting()
+  log = game.run_to(20_000, (number, on) => {
+    14_600us + on[0] * 400us + if 101 <= number <= 113 { 5ms } else { 0s }
+  })
+
+  expect log == ["123: A=0 over_budget", "1083: A=1 room_to_spare"]
+}
+
+test "so does one that a new budget gave up for an earlier stutter" {
+  var game = one_setting(budget: 33ms)
+  expect game.run_to(35, (number, _) => if number <= 20 { 20ms } else { 15ms }).is_empty()
+  expect described(game.set_budget(16ms)) == "A=0 over_budget"
+  expect game.run_to(20_035, (_, on) => 14_600us + on[0] * 400us) == ["995: A=1 room_to_spare"]
+}
+
+test "a step that fits the budget, but not the headroom, comes back after a burst" {
+  var game = one_setting()
+  log = game.run_to(20_000, (number, on) => {
+    if 101 <= number <= 106 { 20ms } else { 14_500us + on[0] * 1ms }
+  })
+
+  expect log == ["123: A=0 over_budget", "1083: A=1 room_to_spare"]
+}
+
+test "a step that really overruns gets one try" {
+  var game = one_setting()
+  expect game.run_to(40_000, (_, on) => 14_500us + on[0] * 3ms)
+    == ["20: A=0 over_budget", "980: A=1 room_to_spare", "1000: A=0 failed_upgrade"]
+}
+
+test "steps that come back together get that try only if none of them has failed" {
+  (has_failed, expected) = each((false, "B=1 room_to_spare"), (true, "C=1 room_to_spare"))
+  settings = [ladder("A", [0, 90]), ladder("B", [0, 1]), ladder("C", [0, 5])]
+  var game = Game.new(budget, settings, [needs("A", 1, "B", 1)])
+  game.study([[0, 10], [0, 10], [0, 10]])
+  game.set_level("A", "0")
+  if has_failed { game.fail_next_step() }
+  for name in ["B", "C"] { game.set_level(name, "0") }
+
+  // All three are due at once, and B only comes before C for the sake of A.
+  due_at = game.frame + 960
+  expect game.run_to(due_at, (_, _) => 95ms) == ["{due_at}: {expected}"]
+}
 
 test "a step that was never measured is tried without free headroom" {
   var game = one_setting()
@@ -231,4 +290,49 @@ test "of steps that come back together, the first is kept or undone by its own v
   game.set_level("A", "0")
   expect game.play_to(1400, Scene { base: 65ms, costs })
     == ["1360: A=1 room_to_spare", "1380: A=0 failed_upgrade"]
+}
+
+test "a step that's expected to fit comes before a better one that's only due for a recheck" {
+  costs: List<List<Int>> = [[0, 60], [0, 5]]
+  var game = Game.new(100ms, [ladder("a", [0, 900]), ladder("b", [0, 1])])
+  game.start_low(costs)
+  expect game.play_to(1600, Scene { base: 101ms, costs }).is_empty()
+  expect game.play_to(1640, Scene { base: 50ms, costs })
+    == ["1620: b=1 room_to_spare", "1640: a=1 room_to_spare"]
+}
+
+fn one_shared_step(later_gpu: Duration) -> List<Text> {
+  var game = cpu_and_gpu([ladder("S", [0, 10])])
+  game.run_lanes_to(5000, (number, on) => {
+    cpu = if number <= 40 { 15ms } else { 6ms }
+    gpu = if number <= 200 { 11ms } else { later_gpu }
+    [cpu + on[0] * 3ms, gpu + on[0] * 4ms]
+  })
+}
+
+test "a step is expected to fit only if it fits in all its lanes" {
+  expect one_shared_step(10_400us) == ["20: S=0 over_budget", "220: S=1 room_to_spare"]
+}
+
+test "a step may fit in one lane and be rechecked in another, if that lane allows it" {
+  expect one_shared_step(10_401us) == ["20: S=0 over_budget", "980: S=1 room_to_spare"]
+  expect one_shared_step(17ms) == ["20: S=0 over_budget"]
+
+  // Without free headroom, it's only tried until it has failed.
+  expect one_shared_step(15ms)
+    == ["20: S=0 over_budget", "980: S=1 room_to_spare", "1000: S=0 failed_upgrade"]
+}
+
+test "a lane's recheck doesn't wait for a step that fits in another lane" {
+  settings = [ladder("P1", [0, 1]), ladder("P2", [0, 5]), ladder("R", [0, 99])]
+  var game = cpu_and_gpu(settings, [needs("R", 1, "P1", 1)])
+
+  // R fails twice, so it won't be due for a recheck for 1920 frames.
+  expect game.run_lanes_to(143, (_, on) => [6ms, 6ms + on[2] * 54ms]).size == 5
+  log = game.run_lanes_to(1363, (number, on) => [
+    (if number <= 1343 { 17ms } else { 8ms }) + (on[0] + on[1]) * 10ms,
+    6ms,
+  ])
+
+  expect log == ["163: P1=0 over_budget", "183: P2=0 over_budget", "1363: P1=1 room_to_spare"]
 }

@@ -33,20 +33,6 @@ test "a worthless step comes back first if a valuable one needs it" {
     == ["620: depth=1 room_to_spare", "640: mirrors=1 room_to_spare"]
 }
 
-test "a cost that's out of date is checked again" {
-  var game = Game.new(100ms, [ladder("a", [0, 1])])
-  game.start_low([[0, 80]])
-  expect game.play_to(2600, Scene { base: 50ms, costs: [[0, 10]] }) == ["1380: a=1 room_to_spare"]
-  expect game.governor.cost("a", "1") == 45ms
-}
-
-test "a step that has failed isn't tried again while there's no room" {
-  var game = Game.new(100ms, [ladder("a", [0, 1])])
-  game.start_low([[0, 80]])
-  expect game.play_to(5600, Scene { base: 91ms, costs: [[0, 80]] })
-    == ["1380: a=1 room_to_spare", "1400: a=0 failed_upgrade"]
-}
-
 // Reports this many more frames, and returns the number that a lone setting spends at level 0, for
 // each time that it goes back up. `time` is given its level, and how many frames it has been there.
 fn times_off(edit game: Game, frames: Int, time: fn(Size, Int) -> Duration) -> List<Int> {
@@ -199,15 +185,6 @@ test "of the steps that a valuable one needs, the best comes back first" {
   ]
 }
 
-test "a step that's expected to fit comes before a better one that's only due for a recheck" {
-  costs: List<List<Int>> = [[0, 60], [0, 5]]
-  var game = Game.new(100ms, [ladder("a", [0, 900]), ladder("b", [0, 1])])
-  game.start_low(costs)
-  expect game.play_to(1600, Scene { base: 101ms, costs }).is_empty()
-  expect game.play_to(1640, Scene { base: 50ms, costs })
-    == ["1620: b=1 room_to_spare", "1640: a=1 room_to_spare"]
-}
-
 test "between equal rates, the less valuable step goes first and comes back last" {
   (a, b, less, more) = each((1, 2, "a", "b"), (2, 1, "b", "a"))
   costs: List<List<Int>> = [[0, 3 * a], [0, 3 * b]]
@@ -249,16 +226,4 @@ test "an unmeasured upgrade is ranked by its share of the typical frame, and not
 
   _ = game.run_to(59, (number, _) => if number <= 43 { 60ms } else { typical })
   expect described(game.report(typical)) == "{first}=1 room_to_spare"
-}
-
-test "upgrades that keep failing don't keep out one that fits" {
-  // A dashboard refreshes every six seconds, so its longest wait is a minute.
-  var game = Game.new(
-    100ms,
-    [ladder("map", [0, 50]), ladder("chart", [0, 40]), ladder("labels", [0, 5])],
-    options: Options { window: 5, first_wait: 1, longest_wait: 10 },
-  )
-
-  _ = game.play_to(10_000, Scene { base: 20ms, costs: [[0, 400], [0, 400], [0, 1]] })
-  expect game.governor.level("labels") == "1"
 }

@@ -4,7 +4,7 @@ import random
 import ../governor { Change, Governor, Options }
 import ./games { Game }
 import ./helpers { Scene, ladder, levels, works }
-import ./worlds { Gain, Layout, Load, Rung, Which, World, budget }
+import ./worlds { Layout, Load, Rung, Which, World, budget }
 
 const window = 4
 
@@ -118,40 +118,6 @@ test "a light lane gets all its quality back, though the other stays late" (
 
   _ = game.run_lanes_to(1650, (_, on) => [150ms, 80ms + on.sum() * 1ms])
   expect game.levels() == [0, 1, 2, 3].map(at => if layout.lanes_of(at).has(0) { 0 } else { 2 })
-}
-
-type Weight = light | too_slow | emergency
-type Wait = Size where 1 <= it <= 40
-
-test "every step that fits comes back, however many others keep failing" (
-  steps: [(Gain, Weight); 6],
-  first_wait: Wait,
-  longest_wait: Wait,
-  settle: Rung,
-) {
-  var game = Game.new(
-    budget,
-    List.filled_by(6, at => ladder("{at}", [0, u32(steps[at].0)])),
-    options: Options {
-      window,
-      tolerated: 1,
-      settle,
-      first_wait: min(first_wait, longest_wait),
-      longest_wait,
-    },
-  )
-
-  costs = steps.map(((_, weight)) => match weight {
-    :light => List.filled_by(2, level => level)
-    :too_slow => List.filled_by(2, level => level * 100)
-    :emergency => List.filled_by(2, level => level * 400)
-  })
-
-  _ = game.play_to(settle + 1, Scene { base: 10s, costs })
-  _ = game.play_to(game.frame + 2000, Scene { base: 20ms, costs })
-  for at, (_, weight) in steps {
-    if weight is :light { expect game.levels()[at] == 1 }
-  }
 }
 
 test "a late governor gives something up whenever it can" (world: World) {

@@ -1,53 +1,63 @@
-// A step with no failure on record gets a try, whatever it seems to cost.
+// No step is kept from its try by others that take every turn.
 
 import ../governor { Options }
-import ./games { Game, cpu_and_gpu, one_setting }
-import ./helpers { described, frames_of, ladder, levels, needs }
-import ./worlds { Layout, Load, World, budget }
+import ./games { Game, cpu_and_gpu, p_and_r, with_p_and_r }
+import ./helpers { Scene, frames_of, ladder, levels }
+import ./worlds { Gain, Layout, Load, Rung, World, budget }
 
-test "a step whose cost was spoiled by a stutter comes back" {
-  var game = one_setting()
-  log = game.run_to(20_000, (number, on) => {
-    14_600us + on[0] * 400us + if 101 <= number <= 113 { 5ms } else { 0s }
+test "upgrades that keep failing don't keep out one that fits" {
+  // A dashboard refreshes every six seconds, so its longest wait is a minute.
+  var game = Game.new(
+    100ms,
+    [ladder("map", [0, 50]), ladder("chart", [0, 40]), ladder("labels", [0, 5])],
+    options: Options { window: 5, first_wait: 1, longest_wait: 10 },
+  )
+
+  _ = game.play_to(10_000, Scene { base: 20ms, costs: [[0, 400], [0, 400], [0, 1]] })
+  expect game.governor.level("labels") == "1"
+}
+
+test "a failed upgrade gets its turn again while another lane stays late" {
+  var game = p_and_r()
+  log = game.run_lanes_to(5000, (number, on) => {
+    if number is 1 | 50 { [20ms, 60ms] } else { with_p_and_r(18ms, 6ms, on) }
   })
 
-  expect log == ["123: A=0 over_budget", "1083: A=1 room_to_spare"]
+  expect log[2..] == ["41: R=1 room_to_spare", "50: R=0 emergency", "170: R=1 room_to_spare"]
 }
 
-test "so does one that a new budget gave up for an earlier stutter" {
-  var game = one_setting(budget: 33ms)
-  expect game.run_to(35, (number, _) => if number <= 20 { 20ms } else { 15ms }).is_empty()
-  expect described(game.set_budget(16ms)) == "A=0 over_budget"
-  expect game.run_to(20_035, (_, on) => 14_600us + on[0] * 400us) == ["995: A=1 room_to_spare"]
-}
+type Weight = light | too_slow | emergency
+type Wait = Size where 1 <= it <= 40
 
-test "a step that fits the budget, but not the headroom, comes back after a burst" {
-  var game = one_setting()
-  log = game.run_to(20_000, (number, on) => {
-    if 101 <= number <= 106 { 20ms } else { 14_500us + on[0] * 1ms }
+test "every step that fits comes back, however many others keep failing" (
+  steps: [(Gain, Weight); 6],
+  first_wait: Wait,
+  longest_wait: Wait,
+  settle: Rung,
+) {
+  var game = Game.new(
+    budget,
+    List.filled_by(6, at => ladder("{at}", [0, u32(steps[at].0)])),
+    options: Options {
+      window: 4,
+      tolerated: 1,
+      settle,
+      first_wait: min(first_wait, longest_wait),
+      longest_wait,
+    },
+  )
+
+  costs = steps.map(((_, weight)) => match weight {
+    :light => List.filled_by(2, level => level)
+    :too_slow => List.filled_by(2, level => level * 100)
+    :emergency => List.filled_by(2, level => level * 400)
   })
 
-  expect log == ["123: A=0 over_budget", "1083: A=1 room_to_spare"]
-}
-
-test "a step that really overruns gets one try" {
-  var game = one_setting()
-  expect game.run_to(40_000, (_, on) => 14_500us + on[0] * 3ms)
-    == ["20: A=0 over_budget", "980: A=1 room_to_spare", "1000: A=0 failed_upgrade"]
-}
-
-test "steps that come back together get that try only if none of them has failed" {
-  (has_failed, expected) = each((false, "B=1 room_to_spare"), (true, "C=1 room_to_spare"))
-  settings = [ladder("A", [0, 90]), ladder("B", [0, 1]), ladder("C", [0, 5])]
-  var game = Game.new(budget, settings, [needs("A", 1, "B", 1)])
-  game.study([[0, 10], [0, 10], [0, 10]])
-  game.set_level("A", "0")
-  if has_failed { game.fail_next_step() }
-  for name in ["B", "C"] { game.set_level(name, "0") }
-
-  // All three are due at once, and B only comes before C for the sake of A.
-  due_at = game.frame + 960
-  expect game.run_to(due_at, (_, _) => 95ms) == ["{due_at}: {expected}"]
+  _ = game.play_to(settle + 1, Scene { base: 10s, costs })
+  _ = game.play_to(game.frame + 2000, Scene { base: 20ms, costs })
+  for at, (_, weight) in steps {
+    if weight is :light { expect game.levels()[at] == 1 }
+  }
 }
 
 fn crowded(gpu: Duration, on: [Size]) -> [Duration; 2] {
