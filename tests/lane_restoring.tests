@@ -37,18 +37,6 @@ test "an emergency undoes the upgrade that's being measured only if it's in its 
   expect log == ["1: R=0 emergency", "21: R=1 room_to_spare", expected[0], expected[1]]
 }
 
-test "a late window undoes the upgrade that it measured only if that's in the lane served" {
-  (cpu, expected) = each((15ms, "41: R=0 failed_upgrade"), (17ms, "41: P=0 over_budget"))
-  var game = p_and_r()
-  log = game.run_lanes_to(41, (number, on) => match number {
-    1 => [8ms, 60ms]
-    2..=21 => [8ms, 6ms]
-    else => with_p_and_r(cpu, 14ms, on)
-  })
-
-  expect log[2..] == [expected]
-}
-
 // Measures each step by giving it up, and returns the first change once there's room.
 fn first_back(take game: Game, costs: [(Int, Int)]) -> Text {
   log = game.run_lanes_to(220, (number, on) => {

@@ -282,16 +282,6 @@ test "a step that comes back can use up what made the scene lighter for the othe
   expect game.levels() == [1, 1, 1]
 }
 
-// README.md gives this as a limit.
-test "of steps that come back together, the first is kept or undone by its own value" {
-  costs: List<List<Int>> = [[0, 10, 11], [0, 30]]
-  var game = Game.new(budget, [ladder("A", [0, 1, 100]), ladder("B", [0, 5])])
-  game.study(costs)
-  game.set_level("A", "0")
-  expect game.play_to(1400, Scene { base: 65ms, costs })
-    == ["1360: A=1 room_to_spare", "1380: A=0 failed_upgrade"]
-}
-
 test "a step that's expected to fit comes before a better one that's only due for a recheck" {
   costs: List<List<Int>> = [[0, 60], [0, 5]]
   var game = Game.new(100ms, [ladder("a", [0, 900]), ladder("b", [0, 1])])

@@ -1,9 +1,61 @@
-// Whether an upgrade that makes several lanes late is kept.
+// Whether an upgrade that makes frames late is kept or undone.
 
 import ../governor { Assignment, Governor, Options, Setting }
-import ./games { Game, cpu_and_gpu }
-import ./helpers { ladder, works }
+import ./games { Game, cpu_and_gpu, p_and_r, with_p_and_r }
+import ./helpers { Scene, ladder, works }
 import ./worlds { Gain, budget }
+
+test "an upgrade isn't undone if it's pinned during its measurement" {
+  costs: List<List<Int>> = [[0, 5], [0, 5]]
+  var game = Game.new(100ms, [ladder("a", [0, 9]), ladder("b", [0, 1])])
+  game.start_low(costs)
+  _ = game.play_to(640, Scene { base: 50ms, costs })
+  expect game.pin("b", "1").is_empty()
+  expect game.play_to(660, Scene { base: 95ms, costs }) == ["660: a=0 over_budget"]
+}
+
+test "an upgrade that doesn't fit is kept only if what would pay for it is worth less" {
+  (value, outcome) = each((11, "b=0 over_budget"), (10, "a=0 failed_upgrade"))
+  costs: List<List<Int>> = [[0, 20], [0, 30]]
+  var game = Game.new(100ms, [ladder("a", [0, u32(value)]), ladder("b", [0, 10])])
+  game.study(costs)
+  game.set_level("a", "0")
+  expect game.play_to(1900, Scene { base: 55ms, costs })
+    == ["1360: a=1 room_to_spare", "1380: {outcome}"]
+}
+
+// README.md gives this as a limit.
+test "a late upgrade is undone if it would be the one to go, though a lesser step could pay" {
+  (value, outcome) = each((6, "1020: A=0 failed_upgrade"), (5, "1020: B=0 over_budget"))
+  var game = Game.new(16ms, [ladder("A", [0, 100]), ladder("B", [0, u32(value)])])
+  log = game.run_to(1020, (number, on) => {
+    5700us + on[0] * 10ms + on[1] * 500us + if number <= 100 { 11ms } else { 0s }
+  })
+
+  expect log[2..] == ["120: B=1 room_to_spare", "1000: A=1 room_to_spare", outcome]
+}
+
+// README.md gives this as a limit.
+test "of steps that come back together, the first is kept or undone by its own value" {
+  costs: List<List<Int>> = [[0, 10, 11], [0, 30]]
+  var game = Game.new(budget, [ladder("A", [0, 1, 100]), ladder("B", [0, 5])])
+  game.study(costs)
+  game.set_level("A", "0")
+  expect game.play_to(1400, Scene { base: 65ms, costs })
+    == ["1360: A=1 room_to_spare", "1380: A=0 failed_upgrade"]
+}
+
+test "a late window undoes the upgrade that it measured only if that's in the lane served" {
+  (cpu, expected) = each((15ms, "41: R=0 failed_upgrade"), (17ms, "41: P=0 over_budget"))
+  var game = p_and_r()
+  log = game.run_lanes_to(41, (number, on) => match number {
+    1 => [8ms, 60ms]
+    2..=21 => [8ms, 6ms]
+    else => with_p_and_r(cpu, 14ms, on)
+  })
+
+  expect log[2..] == [expected]
+}
 
 test "an upgrade has to be worth more than what would pay for it in both lanes together" {
   value: u32 = each(10, 18, 19)
