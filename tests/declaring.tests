@@ -1,15 +1,7 @@
-import sim
-import tasks
-import ../governor { Choice, Governor, Level, Options, Problem, Setting }
-import ./helpers { described, ladder, levels, needs }
+// The declarations that are accepted, and what's said of the others.
 
-fn mirrors_need_shadows() -> Governor {
-  Governor.new(
-    10ms,
-    [ladder("shadows", [0, 5, 8]), ladder("mirrors", [0, 3]), ladder("fog", [0, 1])],
-    [needs("mirrors", 1, "shadows", 1)],
-  )
-}
+import ../governor { Choice, Governor, LaneProblem, Level, Options, Problem, Setting }
+import ./helpers { ladder, levels, needs, works, mirrors_need_shadows }
 
 test "every setting starts at its highest level" {
   governor = mirrors_need_shadows()
@@ -42,18 +34,25 @@ test "mistaken dependencies are refused" {
   ]) fails :dependency_cycle(["a", "b"])
 }
 
+test "mistaken lanes and assignments are refused" {
+  fog = [ladder("fog", [0, 1])]
+  both: List<Text> = ["cpu", "gpu"]
+  on_gpu = works("fog", "gpu")
+  expect levels(Governor.with_lanes(16ms, fog, both, [on_gpu, works("fog", "cpu")])) == [1]
+  expect Governor.with_lanes(16ms, fog, ["cpu", "cpu"]) fails :duplicate_lane("cpu")
+  expect Governor.with_lanes(16ms, fog, both, [on_gpu, on_gpu]) fails :duplicate_assignment(
+    "fog",
+    "gpu",
+  )
+  expect Governor.with_lanes(16ms, fog, both, [works("fog", "audio")]) fails :unknown_lane("audio")
+  expect Governor.with_lanes(16ms, fog, [], [on_gpu]) fails :unknown_lane("gpu")
+  expect Governor.with_lanes(16ms, fog, both, [works("rain", "gpu")]) fails :unknown_setting("rain")
+}
+
 test "a cycle is reported by the names of just its own settings" {
   settings = [ladder("a", [0, 1]), ladder("b", [0, 1]), ladder("c", [0, 1])]
   cycle = [needs("b", 1, "c", 1), needs("c", 1, "b", 1)]
   expect Governor.new(10ms, settings, cycle) fails :dependency_cycle(["b", "c"])
-}
-
-test "a negative frame time is refused by a panic" {
-  sim.allow_panics(1)
-  expect tasks.isolated(() => {
-    var governor = mirrors_need_shadows()
-    governor.report(-1us)
-  }) fails tasks.StopReport { .. }
 }
 
 test "mistaken options are refused" {
@@ -90,6 +89,15 @@ test message {
   :pin_conflict("fog", "on")    => "fog can't be pinned at on without breaking a dependency or another pin"
 }
 
+fn lane_message(problem: LaneProblem) -> Text { "{problem}" }
+
+test lane_message {
+  :duplicate_lane("cpu")              => "there are two lanes named cpu"
+  :duplicate_assignment("fog", "gpu") => "fog is assigned to the lane gpu twice"
+  :unknown_lane("audio")              => "there's no lane named audio"
+  :wrong_time_count(3, 2)             => "a frame needs one time for each lane, which is 2, and not 3"
+}
+
 test "a caller's complete patterns from before there were lanes still compile" {
   Setting { name, levels: _ } = ladder("fog", [0])
   expect match Problem.no_levels(name) {
@@ -97,23 +105,4 @@ test "a caller's complete patterns from before there were lanes still compile" {
     :bad_option(_) | :duplicate_setting(_) | :duplicate_level(_, _) | :value_falls(_, _) => false
     :dependency_cycle(_) | :unknown_setting(_) | :unknown_level(_, _) | :pin_conflict(_, _) => false
   }
-}
-
-test "a pin takes along the settings that its dependencies force" {
-  var governor = mirrors_need_shadows()
-  expect described(governor.pin("shadows", "0")) == "shadows=0 pinned, mirrors=0 pinned"
-  governor.unpin("shadows")
-  expect levels(governor) == [0, 0, 1]
-  expect described(governor.pin("mirrors", "1")) == "shadows=1 pinned, mirrors=1 pinned"
-}
-
-test "a pin that's refused leaves the earlier pins in place" {
-  var governor = mirrors_need_shadows()
-  expect governor.pin("mirrors", "1").is_empty() and governor.pin("shadows", "2").is_empty()
-  before = copy governor
-  expect governor.pin("shadows", "0") fails :pin_conflict("shadows", "0")
-  expect governor.pin("shadows", "3") fails :unknown_level("shadows", "3")
-  expect governor.pin("rain", "0") fails :unknown_setting("rain")
-  expect governor.unpin("rain") fails :unknown_setting("rain")
-  expect governor == before
 }

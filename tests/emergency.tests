@@ -1,5 +1,7 @@
+// What one frame over the emergency limit gives up.
+
 import ../governor { Options }
-import ./games { Game }
+import ./games { Game, cpu_and_gpu, p_and_r, with_p_and_r }
 import ./helpers { Scene, described, ladder, needs }
 
 fn three_settings(options: Options = Options {}) -> Game {
@@ -64,9 +66,70 @@ test "an emergency just after an upgrade undoes only that, unless it goes on" {
   expect described(game.report(10s)) == "a=0 emergency"
 }
 
+test "an emergency undoes the upgrade that's being measured only if it's in its lane" {
+  (slow, expected) = each(
+    ([60ms, 10ms], ["30: P=0 emergency", "50: P=1 room_to_spare"]),
+    ([8ms, 60ms], ["30: R=0 emergency", "150: R=1 room_to_spare"]),
+    ([90ms, 60ms], ["30: R=0 emergency", "150: R=1 room_to_spare"]),
+  )
+
+  var game = p_and_r()
+  log = game.run_lanes_to(1000, (number, on) => match number {
+    1 => [8ms, 60ms]
+    30 => slow
+    else => with_p_and_r(6ms, 6ms, on)
+  })
+
+  expect log == ["1: R=0 emergency", "21: R=1 room_to_spare", expected[0], expected[1]]
+}
+
 test "a hitch while a change settles is no emergency" {
   var game = three_settings(Options { settle: 1 })
   expect game.report(10s).is_empty()
   _ = game.pin("a", "0")
   expect game.report(10s).is_empty() and game.report(10s).size == 2
+}
+
+test "an emergency in one lane leaves the other alone" {
+  var game = p_and_r()
+  log = game.run_lanes_to(1000, (number, on) => {
+    if number == 300 { [60ms, 10ms] } else { with_p_and_r(6ms, 6ms, on) }
+  })
+
+  expect log == ["300: P=0 emergency", "320: P=1 room_to_spare"]
+}
+
+test "an emergency serves the slowest lane first, and counts what that saves in the next" {
+  (times, expected) = each(
+    ([50ms, 49ms], "S=0 emergency"),
+    ([50ms, 50ms], "S=0 emergency"),
+    ([49ms, 50ms], "S=0 emergency, R=0 emergency"),
+  )
+
+  // Each lane has to lose three of its four steps, and R is gpu's cheapest.
+  var game = cpu_and_gpu([ladder("S", [0, 5, 10, 15]), ladder("P", [0, 9]), ladder("R", [0, 1])])
+  expect described(game.report_lanes(times)) == expected
+}
+
+test "a lane that's only late loses nothing to another's emergency" {
+  var game = p_and_r()
+  expect described(game.report_lanes([60ms, 48ms])) == "P=0 emergency"
+}
+
+test "an emergency leaves on what turns out not to be in the way" {
+  settings = [
+    ladder("P1", [0, 10]),
+    ladder("P2", [0, 1]),
+    ladder("R1", [0, 1]),
+    ladder("R2", [0, 99]),
+  ]
+  rules = [needs("R1", 1, "P1", 1), needs("R2", 1, "P1", 1), needs("R2", 1, "P2", 1)]
+  var game = cpu_and_gpu(settings, rules, Options { emergency: 21ms })
+
+  // P2 is measured to cost 6ms, and P1 is assumed to cost half of the frame.
+  _ = game.run_lanes_to(60, (_, on) => [15ms + on[1] * 6ms, 6ms])
+  game.set_level("R2", "1")
+
+  // So P1 is the best until R1 and R2 are out of its way. Then P2 is better, and is enough.
+  expect described(game.report_lanes([22ms, 6ms])) == "P2=0 emergency, R2=0 emergency"
 }

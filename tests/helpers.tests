@@ -37,3 +37,11 @@ pub fn frames_of(log: [Text], change: Str) -> List<Int> {
     .filter(line => line.contains(change))
     .map(line => line.cut(':').0.to_int() else panic("a line starts with its frame's number"))
 }
+
+pub fn mirrors_need_shadows() -> Governor {
+  Governor.new(
+    10ms,
+    [ladder("shadows", [0, 5, 8]), ladder("mirrors", [0, 3]), ladder("fog", [0, 1])],
+    [needs("mirrors", 1, "shadows", 1)],
+  )
+}

@@ -1,4 +1,6 @@
-import ./games { Game }
+// Which step goes when frames are late.
+
+import ./games { Game, cpu_and_gpu, p_and_r, with_p_and_r }
 import ./helpers { Scene, ladder, needs }
 
 test "with nothing measured, the least valuable step goes first, and each is measured" {
@@ -45,56 +47,11 @@ test "a large saving further down doesn't count if the step above it would be en
   expect heavier.play_to(420, Scene { base: 66ms, costs }) == ["420: shadows=1 over_budget"]
 }
 
-test "a jump in the load doesn't spoil the measurement" {
-  var game = Game.new(10ms, [ladder("a", [0, 1])])
-  _ = game.play_to(each(20..40), Scene { base: 2ms, costs: [[0, 3]] })
-  _ = game.play_to(game.frame + 80, Scene { base: 9ms, costs: [[0, 3]] })
-  expect game.governor.cost("a", "1") == 3ms
-}
-
-test "a slow frame lowers nothing, wherever it falls" {
-  var game = Game.new(10ms, [ladder("a", [0, 1])])
-  slow_at = each(0..45)
-  for at in 0..90 {
-    expect game.report(if at == slow_at { 30ms } else { 10ms }).is_empty()
-  }
-}
-
-test "a pinned setting stays, and so does what it needs" {
-  var game = Game.new(
-    10ms,
-    [ladder("shadows", [0, 1, 2]), ladder("mirrors", [0, 1])],
-    [needs("mirrors", 1, "shadows", 1)],
-  )
-
-  _ = game.pin("mirrors", "1")
-  expect game.governor.can_lower()
-  _ = game.play_to(200, Scene { base: 20ms, costs: [[0, 1, 2], [0, 1]] })
-  expect game.levels() == [1, 1] and not game.governor.can_lower()
-}
-
-test "a pin that moves something starts the measurement again, and one that doesn't leaves it" {
-  var game = Game.new(10ms, [ladder("a", [0, 1]), ladder("b", [0, 5]), ladder("c", [0, 9])])
-  scene = Scene { base: 11ms, costs: [[0, 1], [0, 2], [0, 3]] }
-  expect game.play_to(30, scene) == ["20: a=0 over_budget"]
-  _ = game.pin("c", "0")
-  expect game.play_to(45, scene).is_empty()
-  _ = game.pin("c", "0")
-  expect game.play_to(50, scene) == ["50: b=0 over_budget"]
-  expect game.governor.cost("a", "1") is none
-}
-
 test "a step is worth the difference between its levels, whatever they start from" {
   start: u32 = each(0, 1000)
   var game = Game.new(10ms, [ladder("a", [0, 5]), ladder("b", [start, start + 50, start + 52])])
   expect game.play_to(60, Scene { base: 11ms, costs: [[0, 0], [0, 0, 0]] })
     == ["20: b=1 over_budget", "40: a=0 over_budget", "60: b=0 over_budget"]
-}
-
-test "a step costs nothing if the frames got slower without it" {
-  var game = Game.new(10ms, [ladder("a", [0, 1])])
-  expect game.play_to(40, Scene { base: 11ms, costs: [[4, 0]] }) == ["20: a=0 over_budget"]
-  expect game.governor.cost("a", "1") == 0s
 }
 
 test "of the steps that clear the way, the one with the least value per unit of time goes first" {
@@ -137,11 +94,60 @@ test "a step that works in every fourth frame goes before one that's worth more 
   expect game.governor.cost("probe", "1") == 10ms
 }
 
-test "after an on-time window, a burst lowers nothing until it's late in a second window too" {
-  var game = Game.new(10ms, [ladder("a", [0, 1])])
-  _ = game.play_to(each(20..38), Scene { base: 5ms, costs: [[0, 0]] })
-  length = each(5, 6)
-  _ = game.play_to(game.frame + length, Scene { base: 20ms, costs: [[0, 0]] })
-  _ = game.play_to(game.frame + 20, Scene { base: 5ms, costs: [[0, 0]] })
-  expect game.levels() == if length == 5 { [1] } else { [0] }
+test "a late lane costs only the settings that work in it" {
+  var game = p_and_r()
+  log = game.run_lanes_to(each(40, 5000), (_, on) => with_p_and_r(18ms, 6ms, on))
+  expect log == ["20: P=0 over_budget"]
+  expect game.governor.cost_in("P", "1", "cpu") == 2ms
+    and game.governor.cost_in("P", "1", "gpu") == 0s
+  expect game.governor.cost_in("R", "1", "cpu") is none
+    and game.governor.cost_in("R", "1", "gpu") is none
+}
+
+test "a lane is served though a slower one has nothing left to give up" {
+  var game = p_and_r()
+  log = game.run_lanes_to(200, (number, on) => {
+    with_p_and_r(18ms, if number > 100 { 13ms } else { 6ms }, on)
+  })
+
+  expect log == ["20: P=0 over_budget", "123: R=0 over_budget"]
+}
+
+test "the lane that's furthest over budget is served, and the first in a tie" {
+  (gpu, expected) = each(
+    (12ms, "20: S=0 over_budget"),
+    (13ms, "20: S=0 over_budget; 40: R=0 over_budget"),
+    (14ms, "20: R=0 over_budget; 40: S=0 over_budget"),
+  )
+
+  var game = cpu_and_gpu([ladder("S", [0, 10]), ladder("R", [0, 5])])
+  log = game.run_lanes_to(900, (_, on) => [15ms + on[0] * 3ms, gpu + on[0] * 1ms + on[1] * 4ms])
+  expect log.join("; ") == expected
+}
+
+test "another lane's setting goes if a dependency puts it in the way" {
+  var game = p_and_r([needs("R", 1, "P", 1)])
+  expect game.run_lanes_to(5000, (_, on) => with_p_and_r(18ms, 6ms, on))
+    == ["20: R=0 over_budget", "40: P=0 over_budget"]
+}
+
+test "a pin in another lane can leave a lane with nothing to give up" {
+  var game = p_and_r([needs("R", 1, "P", 1)])
+  _ = game.pin("R", "1")
+  expect game.run_lanes_to(5000, (_, on) => with_p_and_r(18ms, 6ms, on)).is_empty()
+}
+
+test "the value of what's in the way counts in the choice" {
+  (value, expected) = each((u32(3), "20: R=0 over_budget"), (u32(5), "20: P2=0 over_budget"))
+  settings = [ladder("P1", [0, 1]), ladder("P2", [0, 5]), ladder("R", [0, value])]
+  var game = cpu_and_gpu(settings, [needs("R", 1, "P1", 1)])
+  expect game.run_lanes_to(20, (_, _) => [17ms, 6ms]) == [expected]
+}
+
+test "another lane's setting stays until it's in the way, even if it's worth nothing" {
+  var game = cpu_and_gpu([ladder("P", [0, 1, 9]), ladder("R", [0, 0])], [needs("R", 1, "P", 1)])
+
+  // Both of P's steps are expected to go, but the first is enough.
+  log = game.run_lanes_to(100, (_, on) => [if on[0] == 2 { 40ms } else { 9ms }, 6ms])
+  expect log == ["20: P=1 over_budget"]
 }

@@ -1,4 +1,6 @@
-import ./games { Game }
+// Which step comes back when there's room.
+
+import ./games { Game, cpu_and_gpu, p_and_r, with_p_and_r }
 import ./helpers { Scene, described, ladder, needs }
 
 test "quality comes back a step at a time, with the most value per unit of time first" {
@@ -78,4 +80,53 @@ test "an unmeasured upgrade is ranked by its share of the typical frame, and not
 
   _ = game.run_to(59, (number, _) => if number <= 43 { 60ms } else { typical })
   expect described(game.report(typical)) == "{first}=1 room_to_spare"
+}
+
+test "a late lane with nothing to give up holds back only its own settings" {
+  var game = p_and_r()
+  log = game.run_lanes_to(5000, (number, on) => {
+    if number == 1 { [20ms, 60ms] } else { with_p_and_r(18ms, 6ms, on) }
+  })
+
+  expect log == ["1: R=0 emergency", "21: P=0 over_budget", "41: R=1 room_to_spare"]
+}
+
+// Measures each step by giving it up, and returns the first change once there's room.
+fn first_back(take game: Game, costs: [(Int, Int)]) -> Text {
+  log = game.run_lanes_to(220, (number, on) => {
+    var times = [if number <= 200 { 17ms } else { 1ms }; 2]
+    for at, (cpu, gpu) in costs {
+      times[0] += on[at] * cpu * 1ms
+      times[1] += on[at] * gpu * 1ms
+    }
+
+    times
+  })
+
+  log[costs.size]
+}
+
+test "steps are ranked by their largest cost" {
+  game = cpu_and_gpu([ladder("A", [0, 10]), ladder("B", [0, 10])])
+  expect first_back(game, [each((4, 1), (1, 4)), (3, 3)]) == "220: B=1 room_to_spare"
+}
+
+test "steps that come back together are ranked by their largest total in one lane" {
+  settings = [ladder("P", [0, 1]), ladder("R", [0, 9]), ladder("S", [0, 10])]
+  game = cpu_and_gpu(settings, [needs("R", 1, "P", 1)])
+  expect first_back(game, [(3, 0), (0, 3), (4, 4)]) == "220: P=1 room_to_spare"
+  expect first_back(game, [(3, 0), (0, 5), (4, 4)]) == "220: S=1 room_to_spare"
+}
+
+test "a lane doesn't keep its headroom for another lane's unmeasured step" {
+  settings = [ladder("P", [0, 1]), ladder("R1", [0, 99]), ladder("R2", [0, 50])]
+  var game = cpu_and_gpu(settings, [needs("R1", 1, "P", 1)])
+  log = game.run_lanes_to(61, (number, on) => match number {
+    1 => [6ms, 60ms]
+    2..=41 => [16ms + on[0] * 500us, 17ms]
+    else => [15ms, 6ms]
+  })
+
+  // P and R1 fit together, and so come before R2.
+  expect log[1..] == ["21: P=0 over_budget", "61: P=1 room_to_spare"]
 }

@@ -1,8 +1,25 @@
-// Late frames that come in short bursts.
+// Which slow frames lower nothing, and when a fresh window has to confirm that a lane is late.
 
 import ../governor { Options }
-import ./games { cpu_and_gpu, one_setting }
-import ./helpers { ladder }
+import ./games { Game, cpu_and_gpu, one_setting, p_and_r }
+import ./helpers { Scene, ladder }
+
+test "a slow frame lowers nothing, wherever it falls" {
+  var game = Game.new(10ms, [ladder("a", [0, 1])])
+  slow_at = each(0..45)
+  for at in 0..90 {
+    expect game.report(if at == slow_at { 30ms } else { 10ms }).is_empty()
+  }
+}
+
+test "after an on-time window, a burst lowers nothing until it's late in a second window too" {
+  var game = Game.new(10ms, [ladder("a", [0, 1])])
+  _ = game.play_to(each(20..38), Scene { base: 5ms, costs: [[0, 0]] })
+  length = each(5, 6)
+  _ = game.play_to(game.frame + length, Scene { base: 20ms, costs: [[0, 0]] })
+  _ = game.play_to(game.frame + 20, Scene { base: 5ms, costs: [[0, 0]] })
+  expect game.levels() == if length == 5 { [1] } else { [0] }
+}
 
 test "a step that makes every seventh frame slow is given up" {
   var game = one_setting()
@@ -47,6 +64,17 @@ test "that's only so in the lane that turned late" {
   })
 
   expect log.first() == if lane == 0 { "143: A=0 over_budget" } else { none }
+}
+
+test "late frames in different lanes don't add up" {
+  var game = p_and_r()
+  log = game.run_lanes_to(1000, (number, _) => match number % 20 {
+    1 | 2 => [20ms, 10ms]
+    3 | 4 => [8ms, 20ms]
+    else => [8ms, 10ms]
+  })
+
+  expect log.is_empty()
 }
 
 // README.md gives these as limits.
