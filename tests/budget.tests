@@ -1,7 +1,7 @@
 // Changing the budget while the governor runs.
 
 import ../governor { Options, Problem }
-import ./games { Game, p_and_r }
+import ./games { Game, one_setting, p_and_r }
 import ./helpers { Scene, described, ladder }
 
 fn a_and_b(options: Options = Options {}, budget: Duration = 16ms) -> Game {
@@ -187,4 +187,18 @@ test "it's forgiven if the window's median was within the smaller budget" {
   expect described(game.set_budget(budget)) == "B=0 over_budget"
   expect game.set_budget(16ms).is_empty()
   expect game.play_to(500, usual) == ["{back_at}: B=1 room_to_spare"]
+}
+
+fn turning_heavy(number: Int, on: [Size]) -> Duration {
+  if number is 1 | 22 | 41 { return 60ms }
+  6ms + on[0] * 2ms + if 142 <= number <= 200 { 24ms } else { 0s }
+}
+
+// README.md gives this as a limit.
+test "a smaller budget can raise quality by the last full window, though frames have turned late" {
+  var game = one_setting()
+  expect game.run_to(160, turning_heavy)
+    == ["1: A=0 emergency", "21: A=1 room_to_spare", "22: A=0 emergency"]
+  expect described(game.set_budget(12ms)) == "A=1 room_to_spare"
+  expect game.run_to(5000, turning_heavy) == ["180: A=0 failed_upgrade", "2100: A=1 room_to_spare"]
 }

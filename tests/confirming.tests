@@ -66,6 +66,24 @@ test "that's only so in the lane that turned late" {
   expect log.first() == if lane == 0 { "143: A=0 over_budget" } else { none }
 }
 
+// cpu is slow in frames 101 to 105, gpu in 131 to 133, and then `lane` in the three from `third`.
+fn three_bursts(lane: Size, third: Int) -> List<Text> {
+  var game = cpu_and_gpu([ladder("A", [0, 10])])
+  game.run_lanes_to(1000, (number, _) => {
+    var times = [8ms; 2]
+    if 101 <= number <= 105 { times[0] = 20ms }
+    if 131 <= number <= 133 { times[1] = 20ms }
+    if third <= number < third + 3 { times[lane] = 20ms }
+    times
+  })
+}
+
+test "if another lane turns late in that window, the first needs confirming after the fresh one" {
+  expect three_bursts(0, 141) == ["153: A=0 over_budget", "173: A=1 room_to_spare"]
+  expect three_bursts(0, 161).is_empty()
+  expect three_bursts(1, 161) == ["173: A=0 over_budget", "193: A=1 room_to_spare"]
+}
+
 test "late frames in different lanes don't add up" {
   var game = p_and_r()
   log = game.run_lanes_to(1000, (number, _) => match number % 20 {

@@ -1,7 +1,7 @@
 // The declarations that are accepted, and what's said of the others.
 
 import ../governor { Choice, Governor, LaneProblem, Level, Options, Problem, Setting }
-import ./helpers { ladder, levels, needs, works, mirrors_need_shadows }
+import ./helpers { ladder, levels, mirrors_need_shadows, needs, works }
 
 test "every setting starts at its highest level" {
   governor = mirrors_need_shadows()

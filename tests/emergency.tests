@@ -133,3 +133,17 @@ test "an emergency leaves on what turns out not to be in the way" {
   // So P1 is the best until R1 and R2 are out of its way. Then P2 is better, and is enough.
   expect described(game.report_lanes([22ms, 6ms])) == "P2=0 emergency, R2=0 emergency"
 }
+
+fn with_cpu_spikes(period: Int) -> List<Text> {
+  var game = p_and_r()
+  game.run_lanes_to(1000, (number, on) => [
+    if number % period == 0 { 60ms } else { 6ms },
+    10ms + on[1] * 20ms,
+  ])
+}
+
+// README.md gives this as a limit.
+test "an emergency in every window of one lane leaves another late for good" {
+  expect with_cpu_spikes(20) == ["20: P=0 emergency"]
+  expect with_cpu_spikes(21).first() == "20: R=0 over_budget"
+}

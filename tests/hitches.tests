@@ -220,3 +220,22 @@ test "the median that makes a hitch is that of the lane served" {
 test "an upgrade that another lane ends in its measurement isn't forgiven" {
   expect with_late_cpu(30, 32) == ["41: R=0 over_budget", "161: R=1 room_to_spare"]
 }
+
+// Frames 301, 601 and so on each begin a stutter of this many frames.
+fn with_stutters(length: Int) -> List<Text> {
+  var game = one_setting()
+  game.run_to(5000, (number, on) => {
+    if number > 300 and 1 <= number % 300 <= length { 20ms } else { 6ms + on[0] * 2ms }
+  })
+}
+
+// README.md gives this as a limit.
+test "regular stutters that reach the median are no hitches, and keep a light scene low" {
+  long = with_stutters(13)
+  expect frames_of(long, "A=0") == [323, 1523, 2723, 4823]
+  expect frames_of(long, "A=1") == [1283, 2483, 4643]
+
+  short = with_stutters(12)
+  expect frames_of(short, "A=0") == List.filled_by(16, at => 300 * at + 323)
+  expect frames_of(short, "A=1") == List.filled_by(16, at => 300 * at + 343)
+}

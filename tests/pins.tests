@@ -1,7 +1,8 @@
 // Holding a setting at a level.
 
+import ../governor { Options }
 import ./games { Game }
-import ./helpers { Scene, described, ladder, levels, needs, mirrors_need_shadows }
+import ./helpers { Scene, described, ladder, levels, mirrors_need_shadows, needs }
 
 test "a pin takes along the settings that its dependencies force" {
   var governor = mirrors_need_shadows()
@@ -44,4 +45,18 @@ test "a pin that moves something starts the measurement again, and one that does
   _ = game.pin("c", "0")
   expect game.play_to(50, scene) == ["50: b=0 over_budget"]
   expect game.governor.cost("a", "1") is none
+}
+
+// README.md gives this as a limit.
+test "a pin that keeps moving within `settle` shuts out even emergencies" {
+  period = each(5, 6)
+  settings = [ladder("A", [0, 10]), ladder("B", [0, 5])]
+  var game = Game.new(16ms, settings, options: Options { settle: 5 }), log = List<Text>()
+  _ = game.pin("B", "0")
+  for moves in 1..=1000 / period {
+    log += game.run_to(moves * period, (_, _) => 200ms)
+    expect game.pin("B", "{moves % 2}").size == 1
+  }
+
+  if period == 5 { expect log.is_empty() } else { expect log == ["6: A=0 emergency"] }
 }

@@ -1,7 +1,7 @@
 // Which step comes back when there's room.
 
-import ./games { Game, cpu_and_gpu, p_and_r, with_p_and_r }
-import ./helpers { Scene, described, ladder, needs }
+import ./games { Game, cpu_and_gpu, one_setting, p_and_r, with_p_and_r }
+import ./helpers { Scene, described, frames_of, ladder, needs }
 
 test "quality comes back a step at a time, with the most value per unit of time first" {
   costs: List<List<Int>> = [[0, 9], [0, 1], [0, 2]]
@@ -129,4 +129,19 @@ test "a lane doesn't keep its headroom for another lane's unmeasured step" {
 
   // P and R1 fit together, and so come before R2.
   expect log[1..] == ["21: P=0 over_budget", "61: P=1 room_to_spare"]
+}
+
+// README.md gives this as a limit.
+test "a step that saves time by being on doesn't come back, since frames are late without it" {
+  var game = one_setting()
+  log = game.run_to(5000, (number, on) => if number == 100 { 60ms } else { 18ms - on[0] * 6ms })
+  expect log == ["100: A=0 emergency"]
+}
+
+// README.md gives this as a limit.
+test "a step that's worth nothing is tried like any other, though it causes emergencies" {
+  var game = Game.new(16ms, [ladder("A", [0, 0])])
+  log = game.run_to(1000, (_, on) => 8ms + on[0] * 52ms)
+  expect frames_of(log, "A=1") == [21, 142, 383, 864]
+  expect frames_of(log, "A=0 emergency") == [1, 22, 143, 384, 865]
 }

@@ -60,32 +60,67 @@ test "every step that fits comes back, however many others keep failing" (
   }
 }
 
-fn crowded(gpu: Duration, on: [Size]) -> [Duration; 2] {
-  [(81 + on[0] * 29 + on[1] * 9) * 160us, gpu + on[3] * 800us]
+// P1 is kept at the price of P2, on a guess about P3, and then goes too. By then its probation is
+// over, so neither ever fails, and they take every turn. The settings in gpu are worth nothing.
+fn crowded(in_gpu: [Str]) -> Game {
+  in_cpu = [ladder("P1", [0, 11]), ladder("P2", [0, 2]), ladder("P3", [0, 50, 100, 150, 157])]
+  settings = in_cpu + in_gpu.map(name => ladder(name, [0, 0]))
+  var game = cpu_and_gpu(settings, options: Options { first_wait: 2, probation: 10 })
+  _ = game.pin("P3", "4")
+  game
+}
+
+fn crowded_cpu(on: [Size]) -> Duration { 12_960us + on[0] * 4640us + on[1] * 1440us }
+
+// After frame 600, gpu is on time, with room for R but not the headroom.
+fn with_one_in_gpu(number: Int, on: [Size]) -> [Duration; 2] {
+  [crowded_cpu(on), on[3] * 800us + if number <= 600 { 17ms } else { 15ms }]
 }
 
 test "steps that keep taking each other's place don't keep another from its try" {
-  settings = [
-    ladder("P1", [0, 11]),
-    ladder("P2", [0, 2]),
-    ladder("P3", [0, 50, 100, 150, 157]),
-    ladder("R", [0, 0]),
-  ]
-  var game = cpu_and_gpu(settings, options: Options { first_wait: 2, probation: 10 })
-  _ = game.pin("P3", "4")
-  _ = game.run_lanes_to(200, (_, on) => crowded(17ms, on))
+  var game = crowded(["R"])
+  _ = game.run_lanes_to(200, with_one_in_gpu)
   game.unpin("P3")
-
-  // P1 is kept at the price of P2, on a guess about P3, and then goes too. By then its probation is
-  // over, so neither ever fails. Meanwhile gpu is on time, with room for R but not the headroom.
-  _ = game.run_lanes_to(600, (_, on) => crowded(17ms, on))
-  log = game.run_lanes_to(5600, (_, on) => crowded(15ms, on))
+  _ = game.run_lanes_to(600, with_one_in_gpu)
+  log = game.run_lanes_to(5600, with_one_in_gpu)
   expect frames_of(log, "P1=1").size > 50
 
   // R waits for four upgrades for each of the seven steps, and no longer.
   upgrades = log.filter(line => line.contains("room_to_spare"))
   expect upgrades.find_where(line => line.contains("R=1")) == 28
   expect frames_of(log, "R=").size == 1
+}
+
+fn with_three_in_gpu(number: Int, on: [Size]) -> [Duration; 2] {
+  [crowded_cpu(on), if number <= 600 { 17ms + on[3..].sum() * 1ms } else { 15ms }]
+}
+
+// Returns the frames in which R1, R2 and R3 move, if R1 is pinned off between these two frames.
+fn overdue_moves(pinned: (Int, Int)?) -> List<List<Int>> {
+  var game = crowded(["R1", "R2", "R3"])
+  var log = game.run_lanes_to(200, with_three_in_gpu)
+  game.unpin("P3")
+  if pinned is some((from, to)) {
+    log += game.run_lanes_to(from, with_three_in_gpu)
+    _ = game.pin("R1", "0")
+    log += game.run_lanes_to(to, with_three_in_gpu)
+    game.unpin("R1")
+  }
+
+  log += game.run_lanes_to(3000, with_three_in_gpu)
+  ["R1=", "R2=", "R3="].map(change => frames_of(log, change))
+}
+
+test "of the overdue steps that have missed as many upgrades, the first declared goes first" {
+  expect overdue_moves(none) == [[20, 2100], [60, 2120], [80, 2140]]
+}
+
+test "one that has missed fewer goes later" {
+  expect overdue_moves((600, 660)) == [[20, 2140], [60, 2100], [80, 2120]]
+}
+
+test "an upgrade that's made while a step is pinned starts its count again" {
+  expect overdue_moves((1000, 1100)) == [[20, 2540], [60, 2100], [80, 2120]]
 }
 
 type Frames = Size where 1 <= it <= 30
