@@ -8,6 +8,7 @@ part declarations, proved
 import ./core/combination { Combination, Requirement, is_at_most, is_between, is_one_step }
 import ./core/ledger { Ledger, Patience, Step }
 import ./core/monitor { Limits, Measurement, Monitor, high, median, time_added }
+import ./core/plan { Plan, is_in_the_way }
 import ./core/policy
 
 pub type Governor {
@@ -193,7 +194,7 @@ pub fn Governor.report_lanes(edit self, times: [Duration]) -> List<Change> fails
     every at, level in @combination.levels {
       level >= before[at] or any lane in 0..times.size {
         (old @monitor).is_late_with(times, lane)
-          and policy.is_in_the_way(old @combination, old @ledger, at, lane)
+          and is_in_the_way(old @combination, old @ledger, at, lane)
       }
     }
   }
@@ -539,7 +540,7 @@ fn Governor.downgrade(
   claim result.size == 1 and if trial is none { result[0].reason == :over_budget }
   claim every at, level in @combination.levels {
     level >= (old @combination.levels)[at]
-      or policy.is_in_the_way(old @combination, old @ledger, at, served)
+      or is_in_the_way(old @combination, old @ledger, at, served)
   }
 
   excess = -spares[served]
@@ -555,8 +556,8 @@ fn Governor.downgrade(
     return @start_trial(upgraded, :failed_upgrade, window)
   }
 
-  setting = policy.next_downgrade(@combination, @ledger, excess, rooms[served].lane)
-    else panic("the lane served has something to give up")
+  var plan = Plan.new(@combination, @ledger, rooms[served].lane)
+  setting = plan.next_to_lower(excess) else panic("the lane served has something to give up")
 
   // An upgrade that doesn't outlast its measurement is never forgiven, even if its lanes were on
   // time.

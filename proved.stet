@@ -238,7 +238,7 @@ spec fn Governor.has_respected_lanes(self, earlier: Governor, spares: [Duration]
   @settings == earlier.settings
     and (every at, level in @combination.levels {
       level >= earlier.combination.levels[at] or any lane, spare in spares {
-        spare < 0s and policy.is_in_the_way(earlier.combination, earlier.ledger, at, lane)
+        spare < 0s and is_in_the_way(earlier.combination, earlier.ledger, at, lane)
       }
     })
     and every lane, spare in spares { spare >= 0s or not @has_added_work_since(earlier, lane) }

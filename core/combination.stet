@@ -23,6 +23,8 @@ pub fn Combination.new(tops: [Size], requirements: [Requirement]) -> Combination
   Combination { tops, requirements, pins: List<Size?>.filled(tops.size, none), levels: tops }
 }
 
+pub fn Combination.settings(self) -> List<Size> { List.filled_by(@levels.size, at => at) }
+
 // Returns the levels after moving one setting, along with the fewest others that the requirements
 // allow. Returns none if a pin, or a requirement that always applies, rules the move out.
 pub fn Combination.levels_after(self, setting: Size, level: Size) -> List<Size>? {

@@ -303,6 +303,14 @@ pub fn known_cost(steps: [read Step], lane: Lane) -> Duration {
 
 pub fn total_value(steps: [read Step]) -> Int { steps.sum(step => Int(step.value)) }
 
+// Value per unit of time, and then the value itself to settle ties.
+pub type Worth = (F64, Int)
+
+pub fn worth(value: Int, cost: Duration) -> Worth {
+  // A clock can't tell a free step from one that takes less than its tick.
+  (F64(value) / F64(max(cost, 1us).micros()), value)
+}
+
 // Whether the step above this level of a setting works in a lane.
 pub spec fn Ledger.is_in_lane(self, setting: Int, level: Int, lane: Int) -> Bool {
   0 <= setting < @steps.size

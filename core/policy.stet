@@ -1,27 +1,11 @@
 // Chooses which step to take next.
-//
-// A step that saves nothing may stand in the way of one that saves a lot, either lower in the same
-// setting or behind a dependency. So the policy compares whole routes, each of which leads to one
-// level of one setting, and then takes only the first step of the best.
 
 import ./combination { Combination, is_at_most }
-import ./ledger { Lane, Ledger, Patience, Step, known_cost, total_cost, total_value }
-import ./losses { Losses }
+import ./ledger { Lane, Ledger, Patience, Step, Worth, known_cost, total_cost, total_value, worth }
 import ./monitor { Limits }
-import ./savings { Savings }
+import ./plan { Plan }
 
 data Route { levels: List<Size>, worth: Worth }
-
-// The level that a route leads down to.
-data Target { setting: Size, level: Size, worth: Worth }
-
-// Value per unit of time, and then the value itself to settle ties.
-type Worth = (F64, Int)
-
-fn worth(value: Int, cost: Duration) -> Worth {
-  // A clock can't tell a free step from one that takes less than its tick.
-  (F64(value) / F64(max(cost, 1us).micros()), value)
-}
 
 // Returns the late lane that's furthest over budget, of those with something left to give up.
 // `spares` has each lane's time to spare, which is below zero if it's late.
@@ -70,100 +54,11 @@ fn can_relieve(current: Combination, ledger: Ledger, lane: Size) -> Bool {
   false
 }
 
-// Returns the setting to lower by one level, when a lane takes `excess` too long.
-pub fn next_downgrade(current: Combination, ledger: Ledger, excess: Duration, lane: Lane) -> Size? {
-  claim if result is some(setting) { current.can_lower(setting) }
-  claim if result is some(setting) { is_in_the_way(current, ledger, setting, lane.at) }
-
-  var losses = Losses.new(current, lane)
-  next_loss(current, ledger, excess, edit losses)
-}
-
-fn next_loss(current: Combination, ledger: Ledger, excess: Duration, edit losses: Losses) -> Size? {
-  claim losses.lane == old losses.lane
-  claim if result is some(setting) { current.can_lower(setting) }
-  claim if result is some(setting) { is_in_the_way(current, ledger, setting, losses.lane.at) }
-
-  lane = losses.lane
-  target = try cheapest_target(current, ledger, excess, edit losses)
-  levels = current.levels_after(target.setting, target.level) else panic("its loss was found")
-  first = positions(current.levels.size)
-    .filter(at => levels[at] < current.levels[at] and current.can_lower(at))
-    .min_by(at => {
-      // Another lane's step waits until none of this lane's can go, since those may be enough.
-      step = ledger.steps[at][current.levels[at] - 1]
-      (not step.works_in[lane.at], worth(step.value, step.expected_cost(lane)))
-    })
-
-  first else panic("without a cycle, every route has a first step")
-}
-
-fn cheapest_target(
-  current: Combination,
-  ledger: Ledger,
-  excess: Duration,
-  edit losses: Losses,
-) -> Target? {
-  claim losses.lane == old losses.lane
-  claim if result is some(target) {
-    target.setting < current.levels.size
-      and target.level < current.levels[target.setting]
-      and ledger.is_in_lane(target.setting, target.level, losses.lane.at)
-  }
-
-  lane = losses.lane
-  var best: Target? = none
-  for setting, from in current.levels {
-    for level in reverse 0..from {
-      step = ledger.steps[setting][level]
-      if not step.works_in[lane.at] { break }
-      loss = losses.of_lowering(current, ledger, setting, level) else break
-
-      // If the earlier steps would be enough, the last would never be taken, so it can't justify
-      // them.
-      if loss.time - step.expected_cost(lane) >= excess { break }
-
-      rank = worth(loss.value, loss.time)
-      if best is some(least) and least.worth <= rank { continue }
-      best = Target { setting, level, worth: rank }
-    }
-  }
-
-  best
-}
-
 // Returns the combination after enough downgrades to save `excess`, or as many as there can be.
-fn shed(
-  current: Combination,
-  ledger: Ledger,
-  excess: Duration,
-  take losses: Losses,
-) -> Combination {
-  claim result.has_same_rules(current) and is_at_most(result.levels, current.levels)
-
-  var lowered = copy current, left = excess
-  while left > 0s and next_loss(lowered, ledger, left, edit losses) is some(setting) {
-    decreases lowered.levels.sum()
-
-    level = lowered.levels[setting] - 1
-    lowered.move_alone(setting, level)
-    losses.record_move(lowered, ledger, setting, level)
-    left -= ledger.steps[setting][level].expected_cost(losses.lane)
-  }
-
-  lowered
-}
-
-// Returns the steps that `shed` gives up.
-fn price(
-  current: Combination,
-  ledger: Ledger,
-  excess: Duration,
-  take losses: Losses,
-) -> List<read Step> {
-  from ledger
-
-  ledger.between(shed(current, ledger, excess, losses).levels, current.levels)
+fn shed(current: Combination, ledger: Ledger, excess: Duration, lane: Lane) -> Combination {
+  var plan = Plan.new(current, ledger, lane)
+  _ = plan.shed(excess)
+  plan.combination
 }
 
 // Returns the combination after a frame that took `times`, of which some are over the limit.
@@ -195,7 +90,7 @@ fn shed_at_once(current: Combination, ledger: Ledger, excess: Duration, lane: La
     level == current.levels[at] or ledger.is_in_lane(at, level, lane.at) or not result.can_raise(at)
   }
 
-  var lowered = shed(current, ledger, excess, Losses.new(current, lane))
+  var lowered = shed(current, ledger, excess, lane)
   while needless_loss(current, lowered, ledger, lane.at) is some(setting) {
     decreases current.levels.sum() - lowered.levels.sum()
 
@@ -231,7 +126,7 @@ pub fn is_worth_keeping(
   var lowered = copy current
   for room in late.sorted_by(each => each.spare) {
     saved = total_cost(ledger.between(lowered.levels, current.levels), room.lane)
-    lowered = shed(lowered, ledger, -room.spare - saved, Losses.new(lowered, room.lane))
+    lowered = shed(lowered, ledger, -room.spare - saved, room.lane)
   }
 
   total_value(ledger.between(lowered.levels, current.levels)) < step.value
@@ -273,8 +168,8 @@ fn worth_restoring(steps: [read Step], rooms: [Room]) -> Worth {
 }
 
 // Whether to risk late frames on `steps`, which take a setting up to `level`, in each lane where
-// they aren't expected to fit. A lane's `savings` are worked out for the first route that needs
-// them, and kept for the others.
+// they aren't expected to fit. A lane's plan is worked out for the first route that needs
+// it, and kept for the others.
 fn is_worth_trying(
   current: Combination,
   ledger: Ledger,
@@ -282,14 +177,16 @@ fn is_worth_trying(
   level: Size,
   steps: [read Step],
   rooms: [Room],
-  edit savings: List<Savings?>,
+  edit plans: List<Plan?>,
 ) -> Bool {
+  from ledger
+
   // One stutter can spoil a measurement, so a cost only counts against steps once one has failed.
   if not steps.any(step => step.has_failed()) { return true }
 
   for at, room in rooms {
     if room.fits(steps) { continue }
-    if not is_worth_trying_in(current, ledger, setting, level, steps, room, edit savings[at]) {
+    if not is_worth_trying_in(current, ledger, setting, level, steps, room, edit plans[at]) {
       return false
     }
   }
@@ -304,36 +201,40 @@ fn is_worth_trying_in(
   level: Size,
   steps: [read Step],
   room: Room,
-  edit savings: Savings?,
+  edit cached: Plan?,
 ) -> Bool {
+  from ledger
+
   lane = room.lane
   if room.spare >= room.headroom { return true }
   excess = known_cost(steps, lane) - room.spare
   if excess <= 0s { return not room.has_measured(steps) }
 
-  if savings is none { savings = Savings.new(current, ledger, lane) }
-  known = savings else panic("they were just worked out")
-  floor = current.levels_needed_by(setting, level)
-  value = total_value(steps)
-  if not known.might_save(excess, value / 2, floor) { return false }
+  if cached is none {
+    var found = Plan.new(current, ledger, lane)
+    found.find_all_losses()
+    cached = found
+  }
 
-  // The pin keeps the route from paying for itself with its own steps.
-  var held = copy current
-  if not held.pin(setting, level) { panic("a route leads to an allowed combination") }
+  plan = cached else panic("it was just worked out")
+  value = total_value(steps)
+  if not plan.might_save(excess, value / 2, current.levels_needed_by(setting, level)) {
+    return false
+  }
 
   // There's no use in trying a step that would then be the one to go. That's asked first, since the
   // plan ends as soon as the step goes.
   if steps.size == 1 {
-    var raised = copy held, losses = copy known.losses
-    raised.unpin(setting)
-    losses.record_move(raised, ledger, setting, level - 1)
-    if total_value(price(raised, ledger, excess, losses)) >= value { return false }
+    var raised = copy plan
+    raised.raise(setting)
+    if raised.shed(excess).value >= value { return false }
   }
 
-  var losses = copy known.losses
-  losses.record_pin(floor)
-  lost = price(held, ledger, excess, losses)
-  total_cost(lost, lane) >= excess and value > 2 * total_value(lost)
+  // Holding the route keeps it from paying for itself with its own steps.
+  var held = copy plan
+  held.hold(setting, level)
+  lost = held.shed(excess)
+  lost.time >= excess and value > 2 * lost.value
 }
 
 // Returns the setting to raise by one level. A step that has failed since `caught_up_at` is left
@@ -355,7 +256,7 @@ pub fn next_upgrade(
   }
 
   var fitting = List<Route>(), rechecks = List<Route>()
-  var savings = List<Savings?>.filled(rooms.size, none)
+  var plans = List<Plan?>.filled(rooms.size, none)
   for setting, from in current.levels {
     invariant may_come_back(fitting, current, ledger, rooms, now)
       and may_come_back(rechecks, current, ledger, rooms, now)
@@ -370,7 +271,7 @@ pub fn next_upgrade(
       if rooms.all(room => room.fits(steps)) {
         fitting.push(route)
       } else if rooms.all(room => room.fits(steps) or room.is_due_for_recheck(steps, now, patience))
-          and is_worth_trying(current, ledger, setting, level, steps, rooms, edit savings) {
+          and is_worth_trying(current, ledger, setting, level, steps, rooms, edit plans) {
         rechecks.push(route)
       }
     }
@@ -475,20 +376,6 @@ spec fn has_step_to_lose(current: Combination, ledger: Ledger, lane: Int) -> Boo
 
 spec fn is_on_time(step: Step, rooms: [Room]) -> Bool {
   every room in rooms { room.spare >= 0s or step.works_in.get(room.lane.at) != true }
-}
-
-// Whether this lane has a step that can go, but not without lowering `setting`. The step may be
-// that setting's own.
-pub spec fn is_in_the_way(current: Combination, ledger: Ledger, setting: Int, lane: Int) -> Bool {
-  0 <= setting < current.levels.size and any target, from in current.levels {
-    any level in 0..from {
-      ledger.is_in_lane(target, level, lane)
-        and (any other: List<Size> { current.allows(other, target, level) })
-        and every other: List<Size> {
-          if current.allows(other, target, level) { other[setting] < current.levels[setting] }
-        }
-    }
-  }
 }
 
 // Whether each setting that has been lowered works in a lane that's over the limit, or else
