@@ -10,6 +10,7 @@ import ./core/ledger { Ledger, Patience, Step }
 import ./core/monitor { Limits, Measurement, Monitor, high, median, time_added }
 import ./core/plan { Plan, is_in_the_way }
 import ./core/policy
+import ./core/window { Window, spares_in }
 
 pub type Governor {
   settings: List<Setting>,
@@ -241,12 +242,10 @@ pub fn Governor.report_lanes(edit self, times: [Duration]) -> List<Change> fails
   match @monitor.observe(times) {
     :undecided => []
     :emergency => @handle_emergency(times)
-    :full(window) => {
-      spares = @spares_in(window)
-      prove spares == (old self).spares_after(times)
-      changes = @handle_window(window, spares)
-      prove @has_learned_from(old self, window)
-      changes
+    :full(measurements) => {
+      window = @window_of(measurements)
+      prove window.spares() == (old self).spares_after(times)
+      @learn_and_respond(window)
     }
   }
 }
@@ -258,7 +257,7 @@ pub fn Governor.report_lanes(edit self, times: [Duration]) -> List<Change> fails
 pub fn Governor.set_budget(edit self, budget: Duration) -> List<Change> fails Problem {
   spec before = old @combination.levels
   spec judged = (old @last_window) else []
-  spec spares = judged.map(measurement => budget - measurement.high)
+  spec spares = spares_in(judged, budget)
 
   claim succeeds == @options.allow(budget)
   claim if fails or budget == old @monitor.limits.budget { identical(self, old self) }
@@ -298,8 +297,8 @@ pub fn Governor.set_budget(edit self, budget: Duration) -> List<Change> fails Pr
   limits = checked_limits(budget, @options)
   @headroom = checked_headroom(budget, @options)
   @monitor.set_limits(limits)
-  window = @last_window else return []
-  @judge(window, @spares_in(window), trial: none)
+  measurements = @last_window else return []
+  @respond_to(@window_of(measurements), trial: none)
 }
 
 // Returns the level of every setting, in the order that they were declared.
@@ -445,19 +444,26 @@ pub fn Governor.unpin(edit self, setting: Str) fails Problem {
   @combination.unpin(find_setting(@settings, setting))
 }
 
-fn Governor.handle_window(edit self, window: [Measurement], spares: [Duration]) -> List<Change> {
-  proved require window.size == spares.size == @monitor.tracks.size
+fn Governor.window_of(self, take measurements: List<Measurement>) -> Window {
+  Window.new(measurements, @monitor.limits.budget, @headroom, @ledger)
+}
+
+// Deals with a window that has just become full.
+fn Governor.learn_and_respond(edit self, window: Window) -> List<Change> {
+  spec spares = window.spares()
+
+  proved require @can_judge(window)
   proved require @monitor.age >= @monitor.limits.settle + @monitor.limits.window
   claim @has_recorded_moves_since(
     old self,
     spares,
-    (old self).is_hitch_in(window, spares, @monitor.limits.budget),
+    (old self).is_hitch_in(window.measurements, spares, @monitor.limits.budget),
   )
-  claim @has_learned_from(old self, window) and @has_acted_on(old self, window, result)
+  claim @has_learned_from(old self, window.measurements) and @has_acted_on(old self, window, result)
   claim @has_respected_lanes(old self, spares)
-  claim if result.is_empty() { @last_window is some(kept) and kept == window }
+  claim if result.is_empty() { @last_window is some(kept) and kept == window.measurements }
 
-  trial = @finish_window(window, spares)
+  trial = @learn_from(window)
 
   // What was learned doesn't alter which lane is served.
   prove every lane in 0..spares.size {
@@ -465,75 +471,77 @@ fn Governor.handle_window(edit self, window: [Measurement], spares: [Duration]) 
       == policy.is_served(@combination, old @ledger, spares, lane)
   }
 
-  changes = @judge(window, spares, trial)
+  changes = @respond_to(window, trial)
   if changes.is_empty() {
-    @last_window = window
-    for lane, spare in spares {
-      if spare >= 0s { @caught_up_at[lane] = @now }
+    for lane, room in window.rooms {
+      if room.spare >= 0s { @caught_up_at[lane] = @now }
     }
+
+    @last_window = window.measurements
   }
 
   changes
 }
 
-// Returns each lane's time to spare, which is below zero if it's late.
-fn Governor.spares_in(self, window: [Measurement]) -> List<Duration> {
-  window.map(measurement => @monitor.limits.budget - measurement.high)
+// Records what a full window has shown, and returns the change that it measured, if there was one.
+fn Governor.learn_from(edit self, window: Window) -> Trial? {
+  proved require @can_judge(window)
+  claim identical(self, Governor { ..old self, ledger: @ledger, trial: none })
+    and result == old @trial
+  claim @has_recorded_moves_since(old self, window.spares(), false)
+  claim @has_learned_from(old self, window.measurements)
+
+  trial = @trial.take()
+  if trial is some(measured) { @record_measurement(measured, window) }
+  @ledger.decide_forgiveness(@combination.levels, window.rooms, window.headroom)
+  trial
 }
 
-fn Governor.rooms_in(self, window: [Measurement], spares: [Duration]) -> List<policy.Room> {
-  List.filled_by(window.size, at => {
-    policy.Room {
-      lane: @ledger.lane(at, window[at].typical),
-      spare: spares[at],
-      headroom: @headroom,
-    }
-  })
+// Gives the step that was on trial its cost, by the window that came after its change.
+fn Governor.record_measurement(edit self, trial: Trial, after: Window) {
+  level = @combination.levels[trial.setting]
+  if trial.is_upgrade {
+    edit step = @ledger.steps[trial.setting][level - 1]
+    step.learn(time_added(with_step: after.measurements, without_step: trial.before))
+    if step.all_lanes(lane => after.rooms[lane].spare >= 0s) { step.pass_measurement() }
+  } else {
+    edit step = @ledger.steps[trial.setting][level]
+    step.learn(time_added(with_step: trial.before, without_step: after.measurements))
+  }
 }
 
-// Takes the step that a full window calls for, if any. `trial` is the change that it has just
-// measured.
-fn Governor.judge(
-  edit self,
-  window: [Measurement],
-  spares: [Duration],
-  trial: Trial?,
-) -> List<Change> {
-  proved require window.size == spares.size == @monitor.tracks.size
-  proved require @trial is none
+// Takes the step down or up that a full window calls for, if any. `trial` is the change that it has
+// just measured.
+fn Governor.respond_to(edit self, window: Window, trial: Trial?) -> List<Change> {
+  proved require @can_judge(window) and @trial is none
   claim @has_recorded_moves_since(
     old self,
     spares: [],
-    is_hitch: (old self).is_hitch_in(window, spares, @monitor.limits.budget)
+    is_hitch: (old self).is_hitch_in(window.measurements, window.spares(), @monitor.limits.budget)
       and not @has_undone(trial, old self),
   )
   claim @has_costs_of(old self) and @has_acted_on(old self, window, result)
-  claim @has_respected_lanes(old self, spares)
+  claim @has_respected_lanes(old self, window.spares())
   claim if result.is_empty() { identical(self, old self) }
   claim if trial is none {
     every change in result { change.reason != :failed_upgrade }
   }
 
-  if policy.lane_to_serve(@combination, @ledger, spares) is some(lane) {
-    @downgrade(window, spares, lane, trial)
+  if policy.lane_to_serve(@combination, @ledger, window) is some(lane) {
+    @downgrade(window, lane, trial)
   } else {
-    @upgrade(window, spares)
+    @upgrade(window)
   }
 }
 
-fn Governor.downgrade(
-  edit self,
-  window: [Measurement],
-  spares: [Duration],
-  served: Size,
-  trial: Trial?,
-) -> List<Change> {
-  proved require window.size == spares.size == @monitor.tracks.size
-  proved require served < spares.size and spares[served] < 0s
+fn Governor.downgrade(edit self, window: Window, served: Size, trial: Trial?) -> List<Change> {
+  proved require @can_judge(window)
+  proved require served < window.rooms.size and window.rooms[served].spare < 0s
   claim @has_recorded_moves_since(
     old self,
     spares: [],
-    is_hitch: window[served].typical <= @monitor.limits.budget and not @has_undone(trial, old self),
+    is_hitch: window.measurements[served].typical <= @monitor.limits.budget
+      and not @has_undone(trial, old self),
   )
   claim @has_costs_of(old self) and @has_acted_on(old self, window, result)
   claim is_at_most(@combination.levels, old @combination.levels)
@@ -543,21 +551,19 @@ fn Governor.downgrade(
       or is_in_the_way(old @combination, old @ledger, at, served)
   }
 
-  excess = -spares[served]
-  is_hitch = window[served].typical <= @monitor.limits.budget
-  rooms = @rooms_in(window, spares)
-
   // The first downgrades were chosen before their costs were known. Keeping a better upgrade, at
   // the expense of other steps, is how those choices get corrected.
   if @upgrade_to_undo(trial) is some(upgraded)
       and @top_step(upgraded).works_in[served]
-      and not policy.is_worth_keeping(@combination, @ledger, upgraded, rooms) {
+      and not policy.is_worth_keeping(@combination, @ledger, upgraded, window) {
     @lower(upgraded, is_hitch: false)
     return @start_trial(upgraded, :failed_upgrade, window)
   }
 
-  var plan = Plan.new(@combination, @ledger, rooms[served].lane)
-  setting = plan.next_to_lower(excess) else panic("the lane served has something to give up")
+  room = window.rooms[served]
+  var plan = Plan.new(@combination, @ledger, room.lane)
+  setting = plan.next_to_lower(-room.spare) else panic("the lane served has something to give up")
+  is_hitch = window.measurements[served].typical <= @monitor.limits.budget
 
   // An upgrade that doesn't outlast its measurement is never forgiven, even if its lanes were on
   // time.
@@ -566,20 +572,21 @@ fn Governor.downgrade(
   @start_trial(setting, :over_budget, window)
 }
 
-fn Governor.upgrade(edit self, window: [Measurement], spares: [Duration]) -> List<Change> {
-  proved require window.size == spares.size == @monitor.tracks.size
-  proved require @trial is none
+fn Governor.upgrade(edit self, window: Window) -> List<Change> {
+  proved require @can_judge(window) and @trial is none
   claim @has_recorded_moves_since(old self, spares: [], is_hitch: false)
   claim @has_costs_of(old self) and @has_acted_on(old self, window, result)
   claim if result.is_empty() { identical(self, old self) }
   claim is_at_most(old @combination.levels, @combination.levels)
-  claim every lane, spare in spares { spare >= 0s or not @has_added_work_since(old self, lane) }
+  claim every lane, room in window.rooms {
+    room.spare >= 0s or not @has_added_work_since(old self, lane)
+  }
 
-  rooms = @rooms_in(window, spares)
-  next = policy.next_upgrade(@combination, @ledger, rooms, @now, @caught_up_at, @patience)
+  next = policy.next_upgrade(@combination, @ledger, window, @now, @caught_up_at, @patience)
   best = next else return []
-  setting = policy.take_turn(best, @combination, @ledger, rooms, @now, @patience, edit @passed_over)
-  @raise(setting, spares)
+  setting =
+    policy.take_turn(best, @combination, @ledger, window, @now, @patience, edit @passed_over)
+  @raise(setting, window)
   @start_trial(setting, :room_to_spare, window)
 }
 
@@ -630,57 +637,22 @@ fn Governor.lower(edit self, setting: Size, is_hitch: Bool) {
   @ledger.steps[setting][level].give_up(@now, @patience, is_hitch)
 }
 
-fn Governor.raise(edit self, setting: Size, spares: [Duration]) {
+fn Governor.raise(edit self, setting: Size, window: Window) {
   proved require @combination.can_raise(setting)
   proved require @ledger.steps[setting][@combination.levels[setting]].has_waited(@now)
 
   level = @combination.levels[setting]
   @combination.move_alone(setting, level + 1)
-  @ledger.steps[setting][level].restore(@now, spares)
+  @ledger.steps[setting][level].restore(@now, window.rooms)
 }
 
-fn Governor.start_trial(
-  edit self,
-  setting: Size,
-  reason: Reason,
-  before: [Measurement],
-) -> List<Change> {
-  proved require before.size == @monitor.tracks.size
+fn Governor.start_trial(edit self, setting: Size, reason: Reason, window: Window) -> List<Change> {
+  proved require @can_judge(window)
 
-  @trial = Trial { setting, is_upgrade: reason is :room_to_spare, before }
+  @trial = Trial { setting, is_upgrade: reason is :room_to_spare, before: window.measurements }
   @last_window = none
   @monitor.restart()
   [@change(setting, reason)]
-}
-
-// Records what a full window has shown, and returns the change that it measured, if there was one.
-fn Governor.finish_window(edit self, window: [Measurement], spares: [Duration]) -> Trial? {
-  proved require window.size == spares.size == @monitor.tracks.size
-  claim identical(self, Governor { ..old self, ledger: @ledger, trial: none })
-    and result == old @trial
-  claim @has_recorded_moves_since(old self, spares, false)
-  claim @has_learned_from(old self, window)
-
-  trial = @finish_trial(window, spares)
-  @ledger.decide_forgiveness(@combination.levels, spares, @headroom)
-  trial
-}
-
-// Learns from the change that was being measured, if there was one, and returns it.
-fn Governor.finish_trial(edit self, after: [Measurement], spares: [Duration]) -> Trial? {
-  trial = try @trial.take()
-  level = @combination.levels[trial.setting]
-  edit ladder = @ledger.steps[trial.setting]
-  if trial.is_upgrade {
-    ladder[level - 1].learn(time_added(with_step: after, without_step: trial.before))
-    if ladder[level - 1].all_lanes(lane => spares[lane] >= 0s) {
-      ladder[level - 1].pass_measurement()
-    }
-  } else {
-    ladder[level].learn(time_added(with_step: trial.before, without_step: after))
-  }
-
-  trial
 }
 
 fn Governor.choice(self, at: Size) -> Choice {

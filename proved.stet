@@ -314,18 +314,20 @@ spec fn Governor.has_measured_since(self, earlier: Governor, times: [Duration]) 
   }
 }
 
+// Whether a window has this governor's lanes, budget and headroom.
+spec fn Governor.can_judge(self, window: Window) -> Bool {
+  window.measurements.size == @monitor.tracks.size
+    and window.spares() == spares_in(window.measurements, @monitor.limits.budget)
+    and window.headroom == @headroom
+}
+
 // Whether a full window has led to at most one step, which `changes` gives.
-spec fn Governor.has_acted_on(
-  self,
-  earlier: Governor,
-  window: [Measurement],
-  changes: [Change],
-) -> Bool {
+spec fn Governor.has_acted_on(self, earlier: Governor, window: Window, changes: [Change]) -> Bool {
   before = earlier.combination.levels
   @has_same_setup(earlier)
     and @combination.has_same_rules(earlier.combination)
     and @now == earlier.now
-    and @is_measuring_moves_since(earlier, window)
+    and @is_measuring_moves_since(earlier, window.measurements)
     and @is_described_by(changes, before)
     and if changes.is_empty() {
       @combination.levels == before and identical(@monitor, earlier.monitor) and @trial is none

@@ -36,6 +36,9 @@ pub type Step {
 // A lane's position, and the cost to assume there for a step that hasn't been measured.
 pub data Lane { at: Size, guess: Duration }
 
+// `spare` is how far a lane is under budget, and is below zero if it's late.
+pub data Room { lane: Lane, spare: Duration }
+
 // steps[setting][level] is the step between that level and the one above it.
 pub data Ledger { steps: List<List<Step>> }
 
@@ -133,33 +136,32 @@ pub fn Ledger.move_by_pin(edit self, before: [Size], after: [Size], now: Size) {
   }
 }
 
-// Decides each pending failure by a full window that had `spares` left in its lanes, which is below
-// zero for a late one. Only the steps that are off at `levels` can be pending.
-pub fn Ledger.decide_forgiveness(
-  edit self,
-  levels: [Size],
-  spares: [Duration],
-  headroom: Duration,
-) {
+// Decides each pending failure by the room that a full window left in each lane. Only the steps
+// that are off at `levels` can be pending.
+pub fn Ledger.decide_forgiveness(edit self, levels: [Size], rooms: [Room], headroom: Duration) {
   proved require levels.size == @steps.size
   claim @steps.size == old @steps.size and every setting, ladder in @steps {
     earlier = (old @steps)[setting]
     ladder.size == earlier.size and every level, step in ladder {
       was = earlier[level]
-      if level >= levels[setting] { step.is_judged(was, spares, headroom) } else { step == was }
+      if level >= levels[setting] {
+        step.is_judged(was, spares_of(rooms), headroom)
+      } else {
+        step == was
+      }
     }
   }
 
-  for setting, from in levels { forgive_from(edit @steps[setting], from, spares, headroom) }
+  for setting, from in levels { forgive_from(edit @steps[setting], from, rooms, headroom) }
 }
 
-fn forgive_from(edit ladder: List<Step>, from: Size, spares: [Duration], headroom: Duration) {
+fn forgive_from(edit ladder: List<Step>, from: Size, rooms: [Room], headroom: Duration) {
   claim ladder.size == old ladder.size and every level, step in ladder {
     was = (old ladder)[level]
-    if level >= from { step.is_judged(was, spares, headroom) } else { step == was }
+    if level >= from { step.is_judged(was, spares_of(rooms), headroom) } else { step == was }
   }
 
-  for level in from..ladder.size { ladder[level].decide_forgiveness(spares, headroom) }
+  for level in from..ladder.size { ladder[level].decide_forgiveness(rooms, headroom) }
 }
 
 // A step that hasn't been measured is assumed to cost an equal share of its lane's `time`. That's
@@ -232,16 +234,16 @@ pub fn Step.give_up(edit self, now: Size, patience: Patience, is_hitch: Bool) {
   @is_restored = false
 }
 
-fn Step.decide_forgiveness(edit self, spares: [Duration], headroom: Duration) {
-  claim @is_judged(old self, spares, headroom)
+fn Step.decide_forgiveness(edit self, rooms: [Room], headroom: Duration) {
+  claim @is_judged(old self, spares_of(rooms), headroom)
 
   if @forgiveness is not :pending { return }
   costs = @costs else panic("an upgrade is measured before it's eligible")
-  if @all_lanes(lane => costs[lane] + headroom <= spares[lane]) { @wait = 0 }
+  if @all_lanes(lane => costs[lane] + headroom <= rooms[lane].spare) { @wait = 0 }
   @forgiveness = :ineligible
 }
 
-pub fn Step.restore(edit self, now: Size, spares: [Duration]) {
+pub fn Step.restore(edit self, now: Size, rooms: [Room]) {
   require @has_waited(now)
   proved require now - @moved_at >= @wait
   claim identical(self, Step {
@@ -249,13 +251,15 @@ pub fn Step.restore(edit self, now: Size, spares: [Duration]) {
     moved_at: now,
     is_restored: true,
     forgiveness: :ineligible,
-    spares_at_last_try: spares,
+    spares_at_last_try: @spares_at_last_try,
   })
+
+  claim @spares_at_last_try == spares_of(rooms)
 
   @moved_at = now
   @is_restored = true
   @forgiveness = :ineligible
-  @spares_at_last_try = spares
+  @spares_at_last_try = rooms.map(room => room.spare)
 }
 
 // A move that the caller asked for isn't an upgrade that can fail, and it clears earlier failures.
@@ -281,12 +285,14 @@ pub fn Step.is_due_for_recheck(
   self,
   now: Size,
   patience: Patience,
-  lane: Size,
-  spare: Duration,
+  room: Room,
   headroom: Duration,
 ) -> Bool {
   // A failure in a heavier scene says little about this one.
-  if @has_failed() and spare - @spares_at_last_try[lane] > headroom { return @has_waited(now) }
+  if @has_failed() and room.spare - @spares_at_last_try[room.lane.at] > headroom {
+    return @has_waited(now)
+  }
+
   now - @moved_at >= recheck_factor * max(@wait, patience.first_wait)
 }
 
@@ -310,6 +316,8 @@ pub fn worth(value: Int, cost: Duration) -> Worth {
   // A clock can't tell a free step from one that takes less than its tick.
   (F64(value) / F64(max(cost, 1us).micros()), value)
 }
+
+pub spec fn spares_of(rooms: [Room]) -> [Duration] { rooms.map(room => room.spare) }
 
 // Whether the step above this level of a setting works in a lane.
 pub spec fn Ledger.is_in_lane(self, setting: Int, level: Int, lane: Int) -> Bool {
@@ -356,9 +364,7 @@ pub spec fn Step.has_room(self, spares: [Duration], headroom: Duration) -> Bool 
   }
 }
 
-// Whether there has been a full window, and it was on time in each of this step's lanes.
+// Whether none of its lanes is late, by each lane's time to spare.
 pub spec fn Step.is_on_time(self, spares: [Duration]) -> Bool {
-  spares.size == @works_in.size and every lane, works in @works_in {
-    if works { spares[lane] >= 0s }
-  }
+  every lane, spare in spares { spare >= 0s or @works_in.get(lane) != true }
 }

@@ -1,15 +1,19 @@
 // Chooses which step to take next.
 
 import ./combination { Combination, is_at_most }
-import ./ledger { Lane, Ledger, Patience, Step, Worth, known_cost, total_cost, total_value, worth }
+import ./ledger {
+  Lane, Ledger, Patience, Room, Step, Worth, known_cost, total_cost, total_value, worth,
+}
 import ./monitor { Limits }
 import ./plan { Plan }
+import ./window { Window }
 
 data Route { levels: List<Size>, worth: Worth }
 
 // Returns the late lane that's furthest over budget, of those with something left to give up.
-// `spares` has each lane's time to spare, which is below zero if it's late.
-pub fn lane_to_serve(current: Combination, ledger: Ledger, spares: [Duration]) -> Size? {
+pub fn lane_to_serve(current: Combination, ledger: Ledger, window: Window) -> Size? {
+  spec spares = window.spares()
+
   claim every lane in 0..spares.size {
     (result == lane) == is_served(current, ledger, spares, lane)
   }
@@ -17,7 +21,7 @@ pub fn lane_to_serve(current: Combination, ledger: Ledger, spares: [Duration]) -
   claim if result is some(lane) { is_served(current, ledger, spares, lane) }
 
   var served: Size? = none, least = 0s
-  for lane, spare in spares {
+  for lane, room in window.rooms {
     invariant if served is some(best) {
       best < lane and least == spares[best] < 0s and has_step_to_lose(current, ledger, best)
     } else {
@@ -30,9 +34,9 @@ pub fn lane_to_serve(current: Combination, ledger: Ledger, spares: [Duration]) -
       }
     }
 
-    if spare < least and can_relieve(current, ledger, lane) {
+    if room.spare < least and can_relieve(current, ledger, lane) {
       served = lane
-      least = spare
+      least = room.spare
     }
   }
 
@@ -119,10 +123,10 @@ pub fn is_worth_keeping(
   current: Combination,
   ledger: Ledger,
   upgraded: Size,
-  rooms: [Room],
+  window: Window,
 ) -> Bool {
   step = ledger.steps[upgraded][current.levels[upgraded] - 1]
-  late = rooms.filter(room => room.spare < 0s and step.works_in[room.lane.at])
+  late = window.rooms.filter(room => room.spare < 0s and step.works_in[room.lane.at])
   var lowered = copy current
   for room in late.sorted_by(each => each.spare) {
     saved = total_cost(ledger.between(lowered.levels, current.levels), room.lane)
@@ -132,38 +136,41 @@ pub fn is_worth_keeping(
   total_value(ledger.between(lowered.levels, current.levels)) < step.value
 }
 
-// `spare` is how far a lane is under budget, and `headroom` is how much of it to keep free.
-pub data Room { lane: Lane, spare: Duration, headroom: Duration }
-
 // A step that costs less than the headroom only has to leave as much free as it takes. Otherwise a
 // step that was given up for no gain could stay off for good.
-fn Room.fits(self, steps: [read Step]) -> Bool {
-  claim if result and @spare < 0s <= @headroom {
-    every step in steps { step.works_in.get(@lane.at) != true }
+fn fits(steps: [read Step], room: Room, headroom: Duration) -> Bool {
+  claim if result and room.spare < 0s <= headroom {
+    every step in steps { step.works_in.get(room.lane.at) != true }
   }
 
-  if not steps.any(step => step.works_in[@lane.at]) { return true }
-  known = known_cost(steps, @lane)
-  known + (if @has_measured(steps) { min(known, @headroom) } else { @headroom }) <= @spare
+  if not steps.any(step => step.works_in[room.lane.at]) { return true }
+  known = known_cost(steps, room.lane)
+  known + (if are_measured(steps, room.lane) { min(known, headroom) } else { headroom })
+    <= room.spare
 }
 
-fn Room.has_measured(self, steps: [read Step]) -> Bool {
-  steps.all(step => step.costs is not none or not step.works_in[@lane.at])
+fn are_measured(steps: [read Step], lane: Lane) -> Bool {
+  steps.all(step => step.costs is not none or not step.works_in[lane.at])
 }
 
-fn Room.is_due_for_recheck(self, steps: [read Step], now: Size, patience: Patience) -> Bool {
-  claim if result { @spare >= 0s }
+fn are_due(
+  steps: [read Step],
+  room: Room,
+  headroom: Duration,
+  now: Size,
+  patience: Patience,
+) -> Bool {
+  claim if result { room.spare >= 0s }
 
-  @spare >= 0s and steps.all(step => {
-    not step.works_in[@lane.at]
-      or step.is_due_for_recheck(now, patience, @lane.at, @spare, @headroom)
+  room.spare >= 0s and steps.all(step => {
+    not step.works_in[room.lane.at] or step.is_due_for_recheck(now, patience, room, headroom)
   })
 }
 
 // Steps that come back are ranked by their largest total in one lane.
-fn worth_restoring(steps: [read Step], rooms: [Room]) -> Worth {
+fn worth_restoring(steps: [read Step], window: Window) -> Worth {
   var largest = 0s
-  for room in rooms { largest = max(largest, total_cost(steps, room.lane)) }
+  for room in window.rooms { largest = max(largest, total_cost(steps, room.lane)) }
   worth(total_value(steps), largest)
 }
 
@@ -176,7 +183,7 @@ fn is_worth_trying(
   setting: Size,
   level: Size,
   steps: [read Step],
-  rooms: [Room],
+  window: Window,
   edit plans: List<Plan?>,
 ) -> Bool {
   from ledger
@@ -184,9 +191,18 @@ fn is_worth_trying(
   // One stutter can spoil a measurement, so a cost only counts against steps once one has failed.
   if not steps.any(step => step.has_failed()) { return true }
 
-  for at, room in rooms {
-    if room.fits(steps) { continue }
-    if not is_worth_trying_in(current, ledger, setting, level, steps, room, edit plans[at]) {
+  for at, room in window.rooms {
+    if fits(steps, room, window.headroom) { continue }
+    if not is_worth_trying_in(
+      current,
+      ledger,
+      setting,
+      level,
+      steps,
+      room,
+      window.headroom,
+      edit plans[at],
+    ) {
       return false
     }
   }
@@ -201,14 +217,15 @@ fn is_worth_trying_in(
   level: Size,
   steps: [read Step],
   room: Room,
+  headroom: Duration,
   edit cached: Plan?,
 ) -> Bool {
   from ledger
 
   lane = room.lane
-  if room.spare >= room.headroom { return true }
+  if room.spare >= headroom { return true }
   excess = known_cost(steps, lane) - room.spare
-  if excess <= 0s { return not room.has_measured(steps) }
+  if excess <= 0s { return not are_measured(steps, lane) }
 
   if cached is none {
     var found = Plan.new(current, ledger, lane)
@@ -242,24 +259,23 @@ fn is_worth_trying_in(
 pub fn next_upgrade(
   current: Combination,
   ledger: Ledger,
-  rooms: [Room],
+  window: Window,
   now: Size,
   caught_up_at: [Size],
   patience: Patience,
 ) -> Size? {
   proved require ledger.steps.size == current.levels.size
-  proved require every room in rooms { room.headroom >= 0s }
   claim if result is some(setting) { current.can_raise(setting) }
   claim if result is some(setting) {
     ledger.steps[setting][current.levels[setting]].has_waited(now)
-      and is_on_time(ledger.steps[setting][current.levels[setting]], rooms)
+      and ledger.steps[setting][current.levels[setting]].is_on_time(window.spares())
   }
 
   var fitting = List<Route>(), rechecks = List<Route>()
-  var plans = List<Plan?>.filled(rooms.size, none)
+  var plans = List<Plan?>.filled(window.rooms.size, none)
   for setting, from in current.levels {
-    invariant may_come_back(fitting, current, ledger, rooms, now)
-      and may_come_back(rechecks, current, ledger, rooms, now)
+    invariant may_come_back(fitting, current, ledger, window, now)
+      and may_come_back(rechecks, current, ledger, window, now)
 
     for level in from + 1..=current.tops[setting] {
       levels = current.levels_after(setting, level) else break
@@ -267,11 +283,13 @@ pub fn next_upgrade(
       if not steps.all(step => step.has_waited(now)) { break }
       if steps.any(step => step.has_failed_since(caught_up_at)) { break }
 
-      route = Route { levels, worth: worth_restoring(steps, rooms) }
-      if rooms.all(room => room.fits(steps)) {
+      route = Route { levels, worth: worth_restoring(steps, window) }
+      if window.rooms.all(room => fits(steps, room, window.headroom)) {
         fitting.push(route)
-      } else if rooms.all(room => room.fits(steps) or room.is_due_for_recheck(steps, now, patience))
-          and is_worth_trying(current, ledger, setting, level, steps, rooms, edit plans) {
+      } else if window.rooms.all(
+        room => fits(steps, room, window.headroom)
+          or are_due(steps, room, window.headroom, now, patience)
+      ) and is_worth_trying(current, ledger, setting, level, steps, window, edit plans) {
         rechecks.push(route)
       }
     }
@@ -281,7 +299,7 @@ pub fn next_upgrade(
   best = try routes.max_by(route => route.worth)
   first = positions(current.levels.size)
     .filter(at => best.levels[at] > current.levels[at] and current.can_raise(at))
-    .max_by(at => worth_restoring([ledger.steps[at][current.levels[at]]], rooms))
+    .max_by(at => worth_restoring([ledger.steps[at][current.levels[at]]], window))
   first else panic("without a cycle, every route has a first step")
 }
 
@@ -296,7 +314,7 @@ pub fn take_turn(
   best: Size,
   current: Combination,
   ledger: Ledger,
-  rooms: [Room],
+  window: Window,
   now: Size,
   patience: Patience,
   edit passed_over: List<Size>,
@@ -305,11 +323,11 @@ pub fn take_turn(
   claim result == best
     or (current.can_raise(result)
       and ledger.steps[result][current.levels[result]].has_waited(now)
-      and is_on_time(ledger.steps[result][current.levels[result]], rooms))
+      and ledger.steps[result][current.levels[result]].is_on_time(window.spares()))
 
   due = positions(current.levels.size).filter(at => {
     current.can_raise(at)
-      and is_due_for_try(ledger.steps[at][current.levels[at]], rooms, now, patience)
+      and is_due_for_try(ledger.steps[at][current.levels[at]], window, now, patience)
   })
 
   overdue = overdue_rounds * current.tops.sum()
@@ -322,11 +340,11 @@ pub fn take_turn(
 }
 
 // Whether a step has no failure on record, is due for a recheck, and works in no late lane.
-fn is_due_for_try(step: Step, rooms: [Room], now: Size, patience: Patience) -> Bool {
-  claim if result { step.has_waited(now) and is_on_time(step, rooms) }
+fn is_due_for_try(step: Step, window: Window, now: Size, patience: Patience) -> Bool {
+  claim if result { step.has_waited(now) and step.is_on_time(window.spares()) }
 
-  not step.has_failed() and step.has_waited(now) and rooms.all(room => {
-    not step.works_in[room.lane.at] or room.is_due_for_recheck([step], now, patience)
+  not step.has_failed() and step.has_waited(now) and window.rooms.all(room => {
+    not step.works_in[room.lane.at] or are_due([step], room, window.headroom, now, patience)
   })
 }
 
@@ -337,7 +355,7 @@ spec fn may_come_back(
   routes: [Route],
   current: Combination,
   ledger: Ledger,
-  rooms: [Room],
+  window: Window,
   now: Size,
 ) -> Bool {
   every route in routes {
@@ -345,7 +363,7 @@ spec fn may_come_back(
       and every setting, ladder in ledger.steps {
         every level, step in ladder {
           if current.levels[setting] <= level < route.levels[setting] {
-            step.has_waited(now) and is_on_time(step, rooms)
+            step.has_waited(now) and step.is_on_time(window.spares())
           }
         }
       }
@@ -372,10 +390,6 @@ spec fn has_step_to_lose(current: Combination, ledger: Ledger, lane: Int) -> Boo
       and ledger.is_in_lane(setting, level - 1, lane)
       and any other: List<Size> { current.allows(other, setting, level - 1) }
   }
-}
-
-spec fn is_on_time(step: Step, rooms: [Room]) -> Bool {
-  every room in rooms { room.spare >= 0s or step.works_in.get(room.lane.at) != true }
 }
 
 // Whether each setting that has been lowered works in a lane that's over the limit, or else
