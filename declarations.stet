@@ -114,7 +114,7 @@ fn checked_patience(options: Options) -> Patience fails Problem {
     fail :bad_option("first_wait has to be at least 1, and at most longest_wait")
   }
 
-  Patience { first_wait, longest_wait, probation: settle + window + probation, forgive_hitches }
+  Patience { first_wait, longest_wait, must_last: settle + window + probation, forgive_hitches }
 }
 
 fn check_settings(settings: [Setting]) fails Problem {

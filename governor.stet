@@ -27,25 +27,28 @@ pub type Governor {
   // For each setting, the upgrades in a row that have gone to others while it was due for a try.
   passed_over: List<Size>,
   now: Size = 0,  // The number of frames that have been reported.
-  trial: Trial? = none,
-  // The last full window, unless a change or an emergency has come since.
-  last_window: List<Measurement>? = none,
+  phase: Phase = :fresh,
 }
   claim @headroom >= 0s
   claim @has_options(@monitor.limits.budget, @options) and @options.allow(@monitor.limits.budget)
   claim @monitor.tracks.size == max(@lanes.size, 1)
-  claim if @trial is some(trial) { trial.before.size == @monitor.tracks.size }
-  claim if @last_window is some(window) {
+  claim if @phase is :measuring(trial) { trial.before.size == @monitor.tracks.size }
+  claim if @phase is :steady(window) {
     window.size == @monitor.tracks.size
-      and @trial is none
       and @monitor.age >= @monitor.limits.settle + @monitor.limits.window
   }
-  claim @patience.probation >= @monitor.limits.settle + @monitor.limits.window
+  claim @patience.must_last >= @monitor.limits.settle + @monitor.limits.window
   claim have_distinct_names(@settings)
   claim @combination.tops.size == @settings.size
   claim every at, setting in @settings { @combination.tops[at] == setting.levels.size - 1 }
   claim has_declared_values(@ledger, @settings)
   claim has_declared_lanes(@ledger, @settings, @lanes, @assignments)
+
+// What the governor has to go by, besides the window in progress.
+type Phase =
+  | fresh  // No window has been full since the start, a pin's move or an emergency.
+  | measuring(Trial)  // The window in progress will measure a change.
+  | steady(List<Measurement>)  // This is the last full window, and nothing has moved since.
 
 // A change whose effect is being measured. `before` is the window from just before it was made.
 data Trial { setting: Size, is_upgrade: Bool, before: List<Measurement> }
@@ -222,18 +225,17 @@ pub fn Governor.report_lanes(edit self, times: [Duration]) -> List<Change> fails
   claim if succeeds and not is_emergency { @has_measured_since(old self, times) }
   claim if is_emergency { @has_costs_of(old self) }
 
-  // Only a change starts a measurement, and none outlasts an emergency.
-  claim if succeeds and result.is_empty() { @trial is none or @trial == old @trial }
-  claim if succeeds and is_emergency and old @monitor.age >= limits.settle { @trial is none }
-
-  // A full window is kept for `set_budget`, until the next, or a change or an emergency.
+  // Only a change starts a measurement, and none outlasts an emergency. A full window is kept for
+  // `set_budget`, until the next, or a change or an emergency.
   claim if succeeds {
-    if not result.is_empty() or (is_emergency and old @monitor.age >= limits.settle) {
-      @last_window is none
+    if is_emergency and old @monitor.age >= limits.settle {
+      @phase is :fresh
+    } else if not result.is_empty() {
+      @phase is :measuring(_)
     } else if (old @monitor).is_completed_by(times) {
-      @last_window is some(window) and (old @monitor).is_measured_by(window, times)
+      @phase is :steady(window) and (old @monitor).is_measured_by(window, times)
     } else {
-      @last_window == old @last_window
+      @phase == old @phase
     }
   }
 
@@ -256,7 +258,7 @@ pub fn Governor.report_lanes(edit self, times: [Duration]) -> List<Change> fails
 // nothing.
 pub fn Governor.set_budget(edit self, budget: Duration) -> List<Change> fails Problem {
   spec before = old @combination.levels
-  spec judged = (old @last_window) else []
+  spec judged = (old self).last_window()
   spec spares = spares_in(judged, budget)
 
   claim succeeds == @options.allow(budget)
@@ -275,8 +277,7 @@ pub fn Governor.set_budget(edit self, budget: Duration) -> List<Change> fails Pr
   }
 
   claim if succeeds and not result.is_empty() {
-    old @last_window is not none
-      and old @trial is none
+    old @phase is :steady(_)
       and old @monitor.age >= @options.settle + @options.window
       and @has_taken_one_step(before, result)
       and @is_measuring_moves_since(old self, judged)
@@ -297,7 +298,7 @@ pub fn Governor.set_budget(edit self, budget: Duration) -> List<Change> fails Pr
   limits = checked_limits(budget, @options)
   @headroom = checked_headroom(budget, @options)
   @monitor.set_limits(limits)
-  measurements = @last_window else return []
+  :steady(measurements) = @phase else return []
   @respond_to(@window_of(measurements), trial: none)
 }
 
@@ -376,9 +377,9 @@ pub fn Governor.pin(edit self, setting: Str, level: Str) -> List<Change> fails P
   claim if fails { identical(self, old self) }
   claim @has_same_setup(old self)
   claim if @combination.levels == old @combination.levels {
-    @monitor == old @monitor and @trial == old @trial and @last_window == old @last_window
+    @monitor == old @monitor and @phase == old @phase
   } else {
-    @monitor.age == 0 and @trial is none and @last_window is none
+    @monitor.age == 0 and @phase is :fresh
   }
 
   claim if succeeds {
@@ -423,8 +424,7 @@ pub fn Governor.pin(edit self, setting: Str, level: Str) -> List<Change> fails P
   if not @combination.pin(at, index) { fail :pin_conflict(setting, level) }
   @ledger.move_by_pin(before, @combination.levels, @now)
   if @combination.levels != before {
-    @trial = none
-    @last_window = none
+    @phase = :fresh
     @monitor.restart()
   }
 
@@ -461,7 +461,7 @@ fn Governor.learn_and_respond(edit self, window: Window) -> List<Change> {
   )
   claim @has_learned_from(old self, window.measurements) and @has_acted_on(old self, window, result)
   claim @has_respected_lanes(old self, spares)
-  claim if result.is_empty() { @last_window is some(kept) and kept == window.measurements }
+  claim if result.is_empty() { @phase is :steady(kept) and kept == window.measurements }
 
   trial = @learn_from(window)
 
@@ -477,7 +477,7 @@ fn Governor.learn_and_respond(edit self, window: Window) -> List<Change> {
       if room.spare >= 0s { @caught_up_at[lane] = @now }
     }
 
-    @last_window = window.measurements
+    @phase = :steady(window.measurements)
   }
 
   changes
@@ -486,12 +486,12 @@ fn Governor.learn_and_respond(edit self, window: Window) -> List<Change> {
 // Records what a full window has shown, and returns the change that it measured, if there was one.
 fn Governor.learn_from(edit self, window: Window) -> Trial? {
   proved require @can_judge(window)
-  claim identical(self, Governor { ..old self, ledger: @ledger, trial: none })
-    and result == old @trial
+  claim identical(self, Governor { ..old self, ledger: @ledger, phase: :fresh })
+    and result == (old self).trial()
   claim @has_recorded_moves_since(old self, window.spares(), false)
   claim @has_learned_from(old self, window.measurements)
 
-  trial = @trial.take()
+  trial = @end_phase()
   if trial is some(measured) { @record_measurement(measured, window) }
   @ledger.decide_forgiveness(@combination.levels, window.rooms, window.headroom)
   trial
@@ -513,7 +513,7 @@ fn Governor.record_measurement(edit self, trial: Trial, after: Window) {
 // Takes the step down or up that a full window calls for, if any. `trial` is the change that it has
 // just measured.
 fn Governor.respond_to(edit self, window: Window, trial: Trial?) -> List<Change> {
-  proved require @can_judge(window) and @trial is none
+  proved require @can_judge(window) and @phase is not :measuring(_)
   claim @has_recorded_moves_since(
     old self,
     spares: [],
@@ -573,7 +573,7 @@ fn Governor.downgrade(edit self, window: Window, served: Size, trial: Trial?) ->
 }
 
 fn Governor.upgrade(edit self, window: Window) -> List<Change> {
-  proved require @can_judge(window) and @trial is none
+  proved require @can_judge(window) and @phase is not :measuring(_)
   claim @has_recorded_moves_since(old self, spares: [], is_hitch: false)
   claim @has_costs_of(old self) and @has_acted_on(old self, window, result)
   claim if result.is_empty() { identical(self, old self) }
@@ -593,7 +593,7 @@ fn Governor.upgrade(edit self, window: Window) -> List<Change> {
 // Nothing is learned here, since one frame is no measurement, and several steps may share a saving.
 fn Governor.handle_emergency(edit self, times: [Duration]) -> List<Change> {
   claim @has_recorded_moves_since(old self, spares: [], is_hitch: true)
-  claim @has_costs_of(old self) and @trial is none and @last_window is none
+  claim @has_costs_of(old self) and @phase is :fresh
   claim policy.has_no_needless_loss(
     old @combination,
     @combination,
@@ -603,8 +603,7 @@ fn Governor.handle_emergency(edit self, times: [Duration]) -> List<Change> {
   )
 
   before = copy @combination.levels
-  trial = @trial.take()
-  @last_window = none
+  trial = @end_phase()
   if @upgrade_to_undo(trial) is some(upgraded)
       and not @top_step(upgraded).all_lanes(lane => times[lane] <= @monitor.limits.emergency) {
     // The upgrade is the likely cause. If it isn't, the next frame will say so.
@@ -616,6 +615,14 @@ fn Governor.handle_emergency(edit self, times: [Duration]) -> List<Change> {
 
   if @combination.levels != before { @monitor.restart() }
   @changes_since(before, :emergency)
+}
+
+// Returns the change that was being measured, if there was one.
+fn Governor.end_phase(edit self) -> Trial? {
+  match replace(edit @phase, :fresh) {
+    :measuring(trial) => trial
+    :fresh | :steady(_) => none
+  }
 }
 
 // Returns the setting that a trial raised, unless a pin has held it there since.
@@ -649,8 +656,8 @@ fn Governor.raise(edit self, setting: Size, window: Window) {
 fn Governor.start_trial(edit self, setting: Size, reason: Reason, window: Window) -> List<Change> {
   proved require @can_judge(window)
 
-  @trial = Trial { setting, is_upgrade: reason is :room_to_spare, before: window.measurements }
-  @last_window = none
+  trial = Trial { setting, is_upgrade: reason is :room_to_spare, before: window.measurements }
+  @phase = :measuring(trial)
   @monitor.restart()
   [@change(setting, reason)]
 }

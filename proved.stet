@@ -130,8 +130,7 @@ spec fn Governor.is_new(
     and @monitor.filled == 0
     and @combination.levels == @combination.tops
     and @combination.pins.all(pin => pin is none)
-    and @trial is none
-    and @last_window is none
+    and @phase is :fresh
     and every ladder in @ledger.steps {
       every step in ladder {
         step.costs is none
@@ -153,7 +152,7 @@ spec fn Governor.has_options(self, budget: Duration, options: Options) -> Bool {
     and @headroom == (options.headroom else (budget / 10))
     and @patience.first_wait == options.first_wait
     and @patience.longest_wait == options.longest_wait
-    and @patience.probation == options.settle + options.window + options.probation
+    and @patience.must_last == options.settle + options.window + options.probation
     and @patience.forgive_hitches == options.forgive_hitches
 }
 
@@ -308,7 +307,7 @@ spec fn Governor.has_measured_since(self, earlier: Governor, times: [Duration]) 
         and @is_measuring_moves_since(earlier, window)
     }
   } else {
-    @trial == earlier.trial
+    @phase == earlier.phase
       and @combination.levels == earlier.combination.levels
       and @has_costs_of(earlier)
   }
@@ -330,7 +329,9 @@ spec fn Governor.has_acted_on(self, earlier: Governor, window: Window, changes: 
     and @is_measuring_moves_since(earlier, window.measurements)
     and @is_described_by(changes, before)
     and if changes.is_empty() {
-      @combination.levels == before and identical(@monitor, earlier.monitor) and @trial is none
+      @combination.levels == before
+        and identical(@monitor, earlier.monitor)
+        and @phase is not :measuring(_)
     } else {
       @has_taken_one_step(before, changes)
     }
@@ -355,9 +356,18 @@ spec fn Governor.is_measuring_moves_since(self, earlier: Governor, window: [Meas
   }
 }
 
+spec fn Governor.trial(self) -> Trial? {
+  if @phase is :measuring(trial) { trial } else { none }
+}
+
+// The window that `set_budget` goes by, which has no lanes if there isn't one.
+spec fn Governor.last_window(self) -> [Measurement] {
+  if @phase is :steady(window) { window } else { [] }
+}
+
 // Returns the trial, if it's of the step above level `index` of this setting.
 spec fn Governor.trial_of(self, at: Int, index: Int) -> Trial? {
-  trial = try @trial
+  trial = try @trial()
   level = if trial.is_upgrade { index + 1 } else { index }
   if trial.setting == at and @combination.levels.get(trial.setting) == level { trial } else { none }
 }

@@ -4,8 +4,9 @@
 // a step that isn't expected to fit is still tried, after this many times the usual wait.
 const recheck_factor = 8
 
-// Each number counts frames. An upgrade fails if it's given up within its `probation`.
-pub data Patience { first_wait: Size, longest_wait: Size, probation: Int, forgive_hitches: Bool }
+// Each number counts frames. An upgrade fails if it's given up within `must_last` of being made,
+// which covers its settling, its measurement and then its probation.
+pub data Patience { first_wait: Size, longest_wait: Size, must_last: Int, forgive_hitches: Bool }
   where 1 <= first_wait <= longest_wait
 
 // An upgrade is `eligible` to be forgiven once the window that measured it was on time. If it then
@@ -221,7 +222,7 @@ pub fn Step.give_up(edit self, now: Size, patience: Patience, is_hitch: Bool) {
   claim @value == old @value and @works_in == old @works_in and @costs == old @costs
   claim @is_given_up(old self, now, patience, is_hitch)
 
-  has_failed = @is_restored and now - @moved_at <= patience.probation
+  has_failed = @is_restored and now - @moved_at <= patience.must_last
   @wait = if has_failed {
     (@wait * 2).clamp(patience.first_wait, patience.longest_wait)
   } else {
@@ -335,7 +336,7 @@ pub spec fn Step.is_given_up(
   patience: Patience,
   is_hitch: Bool,
 ) -> Bool {
-  has_failed = was.is_restored and now - was.moved_at <= patience.probation
+  has_failed = was.is_restored and now - was.moved_at <= patience.must_last
   longer = min(max(was.wait * 2, patience.first_wait), patience.longest_wait)
   may_forgive =
     patience.forgive_hitches and has_failed and is_hitch and was.forgiveness is :eligible
