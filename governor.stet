@@ -10,6 +10,8 @@ import ./core/ledger { Ledger, Patience, Step }
 import ./core/monitor { Limits, Measurement, Monitor, high, median, time_added }
 import ./core/plan { Plan, is_in_the_way }
 import ./core/policy
+import ./core/serving { is_served, lane_to_serve }
+import ./core/shedding { has_no_needless_loss, is_worth_keeping, shed_for_emergency }
 import ./core/window { Window, spares_in }
 
 pub type Governor {
@@ -187,13 +189,7 @@ pub fn Governor.report_lanes(edit self, times: [Duration]) -> List<Change> fails
 
   // No setting is lost to a lane that it doesn't work in, unless a dependency requires it.
   claim if is_emergency {
-    policy.has_no_needless_loss(
-      old @combination,
-      @combination,
-      old @ledger,
-      times,
-      limits.emergency,
-    )
+    has_no_needless_loss(old @combination, @combination, old @ledger, times, limits.emergency)
   } else {
     every at, level in @combination.levels {
       level >= before[at] or any lane in 0..times.size {
@@ -467,8 +463,8 @@ fn Governor.learn_and_respond(edit self, window: Window) -> List<Change> {
 
   // What was learned doesn't alter which lane is served.
   prove every lane in 0..spares.size {
-    policy.is_served(@combination, @ledger, spares, lane)
-      == policy.is_served(@combination, old @ledger, spares, lane)
+    is_served(@combination, @ledger, spares, lane)
+      == is_served(@combination, old @ledger, spares, lane)
   }
 
   changes = @respond_to(window, trial)
@@ -527,7 +523,7 @@ fn Governor.respond_to(edit self, window: Window, trial: Trial?) -> List<Change>
     every change in result { change.reason != :failed_upgrade }
   }
 
-  if policy.lane_to_serve(@combination, @ledger, window) is some(lane) {
+  if lane_to_serve(@combination, @ledger, window) is some(lane) {
     @downgrade(window, lane, trial)
   } else {
     @upgrade(window)
@@ -555,7 +551,7 @@ fn Governor.downgrade(edit self, window: Window, served: Size, trial: Trial?) ->
   // the expense of other steps, is how those choices get corrected.
   if @upgrade_to_undo(trial) is some(upgraded)
       and @top_step(upgraded).works_in[served]
-      and not policy.is_worth_keeping(@combination, @ledger, upgraded, window) {
+      and not is_worth_keeping(@combination, @ledger, upgraded, window) {
     @lower(upgraded, is_hitch: false)
     return @start_trial(upgraded, :failed_upgrade, window)
   }
@@ -594,7 +590,7 @@ fn Governor.upgrade(edit self, window: Window) -> List<Change> {
 fn Governor.handle_emergency(edit self, times: [Duration]) -> List<Change> {
   claim @has_recorded_moves_since(old self, spares: [], is_hitch: true)
   claim @has_costs_of(old self) and @phase is :fresh
-  claim policy.has_no_needless_loss(
+  claim has_no_needless_loss(
     old @combination,
     @combination,
     old @ledger,
@@ -609,7 +605,7 @@ fn Governor.handle_emergency(edit self, times: [Duration]) -> List<Change> {
     // The upgrade is the likely cause. If it isn't, the next frame will say so.
     @lower(upgraded, is_hitch: true)
   } else {
-    @combination = policy.shed_for_emergency(@combination, @ledger, times, @monitor.limits)
+    @combination = shed_for_emergency(@combination, @ledger, times, @monitor.limits)
     @ledger.give_up_between(@combination.levels, before, @now, @patience)
   }
 

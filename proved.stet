@@ -208,7 +208,7 @@ spec fn Governor.spares_after(self, times: [Duration]) -> [Duration] {
 // Whether this frame is an emergency, or the median of the lane served is within the budget.
 spec fn Governor.is_hitch(self, times: [Duration]) -> Bool {
   @monitor.is_emergency(times) or any lane in 0..times.size {
-    policy.is_served(@combination, @ledger, @spares_after(times), lane)
+    is_served(@combination, @ledger, @spares_after(times), lane)
       and median(@monitor.window_with(times, lane)) <= @monitor.limits.budget
   }
 }
@@ -221,7 +221,7 @@ spec fn Governor.is_hitch_in(
   budget: Duration,
 ) -> Bool {
   any lane, measurement in window {
-    policy.is_served(@combination, @ledger, spares, lane) and measurement.typical <= budget
+    is_served(@combination, @ledger, spares, lane) and measurement.typical <= budget
   }
 }
 

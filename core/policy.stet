@@ -1,140 +1,13 @@
-// Chooses which step to take next.
+// Chooses which step comes back next.
 
-import ./combination { Combination, is_at_most }
+import ./combination { Combination }
 import ./ledger {
   Lane, Ledger, Patience, Room, Step, Worth, known_cost, total_cost, total_value, worth,
 }
-import ./monitor { Limits }
 import ./plan { Plan }
 import ./window { Window }
 
 data Route { levels: List<Size>, worth: Worth }
-
-// Returns the late lane that's furthest over budget, of those with something left to give up.
-pub fn lane_to_serve(current: Combination, ledger: Ledger, window: Window) -> Size? {
-  spec spares = window.spares()
-
-  claim every lane in 0..spares.size {
-    (result == lane) == is_served(current, ledger, spares, lane)
-  }
-
-  claim if result is some(lane) { is_served(current, ledger, spares, lane) }
-
-  var served: Size? = none, least = 0s
-  for lane, room in window.rooms {
-    invariant if served is some(best) {
-      best < lane and least == spares[best] < 0s and has_step_to_lose(current, ledger, best)
-    } else {
-      least == 0s
-    }
-
-    invariant every earlier in 0..lane {
-      if has_step_to_lose(current, ledger, earlier) {
-        least < spares[earlier] or (least == spares[earlier] and (served else 0) <= earlier)
-      }
-    }
-
-    if room.spare < least and can_relieve(current, ledger, lane) {
-      served = lane
-      least = room.spare
-    }
-  }
-
-  served
-}
-
-// Whether a step that works in this lane could go, along with any that depend on it.
-fn can_relieve(current: Combination, ledger: Ledger, lane: Size) -> Bool {
-  claim result == has_step_to_lose(current, ledger, lane)
-
-  for setting, level in current.levels {
-    if level > 0
-        and ledger.steps[setting][level - 1].works_in[lane]
-        and current.levels_after(setting, level - 1) is not none {
-      return true
-    }
-  }
-
-  false
-}
-
-// Returns the combination after enough downgrades to save `excess`, or as many as there can be.
-fn shed(current: Combination, ledger: Ledger, excess: Duration, lane: Lane) -> Combination {
-  var plan = Plan.new(current, ledger, lane)
-  _ = plan.shed(excess)
-  plan.combination
-}
-
-// Returns the combination after a frame that took `times`, of which some are over the limit.
-pub fn shed_for_emergency(
-  current: Combination,
-  ledger: Ledger,
-  times: [Duration],
-  limits: Limits,
-) -> Combination {
-  claim result.has_same_rules(current) and is_at_most(result.levels, current.levels)
-  claim has_no_needless_loss(current, result, ledger, times, limits.emergency)
-
-  var lowered = copy current
-  over = positions(times.size).filter(at => times[at] > limits.emergency)
-  for at in over.sorted_by(each => -times[each]) {
-    lane = ledger.lane(at, times[at])
-    saved = total_cost(ledger.between(lowered.levels, current.levels), lane)
-    lowered = shed_at_once(lowered, ledger, times[at] - limits.budget - saved, lane)
-  }
-
-  lowered
-}
-
-// `shed` may clear the way to one step, and then find that another will do. When all its moves are
-// made at once, other lanes needn't lose what turned out not to be in the way.
-fn shed_at_once(current: Combination, ledger: Ledger, excess: Duration, lane: Lane) -> Combination {
-  claim result.has_same_rules(current) and is_at_most(result.levels, current.levels)
-  claim every at, level in result.levels {
-    level == current.levels[at] or ledger.is_in_lane(at, level, lane.at) or not result.can_raise(at)
-  }
-
-  var lowered = shed(current, ledger, excess, lane)
-  while needless_loss(current, lowered, ledger, lane.at) is some(setting) {
-    decreases current.levels.sum() - lowered.levels.sum()
-
-    lowered.move_alone(setting, lowered.levels[setting] + 1)
-  }
-
-  lowered
-}
-
-// Returns a setting that has been lowered, doesn't work in this lane, and could go back up.
-fn needless_loss(current: Combination, lowered: Combination, ledger: Ledger, lane: Size) -> Size? {
-  for setting, level in lowered.levels {
-    if level < current.levels[setting]
-        and not ledger.steps[setting][level].works_in[lane]
-        and lowered.can_raise(setting) {
-      return setting
-    }
-  }
-
-  none
-}
-
-// Whether the step that a setting has just gone up is worth more than all that would have to be
-// given up in its late lanes. If nothing else can pay for it in one, that includes the step itself.
-pub fn is_worth_keeping(
-  current: Combination,
-  ledger: Ledger,
-  upgraded: Size,
-  window: Window,
-) -> Bool {
-  step = ledger.steps[upgraded][current.levels[upgraded] - 1]
-  late = window.rooms.filter(room => room.spare < 0s and step.works_in[room.lane.at])
-  var lowered = copy current
-  for room in late.sorted_by(each => each.spare) {
-    saved = total_cost(ledger.between(lowered.levels, current.levels), room.lane)
-    lowered = shed(lowered, ledger, -room.spare - saved, room.lane)
-  }
-
-  total_value(ledger.between(lowered.levels, current.levels)) < step.value
-}
 
 // A step that costs less than the headroom only has to leave as much free as it takes. Otherwise a
 // step that was given up for no gain could stay off for good.
@@ -367,43 +240,5 @@ spec fn may_come_back(
           }
         }
       }
-  }
-}
-
-// Whether this is the first of the lanes that are furthest over budget, among those that can be
-// helped.
-pub spec fn is_served(current: Combination, ledger: Ledger, spares: [Duration], lane: Int) -> Bool {
-  0 <= lane < spares.size
-    and spares[lane] < 0s
-    and has_step_to_lose(current, ledger, lane)
-    and every other, spare in spares {
-      if has_step_to_lose(current, ledger, other) {
-        spares[lane] < spare or (spares[lane] == spare and lane <= other)
-      }
-    }
-}
-
-// Whether some allowed combination has one of this lane's settings a level lower.
-spec fn has_step_to_lose(current: Combination, ledger: Ledger, lane: Int) -> Bool {
-  any setting, level in current.levels {
-    level > 0
-      and ledger.is_in_lane(setting, level - 1, lane)
-      and any other: List<Size> { current.allows(other, setting, level - 1) }
-  }
-}
-
-// Whether each setting that has been lowered works in a lane that's over the limit, or else
-// couldn't be a level higher.
-pub spec fn has_no_needless_loss(
-  current: Combination,
-  lowered: Combination,
-  ledger: Ledger,
-  times: [Duration],
-  limit: Duration,
-) -> Bool {
-  every at, level in lowered.levels {
-    current.levels.get(at) == level
-      or not lowered.can_raise(at)
-      or any lane, time in times { time > limit and ledger.is_in_lane(at, level, lane) }
   }
 }
