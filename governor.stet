@@ -9,9 +9,10 @@ import ./core/combination { Combination, Requirement, is_at_most, is_between, is
 import ./core/ledger { Ledger, Patience, Step }
 import ./core/monitor { Limits, Measurement, Monitor, high, median, time_added }
 import ./core/plan { Plan, is_in_the_way }
-import ./core/policy
 import ./core/serving { is_served, lane_to_serve }
 import ./core/shedding { has_no_needless_loss, is_worth_keeping, shed_for_emergency }
+import ./core/turns { Turns }
+import ./core/upgrades { next_upgrade }
 import ./core/window { Window, spares_in }
 
 pub type Governor {
@@ -24,10 +25,7 @@ pub type Governor {
   ledger: Ledger,
   headroom: Duration,
   patience: Patience,
-  // For each lane, the last frame in which its window was on time and nothing was restored.
-  caught_up_at: List<Size>,
-  // For each setting, the upgrades in a row that have gone to others while it was due for a try.
-  passed_over: List<Size>,
+  turns: Turns,
   now: Size = 0,  // The number of frames that have been reported.
   phase: Phase = :fresh,
 }
@@ -112,7 +110,7 @@ fn new_governor(
     settings.map(setting => lanes_of(setting.name, lanes, assignments)),
   )
 
-  caught_up_at = List<Size>.filled(lane_count(lanes), 0)
+  turns = Turns.new(lane_count(lanes), combination.tops)
   Governor {
     settings,
     lanes,
@@ -123,8 +121,7 @@ fn new_governor(
     ledger,
     headroom,
     patience,
-    caught_up_at,
-    passed_over: List<Size>.filled(settings.size, 0),
+    turns,
   }
 }
 
@@ -469,10 +466,7 @@ fn Governor.learn_and_respond(edit self, window: Window) -> List<Change> {
 
   changes = @respond_to(window, trial)
   if changes.is_empty() {
-    for lane, room in window.rooms {
-      if room.spare >= 0s { @caught_up_at[lane] = @now }
-    }
-
+    @turns.record_rest(window, @now)
     @phase = :steady(window.measurements)
   }
 
@@ -578,10 +572,8 @@ fn Governor.upgrade(edit self, window: Window) -> List<Change> {
     room.spare >= 0s or not @has_added_work_since(old self, lane)
   }
 
-  next = policy.next_upgrade(@combination, @ledger, window, @now, @caught_up_at, @patience)
-  best = next else return []
-  setting =
-    policy.take_turn(best, @combination, @ledger, window, @now, @patience, edit @passed_over)
+  next = next_upgrade(@combination, @ledger, window, @now, @patience, edit @turns)
+  setting = next else return []
   @raise(setting, window)
   @start_trial(setting, :room_to_spare, window)
 }
