@@ -6,8 +6,8 @@ pub module
 part declarations, proved
 
 import ./core/combination { Combination, Requirement, is_at_most, is_between, is_one_step }
-import ./core/ledger { Ledger, Patience, Step }
-import ./core/monitor { Limits, Measurement, Monitor, high, median, time_added }
+import ./core/ledger { Forgiveness, Ledger, Patience, Step }
+import ./core/monitor { Limits, Measurement, Monitor, time_added }
 import ./core/plan { Plan, is_in_the_way }
 import ./core/serving { is_served, lane_to_serve }
 import ./core/shedding { has_no_needless_loss, is_worth_keeping, shed_for_emergency }
@@ -205,12 +205,7 @@ pub fn Governor.report_lanes(edit self, times: [Duration]) -> List<Change> fails
   // Each step that moves is recorded, none comes back early, and no other step's wait is touched
   // unless it's forgiven.
   claim if succeeds {
-    @now == old @now + 1
-      and @has_recorded_moves_since(
-        old self,
-        (old self).spares_after(times),
-        (old self).is_hitch(times),
-      )
+    @now == old @now + 1 and @has_recorded_frame_since(old self, times)
   }
 
   // Outside an emergency, a change is measured before the next is made. An emergency teaches
@@ -237,11 +232,7 @@ pub fn Governor.report_lanes(edit self, times: [Duration]) -> List<Change> fails
   match @monitor.observe(times) {
     :undecided => []
     :emergency => @handle_emergency(times)
-    :full(measurements) => {
-      window = @window_of(measurements)
-      prove window.spares() == (old self).spares_after(times)
-      @learn_and_respond(window)
-    }
+    :full(measurements) => @learn_and_respond(@window_of(measurements))
   }
 }
 
@@ -283,8 +274,8 @@ pub fn Governor.set_budget(edit self, budget: Duration) -> List<Change> fails Pr
   // A step that moves is recorded, none comes back early, and none is forgiven.
   claim @has_recorded_moves_since(
     old self,
-    spares: [],
-    is_hitch: (old self).is_hitch_in(judged, spares, budget),
+    :no_window,
+    is_hitch: (old self).is_hitch(judged, budget),
   )
 
   if budget == @monitor.limits.budget { return [] }
@@ -449,8 +440,8 @@ fn Governor.learn_and_respond(edit self, window: Window) -> List<Change> {
   proved require @monitor.age >= @monitor.limits.settle + @monitor.limits.window
   claim @has_recorded_moves_since(
     old self,
-    spares,
-    (old self).is_hitch_in(window.measurements, spares, @monitor.limits.budget),
+    :full_window(spares),
+    (old self).is_hitch(window.measurements, @monitor.limits.budget),
   )
   claim @has_learned_from(old self, window.measurements) and @has_acted_on(old self, window, result)
   claim @has_respected_lanes(old self, spares)
@@ -478,7 +469,7 @@ fn Governor.learn_from(edit self, window: Window) -> Trial? {
   proved require @can_judge(window)
   claim identical(self, Governor { ..old self, ledger: @ledger, phase: :fresh })
     and result == (old self).trial()
-  claim @has_recorded_moves_since(old self, window.spares(), false)
+  claim @has_recorded_moves_since(old self, :full_window(window.spares()), is_hitch: false)
   claim @has_learned_from(old self, window.measurements)
 
   trial = @end_phase()
@@ -506,8 +497,8 @@ fn Governor.respond_to(edit self, window: Window, trial: Trial?) -> List<Change>
   proved require @can_judge(window) and @phase is not :measuring(_)
   claim @has_recorded_moves_since(
     old self,
-    spares: [],
-    is_hitch: (old self).is_hitch_in(window.measurements, window.spares(), @monitor.limits.budget)
+    :no_window,
+    is_hitch: (old self).is_hitch(window.measurements, @monitor.limits.budget)
       and not @has_undone(trial, old self),
   )
   claim @has_costs_of(old self) and @has_acted_on(old self, window, result)
@@ -529,7 +520,7 @@ fn Governor.downgrade(edit self, window: Window, served: Size, trial: Trial?) ->
   proved require served < window.rooms.size and window.rooms[served].spare < 0s
   claim @has_recorded_moves_since(
     old self,
-    spares: [],
+    :no_window,
     is_hitch: window.measurements[served].typical <= @monitor.limits.budget
       and not @has_undone(trial, old self),
   )
@@ -564,7 +555,7 @@ fn Governor.downgrade(edit self, window: Window, served: Size, trial: Trial?) ->
 
 fn Governor.upgrade(edit self, window: Window) -> List<Change> {
   proved require @can_judge(window) and @phase is not :measuring(_)
-  claim @has_recorded_moves_since(old self, spares: [], is_hitch: false)
+  claim @has_recorded_moves_since(old self, :no_window, is_hitch: false)
   claim @has_costs_of(old self) and @has_acted_on(old self, window, result)
   claim if result.is_empty() { identical(self, old self) }
   claim is_at_most(old @combination.levels, @combination.levels)
@@ -580,7 +571,7 @@ fn Governor.upgrade(edit self, window: Window) -> List<Change> {
 
 // Nothing is learned here, since one frame is no measurement, and several steps may share a saving.
 fn Governor.handle_emergency(edit self, times: [Duration]) -> List<Change> {
-  claim @has_recorded_moves_since(old self, spares: [], is_hitch: true)
+  claim @has_recorded_moves_since(old self, :no_window, is_hitch: true)
   claim @has_costs_of(old self) and @phase is :fresh
   claim has_no_needless_loss(
     old @combination,

@@ -196,32 +196,12 @@ spec fn Governor.is_described_by(self, changes: [Change], before: [Size]) -> Boo
     }
 }
 
-// Each lane's time to spare in the window that this frame completes, which is below zero if it's
-// late. The list is empty if no window is completed.
-spec fn Governor.spares_after(self, times: [Duration]) -> [Duration] {
-  if not @monitor.is_completed_by(times) { return [] }
-  range_list(0, times.size).map(lane => {
-    @monitor.limits.budget - high(@monitor.window_with(times, lane), @monitor.limits.tolerated)
-  })
-}
-
-// Whether this frame is an emergency, or the median of the lane served is within the budget.
-spec fn Governor.is_hitch(self, times: [Duration]) -> Bool {
-  @monitor.is_emergency(times) or any lane in 0..times.size {
-    is_served(@combination, @ledger, @spares_after(times), lane)
-      and median(@monitor.window_with(times, lane)) <= @monitor.limits.budget
-  }
-}
-
-// Whether a full window's median is within the budget, in the lane served.
-spec fn Governor.is_hitch_in(
-  self,
-  window: [Measurement],
-  spares: [Duration],
-  budget: Duration,
-) -> Bool {
+// Whether a full window's median is within this budget, in the lane served. An emergency is the
+// other kind of hitch.
+spec fn Governor.is_hitch(self, window: [Measurement], budget: Duration) -> Bool {
   any lane, measurement in window {
-    is_served(@combination, @ledger, spares, lane) and measurement.typical <= budget
+    is_served(@combination, @ledger, spares_in(window, budget), lane)
+      and measurement.typical <= budget
   }
 }
 
@@ -251,48 +231,99 @@ spec fn Governor.has_added_work_since(self, earlier: Governor, lane: Int) -> Boo
   }
 }
 
-// Whether each step's record follows from how it has moved since `earlier`, and any step that came
-// back had sat out its wait or been forgiven. `spares` is from the full window that has ended
-// since.
+// Whether a full window has ended between two states of a governor, and if so, each lane's time to
+// spare in it.
+spec type Ending = no_window | full_window([Duration])
+
+// Whether the steps' records follow from a frame that took `times`, and the window that it ended,
+// if any.
+spec fn Governor.has_recorded_frame_since(self, earlier: Governor, times: [Duration]) -> Bool {
+  budget = earlier.monitor.limits.budget
+  if earlier.monitor.is_completed_by(times) {
+    any window: List<Measurement> {
+      earlier.monitor.is_measured_by(window, times)
+        and @has_recorded_moves_since(
+          earlier,
+          :full_window(spares_in(window, budget)),
+          earlier.is_hitch(window, budget),
+        )
+    }
+  } else {
+    @has_recorded_moves_since(earlier, :no_window, is_hitch: earlier.monitor.is_emergency(times))
+  }
+}
+
+// Whether each step's record follows from how it has moved since `earlier`. One that's given up by
+// the window that measures it is never lost to a hitch.
 spec fn Governor.has_recorded_moves_since(
   self,
   earlier: Governor,
-  spares: [Duration],
+  ending: Ending,
   is_hitch: Bool,
 ) -> Bool {
   @settings == earlier.settings and every at, ladder in @ledger.steps {
     every index, step in ladder {
       was = earlier.ledger.steps[at][index]
-      was_on = index < earlier.combination.levels[at]
-      is_on = index < @combination.levels[at]
-      is_on_time = was.is_on_time(spares)
-      is_on_trial = was_on and earlier.trial_of(at, index) is not none and not spares.is_empty()
-      has_passed = is_on_trial and is_on_time
-      is_judged = not was_on and was.forgiveness is :pending and not spares.is_empty()
-      has_room = step.has_room(spares, @headroom)
-      wait = if is_judged and is_on_time and has_room { 0 } else { was.wait }
-      if was_on == is_on {
-        step.wait == wait
-          and step.moved_at == was.moved_at
-          and step.is_restored == was.is_restored
-          and step.forgiveness
-            == if has_passed {
-              :eligible
-            } else if is_judged {
-              :ineligible
-            } else {
-              was.forgiveness
-            }
-      } else if is_on {
-        @now - was.moved_at >= wait
-          and step.wait == wait
-          and step.moved_at == @now
-          and step.is_restored
-          and step.forgiveness is :ineligible
+      wait = if @has_forgiven(earlier, at, index, ending) { 0 } else { was.wait }
+      if earlier.is_on(at, index) == @is_on(at, index) {
+        step.has_stayed(was, wait)
+          and step.forgiveness == earlier.forgiveness_after(at, index, ending)
+      } else if @is_on(at, index) {
+        step.is_back(was, wait, @now)
       } else {
-        step.is_given_up(was, @now, @patience, is_hitch and not is_on_trial)
+        step.is_given_up(
+          was,
+          @now,
+          @patience,
+          is_hitch and not earlier.is_measured(at, index, ending),
+        )
       }
     }
+  }
+}
+
+// Whether a setting has the step above level `index`.
+spec fn Governor.is_on(self, at: Int, index: Int) -> Bool { index < @combination.levels[at] }
+
+// Whether the window that has ended measured an upgrade of this step.
+spec fn Governor.is_measured(self, at: Int, index: Int, ending: Ending) -> Bool {
+  ending is :full_window(_) and @is_on(at, index) and @trial_of(at, index) is not none
+}
+
+// Whether the window that has ended is the first since this step failed in a hitch.
+spec fn Governor.is_up_for_forgiveness(self, at: Int, index: Int, ending: Ending) -> Bool {
+  ending is :full_window(_)
+    and not @is_on(at, index)
+    and @ledger.steps[at][index].forgiveness is :pending
+}
+
+// Whether that window had room for it. The cost includes what the same window measured.
+spec fn Governor.has_forgiven(
+  self,
+  earlier: Governor,
+  at: Int,
+  index: Int,
+  ending: Ending,
+) -> Bool {
+  step = @ledger.steps[at][index]
+  earlier.is_up_for_forgiveness(at, index, ending)
+    and ending is :full_window(spares)
+    and step.is_on_time(spares)
+    and step.has_room(spares, @headroom)
+}
+
+// For a step that doesn't move. An upgrade can be forgiven once it's been measured on time, and a
+// failure gets one window in which to be.
+spec fn Governor.forgiveness_after(self, at: Int, index: Int, ending: Ending) -> Forgiveness {
+  step = @ledger.steps[at][index]
+  if @is_measured(at, index, ending)
+      and ending is :full_window(spares)
+      and step.is_on_time(spares) {
+    :eligible
+  } else if @is_up_for_forgiveness(at, index, ending) {
+    :ineligible
+  } else {
+    step.forgiveness
   }
 }
 

@@ -347,6 +347,20 @@ pub spec fn Step.is_given_up(
     and @wait == if has_failed { longer } else { 0 }
 }
 
+// Whether this is the step `was`, restored at `now` once it had sat out this wait.
+pub spec fn Step.is_back(self, was: Step, wait: Int, now: Size) -> Bool {
+  now - was.moved_at >= wait
+    and @wait == wait
+    and @moved_at == now
+    and @is_restored
+    and @forgiveness is :ineligible
+}
+
+// Whether this is the step `was`, which hasn't moved, and now has this wait.
+pub spec fn Step.has_stayed(self, was: Step, wait: Int) -> Bool {
+  @wait == wait and @moved_at == was.moved_at and @is_restored == was.is_restored
+}
+
 // Whether this is the step `was` after a full window, which decides a failure that's pending.
 spec fn Step.is_judged(self, was: Step, spares: [Duration], headroom: Duration) -> Bool {
   is_pending = was.forgiveness is :pending

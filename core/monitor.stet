@@ -250,13 +250,13 @@ spec fn Measurement.is_of(self, frames: [Duration], tolerated: Size) -> Bool {
     and @slowest == slowest(frames)
 }
 
-pub spec fn high(frames: [Duration], tolerated: Size) -> Duration {
+spec fn high(frames: [Duration], tolerated: Size) -> Duration {
   in_order(frames).get(frames.size - 1 - tolerated) else 0s
 }
 
 spec fn slowest(frames: [Duration]) -> Duration { in_order(frames).last() else 0s }
 
-pub spec fn median(frames: [Duration]) -> Duration { in_order(frames).get(frames.size / 2) else 0s }
+spec fn median(frames: [Duration]) -> Duration { in_order(frames).get(frames.size / 2) else 0s }
 
 // A proof's list may be longer than any real one, and so too long to sort.
 spec fn in_order(frames: [Duration]) -> [Duration] {
