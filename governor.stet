@@ -3,7 +3,7 @@
 
 pub module
 
-part declarations, proved
+part declarations, proved, terms
 
 import ./core/combination { Combination, Requirement, is_at_most, is_between, is_one_step }
 import ./core/ledger { Forgiveness, Ledger, Patience, Step }
