@@ -4,8 +4,10 @@
 // setting or behind a dependency. So a plan compares all that would be lost on the way down to each
 // level of each setting, and then takes only the first step toward the best.
 
+part screen
+
 import ./combination { Combination, is_at_most }
-import ./ledger { Lane, Ledger, Step, Worth, total_cost, total_value, worth }
+import ./ledger { Lane, Ledger, Step, Worth, worth }
 
 // What some steps are worth together, and what they're expected to cost in a plan's lane.
 pub data Loss { value: Int = 0, time: Duration = 0s }
@@ -105,6 +107,7 @@ pub fn Plan.shed(edit self, excess: Duration) -> Loss {
 }
 
 // Brings back one step, which the plan is free to give up again.
+// allow(slow-guard): the move goes through the same requirements
 pub fn Plan.raise(edit self, setting: Size) {
   require @combination.can_raise(setting)
 
@@ -152,8 +155,7 @@ fn Plan.loss_of(edit self, setting: Size, level: Size) -> Loss? {
   edit entry = @losses[setting][level]
   if entry is :unknown {
     entry = if @combination.levels_after(setting, level) is some(levels) {
-      steps = @ledger.between(levels, @combination.levels)
-      :known(Loss { value: total_value(steps), time: total_cost(steps, @lane) })
+      :known(loss_between(levels, @combination.levels, @ledger, @lane))
     } else {
       :ruled_out
     }
@@ -162,51 +164,14 @@ fn Plan.loss_of(edit self, setting: Size, level: Size) -> Loss? {
   if entry is :known(loss) { loss } else { none }
 }
 
-// Finds every loss now, so that copies of this plan needn't each find them, and `might_save` can
-// rule out more.
-pub fn Plan.find_all_losses(edit self) {
-  for setting in 0..@combination.levels.size {
-    for level in 0..@combination.levels[setting] { _ = @loss_of(setting, level) }
-  }
-}
-
-// Returns false only if there's no way to save `time` that gives up at most `value`, and takes no
-// setting below its `floor`. It's far quicker than `shed`.
-//
-// Any such way lowers each setting by some of its own steps, whose times add up to at least `time`
-// and whose values add up to at most `value`. This ignores how the settings' choices depend on each
-// other, which can only let more through, and asks three things that follow from those two sums:
-// - Each setting's time is at most the most that it could save, so those add up to `time`.
-// - The whole gives up at most `value` for `time`. If every setting's steps were dearer than that,
-//   their sum would be too, so one of them is that cheap.
-// - Put any price on time, and call a choice's gain the price of its time less its value. The gains
-//   add up to at least the price of `time` less `value`, and so each setting's best gain must too.
-//   Every price gives a true test. At `value` for `time` it only asks for a total of zero, which
-//   lowering nothing meets, and at a huge price it's the first test again. Twice that is just a
-//   handy price in between, which catches a few cheap steps among many dear ones.
-pub fn Plan.might_save(self, time: Duration, value: Int, floor: [Size]) -> Bool {
-  var total_time = 0s, is_cheap = false, total_gain = i128(0)
-  for setting, from in @combination.levels {
-    var own = Loss {}, most_time = 0s, best_gain = i128(0)
-    for level in reverse floor[setting]..from {
-      entry = @losses[setting][level]
-      if entry is :known(loss) and loss.value > value { break }
-      own.add(@ledger.steps[setting][level], @lane)
-      if entry is :ruled_out { continue }
-
-      // These values are multiplied by `time`, so that nothing is rounded.
-      earned = i128(value) * own.time.micros()
-      paid = i128(own.value) * time.micros()
-      most_time = own.time
-      is_cheap = is_cheap or paid <= earned
-      best_gain = max(best_gain, 2 * earned - paid)
-    }
-
-    total_time += most_time
-    total_gain += best_gain
+// This adds the steps up without listing them, since a plan asks it of every level.
+fn loss_between(low: [Size], high: [Size], ledger: Ledger, lane: Lane) -> Loss {
+  var loss = Loss {}
+  for setting, top in high {
+    for level in low[setting]..top { loss.add(ledger.steps[setting][level], lane) }
   }
 
-  total_time >= time and is_cheap and total_gain >= i128(value) * time.micros()
+  loss
 }
 
 // Whether this lane has a step that can go, but not without lowering `setting`. The step may be

@@ -1,4 +1,5 @@
 import ./combination { Requirement }
+import ./ledger { total_cost, total_value }
 
 // Three settings of three levels are few enough to try every combination.
 type Which = Size where it <= 2
@@ -90,28 +91,26 @@ test "no saving that some combination would make is ruled out" (
 ) {
   known = with_steps(steps)
   top = top_with(needs)
-  fresh = Plan.new(top, known, lane)
-  var complete = copy fresh
-  complete.find_all_losses()
+  var plan = Plan.new(top, known, lane)
+  screen = plan.screen()
   for n in 0..27 {
     to: List<Size> = [n % 3, n / 3 % 3, n / 9]
     if needs.any(((a, level, b, least)) => to[a] >= level and to[b] < least) { continue }
     lost = known.between(to, top.levels)
     (time, value) = (total_cost(lost, lane), total_value(lost))
     floor = top.levels_needed_by(held, to[held])
-    expect time == 0s or complete.might_save(time, value, floor)
-    expect time == 0s or fresh.might_save(time, value, floor)
+    expect time == 0s or screen.might_save(time, value, floor)
   }
 }
 
 test "a saving that's too large, too dear or below the floor is ruled out" {
   known = with_steps([[(9, 2), (0, 1)], [(9, 2), (9, 2)], [(9, 2), (9, 2)]])
   var plan = Plan.new(top_with([]), known, lane)
-  plan.find_all_losses()
-  expect plan.might_save(11ms, 99, [0, 0, 0]) and not plan.might_save(12ms, 99, [0, 0, 0])
-  expect plan.might_save(1ms, 0, [0, 0, 0]) and not plan.might_save(1ms, 0, [2, 0, 0])
-  expect plan.might_save(4ms, 18, [2, 0, 0]) and not plan.might_save(4ms, 17, [2, 0, 0])
+  screen = plan.screen()
+  expect screen.might_save(11ms, 99, [0, 0, 0]) and not screen.might_save(12ms, 99, [0, 0, 0])
+  expect screen.might_save(1ms, 0, [0, 0, 0]) and not screen.might_save(1ms, 0, [2, 0, 0])
+  expect screen.might_save(4ms, 18, [2, 0, 0]) and not screen.might_save(4ms, 17, [2, 0, 0])
 
   // One step is free, but it saves too little to make up for the price of the rest.
-  expect not plan.might_save(6ms, 9, [0, 0, 0])
+  expect not screen.might_save(6ms, 9, [0, 0, 0])
 }

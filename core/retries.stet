@@ -2,7 +2,7 @@
 
 import ./combination { Combination }
 import ./ledger { Ledger, Room, known_cost, total_value }
-import ./plan { Plan }
+import ./plan { Plan, Screen }
 import ./routes { Route, are_measured, fits }
 
 // Removes the routes that aren't worth another try in this lane.
@@ -20,9 +20,9 @@ pub fn drop_poor_retries(
   // Finding what would pay for a route is slow, so those that need it share one plan.
   if not routes.any(route => verdict(route, room, headroom) is :overruns(_)) { return }
   var plan = Plan.new(current, ledger, room.lane)
-  plan.find_all_losses()
+  screen = plan.screen()
   routes.retain(route => match verdict(route, room, headroom) {
-    :overruns(excess) => is_bargain(route, excess, plan)
+    :overruns(excess) => is_bargain(route, excess, plan, screen)
     :allowed => true
     :refused => false
   })
@@ -48,10 +48,10 @@ fn verdict(route: Route, room: Room, headroom: Duration) -> Verdict {
 }
 
 // Whether other steps could save all of a route's overrun, for less than half of its value.
-fn is_bargain(route: Route, excess: Duration, plan: Plan) -> Bool {
+fn is_bargain(route: Route, excess: Duration, plan: Plan, screen: Screen) -> Bool {
   value = total_value(route.steps)
   floor = plan.combination.levels_needed_by(route.setting, route.level)
-  if not plan.might_save(excess, value / 2, floor) { return false }
+  if not screen.might_save(excess, value / 2, floor) { return false }
 
   // There's no use in trying a step that would then be the one to go. That's asked first, since the
   // plan ends as soon as the step goes.

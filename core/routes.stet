@@ -36,8 +36,7 @@ pub fn open_routes(
     for level in from + 1..=current.tops[setting] {
       levels = current.levels_after(setting, level) else break
       steps = ledger.between(current.levels, levels)
-      if not steps.all(step => step.has_waited(now)) { break }
-      if steps.any(step => turns.is_sitting_out(step)) { break }
+      if not steps.all(step => step.has_waited(now) and not turns.is_sitting_out(step)) { break }
 
       var is_open = true, is_fitting = true, is_due = true
       for room in window.rooms {
