@@ -19,6 +19,8 @@ pub fn shed_for_emergency(
 
   var over = List<Room>()
   for at, time in times {
+    invariant every room in over { room.lane.at < at and times[room.lane.at] > limits.emergency }
+
     if time > limits.emergency {
       over.push(Room { lane: ledger.lane(at, time), spare: limits.budget - time })
     }
